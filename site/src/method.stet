@@ -1,0 +1,101 @@
+// The planning method: how each figure on a part's sheet follows from the ones before it.
+import ./grid { Cell, Grid, Row, Step, Week, weeks }
+import ./part { Batch, Part }
+
+pub type Figures = Grid<Int>
+
+// What a person wrote on a sheet. The method supplies each figure that's none.
+pub type Answers = Grid<Int?>
+
+pub fn opening_stock(part: Part, figures: Figures, week: Week) -> Int {
+  if week == 0 { part.stock } else { figures.closing[week - 1] }
+}
+
+// Returns the fewest whole batches' worth that covers a shortage.
+pub fn in_batches(shortage: Int, batch: Batch) -> Int {
+  claim result % batch == 0 and result >= 0 and result >= shortage
+  claim if result > 0 { result - batch < shortage }
+
+  max(shortage, 0).ceil_div(batch) * batch
+}
+
+// The figure that follows from the others on a sheet. Claims use this in place of `derive`.
+pub spec fn following(part: Part, demand: Row, figures: Figures, cell: Cell) -> Int {
+  week = cell.week
+  opening = if week == 0 { part.stock } else { figures.closing[week - 1] }
+  left = opening + part.on_order[week] - figures.use[week]
+  match cell.step {
+    :use => demand[week]
+    :shortage => if left < 0 { -left } else { 0 }
+    :arrival => (max(figures.shortage[week], 0) + part.batch - 1) / part.batch * part.batch
+    :closing => left + figures.arrival[week]
+    :order => figures.arrival.get(week + part.lead) else 0
+  }
+}
+
+// Returns what belongs in a cell, going by the other figures on the sheet, right or wrong. `demand`
+// is what customers and the part's parents call for.
+pub fn derive(part: Part, demand: Row, figures: Figures, cell: Cell) -> Int {
+  claim result == following(part, demand, figures, cell)
+
+  week = cell.week
+  available = opening_stock(part, figures, week) + part.on_order[week]
+  match cell.step {
+    :use => demand[week]
+    :shortage => max(figures.use[week] - available, 0)
+    :arrival => in_batches(figures.shortage[week], part.batch)
+    :closing => available + figures.arrival[week] - figures.use[week]
+    :order => if week + part.lead < weeks { figures.arrival[week + part.lead] } else { 0 }
+  }
+}
+
+// Returns the whole sheet: her figure wherever she gave one, and elsewhere the one that follows
+// from those before it.
+pub fn complete(part: Part, demand: Row, answers: Answers) -> Figures {
+  claim every cell: Cell {
+    result.at(cell) == (answers.at(cell) else following(part, demand, result, cell))
+  }
+
+  var figures = grid.filled_with(0)
+  for turn in 0..grid.cell_count {
+    invariant every done: Cell {
+      if done.turn() < turn {
+        figures.at(done) == (answers.at(done) else following(part, demand, figures, done))
+      }
+    }
+
+    cell = grid.cell_at(turn)
+    figures.at(cell) = answers.at(cell) else derive(part, demand, figures, cell)
+  }
+
+  figures
+}
+
+// Returns the sheet as a planning system would fill it in.
+pub fn plan(part: Part, demand: Row) -> Figures {
+  claim is_sound(part, demand, result)
+
+  figures = complete(part, demand, grid.filled_with<Int?>(none))
+  prove every step: Step {
+    every week in 0..weeks {
+      figures.at(Cell { step, week }) == following(part, demand, figures, Cell { step, week })
+    }
+  }
+
+  figures
+}
+
+// What a good plan is, said without the method's own formulas.
+pub spec fn is_sound(part: Part, demand: Row, figures: Figures) -> Bool {
+  every week in 0..weeks {
+    opening = if week == 0 { part.stock } else { figures.closing[week - 1] }
+    receipts = part.on_order[week] + figures.arrival[week]
+    figures.use[week] == demand[week]
+      and figures.closing[week] == opening + receipts - figures.use[week]
+      and figures.closing[week] >= 0
+      and figures.arrival[week] >= 0
+      and figures.arrival[week] % part.batch == 0
+      and (figures.arrival[week] == 0 or figures.closing[week] < part.batch)
+      and figures.order[week] == (figures.arrival.get(week + part.lead) else 0)
+  }
+}

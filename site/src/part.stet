@@ -1,0 +1,25 @@
+// What a planner is told about one part of a product.
+import ./grid { Row, Week, weeks }
+
+pub type Quantity = Int where 0 <= it <= 9999
+pub type Lead = Int where 1 <= it <= 3
+pub type Batch = Int where 1 <= it <= 999
+
+// Each one of the part at position `parent` takes `quantity` of this part.
+pub data Link { parent: Size, quantity: Int } where 1 <= quantity <= 9
+
+pub data Part {
+  name: Text,
+  stock: Quantity,
+  // The weeks from an order to its arrival.
+  lead: Lead,
+  // The part comes only in multiples of this.
+  batch: Batch,
+  // Deliveries that were ordered before the plan began.
+  on_order: [Quantity; weeks] = [0; weeks],
+  // What customers want. Only the finished product has any.
+  sales: [Quantity; weeks] = [0; weeks],
+  goes_into: List<Link> = [],
+}
+
+pub fn Part.is_shared(self) -> Bool { @goes_into.size > 1 }
