@@ -1,0 +1,80 @@
+// A product to plan, together with the plan that a planning system would make for it.
+import ./grid { Row, weeks }
+import ./method { Figures }
+import ./part { Part }
+
+pub const max_parts = 5
+
+// A part, what's called for from it, and the system's sheet for it.
+pub type Planned {
+  pub readonly part: Part,
+  pub readonly demand: Row,
+  pub readonly figures: Figures,
+}
+  claim method.is_sound(@part, @demand, @figures)
+  // Nothing has to arrive so soon that it would be ordered before the first week.
+  claim every week in 0..@part.lead { @figures.arrival[week] == 0 }
+
+// Every part comes after those that it goes into, so the finished product is first.
+pub type Problem { pub readonly items: List<Planned> } where items.size <= max_parts
+  claim every at, item in @items { item.part.goes_into.all(link => link.parent < at) }
+  // A part's demand counts every parent's orders, each times the number that the parent takes.
+  claim every item in @items {
+    every week in 0..weeks {
+      item.demand[week]
+        == item.part.sales[week]
+          + item.part.goes_into.sum(link => link.quantity * @items[link.parent].figures.order[week])
+    }
+  }
+
+pub type Refusal = too_many_parts | unknown_parent | order_before_first_week
+
+pub fn Problem.new() -> Problem { Problem { items: [] } }
+
+// Returns what's called for from a part, given the orders for each part before it.
+pub fn demand_for(part: Part, orders: [Row]) -> Row {
+  require part.goes_into.all(link => link.parent < orders.size)
+  claim every week in 0..weeks {
+    result[week]
+      == part.sales[week] + part.goes_into.sum(link => link.quantity * orders[link.parent][week])
+  }
+
+  var demand = [0; weeks]
+  for week in 0..weeks {
+    demand[week] =
+      part.sales[week] + part.goes_into.sum(link => link.quantity * orders[link.parent][week])
+  }
+
+  demand
+}
+
+pub fn Problem.orders(self) -> List<Row> { @items.map(item => item.figures.order) }
+
+pub fn Problem.parts(self) -> List<Part> { @items.map(item => item.part) }
+
+// Plans one more part, below those that are there.
+pub fn Problem.add(edit self, part: Part) {
+  claim if fails { identical(self, old self) } else { @parts() == old @parts() + [part] }
+
+  if @items.size == max_parts { fail Refusal.too_many_parts }
+  if part.goes_into.any(link => link.parent >= @items.size) { fail Refusal.unknown_parent }
+  @items.push(plan_in_time(part, demand_for(part, @orders())))
+}
+
+fn plan_in_time(part: Part, demand: Row) -> Planned {
+  claim if succeeds { result.part == part and result.demand == demand }
+
+  // A part is never refused if its stock lasts until a first order could come.
+  claim if demand.all(it => it >= 0) and part.stock >= demand[..part.lead].sum() { never fails }
+
+  figures = method.plan(part, demand)
+  if figures.arrival[..part.lead].any(it => it != 0) { fail Refusal.order_before_first_week }
+  Planned { part, demand, figures }
+}
+
+pub fn problem_of(parts: [Part]) -> Problem {
+  var problem = Problem()
+  for part in parts { problem.add(part) }
+
+  problem
+}
