@@ -1,6 +1,8 @@
 // A product for tests, which is small enough to plan by hand.
+import ./grid { Row, Step, weeks }
 import ./part { Link, Part }
 import ./problem { Problem }
+import ./sheet { Sheet }
 
 pub const bicycle = Part {
   name: "Bicycle",
@@ -28,3 +30,14 @@ pub const bolt = Part {
 }
 
 pub fn bicycle_problem() -> Problem { problem.problem_of([bicycle, wheel, bolt]) }
+
+// Returns her sheet for one of the bicycle's parts, on which she wrote the given rows.
+pub fn sheet_with(at: Size, rows: [(Step, Row)]) -> Sheet {
+  var answers = grid.filled_with<Int?>(none)
+  for (step, row) in rows {
+    for week in 0..weeks { answers.row(step)[week] = row[week] }
+  }
+
+  planned = bicycle_problem().items[at]
+  Sheet(planned, planned.demand, answers)
+}

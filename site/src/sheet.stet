@@ -1,0 +1,107 @@
+// A trainee's sheet for one part, and how it's marked.
+import ./grid { Cell, Row, Step, weeks }
+import ./method { Answers, Figures, following }
+import ./part { Part }
+import ./problem { Planned }
+
+// The largest figure that a cell takes, either side of zero.
+pub const max_figure = 9999
+
+// `demand` comes from her own orders for the part's parents, so it may not be the system's.
+pub type Sheet {
+  pub readonly part: Part,
+  pub readonly demand: Row,
+  pub readonly answers: Answers,
+  pub readonly figures: Figures,
+  pub readonly system: Figures,
+}
+  // The figures that the page fills in follow from hers.
+  claim every cell: Cell {
+    @figures.at(cell) == (@answers.at(cell) else following(@part, @demand, @figures, cell))
+  }
+
+pub fn Sheet.new(planned: Planned, demand: Row, answers: Answers) -> Sheet {
+  claim result.part == planned.part and result.system == planned.figures
+  claim result.demand == demand and result.answers == answers
+
+  figures = method.complete(planned.part, demand, answers)
+  Sheet { part: planned.part, demand, answers, figures, system: planned.figures }
+}
+
+pub type Mark =
+  // The page filled it in.
+  | filled
+  // It follows from her earlier figures, and the system has the same.
+  | right
+  // It follows from her earlier figures, and differs from the system's only because they do.
+  | carried
+  // It doesn't follow from her earlier figures, but it's the system's, so she's back on track.
+  | recovered
+  // What follows from her earlier figures is too large to type, so she couldn't have given it.
+  | excused
+  | mistake
+
+// Returns the figure that follows from her earlier ones.
+pub fn Sheet.expected(self, cell: Cell) -> Int { method.derive(@part, @demand, @figures, cell) }
+
+// Returns how much her figures need to arrive too soon for any order to bring it. The system's plan
+// never has any, so it comes from a mistake.
+pub fn Sheet.overdue(self) -> Int { @figures.arrival[..@part.lead].sum() }
+
+// Whether her figure follows from her earlier ones. An overdue order has no week of its own, so she
+// may leave it off, or place it at once as a planning system would.
+fn Sheet.follows(self, cell: Cell) -> Bool {
+  extra = @figures.at(cell) - @expected(cell)
+  extra == 0 or (cell == Cell { step: :order, week: 0 } and extra == @overdue())
+}
+
+pub fn Sheet.mark(self, cell: Cell) -> Mark {
+  spec hers = @figures.at(cell)
+  spec due = following(@part, @demand, @figures, cell)
+  spec is_rush_order =
+    cell.step == :order and cell.week == 0 and hers == due + @figures.arrival[..@part.lead].sum()
+
+  // A figure that's correctly derived from her earlier ones is never a mistake, however wrong they
+  // are. Nor is she blamed for the system's own figure, or for one that she didn't write.
+  claim if hers == due or hers == @system.at(cell) { result != :mistake }
+  claim (result == :filled) == (@answers.at(cell) is none)
+
+  // Any other figure is a mistake, as long as she could have typed the one that was due.
+  claim if hers != due
+      and hers != @system.at(cell)
+      and not is_rush_order
+      and due.abs() <= max_figure {
+    result == :mistake
+  }
+
+  claim if result is :right | :carried { hers == due or is_rush_order }
+  claim if result is :right | :recovered { hers == @system.at(cell) }
+
+  // A closing stock that's ticked, or that the page filled in, balances with her other figures.
+  claim if cell.step == :closing and result is :filled | :right | :carried {
+    opening = if cell.week == 0 { @part.stock } else { @figures.closing[cell.week - 1] }
+    hers
+      == opening + @part.on_order[cell.week] + @figures.arrival[cell.week] - @figures.use[cell.week]
+  }
+
+  figure = @answers.at(cell) else return :filled
+  is_systems = figure == @system.at(cell)
+  if @follows(cell) {
+    return if is_systems { :right } else { :carried }
+  }
+
+  if is_systems { return :recovered }
+  if @expected(cell).abs() > max_figure { :excused } else { :mistake }
+}
+
+pub fn Sheet.count(self, mark: Mark) -> Size {
+  grid.working_order.count(cell => @mark(cell) == mark)
+}
+
+pub fn Sheet.mistakes(self) -> List<Cell> {
+  grid.working_order.filter(cell => @mark(cell) == :mistake)
+}
+
+pub fn Sheet.marks(self, step: Step) -> List<Mark> {
+  List.filled_by(weeks, week => @mark(Cell { step, week }))
+}
