@@ -8,6 +8,9 @@ pub type Batch = Int where 1 <= it <= 999
 // Each one of the part at position `parent` takes `quantity` of this part.
 pub data Link { parent: Size, quantity: Int } where 1 <= quantity <= 9
 
+// Returns how many the parent calls for in a week, given the orders for each part.
+pub fn Link.call(self, orders: [Row], week: Week) -> Int { @quantity * orders[@parent][week] }
+
 pub data Part {
   name: Text,
   stock: Quantity,

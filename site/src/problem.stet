@@ -41,8 +41,7 @@ pub fn demand_for(part: Part, orders: [Row]) -> Row {
 
   var demand = [0; weeks]
   for week in 0..weeks {
-    demand[week] =
-      part.sales[week] + part.goes_into.sum(link => link.quantity * orders[link.parent][week])
+    demand[week] = part.sales[week] + part.goes_into.sum(link => link.call(orders, week))
   }
 
   demand

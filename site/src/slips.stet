@@ -1,0 +1,158 @@
+// The usual ways to go wrong, and how to tell which of them is behind a mistake. Each slip is a
+// wrong method, so it predicts a whole row, and the prediction is compared with hers.
+import ./grid { Cell, Row, Step, weeks }
+import ./method
+import ./sheet { Sheet }
+
+pub table Slip     | title: Str {
+  counted_once     | "Shared part counted once"
+  quantity_ignored | "Quantity ignored"
+  forgot_stock     | "Forgotten stock"
+  forgot_delivery  | "Forgotten delivery"
+  stock_reused     | "Stock used twice"
+  batch_ignored    | "Batch size ignored"
+  too_few_batches  | "Too few batches"
+  use_not_taken    | "Use not taken off"
+  shifted_later    | "Order shifted the wrong way"
+  not_shifted      | "Order not shifted"
+  wrong_lead       | "Order shifted by the wrong delay"
+}
+
+// The slips that can be made in a row, with the commonest first.
+pub fn slips_in(step: Step) -> List<Slip> {
+  match step {
+    :use => [:counted_once, :quantity_ignored]
+    :shortage => [:forgot_stock, :forgot_delivery, :stock_reused]
+    :arrival => [:batch_ignored, :too_few_batches]
+    :closing => [:forgot_stock, :forgot_delivery, :stock_reused, :use_not_taken]
+    :order => [:shifted_later, :not_shifted, :wrong_lead]
+  }
+}
+
+// The row that someone would write by one version of a slip.
+pub data Guess { slip: Slip, row: Row }
+
+// Returns what each slip would give for a row, from the other figures on her sheet. `orders` has
+// her orders for each earlier part.
+pub fn guesses(sheet: Sheet, orders: [Row], step: Step) -> List<Guess> {
+  match step {
+    :use => use_guesses(sheet, orders)
+    :shortage => balance_guesses(sheet, (week, left) => max(sheet.figures.use[week] - left, 0))
+    :arrival => arrival_guesses(sheet)
+    :closing => closing_guesses(sheet)
+    :order => order_guesses(sheet)
+  }
+}
+
+fn guess(slip: Slip, figure: fn(Int) -> Int) -> Guess {
+  var row = [0; weeks]
+  for week in 0..weeks { row[week] = figure(week) }
+
+  Guess { slip, row }
+}
+
+fn use_guesses(sheet: Sheet, orders: [Row]) -> List<Guess> {
+  links = sheet.part.goes_into
+  var found = List<Guess>()
+  if sheet.part.is_shared() {
+    // She may count just one parent, leave just one out, or take the largest in each week.
+    for link in links {
+      found.push(guess(:counted_once, week => link.call(orders, week)))
+      found.push(guess(:counted_once, week => sheet.demand[week] - link.call(orders, week)))
+    }
+
+    found.push(
+      guess(:counted_once, week => links.map(link => link.call(orders, week)).max() else 0)
+    )
+  }
+
+  found.push(guess(:quantity_ignored, week => links.sum(link => orders[link.parent][week])))
+  found
+}
+
+// A shortage and a closing stock both start from what's available, which she may get wrong in the
+// same ways. `figure` is given a week and what she takes to be available in it.
+fn balance_guesses(sheet: Sheet, figure: fn(Int, Int) -> Int) -> List<Guess> {
+  part = sheet.part
+  [
+    guess(:forgot_stock, week => figure(week, part.on_order[week])),
+    guess(:forgot_delivery, week => figure(week, method.opening_stock(part, sheet.figures, week))),
+    guess(:forgot_stock, week => figure(week, 0)),
+    guess(:stock_reused, week => figure(week, part.stock + part.on_order[week])),
+  ]
+}
+
+fn arrival_guesses(sheet: Sheet) -> List<Guess> {
+  (shortage, batch) = (sheet.figures.shortage, sheet.part.batch)
+  [
+    guess(:batch_ignored, week => shortage[week]),
+    guess(:too_few_batches, week => if shortage[week] > 0 { batch } else { 0 }),
+    guess(:too_few_batches, week => shortage[week] / batch * batch),
+  ]
+}
+
+fn closing_guesses(sheet: Sheet) -> List<Guess> {
+  figures = sheet.figures
+  var found =
+    balance_guesses(sheet, (week, left) => left + figures.arrival[week] - figures.use[week])
+  found.push(guess(:use_not_taken, week => {
+    sheet.expected(Cell { step: :closing, week }) + figures.use[week]
+  }))
+
+  found
+}
+
+fn order_guesses(sheet: Sheet) -> List<Guess> {
+  lead = sheet.part.lead
+  shifts: List<(Slip, Int)> = [
+    (:shifted_later, -lead),
+    (:not_shifted, 0),
+    (:wrong_lead, lead + 1),
+    (:wrong_lead, lead - 1),
+  ]
+  shifts.map(((slip, shift)) => guess(slip, week => sheet.figures.arrival.get(week + shift) else 0))
+}
+
+// Returns the slip that best explains a mistake, or none if the figure isn't a mistake, or no slip
+// gives it.
+pub fn diagnose(sheet: Sheet, orders: [Row], cell: Cell) -> Slip? {
+  claim if result is not none { sheet.mark(cell) == :mistake }
+
+  if sheet.mark(cell) != :mistake { return none }
+  hers = sheet.figures.row(cell.step)
+  var likely = guesses(sheet, orders, cell.step)
+  likely.retain(it => it.row[cell.week] == hers[cell.week] and has_evidence(sheet, cell.step, it))
+  likely.min_by(it => count_differences(it.row, hers))?.slip
+}
+
+// Most slips predict plenty of zeros, so a cell that she merely skipped mustn't be blamed on one.
+// It takes a wrong figure that isn't zero, except for the slips whose sign is a missing amount.
+fn has_evidence(sheet: Sheet, step: Step, candidate: Guess) -> Bool {
+  hers = sheet.figures.row(step)
+  if candidate.slip is :counted_once | :forgot_stock { return hers.any(figure => figure != 0) }
+  sheet.mistakes().any(cell => {
+    cell.step == step and hers[cell.week] != 0 and hers[cell.week] == candidate.row[cell.week]
+  })
+}
+
+fn count_differences(a: Row, b: Row) -> Int {
+  var count = 0
+  for week in 0..weeks {
+    if a[week] != b[week] { count += 1 }
+  }
+
+  count
+}
+
+// The mistakes in one row that have the same cause.
+pub data Finding { step: Step, slip: Slip?, cells: List<Cell> }
+
+// Returns her mistakes on a sheet by their cause, starting with the one that she made first.
+pub fn findings(sheet: Sheet, orders: [Row]) -> List<Finding> {
+  var causes = Map<(Step, Slip?), List<Cell>>()
+  for cell in sheet.mistakes() {
+    causes.get_or_insert((cell.step, diagnose(sheet, orders, cell)), []).push(cell)
+  }
+
+  causes.map((cause, cells) => Finding { step: cause.0, slip: cause.1, cells })
+}

@@ -1,0 +1,42 @@
+import ./samples
+
+// Returns the cause and the weeks, counted from 1, of each finding when she writes one row.
+fn causes(at: Size, step: Step, row: Row) -> List<(Slip?, List<Int>)> {
+  found = findings(samples.sheet_with(at, [(step, row)]), samples.bicycle_problem().orders())
+  found.map(finding => (finding.slip, finding.cells.map(cell => cell.week + 1)))
+}
+
+test "a shared part that's counted once is caught, whichever parent she leaves out" {
+  expect causes(2, :use, [0, 75, 0, 305, 0, 120, 0, 0]).is_empty()
+  expect causes(2, :use, [0, 0, 0, 80, 0, 120, 0, 0]) == [(:counted_once, [2, 4])]
+  expect causes(2, :use, [0, 75, 0, 225, 0, 0, 0, 0]) == [(:counted_once, [4, 6])]
+  expect causes(2, :use, [0, 75, 0, 225, 0, 120, 0, 0]) == [(:counted_once, [4])]
+  expect causes(2, :use, [0, 25, 0, 95, 0, 30, 0, 0]) == [(:quantity_ignored, [2, 4, 6])]
+}
+
+test "forgotten stock is told from a forgotten delivery, and from stock that's used twice" {
+  expect causes(0, :shortage, [0, 10, 0, 0, 20, 0, 30, 0]) == [(:forgot_stock, [2, 5, 7])]
+  expect causes(1, :closing, [0, 5, 5, 15, 15, 5, 5, 5]) == [(:forgot_stock, [1])]
+  expect causes(1, :closing, [10, 10, 10, 20, 20, 10, 10, 10]) == [(:forgot_delivery, [2])]
+  expect causes(0, :shortage, [0, 0, 0, 0, 5, 0, 15, 0])[0] == (:stock_reused, [5, 7])
+  expect causes(0, :closing, [15, 15, 15, 15, 5, 5, 5, 5]) == [(:use_not_taken, [2])]
+}
+
+test "an ignored batch size is told from too few batches" {
+  expect causes(0, :arrival, [0, 0, 0, 0, 15, 0, 30, 0]) == [(:batch_ignored, [5])]
+  expect causes(0, :arrival, [0, 0, 0, 0, 20, 0, 10, 0])[0] == (:too_few_batches, [7])
+}
+
+test "an order that's shifted the wrong way is told from one that's shifted too little or too far" {
+  // The wheels arrive in weeks 4 and 6, and take two weeks.
+  expect causes(1, :order, [0, 0, 0, 0, 0, 25, 0, 75]) == [(:shifted_later, [2, 4, 6, 8])]
+  expect causes(1, :order, [0, 0, 0, 25, 0, 75, 0, 0]) == [(:not_shifted, [2, 4, 6])]
+  expect causes(1, :order, [0, 0, 25, 0, 75, 0, 0, 0]) == [(:wrong_lead, [2, 3, 4, 5])]
+  expect causes(1, :order, [25, 0, 75, 0, 0, 0, 0, 0]) == [(:wrong_lead, [1, 2, 3, 4])]
+}
+
+test "a skipped cell or a stray figure isn't blamed on a slip" {
+  expect causes(1, :order, [0, 25, 0, 0, 0, 0, 0, 0]) == [(none, [4])]
+  expect causes(1, :order, [0, 25, 0, 57, 0, 0, 0, 0]) == [(none, [4])]
+  expect causes(2, :use, [0; 8]) == [(none, [2, 4, 6])]
+}
