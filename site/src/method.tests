@@ -1,7 +1,7 @@
 import ./grid
 
 const wheel = Part {
-  name: "Wheel",
+  kind: :wheel,
   stock: 30,
   lead: 2,
   batch: 25,

@@ -1,4 +1,5 @@
 // What a planner is told about one part of a product.
+import ./catalog { Kind }
 import ./grid { Row, Week, weeks }
 
 pub type Quantity = Int where 0 <= it <= 9999
@@ -12,7 +13,7 @@ pub data Link { parent: Size, quantity: Int } where 1 <= quantity <= 9
 pub fn Link.call(self, orders: [Row], week: Week) -> Int { @quantity * orders[@parent][week] }
 
 pub data Part {
-  name: Text,
+  kind: Kind,
   stock: Quantity,
   // The weeks from an order to its arrival.
   lead: Lead,

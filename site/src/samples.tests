@@ -5,7 +5,7 @@ import ./problem { Problem }
 import ./sheet { Sheet }
 
 pub const bicycle = Part {
-  name: "Bicycle",
+  kind: :bicycle,
   stock: 15,
   lead: 1,
   batch: 10,
@@ -13,7 +13,7 @@ pub const bicycle = Part {
 }
 
 pub const wheel = Part {
-  name: "Wheel",
+  kind: :wheel,
   stock: 10,
   lead: 2,
   batch: 25,
@@ -22,7 +22,7 @@ pub const wheel = Part {
 }
 
 pub const bolt = Part {
-  name: "Bolt",
+  kind: :bolt,
   stock: 100,
   lead: 1,
   batch: 50,

@@ -156,3 +156,22 @@ pub fn findings(sheet: Sheet, orders: [Row]) -> List<Finding> {
 
   causes.map((cause, cells) => Finding { step: cause.0, slip: cause.1, cells })
 }
+
+// Returns how many figures in a row would give a slip away, because it makes them wrong, and not
+// zero, in a way that no other slip does.
+pub fn count_giveaways(sheet: Sheet, orders: [Row], step: Step, slip: Slip) -> Int {
+  all = guesses(sheet, orders, step)
+  var count = 0
+  for week in 0..weeks {
+    expected = sheet.expected(Cell { step, week })
+    is_telling = all.any(mine => {
+      figure = mine.row[week]
+      is_ambiguous = all.any(other => other.slip != slip and other.row[week] == figure)
+      mine.slip == slip and figure != expected and figure != 0 and not is_ambiguous
+    })
+
+    if is_telling { count += 1 }
+  }
+
+  count
+}

@@ -1,0 +1,117 @@
+// Invents products. Each part is the best of many random ones, judged by how well it would catch
+// the slip that she's working on. Nothing here has to be trusted, since a Problem checks its parts.
+import random { Rng }
+import ./catalog { Family, Place, Shape }
+import ./grid { Row, Step, weeks }
+import ./part { Batch, Lead, Link, Part, Quantity }
+import ./problem { Problem }
+import ./sheet { Sheet }
+import ./slips { Slip }
+
+const tries_per_part = 60
+
+// Every quantity is a multiple of this, so that the sums can be done in her head.
+const unit = 5
+
+// The row that a product is built to stress, and the slip to catch in it.
+pub data Stress { step: Step, slip: Slip }
+
+// A product with no stress is a small one, for a beginner.
+pub fn invent(seed: Int, family: Family, stress: Stress?) -> Problem {
+  var rng = random.new(seed), problem = Problem()
+  places = family.places(pick_shape(edit rng, stress))
+  for at, place in places {
+    outline = outline_part(edit rng, place, stress)
+    is_parent = places.any(other => other.parents.has(at))
+    candidates = List.filled_by(tries_per_part, _ => vary(edit rng, outline, problem.orders()))
+    best = candidates.max_by(part => merit(problem, part, stress, is_parent))
+      else panic("there are candidates")
+    problem.add(best) catch _ { panic("its stock lasts") }
+  }
+
+  problem
+}
+
+fn pick<T: Copy>(edit rng: Rng, choices: [T]) -> T { choices[rng.below(choices.size)] }
+
+fn pick_shape(edit rng: Rng, stress: Stress?) -> Shape {
+  step = stress?.step else return :triangle
+  if step == :use {
+    return pick(edit rng, [Shape.diamond, :kite, :kite, :branched])
+  }
+
+  pick(edit rng, [Shape.triangle, :diamond, :diamond, :kite])
+}
+
+// Settles where a part goes and how long it takes. The search would otherwise always favor the
+// shortest delay, which leaves the most room on the sheet.
+fn outline_part(edit rng: Rng, place: Place, stress: Stress?) -> Part {
+  is_shared = place.parents.size > 1
+  var counts = if stress?.step == :use { [2, 3, 4] } else { [1, 2, 3] }
+  rng.shuffle(edit counts)
+
+  var goes_into = List<Link>()
+  for at, parent in place.parents {
+    goes_into.push(Link { parent, quantity: if is_shared { counts[at] } else { place.kind.count } })
+  }
+
+  lead = if place.parents.is_empty() {
+    1
+  } else if stress?.step == :order and not is_shared {
+    2
+  } else {
+    rng.between(1, 2)
+  }
+
+  Part { kind: place.kind, stock: 0, lead, batch: 1, goes_into }
+}
+
+// Gives a part random sales, stock, deliveries and a batch size, in proportion to its demand.
+fn vary(edit rng: Rng, outline: Part, orders: [Row]) -> Part {
+  var part = outline
+  if part.goes_into.is_empty() {
+    for week in 1..weeks {
+      if rng.below(weeks + 2) < week { part.sales[week] = unit * rng.between(1, 5) }
+    }
+  }
+
+  demand = problem.demand_for(part, orders)
+  peak = demand.max() else 0
+  part.batch = pick_batch(edit rng, peak)
+  if rng.chance(0.7) { part.on_order[rng.between(1, 4)] = part.batch }
+
+  // The stock has to last until a first order could come.
+  part.stock = demand[..part.lead].sum() + unit * rng.between(1, max(peak / unit, 2))
+  part
+}
+
+fn pick_batch(edit rng: Rng, peak: Int) -> Batch {
+  sizes = [10, 15, 20, 25, 30, 40, 50, 60, 75, 100, 150, 200, 250]
+  suitable = sizes.filter(size => min(peak / 5, 250) <= size <= max(peak * 3 / 4, 20))
+  pick(edit rng, suitable)
+}
+
+// Ranks a candidate for a problem's next part. Earlier members of the result matter more.
+fn merit(problem: Problem, part: Part, stress: Stress?, is_parent: Bool) -> (Int, Int, Int, Int) {
+  var extended = problem
+  extended.add(part) catch _ { panic("its stock lasts") }
+  planned = extended.items[problem.items.size]
+  sheet = Sheet(planned, planned.demand, grid.filled_with<Int?>(none))
+  orders = problem.orders()
+
+  // A parent's orders have to come late enough for the parts below it to be ordered in their turn.
+  first_useful = if not is_parent { 0 } else if part.goes_into.is_empty() { 4 } else { 2 }
+  useful_orders = sheet.figures.order[first_useful..].count(order => order > 0)
+
+  catches = if stress is some(it) {
+    slips.count_giveaways(sheet, orders, it.step, it.slip)
+  } else {
+    0
+  }
+
+  rows_tested = Step.all.count(step => {
+    slips.count_giveaways(sheet, orders, step, slips.slips_in(step)[0]) > 0
+  })
+
+  (min(useful_orders, 2), min(catches, 1), rows_tested, min(catches, 3))
+}
