@@ -3,6 +3,7 @@
 import random { Rng }
 import ./catalog { Family, Place, Shape }
 import ./grid { Row, Step, weeks }
+import ./method
 import ./part { Batch, Lead, Link, Part, Quantity }
 import ./problem { Problem }
 import ./sheet { Sheet }
@@ -96,7 +97,7 @@ fn merit(problem: Problem, part: Part, stress: Stress?, is_parent: Bool) -> (Int
   var extended = problem
   extended.add(part) catch _ { panic("its stock lasts") }
   planned = extended.items[problem.items.size]
-  sheet = Sheet(planned, planned.demand, grid.filled_with<Int?>(none))
+  sheet = Sheet(planned, planned.demand, method.no_answers)
   orders = problem.orders()
 
   // A parent's orders have to come late enough for the parts below it to be ordered in their turn.

@@ -1,5 +1,5 @@
 import ./catalog
-import ./sheet { max_figure }
+import ./method { max_figure }
 
 fn every_stress() -> List<Stress> {
   Step.all.flat_map(step => slips.slips_in(step).map(slip => Stress { step, slip }))
@@ -13,7 +13,7 @@ fn is_caught(problem: Problem, stress: Stress) -> Bool {
   orders = problem.orders()
   for planned in problem.items {
     if stress.step == :use and planned.part.goes_into.is_empty() { continue }
-    var answers = grid.filled_with<Int?>(none)
+    var answers = method.no_answers
     guesses = slips.guesses(Sheet(planned, planned.demand, answers), orders, stress.step)
     guess = guesses.first_where(it => it.slip == stress.slip) else continue
     for week in 0..weeks { answers.row(stress.step)[week] = guess.row[week] }

@@ -2,10 +2,16 @@
 import ./grid { Cell, Grid, Row, Step, Week, weeks }
 import ./part { Batch, Part }
 
+// The largest figure that she can write in a cell, either side of zero.
+pub const max_figure = 9999
+
+pub type Written = Int where -max_figure <= it <= max_figure
 pub type Figures = Grid<Int>
 
 // What a person wrote on a sheet. The method supplies each figure that's none.
-pub type Answers = Grid<Int?>
+pub type Answers = Grid<Written?>
+
+pub const no_answers = grid.filled_with<Written?>(none)
 
 pub fn opening_stock(part: Part, figures: Figures, week: Week) -> Int {
   if week == 0 { part.stock } else { figures.closing[week - 1] }
@@ -49,6 +55,25 @@ pub fn derive(part: Part, demand: Row, figures: Figures, cell: Cell) -> Int {
   }
 }
 
+// Returns the cells on the same sheet that a cell's figure is made from.
+pub fn sources(part: Part, cell: Cell) -> List<Cell> {
+  week = cell.week
+  var found: List<Cell> = match cell.step {
+    :use => []
+    :shortage => [Cell { step: :use, week }]
+    :arrival => [Cell { step: :shortage, week }]
+    :closing => [Cell { step: :use, week }, Cell { step: :arrival, week }]
+    :order if week + part.lead < weeks => [Cell { step: :arrival, week: week + part.lead }]
+    :order => []
+  }
+
+  if cell.step is :shortage | :closing and week > 0 {
+    found.push(Cell { step: :closing, week: week - 1 })
+  }
+
+  found
+}
+
 // Returns the whole sheet: her figure wherever she gave one, and elsewhere the one that follows
 // from those before it.
 pub fn complete(part: Part, demand: Row, answers: Answers) -> Figures {
@@ -75,7 +100,7 @@ pub fn complete(part: Part, demand: Row, answers: Answers) -> Figures {
 pub fn plan(part: Part, demand: Row) -> Figures {
   claim is_sound(part, demand, result)
 
-  figures = complete(part, demand, grid.filled_with<Int?>(none))
+  figures = complete(part, demand, no_answers)
   prove every step: Step {
     every week in 0..weeks {
       figures.at(Cell { step, week }) == following(part, demand, figures, Cell { step, week })

@@ -20,7 +20,7 @@ test "a plan nets off stock and deliveries, rounds up to batches, and orders ahe
 }
 
 test "the rest of a sheet follows from a wrong figure of hers" {
-  var answers = grid.filled_with<Int?>(none)
+  var answers = no_answers
   answers.shortage[4] = 10
   figures = complete(wheel, demand, answers)
   expect figures.shortage == [0, 0, 0, 0, 10, 10, 0, 60]
@@ -30,3 +30,10 @@ test "the rest of a sheet follows from a wrong figure of hers" {
 }
 
 expect [-5, 0, 1, 25, 26].map(shortage => in_batches(shortage, 25)) == [0, 0, 25, 25, 50]
+
+test "a figure depends on no cell but its sources" (cell: Cell, other: Cell, change: i8) {
+  var figures = plan(wheel, demand)
+  before = derive(wheel, demand, figures, cell)
+  figures.at(other) += change
+  expect sources(wheel, cell).has(other) or derive(wheel, demand, figures, cell) == before
+}

@@ -1,5 +1,6 @@
 // A product for tests, which is small enough to plan by hand.
 import ./grid { Row, Step, weeks }
+import ./method
 import ./part { Link, Part }
 import ./problem { Problem }
 import ./sheet { Sheet }
@@ -33,7 +34,7 @@ pub fn bicycle_problem() -> Problem { problem.problem_of([bicycle, wheel, bolt])
 
 // Returns her sheet for one of the bicycle's parts, on which she wrote the given rows.
 pub fn sheet_with(at: Size, rows: [(Step, Row)]) -> Sheet {
-  var answers = grid.filled_with<Int?>(none)
+  var answers = method.no_answers
   for (step, row) in rows {
     for week in 0..weeks { answers.row(step)[week] = row[week] }
   }

@@ -1,11 +1,8 @@
 // A trainee's sheet for one part, and how it's marked.
 import ./grid { Cell, Row, Step, weeks }
-import ./method { Answers, Figures, following }
+import ./method { Answers, Figures, following, max_figure }
 import ./part { Part }
 import ./problem { Planned }
-
-// The largest figure that a cell takes, either side of zero.
-pub const max_figure = 9999
 
 // `demand` comes from her own orders for the part's parents, so it may not be the system's.
 pub type Sheet {

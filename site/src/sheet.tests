@@ -35,7 +35,7 @@ test "she isn't blamed when the figure that follows is too large to type" {
 
 test "one wrong figure, carried through faithfully, is the only mistake" (cell: Cell, error: i8) {
   planned = samples.bicycle_problem().items[1]
-  var answers = grid.filled_with<Int?>(none)
+  var answers = method.no_answers
   answers.at(cell) = planned.figures.at(cell) + error
   figures = method.complete(planned.part, planned.demand, answers)
   for other in grid.working_order { answers.at(other) = figures.at(other) }

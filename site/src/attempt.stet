@@ -1,0 +1,98 @@
+// Her way down through one product, a part at a time. A sheet can't be changed once it's handed in,
+// so the figures that a later one is marked by are always those that she worked from.
+import ./draft { Draft }
+import ./grid { Cell, Row, Step, weeks }
+import ./method { Answers }
+import ./problem { Problem, demand_for }
+import ./sheet { Sheet }
+
+// `steps` has the rows that are hers to fill in.
+pub type Attempt {
+  pub readonly problem: Problem,
+  pub readonly steps: List<Step>,
+  pub readonly handed_in: List<Answers> = [],
+  pub readonly draft: Draft = Draft {},
+} where handed_in.size <= problem.items.size and problem.items.size > 0
+
+pub fn Attempt.new(take problem: Problem, steps: [Step]) -> Attempt {
+  var attempt = Attempt { problem, steps }
+
+  // If the only row that's hers is the use, she has nothing to do for the finished product.
+  if attempt.steps_for(0).is_empty() { attempt.handed_in.push(method.no_answers) }
+  attempt
+}
+
+// Returns the rows that are hers on one part's sheet. The finished product's use is always given,
+// since it's what the customers want.
+pub fn Attempt.steps_for(self, at: Size) -> List<Step> {
+  @steps.filter(step => at > 0 or step != :use)
+}
+
+// Returns the position of the part that she's working on, or none once she's done them all.
+pub fn Attempt.open_part(self) -> Size? {
+  if @handed_in.size < @problem.items.size { @handed_in.size } else { none }
+}
+
+pub fn Attempt.write(edit self, cell: Cell, text: Str) {
+  claim @handed_in == old @handed_in
+
+  at = @open_part() else return
+  if @steps_for(at).has(cell.step) { @draft.texts.at(cell) = text }
+}
+
+pub fn Attempt.note_help(edit self, step: Step) {
+  claim @handed_in == old @handed_in
+
+  if @open_part() is not none and not @draft.helped.has(step) { @draft.helped.push(step) }
+}
+
+// Hands in the open sheet. Returns false, and changes nothing, if there's none or it has an entry
+// that isn't a whole number.
+pub fn Attempt.hand_in(edit self) -> Bool {
+  claim if not result { identical(self, old self) }
+  claim @handed_in[..old @handed_in.size] == old @handed_in
+
+  at = @open_part() else return false
+  if @draft.first_unreadable() is not none { return false }
+  @handed_in.push(@draft.answers(@steps_for(at)))
+  @draft = Draft {}
+  true
+}
+
+// Returns the sheets that she has handed in, and then the open one as it stands.
+pub fn Attempt.sheets(self) -> List<Sheet> {
+  var answers = @handed_in
+  if @open_part() is some(at) { answers.push(@draft.answers(@steps_for(at))) }
+  follow_down(@problem, answers)
+}
+
+// Makes a sheet of each set of answers, from the finished product down.
+fn follow_down(problem: Problem, answers: [Answers]) -> List<Sheet> {
+  require answers.size <= problem.items.size
+  claim result.size == answers.size
+  claim every at, sheet in result {
+    sheet.answers == answers[at]
+      and sheet.part == problem.items[at].part
+      and sheet.system == problem.items[at].figures
+  }
+
+  // Each part is marked by her own orders for its parents, and not by the system's.
+  claim every sheet in result {
+    every week in 0..weeks {
+      sheet.demand[week]
+        == sheet.part.sales[week] + sheet.part.goes_into.sum(
+          link => link.quantity * result[link.parent].figures.order[week]
+        )
+    }
+  }
+
+  var sheets = List<Sheet>()
+  for at, written in answers {
+    planned = problem.items[at]
+    sheets.push(Sheet(planned, demand_for(planned.part, orders_of(sheets)), written))
+  }
+
+  sheets
+}
+
+pub fn orders_of(sheets: [Sheet]) -> List<Row> { sheets.map(sheet => sheet.figures.order) }
