@@ -1,0 +1,55 @@
+// All that the page remembers about a trainee.
+import ./attempt { Attempt }
+import ./catalog
+import ./grid { Step }
+import ./invent { Stress }
+import ./progress { Progress }
+
+// `number` counts the products that she has started, and `stress` is what this one was built for.
+pub data Training { progress: Progress, attempt: Attempt, number: Int, stress: Stress? }
+
+// Everyone starts with the same product, so that a class can talk it over.
+const first_seed = 13
+
+pub fn Training.new() -> Training {
+  attempt = Attempt(invent.invent(first_seed, catalog.families[0], none), Step.all)
+  Training { progress: Progress {}, attempt, number: 1, stress: none }
+}
+
+// Hands in the open sheet, if it can be read, and returns whether it did.
+pub fn Training.hand_in(edit self) -> Bool {
+  claim if not result { identical(self, old self) }
+
+  at = @attempt.open_part() else return false
+  helped = copy @attempt.draft.helped
+  if not @attempt.hand_in() { return false }
+  sheets = @attempt.sheets()
+  @progress.record(sheets[at], attempt.orders_of(sheets), helped)
+  true
+}
+
+// Starts a product that has her mastered rows filled in, and stresses her weakest. Once she has
+// mastered them all there would be nothing to do, so she gets a whole product to plan unaided.
+pub fn Training.start_next(edit self, seed: Int) {
+  claim @progress == old @progress
+  claim if any step: Step { not @progress.has_mastered(step) } {
+    every step: Step { @attempt.steps.has(step) == not @progress.has_mastered(step) }
+  }
+
+  if @progress.weakest() is some(step) {
+    @start(seed, @progress.remaining(), step)
+  } else {
+    @start(seed, Step.all, Step.all[@number.floor_mod(Step.all.size)])
+  }
+}
+
+// Starts a product in which just one row is hers, because she has asked to practice it.
+pub fn Training.start_drill(edit self, seed: Int, step: Step) { @start(seed, [step], step) }
+
+fn Training.start(edit self, seed: Int, take steps: List<Step>, stressed: Step) {
+  stress = @progress.stress_for(stressed)
+  family = catalog.families[@number.floor_mod(catalog.families.size)]
+  @attempt = Attempt(invent.invent(seed, family, stress), steps)
+  @stress = stress
+  @number += 1
+}

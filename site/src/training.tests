@@ -1,0 +1,94 @@
+import ./grid { Cell, weeks }
+import ./slips { Slip }
+
+// Fills in the open sheet in the order of working and hands it in. `figure` is given each cell and
+// what follows from her earlier figures.
+fn work_part(edit training: Training, figure: fn(Cell, Int) -> Int) {
+  at = training.attempt.open_part() else panic("a part is open")
+  for cell in grid.working_order {
+    due = training.attempt.sheets()[at].expected(cell)
+    training.attempt.write(cell, "{figure(cell, due)}")
+  }
+
+  expect training.hand_in()
+}
+
+fn work_product(edit training: Training, figure: fn(Cell, Int) -> Int) {
+  while training.attempt.open_part() is not none { work_part(edit training, figure) }
+}
+
+fn streaks(training: Training) -> List<Int> { training.progress.skills.map(skill => skill.streak) }
+
+test "mastered rows are filled in, until she has them all and plans a product unaided" {
+  var training = Training()
+  work_product(edit training, (_, due) => due)
+  expect streaks(training) == [2, 3, 3, 3, 3]
+
+  training.start_next(7)
+  expect training.attempt.steps == [:use]
+  expect training.stress == Stress { step: :use, slip: :counted_once }
+
+  // The first part isn't shared, so it can't complete the row.
+  work_part(edit training, (_, due) => due)
+  expect streaks(training) == [2, 3, 3, 3, 3]
+  work_product(edit training, (_, due) => due)
+  expect streaks(training) == [3, 3, 3, 3, 3]
+
+  training.start_next(8)
+  expect training.attempt.steps == Step.all
+  work_part(edit training, (cell, due) => if cell == Cell { step: :order, week: 7 } {
+    5
+  } else {
+    due
+  })
+
+  training.start_next(9)
+  expect training.attempt.steps == [:order]
+}
+
+test "a slip holds back only its own row, and the next product is built to catch it" {
+  var training = Training()
+  while training.attempt.open_part() is some(at) {
+    part = copy training.attempt.problem.items[at].part
+    work_part(edit training, (cell, due) => {
+      if cell == Cell { step: :closing, week: 0 } { due - part.stock } else { due }
+    })
+  }
+
+  expect streaks(training) == [2, 3, 3, 0, 3]
+  training.start_next(7)
+  expect training.attempt.steps == [:use, :closing]
+  expect training.stress == Stress { step: :closing, slip: :forgot_stock }
+}
+
+test "blank sheets master nothing, though their zeros follow from each other" {
+  var training = Training()
+  work_product(edit training, (_, _) => 0)
+  expect streaks(training) == [0, 0, 0, 0, 0]
+}
+
+test "a row that she was helped with doesn't count, and nor does one that was filled in" {
+  var training = Training()
+  training.attempt.note_help(:shortage)
+  work_part(edit training, (_, due) => due)
+  expect streaks(training) == [0, 0, 1, 1, 1]
+
+  training.start_drill(3, :order)
+  work_part(edit training, (_, due) => due)
+  expect streaks(training) == [0, 0, 1, 1, 2]
+}
+
+test "whatever she writes, only the figures that she got wrong are mistakes" (
+  seed: Int,
+  wrong: List<(Cell, i8)>,
+) {
+  var training = Training()
+  training.start_next(seed)
+  work_product(edit training, (cell, due) => {
+    (due + wrong.sum(it => if it.0 == cell { Int(it.1) } else { 0 })).clamp(-9999, 9999)
+  })
+
+  for sheet in training.attempt.sheets() {
+    expect sheet.mistakes().all(cell => wrong.any(it => it.0 == cell))
+  }
+}
