@@ -1,5 +1,4 @@
 import ./grid { Cell, weeks }
-import ./slips { Slip }
 
 // Fills in the open sheet in the order of working and hands it in. `figure` is given each cell and
 // what follows from her earlier figures.

@@ -1,0 +1,93 @@
+// One part's page: what she's told about the part, its sheet, and what to do next.
+import icons { Icon }
+import widgets/dialog
+import ./grid { Cell, Step }
+import ./method { max_figure }
+import ./part { Part }
+import ./sheet { Mark, Sheet }
+import ./trainee
+import ./wording { cell_name, figure_text }
+import ./worksheet { Worksheet, cell_id }
+
+// `on.next` asks for whatever follows this part.
+pub view PartPage(at: Size, sheet: Sheet, on.next) {
+  var selected = Cell { step: trainee.attempt.steps_for(at).first() else :use, week: 0 }
+  var was_refused = false
+  live is_open = trainee.attempt.open_part() == at
+
+  action check() {
+    skip if running
+
+    if trainee.attempt.draft.first_unreadable() is some(cell) {
+      @was_refused = true
+      return Window.focus(cell_id(cell))
+    }
+
+    if trainee.attempt.draft.is_blank() and not await confirm_blank() { return }
+    trainee.hand_in()
+    @selected = trainee.sheets[at].mistakes().first() else @selected
+    Window.focus("next")
+  }
+
+  <Facts part={sheet.part}/>
+  <Worksheet at={at} sheet={sheet} selected={edit @selected} on.finish={Window.focus("check")}/>
+  if @is_open {
+    <footer class="actions">
+      <button id="check" class="primary" on.click={check()}>
+        <Icon name={icons.check_check}/>"Check this sheet"
+      </button>
+      if @was_refused and trainee.attempt.draft.first_unreadable() is some(cell) {
+        <p class="danger" role="alert">
+          "{cell_name(cell)} needs a whole number, up to {max_figure.with_commas()}."
+        </p>
+      } else {
+        <p class="muted">"A blank counts as 0. " <kbd>"Enter"</kbd> " goes to the next figure."</p>
+      }
+    </footer>
+  } else {
+    <footer class="actions">
+      <Tally sheet={sheet}/>
+      <button id="next" class="primary end" on.click={on.next()}>
+        if trainee.attempt.problem.items.get(at + 1) is some(item) {
+          "Next: {item.part.kind.label}"
+        } else {
+          "See the results"
+        }
+        <Icon name={icons.arrow_right}/>
+      </button>
+    </footer>
+  }
+}
+
+fn confirm_blank() -> Bool {
+  await dialog.confirm(
+    "Check an empty sheet?",
+    detail: "Every blank counts as 0, and a sheet can't be changed once it's checked.",
+    accept: "Check it",
+    decline: "Keep working",
+  )
+}
+
+view Facts(part: Part) {
+  <header class="facts">
+    <h2><Icon name={part.kind.icon}/>{part.kind.label}</h2>
+    <dl>
+      <div><dt>"Stock on hand"</dt><dd>"{part.stock}"</dd></div>
+      <div><dt>"Delivery delay"</dt><dd>{part.lead.with_noun("week", "weeks")}</dd></div>
+      <div><dt>"Batch size"</dt><dd>"{part.batch}"</dd></div>
+    </dl>
+  </header>
+}
+
+view Tally(sheet: Sheet) {
+  <ul class="tally" aria-label="Marks">
+    for mark in [Mark.right, :carried, :recovered, :excused] {
+      if sheet.count(mark) > 0 {
+        <li data-mark={mark}>"{sheet.count(mark)} {wording.mark_name(mark)}"</li>
+      }
+    }
+    if sheet.count(:mistake) > 0 {
+      <li data-mark="mistake">{sheet.count(:mistake).with_noun("mistake", "mistakes")}</li>
+    }
+  </ul>
+}

@@ -1,0 +1,58 @@
+// Steps and questions that the page tests share.
+//
+// They use the first product, which is the same for everyone. Worked by hand, its plan is:
+//
+//                                     week   1   2   3   4   5   6   7   8
+//   Bicycle: 20 in stock, 1 week,      use   0   0  20   0  15   0  15  25
+//   batches of 10, 10 due in week 4  order   0   0   0  10   0  10  30   0
+//   Wheel: 15 in stock, 2 weeks,       use   0   0   0  20   0  20  60   0    2 to a bicycle
+//   batches of 15, 15 due in week 4  order   0   0   0  15  60   0   0   0
+//   Bolt: 110 in stock, 1 week,        use   0   0   0  65 180  20  60   0    2 to a bicycle,
+//   batches of 60, 60 due in week 4  order   0   0   0 120   0  60   0   0    and 3 to a wheel
+import test_tabs { BrowserTab, css }
+import ./grid { Step }
+
+// Types a row, given as its figures with spaces between them. Zeros are left blank.
+pub fn fill(tab: BrowserTab, step: Step, figures: Str) {
+  for week, figure in figures.words().list() {
+    if figure != "0" { tab.type("{step.label}, week {week + 1}", figure) }
+  }
+}
+
+// Returns the figures in a row that she can't change, with spaces between them.
+pub fn row(tab: BrowserTab, step: Step) -> Text {
+  tab.texts(css("tr[data-step={step.name}] td")).join(" ")
+}
+
+pub fn cell(step: Step, week: Int) -> Text { css("#cell-{step.name}-{week - 1}") }
+
+pub fn tally(tab: BrowserTab) -> List<Text> { tab.texts(css(".tally li")) }
+
+pub fn fill_bicycle(tab: BrowserTab) {
+  fill(tab, :shortage, "0 0 0 0 5 0 10 25")
+  fill(tab, :arrival, "0 0 0 0 10 0 10 30")
+  fill(tab, :closing, "20 20 0 10 5 5 0 5")
+  fill(tab, :order, "0 0 0 10 0 10 30 0")
+}
+
+pub fn fill_wheel(tab: BrowserTab) {
+  fill(tab, :use, "0 0 0 20 0 20 60 0")
+  fill(tab, :shortage, "0 0 0 0 0 10 55 0")
+  fill(tab, :arrival, "0 0 0 0 0 15 60 0")
+  fill(tab, :closing, "15 15 15 10 10 5 5 5")
+  fill(tab, :order, "0 0 0 15 60 0 0 0")
+}
+
+pub fn fill_bolt(tab: BrowserTab) {
+  fill(tab, :use, "0 0 0 65 180 20 60 0")
+  fill(tab, :shortage, "0 0 0 0 75 0 35 0")
+  fill(tab, :arrival, "0 0 0 0 120 0 60 0")
+  fill(tab, :closing, "110 110 110 105 45 25 25 25")
+  fill(tab, :order, "0 0 0 120 0 60 0 0")
+}
+
+// Checks the open sheet, and goes on to what follows it.
+pub fn hand_in(tab: BrowserTab) {
+  tab.click("Check this sheet")
+  tab.click(css("#next"))
+}

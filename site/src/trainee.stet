@@ -1,0 +1,14 @@
+// The page's state, which is one Training. Other files change it only through the functions here.
+import ./attempt { orders_of }
+import ./grid { Cell }
+import ./training { Training }
+
+pub var current = Training()
+
+pub live attempt = @current.attempt
+pub live sheets = @attempt.sheets()
+pub live orders = orders_of(@sheets)
+
+pub fn write(cell: Cell, text: Str) { @current.attempt.write(cell, text) }
+
+pub fn hand_in() { _ = @current.hand_in() }

@@ -1,0 +1,73 @@
+.worksheet {
+  --cell-height: 2.4rem;
+  display: table;
+  width: 100%;
+  border-collapse: separate;
+  border-spacing: 3px;
+  table-layout: fixed;
+  font-variant-numeric: tabular-nums;
+}
+
+th, td { padding: 0; border: 0; background: none; text-align: center; vertical-align: middle }
+tr, tr:hover { border: 0; background: none }
+
+thead th { height: 1.6rem; border-radius: 6px; color: var(--muted-foreground); font-weight: 600 }
+thead th:first-child { width: 9.5rem; text-align: start }
+thead th.current { background: var(--ink); color: var(--paper) }
+
+tbody th { color: var(--foreground); font-size: 0.92rem; font-weight: 600; line-height: 1.15; text-align: start }
+tbody th small { display: block; color: var(--faint); font-size: 0.72rem; font-weight: 400 }
+
+td { height: var(--cell-height); border-radius: 6px; font-size: 1rem }
+.zero { color: var(--faint) }
+
+.earlier th { color: var(--muted-foreground); font-size: 0.85rem; font-weight: 500 }
+.earlier td { height: 1.6rem; font-size: 0.9rem }
+.earlier tr:last-child > * { border-bottom: 1px dashed var(--faint); border-radius: 0 }
+
+input, .figure {
+  width: 100%;
+  min-width: 0;
+  height: var(--cell-height);
+  min-height: 0;
+  padding: 0;
+  border-radius: 6px;
+  font-size: 1rem;
+  text-align: center;
+  scroll-margin: 4rem;
+}
+
+input { background: var(--paper); box-shadow: none; color: var(--ink); font-weight: 650 }
+input[aria-invalid="true"] { border-color: var(--mistake); color: var(--mistake) }
+
+.figure {
+  position: relative;
+  display: flex;
+  align-items: center;
+  justify-content: center;
+  gap: 0.35rem;
+  background: var(--wash, var(--shade));
+  cursor: pointer;
+}
+
+.figure:not(.zero, [data-mark="filled"]), .figure[data-mark="mistake"] { color: var(--mark); font-weight: 650 }
+.figure del { color: var(--muted-foreground); font-size: 0.85rem; font-weight: 400 }
+.figure ins { text-decoration: none }
+
+/* A sign in the corner tells the marks apart without their colors. */
+.figure::after { position: absolute; inset: 2px 4px auto auto; color: var(--mark); font-size: 0.7rem; line-height: 1 }
+.figure[data-mark="carried"]::after { content: "↳" }
+.figure[data-mark="recovered"]::after { content: "↺" }
+.figure[data-mark="excused"]::after { content: "?" }
+
+.selected > * { outline: 2px solid var(--ink); outline-offset: 0 }
+
+@media (max-width: 40rem) {
+  .worksheet { border-spacing: 2px }
+  thead th:first-child { width: 4.1rem }
+  tbody th, .earlier th { font-size: 0.75rem; white-space: normal }
+  tbody th small { display: none }
+  td, .figure { font-size: 0.9rem }
+  .figure { flex-direction: column; gap: 0; line-height: 1.1 }
+  .figure del { font-size: 0.7rem }
+}
