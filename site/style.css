@@ -23,7 +23,7 @@
   --mistake-wash: light-dark(#fde4df, #43221f);
 }
 
-body { background: var(--desk) }
+html, body { background: var(--desk) }
 
 [data-mark="right"], [data-mark="recovered"] { --mark: var(--right); --wash: var(--right-wash) }
 [data-mark="carried"], [data-mark="excused"] { --mark: var(--carried); --wash: var(--carried-wash) }

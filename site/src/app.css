@@ -4,8 +4,22 @@
 .masthead h1 { font-size: 1.75rem; letter-spacing: -0.01em }
 .masthead p { color: var(--muted-foreground) }
 
-.work { min-width: 0; padding-top: 0.4rem }
+.desk {
+  display: grid;
+  grid-template: "product work" auto "skills work" 1fr / 19rem minmax(0, 1fr);
+  align-items: start;
+  gap: 1rem;
+}
+
+.product { grid-area: product }
+.product h2 { font-size: 1rem }
+
+.work { grid-area: work; padding-top: 0.4rem }
 .work :global([role="tablist"]) { margin-bottom: 0.9rem }
+
+@media (max-width: 62rem) {
+  .desk { grid-template: "product" "work" "skills" / minmax(0, 1fr) }
+}
 
 @media (max-width: 40rem) {
   .page { padding: 0.75rem 0.4rem 2rem }

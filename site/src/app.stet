@@ -2,6 +2,7 @@
 import icons { Icon }
 import widgets/dialog
 import widgets/tabs
+import ./diagram { Diagram }
 import ./part_page { PartPage }
 import ./trainee
 
@@ -24,6 +25,7 @@ view Desk() {
   live positions = List.filled_by(@items.size, at => Size(at))
 
   <main class="desk">
+    <Product current={@shown}/>
     <section class="work paper">
       <tabs.Tabs
         id="parts"
@@ -46,4 +48,13 @@ view Desk() {
       </tabs.Panel>
     </section>
   </main>
+}
+
+view Product(current: Size?) {
+  live parts = trainee.attempt.problem.parts()
+
+  <section class="product paper">
+    <h2>"What goes into a {@parts[0].kind.noun()}"</h2>
+    <Diagram parts={@parts} current={current}/>
+  </section>
 }
