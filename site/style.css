@@ -25,8 +25,9 @@
 
 html, body { background: var(--desk) }
 
-[data-mark="right"], [data-mark="recovered"] { --mark: var(--right); --wash: var(--right-wash) }
-[data-mark="carried"], [data-mark="excused"] { --mark: var(--carried); --wash: var(--carried-wash) }
+[data-mark="right"] { --mark: var(--right); --wash: var(--right-wash) }
+[data-mark="carried"] { --mark: var(--carried); --wash: var(--carried-wash) }
+[data-mark="recovered"], [data-mark="excused"] { --mark: var(--ink); --wash: var(--ink-wash) }
 [data-mark="mistake"] { --mark: var(--mistake); --wash: var(--mistake-wash) }
 
 .paper {

@@ -51,10 +51,8 @@ view Desk() {
 }
 
 view Product(current: Size?) {
-  live parts = trainee.attempt.problem.parts()
-
   <section class="product paper">
-    <h2>"What goes into a {@parts[0].kind.noun()}"</h2>
-    <Diagram parts={@parts} current={current}/>
+    <h2>"What goes into a {trainee.parts[0].kind.noun()}"</h2>
+    <Diagram parts={trainee.parts} current={current}/>
   </section>
 }

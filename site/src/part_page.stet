@@ -1,7 +1,8 @@
 // One part's page: what she's told about the part, its sheet, and what to do next.
 import icons { Icon }
 import widgets/dialog
-import ./grid { Cell, Step }
+import ./coach { Findings, Overdue, Prompt, Verdict }
+import ./grid { Cell }
 import ./method { max_figure }
 import ./part { Part }
 import ./sheet { Mark, Sheet }
@@ -13,7 +14,18 @@ import ./worksheet { Worksheet, cell_id }
 pub view PartPage(at: Size, sheet: Sheet, on.next) {
   var selected = Cell { step: trainee.attempt.steps_for(at).first() else :use, week: 0 }
   var was_refused = false
+  var revealed: Cell? = none
   live is_open = trainee.attempt.open_part() == at
+  live is_hers = trainee.attempt.steps_for(at).has(@selected.step)
+  live known = trainee.attempt.draft.known(sheet.part, trainee.attempt.steps_for(at))
+  live has_sources = method.sources(sheet.part, @selected).all(cell => @known.at(cell))
+  live shows_working = not @is_open or (@has_sources and (not @is_hers or @revealed == @selected))
+
+  fn reveal_working() {
+    trainee.note_help(@selected.step)
+    @revealed = @selected
+    Window.focus(cell_id(@selected))
+  }
 
   action check() {
     skip if running
@@ -25,13 +37,27 @@ pub view PartPage(at: Size, sheet: Sheet, on.next) {
 
     if trainee.attempt.draft.is_blank() and not await confirm_blank() { return }
     trainee.hand_in()
-    @selected = trainee.sheets[at].mistakes().first() else @selected
-    Window.focus("next")
+    first_mistake = trainee.sheets[at].mistakes().first()
+    Window.focus(first_mistake.map(cell => cell_id(cell)) else "next")
   }
 
   <Facts part={sheet.part}/>
-  <Worksheet at={at} sheet={sheet} selected={edit @selected} on.finish={Window.focus("check")}/>
+  <Worksheet
+    at={at}
+    sheet={sheet}
+    selected={edit @selected}
+    shows_sources={@shows_working}
+    on.finish={Window.focus("check")}
+  />
   if @is_open {
+    if @known.arrival[..sheet.part.lead].all(it => it) { <Overdue sheet={sheet}/> }
+    <Prompt
+      sheet={sheet}
+      cell={@selected}
+      shows_working={@shows_working}
+      can_ask={@has_sources}
+      on.ask={reveal_working()}
+    />
     <footer class="actions">
       <button id="check" class="primary" on.click={check()}>
         <Icon name={icons.check_check}/>"Check this sheet"
@@ -45,6 +71,8 @@ pub view PartPage(at: Size, sheet: Sheet, on.next) {
       }
     </footer>
   } else {
+    <Verdict sheet={sheet} cell={@selected}/>
+    <Findings sheet={sheet} on.pick={Window.focus(cell_id(value))}/>
     <footer class="actions">
       <Tally sheet={sheet}/>
       <button id="next" class="primary end" on.click={on.next()}>

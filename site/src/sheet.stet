@@ -33,6 +33,7 @@ pub type Mark =
   // It follows from her earlier figures, and differs from the system's only because they do.
   | carried
   // It doesn't follow from her earlier figures, but it's the system's, so she's back on track.
+  // That's never said of a 0, which she may simply have left blank.
   | recovered
   // What follows from her earlier figures is too large to type, so she couldn't have given it.
   | excused
@@ -57,17 +58,16 @@ pub fn Sheet.mark(self, cell: Cell) -> Mark {
   spec due = following(@part, @demand, @figures, cell)
   spec is_rush_order =
     cell.step == :order and cell.week == 0 and hers == due + @figures.arrival[..@part.lead].sum()
+  spec is_recovery = hers == @system.at(cell) and hers != 0
 
   // A figure that's correctly derived from her earlier ones is never a mistake, however wrong they
-  // are. Nor is she blamed for the system's own figure, or for one that she didn't write.
-  claim if hers == due or hers == @system.at(cell) { result != :mistake }
+  // are. Nor is she blamed for getting back to the system's figure, or for one that she didn't
+  // write.
+  claim if hers == due or is_rush_order or is_recovery { result != :mistake }
   claim (result == :filled) == (@answers.at(cell) is none)
 
   // Any other figure is a mistake, as long as she could have typed the one that was due.
-  claim if hers != due
-      and hers != @system.at(cell)
-      and not is_rush_order
-      and due.abs() <= max_figure {
+  claim if hers != due and not is_recovery and not is_rush_order and due.abs() <= max_figure {
     result == :mistake
   }
 
@@ -87,7 +87,7 @@ pub fn Sheet.mark(self, cell: Cell) -> Mark {
     return if is_systems { :right } else { :carried }
   }
 
-  if is_systems { return :recovered }
+  if is_systems and figure != 0 { return :recovered }
   if @expected(cell).abs() > max_figure { :excused } else { :mistake }
 }
 

@@ -18,6 +18,12 @@ test "returning to the system's figures after a slip of the pen isn't a second m
   expect sheet.marks(:closing)[..3] == [:mistake, :recovered, :right]
 }
 
+test "a blank that doesn't follow from her figures is a mistake, though the system has 0 there" {
+  sheet =
+    sheet_with(0, [(:shortage, [0, 10, 0, 0, 5, 0, 25, 0]), (:order, [0, 0, 0, 10, 0, 30, 0, 0])])
+  expect sheet.marks(:order)[0] == :mistake
+}
+
 test "an order that her mistake makes overdue may be left off, or placed in the first week" {
   shortage = (Step.shortage, [10, 0, 0, 0, 0, 0, 0, 0])
   expect sheet_with(0, [shortage]).overdue() == 10

@@ -18,8 +18,10 @@ test "forgotten stock is told from a forgotten delivery, and from stock that's u
   expect causes(0, :shortage, [0, 10, 0, 0, 20, 0, 30, 0]) == [(:forgot_stock, [2, 5, 7])]
   expect causes(1, :closing, [0, 5, 5, 15, 15, 5, 5, 5]) == [(:forgot_stock, [1])]
   expect causes(1, :closing, [10, 10, 10, 20, 20, 10, 10, 10]) == [(:forgot_delivery, [2])]
-  expect causes(0, :shortage, [0, 0, 0, 0, 5, 0, 15, 0])[0] == (:stock_reused, [5, 7])
   expect causes(0, :closing, [15, 15, 15, 15, 5, 5, 5, 5]) == [(:use_not_taken, [2])]
+
+  // Weeks 6 and 8 open below zero by her figures, so they have shortages that she misses too.
+  expect causes(0, :shortage, [0, 0, 0, 0, 5, 0, 15, 0]) == [(:stock_reused, [5, 6, 7, 8])]
 }
 
 test "an ignored batch size is told from too few batches" {

@@ -1,14 +1,17 @@
 // The page's state, which is one Training. Other files change it only through the functions here.
 import ./attempt { orders_of }
-import ./grid { Cell }
+import ./grid { Cell, Step }
 import ./training { Training }
 
 pub var current = Training()
 
 pub live attempt = @current.attempt
+pub live parts = @attempt.problem.parts()
 pub live sheets = @attempt.sheets()
 pub live orders = orders_of(@sheets)
 
 pub fn write(cell: Cell, text: Str) { @current.attempt.write(cell, text) }
+
+pub fn note_help(step: Step) { @current.attempt.note_help(step) }
 
 pub fn hand_in() { _ = @current.hand_in() }

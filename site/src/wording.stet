@@ -1,6 +1,8 @@
-// The page's words for figures, cells and marks.
-import ./grid { Cell }
+// The page's words for figures, marks, rules and slips.
+import ./grid { Cell, Step }
+import ./part { Part }
 import ./sheet { Mark }
+import ./slips { Slip }
 
 // Returns a figure with a true minus sign.
 pub fn figure_text(figure: Int) -> Text {
@@ -16,4 +18,44 @@ pub table mark_name(mark: Mark) -> Str {
   :recovered => "back on track"
   :excused   => "not marked"
   :mistake   => "mistake"
+}
+
+// The method for each row, which she may read without its counting as help.
+pub table rule_for(step: Step) -> Str {
+  :use      => "Making something uses up its parts in the week that it's ordered. Take the orders for everything that this part goes into, times the number that each takes."
+  :shortage => "By how much does this week's use exceed what you'll have? You'll have the opening stock, which is last week's closing stock, and whatever is on order. If that's enough, it's 0."
+  :arrival  => "How many have to arrive to cover this week's shortage? They come only in whole batches, so round up."
+  :closing  => "What's left at the end of the week? Take the opening stock, add what's on order and the new arrivals, and take off the use."
+  :order    => "New arrivals have to be ordered ahead, by the delivery delay. What must you order this week, so that it arrives just when it's needed?"
+}
+
+// Says what she did, and what to do instead.
+pub fn advice_for(slip: Slip, part: Part) -> Text {
+  (plural, delay) = (part.kind.plural(), part.lead.with_noun("week", "weeks"))
+  match slip {
+    :counted_once => "{part.kind.label}s go into {part.goes_into.size} things, and you didn't count them all. Add up what each one takes."
+    :quantity_ignored =>
+      "You copied the orders as they stand. Multiply each by the number of {plural} that it takes."
+    :forgot_stock => "You left out the {plural} that were on the shelf when the week began."
+    :forgot_delivery => "You left out the delivery that was already on order for this week."
+    :stock_reused => "You went back to the first week's stock of {part.stock}. Each week opens with what the last one left."
+    :batch_ignored =>
+      "You asked for just the shortage, but {plural} come only in batches of {part.batch}."
+    :too_few_batches => "That many batches leaves you short. Round up, to as many as it takes."
+    :use_not_taken => "You didn't take off the {plural} that this week uses."
+    :shifted_later =>
+      "You ordered {delay} after they're needed. The delay means ordering {delay} before."
+    :not_shifted => "You ordered in the week that they're needed, so they'd come {delay} late."
+    :wrong_lead => "You moved the orders earlier, but not by this part's delay of {delay}."
+  }
+}
+
+// Returns weeks that count from 0 as, for instance, "weeks 2, 4 and 5".
+pub fn weeks_text(weeks: [Int]) -> Text {
+  "{if weeks.size == 1 { "week" } else { "weeks" }} {list_text(weeks.map(week => "{week + 1}"))}"
+}
+
+pub fn list_text(items: [Text]) -> Text {
+  if items.size < 2 { return items.join("") }
+  "{items[..items.size - 1].join(", ")} and {items[items.size - 1]}"
 }

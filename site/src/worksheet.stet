@@ -3,17 +3,24 @@ import browser
 import extra/data_table/cells
 import ./draft { read_figure }
 import ./grid { Cell, Row, Step, weeks }
+import ./method
 import ./sheet { Sheet }
 import ./trainee
 import ./wording { cell_name, figure_text }
 
 pub fn cell_id(cell: Cell) -> HtmlName { "cell-{cell.step.name}-{cell.week}" }
 
-// `on.finish` is sent when she presses Enter in the last cell that's hers.
-pub view Worksheet(at: Size, sheet: Sheet, edit selected: Cell, on.finish) {
+// With `shows_sources`, the figures that the selected one is made from stand out. `on.finish` is
+// sent when she presses Enter in the last cell that's hers.
+pub view Worksheet(at: Size, sheet: Sheet, edit selected: Cell, shows_sources: Bool, on.finish) {
   live is_open = trainee.attempt.open_part() == at
   live steps = trainee.attempt.steps_for(at)
   live known = trainee.attempt.draft.known(sheet.part, @steps)
+  live sources = if shows_sources { method.sources(sheet.part, @selected) } else { [] }
+
+  fn source_week(is_source: Bool) -> Int? {
+    if shows_sources and is_source { @selected.week } else { none }
+  }
 
   fn go_on_from(cell: Cell) {
     next = grid.working_order[cell.turn() + 1..].first_where(it => @steps.has(it.step))
@@ -39,6 +46,9 @@ pub view Worksheet(at: Size, sheet: Sheet, edit selected: Cell, on.finish) {
           <GivenRow
             label="{trainee.sheets[earlier].part.kind.label} orders"
             figures={trainee.orders[earlier]}
+            source={source_week(
+              @selected.step == :use and sheet.part.goes_into.any(link => link.parent == earlier)
+            )}
           />
         }
       </tbody>
@@ -49,7 +59,11 @@ pub view Worksheet(at: Size, sheet: Sheet, edit selected: Cell, on.finish) {
           <th scope="row">{step.label} <small>{row_note(at, step, @steps.has(step))}</small></th>
           for week in 0..weeks {
             cell = Cell { step, week }
-            <td class.selected={@selected == cell} on.focusin={@selected = cell}>
+            <td
+              class.selected={@selected == cell}
+              class.source={@sources.has(cell)}
+              on.focusin={@selected = cell}
+            >
               if @is_open and @steps.has(step) {
                 <Entry
                   cell={cell}
@@ -71,6 +85,7 @@ pub view Worksheet(at: Size, sheet: Sheet, edit selected: Cell, on.finish) {
           <GivenRow
             label="On order"
             note="scheduled receipt"
+            source={source_week(@selected.step is :shortage | :closing)}
             figures={List.filled_by(weeks, week => Int(sheet.part.on_order[week]))}
           />
         }
@@ -101,13 +116,13 @@ fn move_by_key(from: Cell, event: KeyEvent) {
   Window.focus(cell_id(Cell { step: Step.all[to.line], week: to.column }))
 }
 
-view GivenRow(label: Str, note: Str = "", figures: [Int]) {
+view GivenRow(label: Str, note: Str = "", figures: [Int], source: Int?) {
   <tr class="given">
     <th scope="row">
       {label} if note != "" { <small>{note}</small> }
     </th>
     for week, figure in figures key week {
-      <td class.zero={figure == 0}>{figure_text(figure)}</td>
+      <td class.zero={figure == 0} class.source={source == week}>{figure_text(figure)}</td>
     }
   </tr>
 }

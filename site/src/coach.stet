@@ -1,0 +1,114 @@
+// What the page says under a sheet: the rule or the verdict for one cell, and the slips she made.
+import icons { Icon }
+import ./grid { Cell }
+import ./sheet { Sheet }
+import ./slips
+import ./trainee
+import ./wording { cell_name, figure_text }
+import ./working
+
+// Gives the rule for a cell on the open sheet. `on.ask` asks for its working, which `can_ask` says
+// is there to be shown.
+pub view Prompt(sheet: Sheet, cell: Cell, shows_working: Bool, can_ask: Bool, on.ask) {
+  <section class="coach" aria-label="Coach">
+    <h3>{cell_name(cell)}</h3>
+    <p>{rule_text(sheet, cell)}</p>
+    if shows_working {
+      <Working sheet={sheet} cell={cell}/>
+    } else if can_ask {
+      <div class="row">
+        <button class="small" on.click={on.ask()}>
+          <Icon name={icons.lightbulb}/>"Show the working"
+        </button>
+        <small class="muted">"This row then won't count toward mastery on this part."</small>
+      </div>
+    } else {
+      <small class="muted">
+        "This figure is made from earlier ones that you haven't filled in yet."
+      </small>
+    }
+  </section>
+}
+
+fn rule_text(sheet: Sheet, cell: Cell) -> Text {
+  if cell.step == :use and sheet.part.goes_into.is_empty() {
+    return "This is what customers want. Every order in the plan starts here."
+  }
+
+  wording.rule_for(cell.step)
+}
+
+// Says why a cell on a checked sheet got its mark.
+pub view Verdict(sheet: Sheet, cell: Cell) {
+  live mark = sheet.mark(cell)
+  live slip = slips.diagnose(sheet, trainee.orders, cell)
+
+  <section class="coach" aria-label="Coach" aria-live="polite" data-mark={@mark}>
+    <h3>"{cell_name(cell)}: " <span>{@slip?.title else wording.mark_name(@mark)}</span></h3>
+    <p>
+      if @slip is some(it) {
+        {wording.advice_for(it, sheet.part)}
+      } else {
+        {verdict_text(sheet, cell)}
+      }
+    </p>
+    <Working sheet={sheet} cell={cell}/>
+  </section>
+}
+
+fn verdict_text(sheet: Sheet, cell: Cell) -> Text {
+  hers = figure_text(sheet.figures.at(cell))
+  due = figure_text(sheet.expected(cell))
+  systems = figure_text(sheet.system.at(cell))
+  match sheet.mark(cell) {
+    :filled => rule_text(sheet, cell)
+    :right | :carried if hers != due => "You added what's overdue to this order, as a planning system would. It isn't another mistake."
+    :right => "It follows from your earlier figures, and it's what the system has."
+    :carried => "The system has {systems}, but {hers} follows correctly from your earlier figures. It isn't another mistake."
+    :recovered => "Your earlier figures lead to {due}, but {hers} is what the system has. It isn't another mistake."
+    :excused =>
+      "Your earlier figures lead to {due}, which is too large to type. It isn't another mistake."
+    :mistake => "You wrote {hers}, but the figures before it give {due}."
+  }
+}
+
+view Working(sheet: Sheet, cell: Cell) {
+  <p class="working">
+    for at, term in working.terms(sheet, trainee.parts, trainee.orders, cell) key at {
+      if term.sign != "" { <span class="sign">" {term.sign} "</span> }
+      <span class="term"><b>{term.amount}</b> " " <small>{term.label}</small></span>
+    }
+  </p>
+}
+
+// Lists her mistakes on a checked sheet by their cause. `on.pick` sends the first cell of one.
+pub view Findings(sheet: Sheet, on.pick: Cell) {
+  live findings = slips.findings(sheet, trainee.orders)
+
+  if not @findings.is_empty() {
+    <ul class="findings" aria-label="What went wrong">
+      for at, finding in @findings key at {
+        <li>
+          <button class="plain" on.click={on.pick(finding.cells[0])}>
+            <b>{finding.slip?.title else "Doesn't follow"}</b>
+            " "
+            <small>
+              "{finding.step.label}, {wording.weeks_text(finding.cells.map(cell => Int(cell.week)))}"
+            </small>
+          </button>
+        </li>
+      }
+    </ul>
+  }
+}
+
+// Warns her when her figures call for an order before the first week, so that she doesn't hunt for
+// a place to put it.
+pub view Overdue(sheet: Sheet) {
+  if sheet.overdue() > 0 {
+    <p class="alert warning">
+      "Your figures have {sheet.part.kind.amount(sheet.overdue())} arriving sooner than any order could bring them. "
+      "No product here needs an order before week 1, so an earlier figure is wrong."
+    </p>
+  }
+}

@@ -1,0 +1,87 @@
+import test_tabs { BrowserTab, css, open_tab }
+import ./steps { cell, fill, fill_bicycle, fill_bolt, fill_wheel, hand_in }
+
+with test_tabs
+
+// Returns the sum that's shown, as its amounts and signs.
+fn working_shown(tab: BrowserTab) -> Text { tab.texts(css(".working b, .working .sign")).join(" ") }
+
+fn working_for(tab: BrowserTab, target: Str) -> Text {
+  tab.click(target)
+  working_shown(tab)
+}
+
+test "an open cell's working is shown only when she asks, and only for that cell" {
+  tab = open_tab("/")
+  expect working_shown(tab) == ""
+  tab.click("Show the working")
+  expect working_shown(tab) == "0 − 20 − 0 = −20 → 0" and tab.is_focused("Shortage, week 1")
+  tab.press("enter")
+  expect working_shown(tab) == "" and tab.is_visible("Show the working")
+
+  // This one is made from a closing stock that she hasn't got to.
+  tab.focus("Shortage, week 5")
+  expect not tab.is_visible("Show the working")
+}
+
+test "a checked sheet shows the working of each row, and the figures that it's made from" {
+  tab = open_tab("/")
+  fill_bicycle(tab)
+  hand_in(tab)
+  fill_wheel(tab)
+  tab.click("Check this sheet")
+  expect working_for(tab, cell(:order, 5)) == "5 + 2 = 7 → 60"
+  expect tab.texts(css(".source")) == ["60"]
+  expect working_for(tab, cell(:order, 7)) == "7 + 2 = 9 → 0"
+
+  tab.click("Next: Bolt")
+  fill_bolt(tab)
+  tab.click("Check this sheet")
+  expect working_for(tab, cell(:use, 4)) == "10 × 2 + 15 × 3 = 65"
+  expect tab.texts(css(".source")) == ["10", "15"]
+  expect working_for(tab, cell(:shortage, 5)) == "180 − 105 − 0 = 75"
+  expect working_for(tab, cell(:arrival, 5)) == "75 → 2 × 60 = 120"
+  expect working_for(tab, cell(:closing, 4)) == "110 + 60 + 0 − 65 = 105"
+  expect tab.texts(css(".source")) == ["65", "60", "0", "110"]
+}
+
+test "forgotten stock is named, and a figure that's carried from it is explained" {
+  tab = open_tab("/")
+  fill(tab, :shortage, "0 0 20 0 0 0 0 25")
+  fill(tab, :arrival, "0 0 20 0 0 0 0 30")
+  fill(tab, :closing, "20 20 20 30 15 15 0 5")
+  fill(tab, :order, "0 20 0 0 0 0 30 0")
+  tab.click("Check this sheet")
+  expect tab.texts(css(".findings li")) == ["Forgotten stock Shortage, week 3"]
+  expect tab.texts(css(".coach h3")) == ["Shortage, week 3: Forgotten stock"]
+  expect working_shown(tab) == "20 − 20 − 0 = 0"
+
+  expect working_for(tab, cell(:closing, 4)) == "20 + 10 + 0 − 0 = 30"
+  expect tab.has_text(css(".coach"), "The system has 10, but 30 follows correctly")
+  tab.click(css(".findings button"))
+  expect tab.is_focused(cell(:shortage, 3))
+}
+
+test "orders shifted the wrong way, and a shared part counted once, are each named" {
+  tab = open_tab("/")
+  fill_bicycle(tab)
+  hand_in(tab)
+  fill_wheel(tab)
+  fill(tab, :order, "0 0 0 00 00 0 0 15")
+  tab.click("Check this sheet")
+  expect tab.texts(css(".findings li")) == ["Order shifted the wrong way Orders, weeks 4, 5 and 8"]
+
+  tab.click("Next: Bolt")
+  fill(tab, :use, "0 0 0 20 0 20 60 0")
+  fill(tab, :closing, "110 110 110 150 150 130 70 70")
+  tab.click("Check this sheet")
+  expect tab.texts(css(".findings li")) == ["Shared part counted once Use, week 8"]
+}
+
+test "she's told when her figures would need an order before the first week" {
+  tab = open_tab("/")
+  tab.type("New arrivals, week 1", "10")
+  expect tab.has_text(css(".alert"), "Your figures have 10 bicycles arriving sooner")
+  tab.type("New arrivals, week 1", "0")
+  expect tab.count(css(".alert")) == 0
+}

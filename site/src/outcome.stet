@@ -1,0 +1,40 @@
+// What would really happen if her orders were placed, whatever else her sheet says.
+import ./grid { Row, Week, weeks }
+import ./sheet { Sheet }
+
+// Returns how many her orders bring in a week.
+fn delivered(sheet: Sheet, week: Week) -> Int {
+  max(sheet.figures.order.get(week - sheet.part.lead) else 0, 0)
+}
+
+// Returns the stock at the end of each week. It's below zero while the part is owed to customers,
+// or to the assemblies that she ordered, all of which are taken to go ahead.
+pub fn real_stock(sheet: Sheet) -> Row {
+  claim every week in 0..weeks {
+    opening = if week == 0 { sheet.part.stock } else { result[week - 1] }
+    result[week]
+      == opening + sheet.part.on_order[week] + delivered(sheet, week) - max(sheet.demand[week], 0)
+  }
+
+  var stock = [0; weeks], level: Int = sheet.part.stock
+  for week in 0..weeks {
+    level += sheet.part.on_order[week] + delivered(sheet, week) - max(sheet.demand[week], 0)
+    stock[week] = level
+  }
+
+  stock
+}
+
+pub type Outcome =
+  // Her orders are the system's.
+  | as_planned
+  // It first runs out in `week`, by `missing`.
+  | runs_out(week: Week, missing: Int)
+  // It never runs out, though her orders differ.
+  | gets_by(left_over: Int)
+
+pub fn outcome_of(sheet: Sheet) -> Outcome {
+  stock = real_stock(sheet)
+  if stock.find_where(level => level < 0) is some(week) { return :runs_out(week, -stock[week]) }
+  if sheet.figures.order == sheet.system.order { :as_planned } else { :gets_by(stock[weeks - 1]) }
+}
