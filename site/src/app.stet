@@ -3,8 +3,10 @@ import icons { Icon }
 import widgets/dialog
 import widgets/tabs
 import ./diagram { Diagram }
-import ./part_page { PartPage }
+import ./part_page { PartPage, first_cell }
+import ./results { Results }
 import ./trainee
+import ./worksheet { cell_id }
 
 view Page() {
   <div class="page">
@@ -19,10 +21,17 @@ view Page() {
   </div>
 }
 
+// There's a tab for each part, by its position, and then one for the results.
 view Desk() {
-  var shown: Size = trainee.sheets.size - 1
-  live items = trainee.attempt.problem.items
-  live positions = List.filled_by(@items.size, at => Size(at))
+  live results_tab: Int = trainee.parts.size
+  live furthest: Int = trainee.attempt.open_part() else @results_tab
+  live all_tabs = List.filled_by(@results_tab + 1, at => Int(at))
+  var shown = @furthest
+
+  fn go_on() {
+    @shown += 1
+    Window.focus(if @shown == @results_tab { "headline" } else { cell_id(first_cell(@shown)) })
+  }
 
   <main class="desk">
     <Product current={@shown}/>
@@ -30,20 +39,22 @@ view Desk() {
       <tabs.Tabs
         id="parts"
         aria-label="Parts"
-        items={@positions}
+        items={@all_tabs}
         selected={@shown}
-        disabled={List
-          .filled_by(@items.size, at => Int(at))
-          .filter(at => at >= trainee.sheets.size)}
+        disabled={@all_tabs.filter(at => at > @furthest)}
         on.select={@shown = value}
       >
         view label(at) {
-          <Icon name={@items[at].part.kind.icon}/>{@items[at].part.kind.label}
+          kind = trainee.parts.get(at)?.kind
+          <Icon name={kind?.icon else icons.flag}/>
+          {kind?.label else "Results"}
         }
       </tabs.Tabs>
       <tabs.Panel id="parts">
         if trainee.sheets.get(@shown) is some(sheet) {
-          <PartPage key={@shown} at={@shown} sheet={sheet} on.next={@shown += 1}/>
+          <PartPage key={@shown} at={@shown} sheet={sheet} on.next={go_on()}/>
+        } else {
+          <Results/>
         }
       </tabs.Panel>
     </section>

@@ -9,6 +9,7 @@
   background: var(--wash, var(--ink-wash));
 }
 
+.coach > * { margin: 0 }
 .coach h3 { font-size: 1rem }
 .coach h3 span { color: var(--mark, var(--muted-foreground)) }
 .coach p { max-width: 48rem; font-size: 0.95rem }
@@ -22,7 +23,7 @@
 
 .findings { display: flex; flex-wrap: wrap; gap: 0.4rem; margin: 0.7rem 0 0; padding: 0; list-style: none }
 .findings li { margin: 0 }
-.findings button { display: grid; padding: 0.3rem 0.75rem; border: 1px solid var(--mistake); border-radius: 8px; text-align: start }
+.findings button { display: flex; flex-wrap: wrap; align-items: baseline; gap: 0 0.5rem; padding: 0.3rem 0.75rem; border: 1px solid var(--mistake); border-radius: 8px; text-align: start }
 .findings button:hover { background: var(--mistake-wash) }
 .findings b { color: var(--mistake) }
 

@@ -39,7 +39,15 @@ pub view Diagram(parts: [Part], current: Size?) {
   live centers = centers_of(parts)
   live height = (@centers.map(center => center.y).max() else 0) + box_height / 2 + margin
 
-  <svg class="diagram" viewBox="0 0 {width} {@height}" role="img" aria-label={describe(parts)}>
+  // A product with nothing on the right is moved over, to stay in the middle.
+  live left = ((@centers.map(center => center.x).max() else 0) + box_width / 2 + margin - width) / 2
+
+  <svg
+    class="diagram"
+    viewBox="{@left} 0 {width} {@height}"
+    role="img"
+    aria-label={describe(parts)}
+  >
     for at, part in parts key at {
       for link in part.goes_into key link.parent {
         <Line link={link} from={@centers[link.parent]} to={@centers[at]} is_lit={current == at}/>

@@ -31,10 +31,10 @@ pub type Outcome =
   // It first runs out in `week`, by `missing`.
   | runs_out(week: Week, missing: Int)
   // It never runs out, though her orders differ.
-  | gets_by(left_over: Int)
+  | gets_by
 
 pub fn outcome_of(sheet: Sheet) -> Outcome {
   stock = real_stock(sheet)
   if stock.find_where(level => level < 0) is some(week) { return :runs_out(week, -stock[week]) }
-  if sheet.figures.order == sheet.system.order { :as_planned } else { :gets_by(stock[weeks - 1]) }
+  if sheet.figures.order == sheet.system.order { :as_planned } else { :gets_by }
 }

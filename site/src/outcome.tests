@@ -10,5 +10,5 @@ test "late orders run out, and early ones get by" {
   late = sheet_with(1, [(:order, [0, 0, 0, 25, 0, 75, 0, 0])])
   expect real_stock(late) == [10, 15, 15, -25, -25, -60, -60, 15]
   expect outcome_of(late) == :runs_out(3, 25)
-  expect outcome_of(sheet_with(1, [(:order, [125, 0, 0, 0, 0, 0, 0, 0])])) == :gets_by(40)
+  expect outcome_of(sheet_with(1, [(:order, [125, 0, 0, 0, 0, 0, 0, 0])])) == :gets_by
 }

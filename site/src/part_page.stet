@@ -10,9 +10,13 @@ import ./trainee
 import ./wording { cell_name, figure_text }
 import ./worksheet { Worksheet, cell_id }
 
+pub fn first_cell(at: Size) -> Cell {
+  Cell { step: trainee.attempt.steps_for(at).first() else :use, week: 0 }
+}
+
 // `on.next` asks for whatever follows this part.
 pub view PartPage(at: Size, sheet: Sheet, on.next) {
-  var selected = Cell { step: trainee.attempt.steps_for(at).first() else :use, week: 0 }
+  var selected = first_cell(at)
   var was_refused = false
   var revealed: Cell? = none
   live is_open = trainee.attempt.open_part() == at

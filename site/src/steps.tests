@@ -56,3 +56,28 @@ pub fn hand_in(tab: BrowserTab) {
   tab.click("Check this sheet")
   tab.click(css("#next"))
 }
+
+pub fn plan_first_product(tab: BrowserTab) {
+  fill_bicycle(tab)
+  hand_in(tab)
+  fill_wheel(tab)
+  hand_in(tab)
+  fill_bolt(tab)
+  hand_in(tab)
+}
+
+// Plans the first product with one slip, which is to order the wheels in the week that they're
+// needed. The bolts then follow correctly from that.
+pub fn plan_with_late_wheels(tab: BrowserTab) {
+  fill_bicycle(tab)
+  hand_in(tab)
+  fill_wheel(tab)
+  fill(tab, :order, "0 0 0 00 00 15 60 0")
+  hand_in(tab)
+  fill(tab, :use, "0 0 0 20 0 65 240 0")
+  fill(tab, :shortage, "0 0 0 0 0 0 155 0")
+  fill(tab, :arrival, "0 0 0 0 0 0 180 0")
+  fill(tab, :closing, "110 110 110 150 150 85 25 25")
+  fill(tab, :order, "0 0 0 0 0 180 0 0")
+  hand_in(tab)
+}

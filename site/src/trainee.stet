@@ -15,3 +15,7 @@ pub fn write(cell: Cell, text: Str) { @current.attempt.write(cell, text) }
 pub fn note_help(step: Step) { @current.attempt.note_help(step) }
 
 pub fn hand_in() { _ = @current.hand_in() }
+
+pub fn start_next() { @current.start_next(new_seed()) }
+
+fn new_seed() -> Int { Random.below(1_000_000_000) }

@@ -60,7 +60,7 @@ input[aria-invalid="true"] { border-color: var(--mistake); color: var(--mistake)
 .figure[data-mark="recovered"]::after { content: "↺" }
 .figure[data-mark="excused"]::after { content: "?" }
 
-.source { outline: 2px dashed var(--ink); outline-offset: -1px }
+.given .source, .source > * { outline: 2px dashed var(--ink); outline-offset: -2px }
 .selected > * { outline: 2px solid var(--ink); outline-offset: 0 }
 
 @media (max-width: 40rem) {

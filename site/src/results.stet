@@ -1,0 +1,84 @@
+// The page that ends a product: how her plan went, why the system's is as it is, and what's next.
+import fields
+import icons { Icon }
+import extra/data_table
+import ./grid { Step }
+import ./outcome
+import ./sheet { Sheet }
+import ./slips
+import ./timeline { Timeline }
+import ./trainee
+import ./wording
+
+data Summary { part: Text, mistakes: Int, carried: Int, slips: Text, outcome: Text }
+Summary is fields.Fields
+
+fn summarize(sheet: Sheet) -> Summary {
+  kind = sheet.part.kind
+  titles =
+    slips.findings(sheet, trainee.orders).filter_map(it => it.slip.map(slip => Text(slip.title)))
+  Summary {
+    part: kind.label,
+    mistakes: sheet.count(:mistake),
+    carried: sheet.count(:carried),
+    slips: if titles.is_empty() { "–" } else { Set.of(titles).keys().join(", ") },
+    outcome: match outcome.outcome_of(sheet) {
+      :as_planned => "Just what the system orders"
+      :runs_out(week, missing) => "{kind.amount(missing)} short in week {week + 1}"
+      :gets_by => "Never short, though it isn't what the system orders"
+    },
+  }
+}
+
+pub view Results() {
+  live mistakes = trainee.sheets.sum(sheet => sheet.count(:mistake))
+  live carried = trainee.sheets.sum(sheet => sheet.count(:carried))
+  live columns = [
+    data_table.column("part", "Part", sortable: false),
+    data_table.column("mistakes", "Mistakes", sortable: false),
+    data_table.column("carried", "Carried", sortable: false),
+    data_table.column("slips", "Slips", sortable: false, cell_class: "wrap"),
+    data_table.column("outcome", "If your orders were placed", sortable: false, cell_class: "wrap"),
+  ]
+  live table =
+    data_table.table(trainee.sheets.map(sheet => summarize(sheet)), row => row.part, @columns)
+
+  <header class="headline">
+    <hgroup>
+      <h2 id="headline" tabindex="-1">
+        if @mistakes == 0 { "No mistakes" } else { {@mistakes.with_noun("mistake", "mistakes")} }
+        if @carried > 0 {
+          ", and {@carried.with_noun("figure", "figures")} carried correctly"
+        }
+      </h2>
+      <p>{whats_next()}</p>
+    </hgroup>
+    <button class="primary" on.click={trainee.start_next()}>
+      "Next product" <Icon name={icons.arrow_right}/>
+    </button>
+  </header>
+  <section>
+    <h3>"Why the system orders when it does"</h3>
+    <p class="muted">
+      "Each arrow runs from an order to its arrival. Pick one to follow it back to the customers."
+    </p>
+    <Timeline problem={trainee.attempt.problem} sheets={trainee.sheets}/>
+  </section>
+  <section>
+    <h3>"Your plan"</h3>
+    <data_table.Table table={@table} label="Your plan"/>
+  </section>
+}
+
+fn whats_next() -> Text {
+  progress = trainee.current.progress
+  weakest = progress.weakest()
+    else return "You've mastered every row. The next product has nothing filled in, so that you can put them all together."
+  stress = "The next product is built to stress the {weakest.label} row"
+  mastered = Step.all.filter(step => progress.has_mastered(step)).map(step => Text(step.label))
+  if mastered.is_empty() {
+    "{stress}."
+  } else {
+    "{stress}, with {wording.list_text(mastered)} filled in."
+  }
+}

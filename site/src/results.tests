@@ -1,0 +1,74 @@
+import test_tabs { BrowserTab, css, open_tab, role }
+import ./steps { plan_first_product, plan_with_late_wheels }
+
+with test_tabs
+
+fn table_cells(tab: BrowserTab) -> Text { tab.texts(css("tbody td")).join(" | ") }
+
+test "a faultless plan is the system's, and has no arrows of its own" {
+  tab = open_tab("/")
+  expect tab.is_disabled(role(:tab, "Results"))
+  plan_first_product(tab)
+  expect tab.texts(css("#headline")) == ["No mistakes"]
+  expect tab.texts(css(".wanted")) == ["20", "15", "15", "25"]
+  expect tab.texts(css(".system .arrow")) == ["10", "10", "30", "15", "60", "120", "60"]
+  expect tab.count(css(".hers")) == 0
+    and tab.count(css("td", text: "Just what the system orders")) == 3
+}
+
+test "picking an order traces it back to the customers" {
+  tab = open_tab("/")
+  plan_first_product(tab)
+  expect tab.texts(css(".reasons b")) == [
+    "Why order 120 bolts in week 4?",
+    "Why order 60 wheels in week 5?",
+    "Why order 30 bicycles in week 7?",
+  ]
+  expect tab.texts(css(".timeline .lit")) == ["25", "30", "60", "120"]
+
+  tab.click("Why order 15 wheels in week 4?")
+  expect tab.texts(css(".reasons li")) == [
+    "Why order 15 wheels in week 4? In week 6, starting 10 bicycles takes 20, with 10 in hand. That's 10 short, and they come in batches of 15, after 2 weeks.",
+    "Why order 10 bicycles in week 6? In week 7, customers want 15, with 5 in hand. That's 10 short, and they come in batches of 10, after 1 week.",
+  ]
+}
+
+test "late orders are drawn beside the system's, with the shortages that they cause" {
+  tab = open_tab("/")
+  plan_with_late_wheels(tab)
+  expect tab.texts(css("#headline")) == ["4 mistakes, and 13 figures carried correctly"]
+  expect tab.texts(css(".hers .arrow")) == ["15", "60", "180"]
+  expect tab.texts(css(".short")) == ["10 short", "70 short", "55 short"]
+  expect table_cells(tab)
+    == [
+      "Bicycle | 0 | 0 | – | Just what the system orders",
+      "Wheel | 4 | 0 | Order not shifted | 10 wheels short in week 6",
+      "Bolt | 0 | 13 | – | Never short, though it isn't what the system orders",
+    ].join(" | ")
+}
+
+test "an arrow runs from the week of its order to the week that it arrives" {
+  tab = open_tab("/")
+  plan_with_late_wheels(tab)
+  middles = tab.bounding_boxes(css(".weeks .in-week")).map(box => box.x + box.width / 2.0)
+  for (target, from, to) in [
+    ("Why order 60 wheels in week 5?", 5, 7),
+    (role(:img, "You ordered 15 wheels in week 6"), 6, 8),
+  ] {
+    box = tab.bounding_box(target)
+    expect (box.x - middles[from - 1]).abs() < 1.0
+    expect (box.x + box.width - middles[to - 1]).abs() < 1.0
+  }
+}
+
+test "the next product has her mastered rows filled in, as the results promise" {
+  tab = open_tab("/")
+  plan_with_late_wheels(tab)
+  expect tab.is_visible(
+    "The next product is built to stress the Orders row, with Shortage, New arrivals and Closing stock filled in."
+  )
+  tab.click("Next product")
+  expect tab.is_visible("What goes into a robot")
+  expect tab.count(css("input")) == 8 and tab.count(css("tr[data-step=order] input")) == 8
+  expect not tab.has_text(css(".worksheet"), "…")
+}

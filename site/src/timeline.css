@@ -1,0 +1,62 @@
+.timeline { margin-top: 0.5rem; font-variant-numeric: tabular-nums }
+
+.lane { display: grid; grid-template-columns: 6rem minmax(0, 1fr); align-items: center }
+.lane.system { border-top: 1px solid var(--rule) }
+.label { font-size: 0.9rem; font-weight: 600 }
+
+/* A line runs down the middle of each week, where the arrows start and end. */
+.track {
+  display: grid;
+  grid-auto-flow: dense;
+  grid-template-columns: repeat(16, minmax(0, 1fr));
+  align-items: center;
+  gap: 3px 0;
+  min-height: 2.2rem;
+  padding-block: 0.35rem;
+  background: linear-gradient(90deg, transparent calc(50% - 1px), var(--rule) 0 50%, transparent 0) 0 0 / 12.5% 100%;
+}
+
+.weeks { color: var(--muted-foreground); font-weight: 600 }
+.weeks .track { min-height: 0; padding-block: 0; background: none }
+.in-week { grid-column-end: span 2; text-align: center }
+
+.wanted { padding: 0.15rem 0.6rem; border: 1px solid var(--faint); border-radius: 1rem; background: var(--paper) }
+.wanted.lit { border-color: var(--ink); background: var(--ink); color: var(--paper); font-weight: 650 }
+
+.arrow {
+  display: block;
+  width: auto;
+  min-height: 0;
+  padding: 0 0.4rem 0 0;
+  border-radius: 4px 0 0 4px;
+  background: color-mix(in srgb, var(--ink) 20%, var(--paper));
+  clip-path: polygon(0 0, calc(100% - 10px) 0, 100% 50%, calc(100% - 10px) 100%, 0 100%);
+  color: var(--ink);
+  font-size: 0.9rem;
+  font-weight: 650;
+  line-height: 1.65rem;
+  text-align: center;
+  transition: background 0.2s, color 0.2s;
+}
+
+button.arrow { cursor: pointer }
+button.arrow:hover { background: color-mix(in srgb, var(--ink) 35%, var(--paper)) }
+button.arrow.lit { background: var(--ink); color: var(--paper) }
+button.arrow[aria-pressed="true"] { background: var(--foreground) }
+button.arrow:focus-visible { outline: 2px dotted currentColor; outline-offset: -4px }
+
+.hers .label { padding-inline-start: 0.75rem; color: var(--carried); font-weight: 500 }
+.hers .track { padding-top: 0 }
+.hers .arrow { background: color-mix(in srgb, var(--carried) 22%, var(--paper)); color: var(--carried) }
+.short { display: inline-block; padding: 0.1rem 0.35rem; border-radius: 4px; background: var(--mistake-wash); color: var(--mistake); font-size: 0.78rem; font-weight: 650 }
+
+.reasons { display: grid; gap: 0.45rem; margin: 0.7rem 0 0; padding: 0.8rem 1rem; border-radius: var(--radius); background: var(--ink-wash); list-style: none }
+.reasons li { display: flex; gap: 0.6rem; margin: 0; font-size: 0.92rem }
+.reasons :global(svg) { flex: none; margin-top: 0.15rem; color: var(--ink) }
+
+@media (max-width: 40rem) {
+  .lane { grid-template-columns: 4.3rem minmax(0, 1fr) }
+  .label, .arrow, .wanted { font-size: 0.78rem }
+  .wanted { padding-inline: 0.35rem }
+  .short { padding-inline: 0.15rem; font-size: 0.68rem; line-height: 1.1 }
+}
