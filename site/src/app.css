@@ -12,7 +12,9 @@
 }
 
 .product { grid-area: product }
-.product h2 { font-size: 1rem }
+.product h2 { margin-bottom: 0.2rem; font-size: 1rem }
+.stress { color: var(--muted-foreground); font-size: 0.85rem }
+.skills { grid-area: skills }
 
 .work { grid-area: work; padding-top: 0.4rem }
 .work :global([role="tablist"]) { margin-bottom: 0.9rem }

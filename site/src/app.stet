@@ -5,6 +5,7 @@ import widgets/tabs
 import ./diagram { Diagram }
 import ./part_page { PartPage, first_cell }
 import ./results { Results }
+import ./skills { Skills }
 import ./trainee
 import ./worksheet { cell_id }
 
@@ -58,12 +59,18 @@ view Desk() {
         }
       </tabs.Panel>
     </section>
+    <Skills class="skills"/>
   </main>
 }
 
 view Product(current: Size?) {
   <section class="product paper">
     <h2>"What goes into a {trainee.parts[0].kind.noun()}"</h2>
+    if trainee.current.stress is some(stress) {
+      <p class="stress">
+        "Built to stress " <b>{stress.step.label}</b> ", and catch this slip: {stress.slip.title}."
+      </p>
+    }
     <Diagram parts={trainee.parts} current={current}/>
   </section>
 }

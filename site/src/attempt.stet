@@ -33,6 +33,12 @@ pub fn Attempt.open_part(self) -> Size? {
   if @handed_in.size < @problem.items.size { @handed_in.size } else { none }
 }
 
+// Whether she has begun the product and not yet finished it.
+pub fn Attempt.is_under_way(self) -> Bool {
+  has_handed_in = @handed_in.any(answers => answers != method.no_answers)
+  @open_part() is not none and (has_handed_in or not @draft.is_blank())
+}
+
 pub fn Attempt.write(edit self, cell: Cell, text: Str) {
   claim @handed_in == old @handed_in
 

@@ -18,4 +18,6 @@ pub fn hand_in() { _ = @current.hand_in() }
 
 pub fn start_next() { @current.start_next(new_seed()) }
 
+pub fn start_drill(step: Step) { @current.start_drill(new_seed(), step) }
+
 fn new_seed() -> Int { Random.below(1_000_000_000) }

@@ -1,0 +1,55 @@
+// How close she is to mastering each row, with a way to practice any one of them alone.
+import icons { Icon }
+import widgets/dialog
+import ./grid { Step }
+import ./progress { Skill, mastery }
+import ./trainee
+
+pub view Skills(...section) {
+  <section class="paper" ...>
+    <h2>"Your rows"</h2>
+    <p class="muted">
+      "Get a row right on {mastery} parts running, and new products come with it filled in."
+    </p>
+    <ul>
+      for step in Step.all {
+        <SkillRow step={step} skill={trainee.current.progress.skill(step)}/>
+      }
+    </ul>
+  </section>
+}
+
+view SkillRow(step: Step, skill: Skill) {
+  action drill() {
+    skip if running
+
+    if trainee.attempt.is_under_way() and not await confirm_leaving() { return }
+    trainee.start_drill(step)
+  }
+
+  <li class.mastered={skill.streak == mastery}>
+    <span class="pips" role="img" aria-label="{step.label}: {skill.streak} of {mastery}">
+      for pip in 0..mastery { <i class.earned={pip < skill.streak}></i> }
+    </span>
+    <div><b>{step.label}</b> " " <small>{status(step, skill)}</small></div>
+    <button class="ghost small" aria-label="Drill {step.label} alone" on.click={drill()}>
+      <Icon name={icons.target}/>"Drill"
+    </button>
+  </li>
+}
+
+fn status(step: Step, skill: Skill) -> Text {
+  if skill.streak == mastery { return "Mastered" }
+  if step == :use and skill.streak == mastery - 1 { return "Now a shared part" }
+  if skill.streak == 0 and skill.slip is some(slip) { return slip.title }
+  "{mastery - skill.streak} to go"
+}
+
+fn confirm_leaving() -> Bool {
+  await dialog.confirm(
+    "Leave this product unfinished?",
+    detail: "The sheets that you've checked still count toward your rows.",
+    accept: "Start the drill",
+    decline: "Keep working",
+  )
+}

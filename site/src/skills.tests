@@ -1,0 +1,48 @@
+import test_tabs { BrowserTab, css, open_tab, role }
+import ./steps { cell, fill_bicycle, hand_in, plan_first_product, plan_with_late_wheels, row }
+
+with test_tabs
+
+fn statuses(tab: BrowserTab) -> List<Text> { tab.texts(css(".skills li small")) }
+
+test "the panel counts clean rows, and names the slip that broke a run" {
+  tab = open_tab("/")
+  expect statuses(tab).all(status => status == "3 to go")
+  steps.fill_bicycle(tab)
+  tab.type("New arrivals, week 8", "25")
+  tab.click("Check this sheet")
+  expect statuses(tab)[..3] == ["3 to go", "2 to go", "Batch size ignored"]
+}
+
+test "after a faultless product only the use is left, starting below the finished product" {
+  tab = open_tab("/")
+  plan_first_product(tab)
+  expect statuses(tab) == ["Now a shared part", "Mastered", "Mastered", "Mastered", "Mastered"]
+  expect tab.count(css(".earned")) == 14
+  tab.click("Next product")
+  expect tab.texts(css(".stress"))
+    == ["Built to stress Use, and catch this slip: Shared part counted once."]
+  expect tab.texts(css(".facts h2")) == ["Arm"]
+  expect tab.count(css("input")) == 8 and tab.count(css("tr[data-step=use] input")) == 8
+}
+
+test "filled rows wait for her figures, and then follow them even when they're wrong" {
+  tab = open_tab("/")
+  tab.click("Drill Shortage alone")
+  expect row(tab, :arrival) == "… … … … … … … …"
+  batch = tab.texts(css(".facts dd"))[2]
+  tab.type("Shortage, week 3", "1")
+  expect row(tab, :arrival) == "0 0 {batch} … … … … …"
+  expect tab.name_of(cell(:closing, 4)) == "Closing stock, week 4: waiting for your figures"
+}
+
+test "a drill asks before it throws away a product that she has begun" {
+  tab = open_tab("/")
+  tab.type("Shortage, week 5", "5")
+  tab.click("Drill Orders alone")
+  tab.click("Keep working")
+  expect tab.value("Shortage, week 5") == "5"
+  tab.click("Drill Orders alone")
+  tab.click("Start the drill")
+  expect tab.count(css("input")) == 8 and tab.value("Orders, week 1") == ""
+}
