@@ -1,5 +1,6 @@
 // Her way down through one product, a part at a time. A sheet can't be changed once it's handed in,
 // so the figures that a later one is marked by are always those that she worked from.
+import json { Json }
 import ./draft { Draft }
 import ./grid { Cell, Row, Step, weeks }
 import ./method { Answers }
@@ -13,6 +14,8 @@ pub type Attempt {
   pub readonly handed_in: List<Answers> = [],
   pub readonly draft: Draft = Draft {},
 } where handed_in.size <= problem.items.size and problem.items.size > 0
+
+pub Attempt is Json
 
 pub fn Attempt.new(take problem: Problem, steps: [Step]) -> Attempt {
   var attempt = Attempt { problem, steps }

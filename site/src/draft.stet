@@ -1,10 +1,11 @@
 // What she has typed on the sheet that she's still working on.
+import json { Json }
 import ./grid { Cell, Grid, Step, weeks }
 import ./method { Answers, Written }
 import ./part { Part }
 
 // `helped` has the rows in which she asked to be shown a figure's working.
-pub data Draft { texts: Grid<Text> = grid.filled_with<Text>(""), helped: List<Step> = [] }
+pub data Draft is Json { texts: Grid<Text> = grid.filled_with<Text>(""), helped: List<Step> = [] }
 
 // A blank counts as 0. Anything but a whole number that fits in a cell is none.
 pub fn read_figure(text: Str) -> Written? {

@@ -1,5 +1,6 @@
 // The shape of a planning sheet, which has a row for each step of the method and a column for each
 // week.
+import json { Json }
 
 pub const weeks = 8
 
@@ -25,6 +26,8 @@ pub data Grid<T> {
   closing: [T; weeks],
   order: [T; weeks],
 }
+
+pub Grid<T: Json> is Json
 
 pub fn filled_with<T: Copy>(value: T) -> Grid<T> {
   row = [value; weeks]

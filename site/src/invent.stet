@@ -1,5 +1,6 @@
 // Invents products. Each part is the best of many random ones, judged by how well it would catch
 // the slip that she's working on. Nothing here has to be trusted, since a Problem checks its parts.
+import json { Json }
 import random { Rng }
 import ./catalog { Family, Place, Shape }
 import ./grid { Row, Step, weeks }
@@ -15,7 +16,7 @@ const tries_per_part = 60
 const unit = 5
 
 // The row that a product is built to stress, and the slip to catch in it.
-pub data Stress { step: Step, slip: Slip }
+pub data Stress is Json { step: Step, slip: Slip }
 
 // A product with no stress is a small one, for a beginner.
 pub fn invent(seed: Int, family: Family, stress: Stress?) -> Problem {

@@ -1,4 +1,5 @@
 // What a planner is told about one part of a product.
+import json { Json }
 import ./catalog { Kind }
 import ./grid { Row, Week, weeks }
 
@@ -7,12 +8,12 @@ pub type Lead = Int where 1 <= it <= 3
 pub type Batch = Int where 1 <= it <= 999
 
 // Each one of the part at position `parent` takes `quantity` of this part.
-pub data Link { parent: Size, quantity: Int } where 1 <= quantity <= 9
+pub data Link is Json { parent: Size, quantity: Int } where 1 <= quantity <= 9
 
 // Returns how many the parent calls for in a week, given the orders for each part.
 pub fn Link.call(self, orders: [Row], week: Week) -> Int { @quantity * orders[@parent][week] }
 
-pub data Part {
+pub data Part is Json {
   kind: Kind,
   stock: Quantity,
   // The weeks from an order to its arrival.

@@ -40,7 +40,7 @@ pub view PartPage(at: Size, sheet: Sheet, on.next) {
     }
 
     if trainee.attempt.draft.is_blank() and not await confirm_blank() { return }
-    trainee.hand_in()
+    trainee.hand_in(at)
     first_mistake = trainee.sheets[at].mistakes().first()
     Window.focus(first_mistake.map(cell => cell_id(cell)) else "next")
   }

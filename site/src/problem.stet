@@ -77,3 +77,13 @@ pub fn problem_of(parts: [Part]) -> Problem {
 
   problem
 }
+
+// A problem is saved as its parts, and planned again when it's loaded. So one that breaks the rules
+// isn't loaded at all.
+pub Problem is StandIn {
+  fn stand_in(self) -> List<Part> { @parts() }
+
+  fn from_stand_in(take parts: List<Part>) -> Problem? {
+    problem_of(parts) catch _ { return none }
+  }
+}

@@ -1,4 +1,5 @@
 // Which rows she has mastered, and so what her next product should ask of her.
+import json { Json }
 import ./grid { Cell, Row, Step, weeks }
 import ./invent { Stress }
 import ./sheet { Sheet }
@@ -10,9 +11,9 @@ pub const mastery = 3
 pub type Streak = Int where 0 <= it <= mastery
 
 // `slip` is the last one that she was seen to make in the row.
-pub data Skill { streak: Streak = 0, slip: Slip? = none }
+pub data Skill is Json { streak: Streak = 0, slip: Slip? = none }
 
-pub data Progress { skills: [Skill; 5] = [Skill {}; 5] }
+pub data Progress is Json { skills: [Skill; 5] = [Skill {}; 5] }
 
 pub fn Progress.skill(self, step: Step) -> edit Skill { @skills[Int(step)] }
 

@@ -1,23 +1,35 @@
-// The page's state, which is one Training. Other files change it only through the functions here.
+// The page's state, which is one Training that's saved in the browser. Other files change it only
+// through the functions here.
+import storage
 import ./attempt { orders_of }
 import ./grid { Cell, Step }
 import ./training { Training }
 
-pub var current = Training()
+live store = storage.slot("training", Training())
 
+pub live current = @store.value
 pub live attempt = @current.attempt
 pub live parts = @attempt.problem.parts()
 pub live sheets = @attempt.sheets()
 pub live orders = orders_of(@sheets)
 
-pub fn write(cell: Cell, text: Str) { @current.attempt.write(cell, text) }
+pub fn write(cell: Cell, text: Str) { @store.change(it => it.attempt.write(cell, text)) }
 
-pub fn note_help(step: Step) { @current.attempt.note_help(step) }
+pub fn note_help(step: Step) { @store.change(it => it.attempt.note_help(step)) }
 
-pub fn hand_in() { _ = @current.hand_in() }
+// Hands in the sheet for the part at position `at`, unless another tab has got there first.
+pub fn hand_in(at: Size) {
+  @store.change(it => if it.attempt.open_part() == at { _ = it.hand_in() })
+}
 
-pub fn start_next() { @current.start_next(new_seed()) }
+pub fn start_next() {
+  seed = new_seed()
+  @store.change(it => it.start_next(seed))
+}
 
-pub fn start_drill(step: Step) { @current.start_drill(new_seed(), step) }
+pub fn start_drill(step: Step) {
+  seed = new_seed()
+  @store.change(it => it.start_drill(seed, step))
+}
 
 fn new_seed() -> Int { Random.below(1_000_000_000) }

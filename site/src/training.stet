@@ -1,4 +1,5 @@
 // All that the page remembers about a trainee.
+import json { Json }
 import ./attempt { Attempt }
 import ./catalog
 import ./grid { Step }
@@ -6,7 +7,7 @@ import ./invent { Stress }
 import ./progress { Progress }
 
 // `number` counts the products that she has started, and `stress` is what this one was built for.
-pub data Training { progress: Progress, attempt: Attempt, number: Int, stress: Stress? }
+pub data Training is Json { progress: Progress, attempt: Attempt, number: Int, stress: Stress? }
 
 // Everyone starts with the same product, so that a class can talk it over.
 const first_seed = 13

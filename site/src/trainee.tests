@@ -1,0 +1,65 @@
+import test_tabs { css, open_tab, role }
+import ./steps { fill_bicycle, plan_with_late_wheels, tally }
+
+with test_tabs
+
+test "a reload keeps her checked sheets, her half-filled one and her progress" {
+  tab = open_tab("/")
+  fill_bicycle(tab)
+  steps.hand_in(tab)
+  tab.type("Use, week 4", "20")
+  tab.reload()
+  expect tab.value("Use, week 4") == "20" and tab.count(css(".earned")) == 4
+  tab.click(role(:tab, "Bicycle"))
+  expect tally(tab) == ["32 right"]
+}
+
+test "a reload doesn't make the page forget that she was shown the working" {
+  tab = open_tab("/")
+  tab.click("Show the working")
+  tab.reload()
+  fill_bicycle(tab)
+  tab.click("Check this sheet")
+  expect tab.is_visible(role(:img, "Shortage: 0 of 3"))
+    and tab.is_visible(role(:img, "Orders: 1 of 3"))
+}
+
+test "a question that's left open in one tab can't hand in the sheet that another has moved on to" {
+  slow = open_tab("/")
+  slow.click("Check this sheet")
+  quick = open_tab("/")
+  fill_bicycle(quick)
+  steps.hand_in(quick)
+  slow.click("Check it")
+  expect tally(slow) == ["32 right"]
+  expect quick.is_visible("Check this sheet") and quick.texts(css(".facts h2")) == ["Wheel"]
+}
+
+test "a new product in one tab replaces the old in another" {
+  first = open_tab("/")
+  plan_with_late_wheels(first)
+  second = open_tab("/")
+  second.click("Next product")
+  expect first.texts(css(".facts h2")) == ["Robot"]
+}
+
+test "a saved product that would need an order before the first week isn't loaded" {
+  tab = open_tab("/")
+  tab.type("Shortage, week 5", "5")
+  saved = tab.stored(:local, "training") else panic("it was saved")
+  tab.store(:local, "training", saved.replace(`"stock":20`, `"stock":25`))
+  expect tab.texts(css(".facts dd"))[0] == "25"
+
+  // With no bicycles in stock, wheels would be needed in week 2, and they take two weeks.
+  tab.store(:local, "training", saved.replace(`"stock":20`, `"stock":0`))
+  tab.reload()
+  expect tab.texts(css(".facts dd"))[0] == "20" and tab.value("Shortage, week 5") == ""
+}
+
+test "she can go on when the browser has no room to save" {
+  tab = open_tab("/")
+  tab.set_storage_full(true)
+  fill_bicycle(tab)
+  tab.click("Check this sheet")
+  expect tally(tab) == ["32 right"]
+}
