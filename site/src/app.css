@@ -1,6 +1,6 @@
 .page { max-width: 78rem; margin: 0 auto; padding: 1.1rem 1.5rem 3rem }
 
-.masthead { display: flex; align-items: center; gap: 1rem; margin-bottom: 1rem }
+.masthead { display: flex; flex-wrap: wrap; align-items: center; justify-content: space-between; gap: 0.5rem 1rem; margin-bottom: 1rem }
 .masthead h1 { font-size: 1.75rem; letter-spacing: -0.01em }
 .masthead p { color: var(--muted-foreground) }
 

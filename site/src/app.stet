@@ -3,6 +3,7 @@ import icons { Icon }
 import widgets/dialog
 import widgets/tabs
 import ./diagram { Diagram }
+import ./help { Help }
 import ./part_page { PartPage, first_cell }
 import ./results { Results }
 import ./skills { Skills }
@@ -10,14 +11,18 @@ import ./trainee
 import ./worksheet { cell_id }
 
 view Page() {
+  var shows_help = false
+
   <div class="page">
     <header class="masthead">
       <hgroup>
         <h1>"When to Order the Parts"</h1>
         <p>"Follow demand down through a product, and work out what to order in which week."</p>
       </hgroup>
+      <button on.click={@shows_help = true}><Icon name={icons.book_open}/>"How it works"</button>
     </header>
     <Desk key={trainee.current.number}/>
+    if @shows_help { <Help on.close={@shows_help = false}/> }
     <dialog.ConfirmDialog/>
   </div>
 }

@@ -61,6 +61,12 @@ pub const families: List<Family> = [
   Family { product: :rocket, first: :engine, second: :capsule, inner: :pump, shared: :sensor },
 ]
 
+// The families come round in turn, so that she never gets the same product twice running.
+pub fn family_after(product: Kind) -> Family {
+  next = families.find_where(family => family.product == product).map(at => at + 1) else 0
+  families[next % families.size]
+}
+
 // Every shape ends in a shared part.
 pub type Shape =
   // The product and its one subassembly both take the shared part.

@@ -1,5 +1,7 @@
 .facts { display: flex; flex-wrap: wrap; align-items: center; gap: 0.5rem 1rem; margin-bottom: 0.6rem }
-.facts h2 { display: flex; align-items: center; gap: 0.5rem; margin: 0 auto 0 0; font-size: 1.5rem }
+.facts h2 { display: flex; align-items: center; gap: 0.5rem; margin: 0; font-size: 1.5rem }
+.facts hgroup { flex: 1 1 14rem }
+.facts hgroup p { margin: 0; color: var(--muted-foreground); font-size: 0.875rem }
 .facts h2 :global(svg) { width: 1.7rem; height: 1.7rem; color: var(--ink) }
 .facts dl { display: flex; gap: 0.5rem; margin: 0 }
 .facts dl div { padding: 0.3rem 0.85rem; border-radius: var(--radius); background: var(--shade) }

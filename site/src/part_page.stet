@@ -2,7 +2,7 @@
 import icons { Icon }
 import widgets/dialog
 import ./coach { Findings, Overdue, Prompt, Verdict }
-import ./grid { Cell }
+import ./grid { Cell, Step }
 import ./method { max_figure }
 import ./part { Part }
 import ./sheet { Mark, Sheet }
@@ -12,6 +12,11 @@ import ./worksheet { Worksheet, cell_id }
 
 pub fn first_cell(at: Size) -> Cell {
   Cell { step: trainee.attempt.steps_for(at).first() else :use, week: 0 }
+}
+
+// Puts the focus where she starts on the open sheet.
+pub fn focus_open_sheet() {
+  if trainee.attempt.open_part() is some(at) { Window.focus(cell_id(first_cell(at))) }
 }
 
 // `on.next` asks for whatever follows this part.
@@ -45,7 +50,16 @@ pub view PartPage(at: Size, sheet: Sheet, on.next) {
     Window.focus(first_mistake.map(cell => cell_id(cell)) else "next")
   }
 
-  <Facts part={sheet.part}/>
+  <Facts
+    part={sheet.part}
+    brief={
+      if @is_open {
+        brief(trainee.attempt.steps_for(at))
+      } else {
+        "Pick any figure to see its working."
+      }
+    }
+  />
   <Worksheet
     at={at}
     sheet={sheet}
@@ -100,9 +114,16 @@ fn confirm_blank() -> Bool {
   )
 }
 
-view Facts(part: Part) {
+fn brief(steps: [Step]) -> Text {
+  "Fill in {wording.list_text(steps.map(step => Text(step.label)))}."
+}
+
+view Facts(part: Part, brief: Str) {
   <header class="facts">
-    <h2><Icon name={part.kind.icon}/>{part.kind.label}</h2>
+    <hgroup>
+      <h2><Icon name={part.kind.icon}/>{part.kind.label}</h2>
+      <p>{brief}</p>
+    </hgroup>
     <dl>
       <div><dt>"Stock on hand"</dt><dd>"{part.stock}"</dd></div>
       <div><dt>"Delivery delay"</dt><dd>{part.lead.with_noun("week", "weeks")}</dd></div>

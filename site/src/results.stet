@@ -4,6 +4,7 @@ import icons { Icon }
 import extra/data_table
 import ./grid { Step }
 import ./outcome
+import ./part_page
 import ./sheet { Sheet }
 import ./slips
 import ./timeline { Timeline }
@@ -53,7 +54,7 @@ pub view Results() {
       </h2>
       <p>{whats_next()}</p>
     </hgroup>
-    <button class="primary" on.click={trainee.start_next()}>
+    <button class="primary" on.click={start_next()}>
       "Next product" <Icon name={icons.arrow_right}/>
     </button>
   </header>
@@ -68,6 +69,11 @@ pub view Results() {
     <h3>"Your plan"</h3>
     <data_table.Table table={@table} label="Your plan"/>
   </section>
+}
+
+fn start_next() {
+  trainee.start_next()
+  part_page.focus_open_sheet()
 }
 
 fn whats_next() -> Text {

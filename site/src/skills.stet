@@ -2,6 +2,7 @@
 import icons { Icon }
 import widgets/dialog
 import ./grid { Step }
+import ./part_page
 import ./progress { Skill, mastery }
 import ./trainee
 
@@ -25,6 +26,7 @@ view SkillRow(step: Step, skill: Skill) {
 
     if trainee.attempt.is_under_way() and not await confirm_leaving() { return }
     trainee.start_drill(step)
+    part_page.focus_open_sheet()
   }
 
   <li class.mastered={skill.streak == mastery}>

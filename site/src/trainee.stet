@@ -32,4 +32,6 @@ pub fn start_drill(step: Step) {
   @store.change(it => it.start_drill(seed, step))
 }
 
+pub fn start_over() { @store.change(it => it.start_over()) }
+
 fn new_seed() -> Int { Random.below(1_000_000_000) }

@@ -17,6 +17,9 @@ pub fn Training.new() -> Training {
   Training { progress: Progress {}, attempt, number: 1, stress: none }
 }
 
+// Forgets everything but the count of products, by which the page tells that it has a new one.
+pub fn Training.start_over(edit self) { self = Training { ..Training(), number: @number + 1 } }
+
 // Hands in the open sheet, if it can be read, and returns whether it did.
 pub fn Training.hand_in(edit self) -> Bool {
   claim if not result { identical(self, old self) }
@@ -49,7 +52,7 @@ pub fn Training.start_drill(edit self, seed: Int, step: Step) { @start(seed, [st
 
 fn Training.start(edit self, seed: Int, take steps: List<Step>, stressed: Step) {
   stress = @progress.stress_for(stressed)
-  family = catalog.families[@number.floor_mod(catalog.families.size)]
+  family = catalog.family_after(@attempt.problem.items[0].part.kind)
   @attempt = Attempt(invent.invent(seed, family, stress), steps)
   @stress = stress
   @number += 1

@@ -23,7 +23,7 @@ pub table mark_name(mark: Mark) -> Str {
 // The method for each row, which she may read without its counting as help.
 pub table rule_for(step: Step) -> Str {
   :use      => "Making something uses up its parts in the week that it's ordered. Take the orders for everything that this part goes into, times the number that each takes."
-  :shortage => "By how much does this week's use exceed what you'll have? You'll have the opening stock, which is last week's closing stock, and whatever is on order. If that's enough, it's 0."
+  :shortage => "By how much does this week's use exceed what you'll have? You'll have the opening stock, and whatever is on order for this week. If that's enough, it's 0. Week 1 opens with the stock on hand, and each later week with the last one's closing stock."
   :arrival  => "How many have to arrive to cover this week's shortage? They come only in whole batches, so round up."
   :closing  => "What's left at the end of the week? Take the opening stock, add what's on order and the new arrivals, and take off the use."
   :order    => "New arrivals have to be ordered ahead, by the delivery delay. What must you order this week, so that it arrives just when it's needed?"
