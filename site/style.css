@@ -1,6 +1,6 @@
 @import "stet/look";
 
-@palette { color: #1f4f9c; gray: warm }
+@palette { color: #1f4f9c; gray: neutral }
 
 :root {
   --radius: 10px;
@@ -29,6 +29,10 @@ html, body { background: var(--desk) }
 [data-mark="carried"] { --mark: var(--carried); --wash: var(--carried-wash) }
 [data-mark="recovered"], [data-mark="excused"] { --mark: var(--ink); --wash: var(--ink-wash) }
 [data-mark="mistake"] { --mark: var(--mistake); --wash: var(--mistake-wash) }
+
+/* The look's gray buttons would be lost on these backgrounds. */
+button.outlined { border: 1px solid var(--rule); background: var(--paper) }
+button.outlined:hover { border-color: var(--ink) }
 
 .paper {
   padding: 1.1rem 1.25rem;

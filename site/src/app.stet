@@ -19,7 +19,9 @@ view Page() {
         <h1>"When to Order the Parts"</h1>
         <p>"Follow demand down through a product, and work out what to order in which week."</p>
       </hgroup>
-      <button on.click={@shows_help = true}><Icon name={icons.book_open}/>"How it works"</button>
+      <button class="outlined" on.click={@shows_help = true}>
+        <Icon name={icons.book_open}/>"How it works"
+      </button>
     </header>
     <Desk key={trainee.current.number}/>
     if @shows_help { <Help on.close={@shows_help = false}/> }

@@ -83,6 +83,48 @@ test "Enter goes down each week, along the orders and then to the check, and fil
   expect tab.is_focused("Check this sheet") and tally(tab).is_empty()
 }
 
+test "Enter that's held down neither runs through the sheet nor checks it" {
+  tab = open_tab("/")
+  tab.focus("Orders, week 7")
+  tab.key_down("enter")
+  tab.key_repeat("enter")
+  tab.key_up("enter")
+  expect tab.is_focused("Orders, week 8")
+  tab.key_down("enter")
+  tab.key_repeat("enter")
+  tab.key_up("enter")
+  expect tab.is_focused("Check this sheet") and tally(tab).is_empty()
+}
+
+test "a double click on the check doesn't skip the marks" {
+  tab = open_tab("/")
+  fill_bicycle(tab)
+  check = tab.bounding_box("Check this sheet")
+  tab.click("Check this sheet")
+  expect not tab.bounding_box("Next: Wheel").overlaps(check)
+}
+
+test "going back to a checked sheet starts at her first mistake" {
+  tab = open_tab("/")
+  steps.plan_with_late_wheels(tab)
+  tab.click(role(:tab, "Wheel"))
+  expect tab.texts(css(".coach h3")) == ["Orders, week 4: Order not shifted"]
+  expect tab.count(css("input")) == 0
+}
+
+test "a sheet and the results fit a small phone" {
+  tab = open_tab("/")
+  tab.resize(360, 700)
+  expect not tab.overflows_horizontally(css("html"))
+  steps.plan_with_late_wheels(tab)
+  expect not tab.overflows_horizontally(css("html"))
+}
+
+test "the page survives whatever is pressed" {
+  set_time_limit(120s)
+  open_tab("/").run_random_steps(150)
+}
+
 test "the arrow keys move among the cells" {
   tab = open_tab("/")
   tab.press_in("Shortage, week 1", "right")

@@ -2,7 +2,7 @@
   display: grid;
   align-content: start;
   gap: 0.4rem;
-  min-height: 8.6rem;
+  min-height: 9.3rem;
   margin-top: 0.7rem;
   padding: 0.75rem 1rem;
   border-radius: var(--radius);

@@ -1,6 +1,7 @@
 // What the page says under a sheet: the rule or the verdict for one cell, and the slips she made.
 import icons { Icon }
 import ./grid { Cell }
+import ./method
 import ./sheet { Sheet }
 import ./slips
 import ./trainee
@@ -12,12 +13,14 @@ import ./working
 pub view Prompt(sheet: Sheet, cell: Cell, shows_working: Bool, can_ask: Bool, on.ask) {
   <section class="coach" aria-label="Coach">
     <h3>{cell_name(cell)}</h3>
-    <p>{rule_text(sheet, cell)}</p>
+    <p>
+      {if can_ask { rule_text(sheet, cell) } else { wording.rule_for(cell.step) }}
+    </p>
     if shows_working {
       <Working sheet={sheet} cell={cell}/>
     } else if can_ask {
       <div class="row">
-        <button class="small" on.click={on.ask()}>
+        <button class="small outlined" on.click={on.ask()}>
           <Icon name={icons.lightbulb}/>"Show the working"
         </button>
         <small class="muted">"This row then won't count toward mastery on this part."</small>
@@ -35,7 +38,13 @@ fn rule_text(sheet: Sheet, cell: Cell) -> Text {
     return "This is what customers want. Every order in the plan starts here."
   }
 
-  wording.rule_for(cell.step)
+  rule = wording.rule_for(cell.step)
+  opening = method.opening_stock(sheet.part, sheet.figures, cell.week)
+  if cell.step is :shortage | :closing and opening < 0 {
+    return "{rule} This week opens below zero, and what's owed still has to be made up."
+  }
+
+  rule
 }
 
 // Says why a cell on a checked sheet got its mark.
@@ -108,7 +117,7 @@ pub view Overdue(sheet: Sheet) {
   if sheet.overdue() > 0 {
     <p class="alert warning">
       "Your figures have {sheet.part.kind.amount(sheet.overdue())} arriving sooner than any order could bring them. "
-      "No product here needs an order before week 1, so an earlier figure is wrong."
+      "No product here needs an order before week 1, so one of your figures is wrong."
     </p>
   }
 }

@@ -78,6 +78,15 @@ test "orders shifted the wrong way, and a shared part counted once, are each nam
   expect tab.texts(css(".findings li")) == ["Shared part counted once Use, week 8"]
 }
 
+test "stock that her figures leave below zero is owed in the next week" {
+  tab = open_tab("/")
+  tab.type("Closing stock, week 2", "-5")
+  tab.focus("Shortage, week 3")
+  tab.click("Show the working")
+  expect working_shown(tab) == "20 − (−5) − 0 = 25"
+  expect tab.has_text(css(".coach"), "This week opens below zero")
+}
+
 test "she's told when her figures would need an order before the first week" {
   tab = open_tab("/")
   tab.type("New arrivals, week 1", "10")

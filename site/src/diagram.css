@@ -10,3 +10,7 @@ text { fill: currentColor; font-size: 13px; font-weight: 600; text-anchor: middl
 .link circle { fill: var(--paper); stroke: var(--faint) }
 .link.lit { color: var(--ink) }
 .link.lit :is(line, circle) { stroke: var(--ink); stroke-width: 2 }
+
+@media (max-width: 62rem) {
+  .diagram { max-width: 14rem }
+}

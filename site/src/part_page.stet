@@ -21,10 +21,15 @@ pub fn focus_open_sheet() {
 
 // `on.next` asks for whatever follows this part.
 pub view PartPage(at: Size, sheet: Sheet, on.next) {
-  var selected = first_cell(at)
+  live is_open = trainee.attempt.open_part() == at
+  var selected = if @is_open {
+    first_cell(at)
+  } else {
+    sheet.mistakes().first() else first_cell(at)
+  }
+
   var was_refused = false
   var revealed: Cell? = none
-  live is_open = trainee.attempt.open_part() == at
   live is_hers = trainee.attempt.steps_for(at).has(@selected.step)
   live known = trainee.attempt.draft.known(sheet.part, trainee.attempt.steps_for(at))
   live has_sources = method.sources(sheet.part, @selected).all(cell => @known.at(cell))
@@ -77,7 +82,7 @@ pub view PartPage(at: Size, sheet: Sheet, on.next) {
       on.ask={reveal_working()}
     />
     <footer class="actions">
-      <button id="check" class="primary" on.click={check()}>
+      <button id="check" class="primary" on.keydown={ignore_repeat(event)} on.click={check()}>
         <Icon name={icons.check_check}/>"Check this sheet"
       </button>
       if @was_refused and trainee.attempt.draft.first_unreadable() is some(cell) {
@@ -93,7 +98,7 @@ pub view PartPage(at: Size, sheet: Sheet, on.next) {
     <Findings sheet={sheet} on.pick={Window.focus(cell_id(value))}/>
     <footer class="actions">
       <Tally sheet={sheet}/>
-      <button id="next" class="primary end" on.click={on.next()}>
+      <button id="next" class="primary end" on.keydown={ignore_repeat(event)} on.click={on.next()}>
         if trainee.attempt.problem.items.get(at + 1) is some(item) {
           "Next: {item.part.kind.label}"
         } else {
@@ -103,6 +108,11 @@ pub view PartPage(at: Size, sheet: Sheet, on.next) {
       </button>
     </footer>
   }
+}
+
+// Enter brings the focus to these buttons, so it mustn't press them too if it's held down.
+fn ignore_repeat(event: KeyEvent) {
+  if event.repeat and event.key == "Enter" { event.prevent_default() }
 }
 
 fn confirm_blank() -> Bool {

@@ -63,6 +63,9 @@ pub fn Problem.add(edit self, part: Part) {
 fn plan_in_time(part: Part, demand: Row) -> Planned {
   claim if succeeds { result.part == part and result.demand == demand }
 
+  // All that arrives has been ordered within the sheet's own weeks.
+  claim if succeeds { result.figures.order.sum() == result.figures.arrival.sum() }
+
   // A part is never refused if its stock lasts until a first order could come.
   claim if demand.all(it => it >= 0) and part.stock >= demand[..part.lead].sum() { never fails }
 

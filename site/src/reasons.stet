@@ -50,7 +50,7 @@ pub fn explain(problem: Problem, order: Order) -> Text {
   need = if causes.is_empty() {
     "customers want {figures.use[week]}"
   } else {
-    "starting {wording.list_text(causes)} takes {figures.use[week]}"
+    "making {wording.list_text(causes)} takes {figures.use[week]}"
   }
 
   available = figures.use[week] - figures.shortage[week]

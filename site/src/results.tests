@@ -28,7 +28,7 @@ test "picking an order traces it back to the customers" {
 
   tab.click("Why order 15 wheels in week 4?")
   expect tab.texts(css(".reasons li")) == [
-    "Why order 15 wheels in week 4? In week 6, starting 10 bicycles takes 20, with 10 in hand. That's 10 short, and they come in batches of 15, after 2 weeks.",
+    "Why order 15 wheels in week 4? In week 6, making 10 bicycles takes 20, with 10 in hand. That's 10 short, and they come in batches of 15, after 2 weeks.",
     "Why order 10 bicycles in week 6? In week 7, customers want 15, with 5 in hand. That's 10 short, and they come in batches of 10, after 1 week.",
   ]
 }

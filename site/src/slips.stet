@@ -122,6 +122,12 @@ pub fn diagnose(sheet: Sheet, orders: [Row], cell: Cell) -> Slip? {
   hers = sheet.figures.row(cell.step)
   var likely = guesses(sheet, orders, cell.step)
   likely.retain(it => it.row[cell.week] == hers[cell.week] and has_evidence(sheet, cell.step, it))
+
+  // She can't have forgotten stock in a week that opens with none.
+  if method.opening_stock(sheet.part, sheet.figures, cell.week) <= 0 {
+    likely.retain(it => it.slip != :forgot_stock)
+  }
+
   likely.min_by(it => count_differences(it.row, hers))?.slip
 }
 

@@ -24,6 +24,11 @@ test "forgotten stock is told from a forgotten delivery, and from stock that's u
   expect causes(0, :shortage, [0, 0, 0, 0, 5, 0, 15, 0]) == [(:stock_reused, [5, 6, 7, 8])]
 }
 
+test "stock isn't called forgotten in a week that opens with none" {
+  // Her first slip leaves 5 owed at the end of week 5, which she then drops.
+  expect causes(0, :closing, [15, 5, 5, 5, -5, 0, 0, 0]) == [(none, [5, 6])]
+}
+
 test "an ignored batch size is told from too few batches" {
   expect causes(0, :arrival, [0, 0, 0, 0, 15, 0, 30, 0]) == [(:batch_ignored, [5])]
   expect causes(0, :arrival, [0, 0, 0, 0, 20, 0, 10, 0])[0] == (:too_few_batches, [7])

@@ -9,7 +9,8 @@ import ./wording { figure_text }
 pub data Term { sign: Text, amount: Text, label: Text }
 
 fn term(sign: Str, amount: Int, label: Str) -> Term {
-  Term { sign, amount: figure_text(amount), label }
+  text = figure_text(amount)
+  Term { sign, amount: if amount < 0 and sign is "+" | "−" { "({text})" } else { text }, label }
 }
 
 // Returns the terms of a figure's sum. The last is the figure that follows from her earlier ones.

@@ -132,7 +132,7 @@ view Entry(cell: Cell, may_be_negative: Bool, on.next) {
   live text = trainee.attempt.draft.texts.at(cell)
 
   fn finish(event: KeyEvent) {
-    // A key that's held down would run through the sheet, and then hand it in.
+    // A key that's held down would fill the sheet with zeros.
     if event.repeat { return }
     if @text.is_blank() { trainee.write(cell, "0") }
     on.next()
