@@ -27,4 +27,5 @@
   .page { padding: 0.75rem 0.4rem 2rem }
   .masthead { padding-inline: 0.5rem }
   .masthead h1 { font-size: 1.35rem }
+  .work :global([role="tab"] svg) { display: none }
 }

@@ -36,12 +36,13 @@ pub fn Draft.has_reached(self, cell: Cell) -> Bool {
 }
 
 // Returns which cells have their figure yet. One that the page fills in waits for those of hers
-// that it's made from, since it would otherwise give her the answer to them.
+// that it's made from, since it would otherwise give her the answer to them. Nothing gives away
+// the use, so the rows below it are there from the start, and change as she types.
 pub fn Draft.known(self, part: Part, steps: [Step]) -> Grid<Bool> {
   var known = grid.filled_with(false)
   for cell in grid.working_order {
     known.at(cell) = if steps.has(cell.step) {
-      @has_reached(cell)
+      cell.step == :use or @has_reached(cell)
     } else {
       method.sources(part, cell).all(source => known.at(source))
     }

@@ -13,6 +13,7 @@ fn weeks_known(draft: Draft, steps: [Step]) -> List<Int> {
 test "a filled row waits for her figures, as far as it's made from them" {
   var draft = Draft {}
   expect weeks_known(draft, [:order]) == [8, 8, 8, 8, 0]
+  expect weeks_known(draft, [:use]) == [8, 8, 8, 8, 8]
 
   // No arrival on the sheet bears on the last two weeks' orders.
   expect weeks_known(draft, [:shortage]) == [8, 0, 0, 0, 2]

@@ -125,7 +125,9 @@ fn confirm_blank() -> Bool {
 }
 
 fn brief(steps: [Step]) -> Text {
-  "Fill in {wording.list_text(steps.map(step => Text(step.label)))}."
+  request = "Fill in {wording.list_text(steps.map(step => Text(step.label)))}."
+  is_all_hers = Step.all.all(step => step == :use or steps.has(step))
+  if is_all_hers { request } else { "{request} The other rows keep up with your figures." }
 }
 
 view Facts(part: Part, brief: Str) {

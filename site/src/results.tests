@@ -68,7 +68,7 @@ test "the next product has her mastered rows filled in, as the results promise" 
     "The next product is built to stress the Orders row, with Shortage, New arrivals and Closing stock filled in."
   )
   tab.click("Next product")
-  expect tab.is_visible("What goes into a robot") and tab.is_visible("Fill in Orders.")
+  expect tab.is_visible("What goes into a robot") and tab.has_text(css(".facts"), "Fill in Orders.")
   expect tab.is_focused("Orders, week 1")
   expect tab.count(css("input")) == 8 and tab.count(css("tr[data-step=order] input")) == 8
   expect not tab.has_text(css(".worksheet"), "…")

@@ -24,6 +24,10 @@ test "after a faultless product only the use is left, starting below the finishe
     == ["Built to stress Use, and catch this slip: Shared part counted once."]
   expect tab.texts(css(".facts h2")) == ["Arm"]
   expect tab.count(css("input")) == 8 and tab.count(css("tr[data-step=use] input")) == 8
+  stock = tab.texts(css(".facts dd"))[0].to_int() else panic("the stock is a number")
+  expect tab.texts(cell(:closing, 1)) == ["{stock}"]
+  tab.type("Use, week 1", "5")
+  expect tab.texts(cell(:closing, 1)) == ["{stock - 5}"]
 }
 
 test "filled rows wait for her figures, and then follow them even when they're wrong" {
