@@ -25,7 +25,8 @@ pub fn invent(seed: Int, family: Family, stress: Stress?) -> Problem {
   for at, place in places {
     outline = outline_part(edit rng, place, stress)
     is_parent = places.any(other => other.parents.has(at))
-    candidates = List.filled_by(tries_per_part, _ => vary(edit rng, outline, problem.orders()))
+    candidates =
+      List.filled_by(tries_per_part, _ => vary(edit rng, outline, problem.orders(), stress))
     best = candidates.max_by(part => merit(problem, part, stress, is_parent))
       else panic("there are candidates")
     problem.add(best) catch _ { panic("its stock lasts") }
@@ -69,7 +70,7 @@ fn outline_part(edit rng: Rng, place: Place, stress: Stress?) -> Part {
 }
 
 // Gives a part random sales, stock, deliveries and a batch size, in proportion to its demand.
-fn vary(edit rng: Rng, outline: Part, orders: [Row]) -> Part {
+fn vary(edit rng: Rng, outline: Part, orders: [Row], stress: Stress?) -> Part {
   var part = outline
   if part.goes_into.is_empty() {
     for week in 1..weeks {
@@ -80,7 +81,10 @@ fn vary(edit rng: Rng, outline: Part, orders: [Row]) -> Part {
   demand = problem.demand_for(part, orders)
   peak = demand.max() else 0
   part.batch = pick_batch(edit rng, peak)
-  if rng.chance(0.7) { part.on_order[rng.between(1, 4)] = part.batch }
+
+  // A forgotten delivery only shows in a shortage if it comes in a busy week, and those are late.
+  last_delivery = if stress?.slip == :forgot_delivery { weeks - 2 } else { weeks / 2 }
+  if rng.chance(0.7) { part.on_order[rng.between(1, last_delivery)] = part.batch }
 
   // The stock has to last until a first order could come.
   part.stock = demand[..part.lead].sum() + unit * rng.between(1, max(peak / unit, 2))

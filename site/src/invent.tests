@@ -51,3 +51,8 @@ test "a product ends in a shared part, and every part has an order to place" (
 test "a beginner's product has three parts" (seed: Int) {
   expect invent(seed, family_for(seed), none).items.size == 3
 }
+
+test "a forgotten delivery is caught in a product whose demand all comes late" {
+  stress = Stress { step: :shortage, slip: :forgot_delivery }
+  expect is_caught(invent(279, family_for(279), stress), stress)
+}
