@@ -35,6 +35,7 @@ test "a mistake is marked once, and what follows from it is carried, even onto t
   expect tab.texts(css("del")) == ["40"] and tab.texts(css("ins")) == ["30"]
 
   tab.click("Next: Wheel")
+  expect tab.texts(css(".earlier td")).join(" ") == "0 0 0 10 0 10 40 0"
   fill_wheel(tab)
   fill(tab, :use, "0 0 0 0 0 0 80")
   fill(tab, :shortage, "0 0 0 0 0 0 75")

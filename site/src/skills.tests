@@ -50,3 +50,18 @@ test "a drill asks before it throws away a product that she has begun" {
   tab.click("Start the drill")
   expect tab.count(css("input")) == 8 and tab.value("Orders, week 1") == ""
 }
+
+test "a drill asks between two sheets as well, but not once the product is finished" {
+  tab = open_tab("/")
+  steps.fill_bicycle(tab)
+  steps.hand_in(tab)
+  tab.click("Drill Orders alone")
+  tab.click("Keep working")
+
+  steps.fill_wheel(tab)
+  steps.hand_in(tab)
+  steps.fill_bolt(tab)
+  steps.hand_in(tab)
+  tab.click("Drill Orders alone")
+  expect tab.is_visible("What goes into a robot")
+}
