@@ -7,7 +7,7 @@ import ./method { max_figure }
 import ./part { Part }
 import ./sheet { Mark, Sheet }
 import ./trainee
-import ./wording { cell_name, figure_text }
+import ./wording { cell_name }
 import ./worksheet { Worksheet, cell_id }
 
 pub fn first_cell(at: Size) -> Cell {
