@@ -1,9 +1,13 @@
 import test_tabs { BrowserTab, css, open_tab, role }
-import ./steps { cell, fill_bicycle, hand_in, plan_first_product, plan_with_late_wheels, row }
+import ./steps { cell, fill, fill_bicycle, hand_in, plan_first_product, plan_with_late_wheels, row }
 
 with test_tabs
 
 fn statuses(tab: BrowserTab) -> List<Text> { tab.texts(css(".skills li small")) }
+
+fn runs(tab: BrowserTab) -> List<Int> {
+  List.filled_by(5, row => tab.count(css(".skills li:nth-child({row + 1}) .earned")))
+}
 
 test "the panel counts clean rows, and names the slip that broke a run" {
   tab = open_tab("/")
@@ -12,6 +16,44 @@ test "the panel counts clean rows, and names the slip that broke a run" {
   tab.type("New arrivals, week 8", "25")
   tab.click("Check this sheet")
   expect statuses(tab)[..3] == ["3 to go", "2 to go", "Batch size ignored"]
+}
+
+test "too few batches stays open through parts where one batch is enough, and through a reload" {
+  tab = open_tab("/")
+  steps.plan_with_single_batches(tab)
+  expect tab.texts(css("#headline"))[0].starts_with("1 mistake,")
+  expect (runs(tab)[2], statuses(tab)[2]) == (1, "Too few batches")
+  tab.reload()
+  expect (runs(tab)[2], statuses(tab)[2]) == (1, "Too few batches")
+}
+
+test "a forgotten delivery stays open through a part where it would make no difference" {
+  tab = open_tab("/")
+  fill_bicycle(tab)
+  hand_in(tab)
+  fill(tab, :use, "0 0 0 20 0 20 60 0")
+  fill(tab, :shortage, "0 0 0 5 0 0 55 0")
+  fill(tab, :arrival, "0 0 0 15 0 0 60 0")
+  fill(tab, :closing, "15 15 15 25 25 5 5 5")
+  fill(tab, :order, "0 15 0 0 60 0 0 0")
+  hand_in(tab)
+  fill(tab, :use, "0 45 0 20 180 20 60 0")
+  fill(tab, :shortage, "0 0 0 0 75 0 35 0")
+  fill(tab, :arrival, "0 0 0 0 120 0 60 0")
+  fill(tab, :closing, "110 65 65 105 45 25 25 25")
+  fill(tab, :order, "0 0 0 120 0 60 0 0")
+  hand_in(tab)
+  expect tab.texts(css("#headline"))[0].starts_with("1 mistake,")
+  expect (runs(tab)[1], statuses(tab)[1]) == (1, "Forgotten delivery")
+}
+
+test "a slip closes on a part where it would have shown, and its row is still the weakest" {
+  tab = open_tab("/")
+  plan_with_late_wheels(tab)
+  expect (runs(tab)[4], statuses(tab)[4]) == (1, "2 to go")
+  tab.click("Next product")
+  expect tab.texts(css(".stress"))
+    == ["Built to stress Orders, and catch this slip: Order not shifted."]
 }
 
 test "after a faultless product only the use is left, starting below the finished product" {

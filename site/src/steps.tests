@@ -81,3 +81,22 @@ pub fn plan_with_late_wheels(tab: BrowserTab) {
   fill(tab, :order, "0 0 0 0 0 180 0 0")
   hand_in(tab)
 }
+
+// Plans the first product bringing in just one batch for each shortage, which is too few only in
+// the bicycle's week 8. Every other figure follows.
+pub fn plan_with_single_batches(tab: BrowserTab) {
+  fill(tab, :shortage, "0 0 0 0 5 0 10 25")
+  fill(tab, :arrival, "0 0 0 0 10 0 10 10")
+  fill(tab, :closing, "20 20 0 10 5 5 0 -15")
+  fill(tab, :order, "0 0 0 10 0 10 10 0")
+  hand_in(tab)
+  fill(tab, :use, "0 0 0 20 0 20 20 0")
+  fill(tab, :shortage, "0 0 0 0 0 10 15 0")
+  fill(tab, :arrival, "0 0 0 0 0 15 15 0")
+  fill(tab, :closing, "15 15 15 10 10 5 0 0")
+  fill(tab, :order, "0 0 0 15 15 0 0 0")
+  hand_in(tab)
+  fill(tab, :use, "0 0 0 65 45 20 20 0")
+  fill(tab, :closing, "110 110 110 105 60 40 20 20")
+  hand_in(tab)
+}

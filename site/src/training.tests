@@ -1,4 +1,6 @@
 import ./grid { Cell, weeks }
+import ./part { Batch, Part, Quantity }
+import ./problem
 
 // Fills in the open sheet in the order of working and hands it in. `figure` is given each cell and
 // what follows from her earlier figures.
@@ -58,6 +60,27 @@ test "a slip holds back only its own row, and the next product is built to catch
   training.start_next(7)
   expect training.attempt.steps == [:use, :closing]
   expect training.stress == Stress { step: :closing, slip: :forgot_stock }
+}
+
+// Has her plan the new arrivals correctly for a part that has no stock, and these sales.
+fn plan_arrivals(edit training: Training, batch: Batch, sales: [Quantity; weeks]) {
+  part = Part { kind: :robot, stock: 0, lead: 1, batch, sales }
+  training.attempt = Attempt(problem.problem_of([part]), [:arrival])
+  work_product(edit training, (_, due) => due)
+}
+
+test "after too few batches, the row isn't mastered until a shortage has taken more than one" {
+  var training = Training()
+  work_part(edit training, (cell, due) => if cell.step == :arrival { min(due, 10) } else { due })
+  work_product(edit training, (_, due) => due)
+  expect training.progress.skill(:arrival).streak == 1
+
+  // The shortages are 10 and 5, then 25 and 5, and then 60.
+  plan_arrivals(edit training, 25, [0, 0, 10, 0, 20, 0, 0, 0])
+  plan_arrivals(edit training, 30, [0, 0, 25, 0, 10, 0, 0, 0])
+  expect training.progress.skill(:arrival).streak == 2
+  plan_arrivals(edit training, 25, [0, 0, 60, 0, 0, 0, 0, 0])
+  expect training.progress.has_mastered(:arrival)
 }
 
 test "blank sheets master nothing, though their zeros follow from each other" {
