@@ -1,6 +1,9 @@
 import ./grid { Cell, weeks }
+import ./habits { Habit }
+import ./method { max_figure }
 import ./part { Batch, Part, Quantity }
 import ./problem
+import ./slips
 
 // Fills in the open sheet in the order of working and hands it in. `figure` is given each cell and
 // what follows from her earlier figures.
@@ -113,4 +116,62 @@ test "whatever she writes, only the figures that she got wrong are mistakes" (
   for sheet in training.attempt.sheets() {
     expect sheet.mistakes().all(cell => wrong.any(it => it.0 == cell))
   }
+}
+
+// Has a trainee with these habits work the open sheet. Returns whether the page names the first
+// habit's slip on it.
+fn work_by_habit(edit training: Training, hers: [Habit]) -> Bool {
+  at = training.attempt.open_part() else panic("a part is open")
+  orders = attempt.orders_of(training.attempt.sheets())
+  for cell in grid.working_order {
+    figure = habits.written(hers, training.attempt.sheets()[at], orders, cell)
+    training.attempt.write(cell, "{figure.clamp(-max_figure, max_figure)}")
+  }
+
+  expect training.hand_in()
+  slips.findings(training.attempt.sheets()[at], orders).any(finding => {
+    finding.step == hers[0].step and finding.slip == hers[0].slip
+  })
+}
+
+// Plays her through the first product and one more for each of `drills`, where none stands for
+// "Next product". Returns whether the first habit's row is ever mastered after its slip is named.
+fn is_wrongly_mastered(hers: [Habit], seed: Int, drills: [Step?]) -> Bool {
+  var training = Training(), was_named = false
+  for round in 0..=drills.size {
+    while training.attempt.open_part() is not none {
+      if work_by_habit(edit training, hers) { was_named = true }
+      if was_named and training.progress.has_mastered(hers[0].step) { return true }
+    }
+
+    drill = drills.get(round) else break
+    if drill is some(step) {
+      training.start_drill(seed +% round, step)
+    } else {
+      training.start_next(seed +% round)
+    }
+  }
+
+  false
+}
+
+test "nobody who keeps a slip that has been named sees its row mastered in five products" {
+  set_time_limit(120s)
+  fooled = Habit.all.filter(habit => {
+    List.filled_by(8, it => 10 * it).any(seed => is_wrongly_mastered([habit], seed, [none; 4]))
+  })
+
+  expect fooled.map(habit => habit.name) == []
+}
+
+type Drills = List<Step?> where it.size <= 5
+
+test "nor does she if she has a second slip, or drills rows on the way" (
+  habit: Habit,
+  other: Habit,
+  seed: Int,
+  drills: Drills,
+) {
+  set_time_limit(120s)
+  expect not is_wrongly_mastered([habit, other], seed, drills)
 }
