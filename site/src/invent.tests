@@ -15,7 +15,7 @@ fn is_caught(problem: Problem, stress: Stress) -> Bool {
     if stress.step == :use and planned.part.goes_into.is_empty() { continue }
     var answers = method.no_answers
     guesses = slips.guesses(Sheet(planned, planned.demand, answers), orders, stress.step)
-    guess = guesses.first_where(it => it.slip == stress.slip) else continue
+    guess = guesses.first_where(it => it.way.slip == stress.slip) else continue
     for week in 0..weeks { answers.row(stress.step)[week] = guess.row[week] }
 
     findings = slips.findings(Sheet(planned, planned.demand, answers), orders)

@@ -18,6 +18,28 @@ pub table Slip     | title: Str {
   wrong_lead       | "Order shifted by the wrong delay"
 }
 
+// Some slips can be made in several ways, and a part that would show one may hide another.
+pub table Way          | slip: Slip {
+  one_parent           | :counted_once
+  all_but_one_parent   | :counted_once
+  largest_parent       | :counted_once
+  quantity_ignored     | :quantity_ignored
+  no_stock             | :forgot_stock
+  no_stock_or_delivery | :forgot_stock
+  no_delivery          | :forgot_delivery
+  stock_reused         | :stock_reused
+  batch_ignored        | :batch_ignored
+  one_batch            | :too_few_batches
+  rounded_down         | :too_few_batches
+  use_not_taken        | :use_not_taken
+  shifted_later        | :shifted_later
+  not_shifted          | :not_shifted
+  a_week_early         | :wrong_lead
+  a_week_late          | :wrong_lead
+  always_one_week      | :wrong_lead
+  always_two_weeks     | :wrong_lead
+}
+
 // The slips that can be made in a row, with the commonest first.
 pub fn slips_in(step: Step) -> List<Slip> {
   match step {
@@ -29,8 +51,8 @@ pub fn slips_in(step: Step) -> List<Slip> {
   }
 }
 
-// The row that someone would write by one version of a slip.
-pub data Guess { slip: Slip, row: Row }
+// A row that someone would write by making a slip in one way.
+pub data Guess { way: Way, row: Row }
 
 // Returns what each slip would give for a row, from the other figures on her sheet. `orders` has
 // her orders for each earlier part.
@@ -44,11 +66,11 @@ pub fn guesses(sheet: Sheet, orders: [Row], step: Step) -> List<Guess> {
   }
 }
 
-fn guess(slip: Slip, figure: fn(Int) -> Int) -> Guess {
+fn guess(way: Way, figure: fn(Int) -> Int) -> Guess {
   var row = [0; weeks]
   for week in 0..weeks { row[week] = figure(week) }
 
-  Guess { slip, row }
+  Guess { way, row }
 }
 
 fn use_guesses(sheet: Sheet, orders: [Row]) -> List<Guess> {
@@ -57,12 +79,12 @@ fn use_guesses(sheet: Sheet, orders: [Row]) -> List<Guess> {
   if sheet.part.is_shared() {
     // She may count just one parent, leave just one out, or take the largest in each week.
     for link in links {
-      found.push(guess(:counted_once, week => link.call(orders, week)))
-      found.push(guess(:counted_once, week => sheet.demand[week] - link.call(orders, week)))
+      found.push(guess(:one_parent, week => link.call(orders, week)))
+      found.push(guess(:all_but_one_parent, week => sheet.demand[week] - link.call(orders, week)))
     }
 
     found.push(
-      guess(:counted_once, week => links.map(link => link.call(orders, week)).max() else 0)
+      guess(:largest_parent, week => links.map(link => link.call(orders, week)).max() else 0)
     )
   }
 
@@ -75,9 +97,9 @@ fn use_guesses(sheet: Sheet, orders: [Row]) -> List<Guess> {
 fn balance_guesses(sheet: Sheet, figure: fn(Int, Int) -> Int) -> List<Guess> {
   part = sheet.part
   [
-    guess(:forgot_stock, week => figure(week, part.on_order[week])),
-    guess(:forgot_delivery, week => figure(week, method.opening_stock(part, sheet.figures, week))),
-    guess(:forgot_stock, week => figure(week, 0)),
+    guess(:no_stock, week => figure(week, part.on_order[week])),
+    guess(:no_delivery, week => figure(week, method.opening_stock(part, sheet.figures, week))),
+    guess(:no_stock_or_delivery, week => figure(week, 0)),
     guess(:stock_reused, week => figure(week, part.stock + part.on_order[week])),
   ]
 }
@@ -86,8 +108,8 @@ fn arrival_guesses(sheet: Sheet) -> List<Guess> {
   (shortage, batch) = (sheet.figures.shortage, sheet.part.batch)
   [
     guess(:batch_ignored, week => shortage[week]),
-    guess(:too_few_batches, week => if shortage[week] > 0 { batch } else { 0 }),
-    guess(:too_few_batches, week => shortage[week] / batch * batch),
+    guess(:one_batch, week => if shortage[week] > 0 { batch } else { 0 }),
+    guess(:rounded_down, week => shortage[week] / batch * batch),
   ]
 }
 
@@ -104,13 +126,15 @@ fn closing_guesses(sheet: Sheet) -> List<Guess> {
 
 fn order_guesses(sheet: Sheet) -> List<Guess> {
   lead = sheet.part.lead
-  shifts: List<(Slip, Int)> = [
+  shifts: List<(Way, Int)> = [
     (:shifted_later, -lead),
     (:not_shifted, 0),
-    (:wrong_lead, lead + 1),
-    (:wrong_lead, lead - 1),
+    (:a_week_early, lead + 1),
+    (:a_week_late, lead - 1),
+    (:always_one_week, 1),
+    (:always_two_weeks, 2),
   ]
-  shifts.map(((slip, shift)) => guess(slip, week => sheet.figures.arrival.get(week + shift) else 0))
+  shifts.map(((way, shift)) => guess(way, week => sheet.figures.arrival.get(week + shift) else 0))
 }
 
 // Returns the slip that best explains a mistake, or none if the figure isn't a mistake, or no slip
@@ -118,24 +142,53 @@ fn order_guesses(sheet: Sheet) -> List<Guess> {
 pub fn diagnose(sheet: Sheet, orders: [Row], cell: Cell) -> Slip? {
   claim if result is not none { sheet.mark(cell) == :mistake }
 
-  if sheet.mark(cell) != :mistake { return none }
+  ways_behind(sheet, orders, cell).first()?.slip
+}
+
+// Returns the ways in which she may have made the slip that best explains a mistake. There are
+// several if her row fits them equally well.
+pub fn ways_behind(sheet: Sheet, orders: [Row], cell: Cell) -> List<Way> {
+  claim if not result.is_empty() { sheet.mark(cell) == :mistake }
+
+  if sheet.mark(cell) != :mistake { return [] }
   hers = sheet.figures.row(cell.step)
   var likely = guesses(sheet, orders, cell.step)
   likely.retain(it => it.row[cell.week] == hers[cell.week] and has_evidence(sheet, cell.step, it))
 
   // She can't have forgotten stock in a week that opens with none.
   if method.opening_stock(sheet.part, sheet.figures, cell.week) <= 0 {
-    likely.retain(it => it.slip != :forgot_stock)
+    likely.retain(it => it.way.slip != :forgot_stock)
   }
 
-  likely.min_by(it => count_differences(it.row, hers))?.slip
+  best = likely.min_by(it => count_differences(it.row, hers)) else return []
+  (slip, fewest) = (best.way.slip, count_differences(best.row, hers))
+  likely
+    .filter(it => it.way.slip == slip and count_differences(it.row, hers) == fewest)
+    .map(it => it.way)
+}
+
+// Whether a row shows that she didn't make a slip in this way, since it would have given a wrong
+// figure where she has another. A way that leaves out a parent has to show whichever one that is.
+pub fn rules_out(sheet: Sheet, orders: [Row], step: Step, way: Way) -> Bool {
+  rows = guesses(sheet, orders, step).filter(it => it.way == way)
+  not rows.is_empty() and rows.all(it => differs(sheet, step, it.row))
+}
+
+// Her figure and the expected one can both be right, if she has added what's overdue to an order.
+fn differs(sheet: Sheet, step: Step, row: Row) -> Bool {
+  for week in 0..weeks {
+    cell = Cell { step, week }
+    if row[week] != sheet.figures.at(cell) and row[week] != sheet.expected(cell) { return true }
+  }
+
+  false
 }
 
 // Most slips predict plenty of zeros, so a cell that she merely skipped mustn't be blamed on one.
 // It takes a wrong figure that isn't zero, except for the slips whose sign is a missing amount.
 fn has_evidence(sheet: Sheet, step: Step, candidate: Guess) -> Bool {
   hers = sheet.figures.row(step)
-  if candidate.slip is :counted_once | :forgot_stock { return hers.any(figure => figure != 0) }
+  if candidate.way.slip is :counted_once | :forgot_stock { return hers.any(figure => figure != 0) }
   sheet.mistakes().any(cell => {
     cell.step == step and hers[cell.week] != 0 and hers[cell.week] == candidate.row[cell.week]
   })
@@ -172,8 +225,8 @@ pub fn count_giveaways(sheet: Sheet, orders: [Row], step: Step, slip: Slip) -> I
     expected = sheet.expected(Cell { step, week })
     is_telling = all.any(mine => {
       figure = mine.row[week]
-      is_ambiguous = all.any(other => other.slip != slip and other.row[week] == figure)
-      mine.slip == slip and figure != expected and figure != 0 and not is_ambiguous
+      is_ambiguous = all.any(other => other.way.slip != slip and other.row[week] == figure)
+      mine.way.slip == slip and figure != expected and figure != 0 and not is_ambiguous
     })
 
     if is_telling { count += 1 }

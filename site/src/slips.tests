@@ -47,3 +47,49 @@ test "a skipped cell or a stray figure isn't blamed on a slip" {
   expect causes(1, :order, [0, 25, 0, 57, 0, 0, 0, 0]) == [(none, [4])]
   expect causes(2, :use, [0; 8]) == [(none, [2, 4, 6])]
 }
+
+// Returns the ways behind her first mistake when she writes one row.
+fn ways(at: Size, step: Step, row: Row) -> List<Way> {
+  sheet = samples.sheet_with(at, [(step, row)])
+  ways_behind(sheet, samples.bicycle_problem().orders(), sheet.mistakes()[0])
+}
+
+test "the rest of her row tells how she made a slip, or else every way that fits is kept" {
+  // The bicycles are 15 short in week 5, where both ways give 10, so it's later weeks that tell.
+  expect ways(0, :arrival, [0, 0, 0, 0, 10, 10, 10, 10]) == [:one_batch]
+  expect ways(0, :arrival, [0, 0, 0, 0, 10, 0, 30, 0]) == [:rounded_down]
+  expect ways(0, :arrival, [0, 0, 0, 0, 10, 50, 0, 0]) == [:one_batch, :rounded_down]
+  expect ways(1, :order, [0, 0, 25, 0, 75, 0, 0, 0]) == [:a_week_late, :always_one_week]
+  expect ways(1, :order, [0, 25, 0, 57, 0, 0, 0, 0]).is_empty()
+}
+
+// Returns the ways that are ruled out when she writes these rows, in the last of them.
+fn ruled_out(at: Size, rows: [(Step, Row)]) -> List<Way> {
+  (sheet, step) = (samples.sheet_with(at, rows), rows[rows.size - 1].0)
+  Way.all.filter(way => rules_out(sheet, samples.bicycle_problem().orders(), step, way))
+}
+
+test "a right row rules out just the ways that would have given another figure" {
+  whole_batches = [0, 0, 0, 0, 20, 0, 30, 0]
+  expect ruled_out(0, [(:shortage, whole_batches), (:arrival, whole_batches)]) == [:one_batch]
+  expect ruled_out(0, [
+    (:shortage, [0, 0, 0, 0, 5, 0, 0, 0]),
+    (:arrival, [0, 0, 0, 0, 10, 0, 0, 0]),
+  ]) == [:batch_ignored, :rounded_down]
+
+  // A part that isn't shared can't be counted once.
+  expect ruled_out(1, [(:use, [0, 0, 0, 40, 0, 60, 0, 0])]) == [:quantity_ignored]
+}
+
+test "a rush order doesn't rule out a shift that's right for the part" {
+  arrivals = [10, 0, 0, 0, 20, 0, 0, 0]
+  expect ruled_out(0, [(:arrival, arrivals), (:order, [10, 0, 0, 20, 0, 0, 0, 0])])
+    == [:shifted_later, :not_shifted, :a_week_early, :a_week_late, :always_two_weeks]
+}
+
+test "a shared part shows nothing about counting once if one of its parents has no orders" {
+  planned = samples.bicycle_problem().items[2]
+  orders = [[0, 0, 0, 20, 0, 30, 0, 0], [0; weeks]]
+  sheet = Sheet(planned, [0, 0, 0, 80, 0, 120, 0, 0], method.no_answers)
+  expect Way.all.filter(way => rules_out(sheet, orders, :use, way)) == [:quantity_ignored]
+}
