@@ -3,15 +3,26 @@ import json { Json }
 import ./grid { Cell, Row, Step, weeks }
 import ./invent { Stress }
 import ./sheet { Sheet }
-import ./slips { Slip }
+import ./slips { Slip, Way }
 
 // She has mastered a row once she gets it right on this many parts running.
 pub const mastery = 3
 
 pub type Streak = Int where 0 <= it <= mastery
 
-// `slip` is the last one that she was seen to make in the row.
-pub data Skill is Json { streak: Streak = 0, slip: Slip? = none }
+// `slip` is the last one that she was seen to make in the row, though it may have closed since.
+// `open` is none until a sheet has changed it, so read it through `open_ways`.
+pub data Skill is Json { streak: Streak = 0, slip: Slip? = none, open: List<Way>? = none }
+
+// Returns the ways of slipping that she hasn't yet shown she has stopped, with the latest last.
+pub fn Skill.open_ways(self) -> List<Way> {
+  // Work from an older page has just her last slip, and not how she made it or whether she has
+  // stopped. So that's open in every way, unless she had mastered the row.
+  @open else Way.all.filter(way => way.slip == @slip and @streak < mastery)
+}
+
+// Returns the latest of the row's open slips.
+pub fn Skill.open_slip(self) -> Slip? { @open_ways().last()?.slip }
 
 pub data Progress is Json { skills: [Skill; 5] = [Skill {}; 5] }
 
@@ -32,14 +43,71 @@ fn Skill.record(edit self, sheet: Sheet, orders: [Row], step: Step, was_helped: 
   claim if has_mistake { @streak == 0 } else { old @streak <= @streak <= old @streak + 1 }
   claim if was_helped { @streak <= old @streak }
 
+  // Every slip that the page names in the row is open, and only a mistake there opens one.
+  claim every week in 0..weeks {
+    if slips.diagnose(sheet, orders, Cell { step, week }) is some(slip) {
+      @open_ways().any(way => way.slip == slip)
+    }
+  }
+
+  claim if not has_mistake {
+    every way in @open_ways() { old @open_ways().has(way) }
+  }
+
+  // A row never becomes mastered with a slip open.
+  claim if @streak == mastery and old @streak < mastery { @open_ways().is_empty() }
+
+  // Nothing closes but by a clean row of her own, on which it would have given another figure.
+  claim every way in old @open_ways() {
+    @open_ways().has(way)
+      or (not has_mistake and not was_helped and slips.rules_out(sheet, orders, step, way))
+  }
+
+  // So as long as she writes just what an open slip gives, she doesn't master the row.
+  claim every guess in slips.guesses(sheet, orders, step) {
+    if old @open_ways().has(guess.way) and guess.row == sheet.figures.row(step) {
+      @open_ways().has(guess.way) and (@streak < mastery or old @streak == mastery)
+    }
+  }
+
   if sheet.marks(step).find(:mistake) is some(week) {
+    @open = with_slips_named(@open_ways(), sheet, orders, step)
     @streak = 0
     @slip = slips.diagnose(sheet, orders, Cell { step, week }) else @slip
   } else if not was_helped and shows_skill(sheet, step) {
+    @open = @open_ways().filter(way => not slips.rules_out(sheet, orders, step, way))
+
     // Nobody masters the use without adding up a shared part's.
-    most = if step == :use and not sheet.part.is_shared() { mastery - 1 } else { mastery }
-    if @streak < most { @streak += 1 }
+    can_master = @open_ways().is_empty() and (step != :use or sheet.part.is_shared())
+    if @streak < mastery - 1 or (can_master and @streak < mastery) { @streak += 1 }
   }
+}
+
+// Adds the ways behind each mistake in a row. A slip that's named again becomes the latest.
+fn with_slips_named(earlier: [Way], sheet: Sheet, orders: [Row], step: Step) -> List<Way> {
+  claim every way in earlier { result.has(way) }
+  claim every week in 0..weeks {
+    if slips.diagnose(sheet, orders, Cell { step, week }) is some(slip) {
+      result.any(way => way.slip == slip)
+    }
+  }
+
+  var open: List<Way> = earlier
+  for week in 0..weeks {
+    invariant every way in earlier { open.has(way) }
+    invariant every done in 0..week {
+      if slips.ways_behind(sheet, orders, Cell { step, week: done }).first() is some(way) {
+        open.has(way)
+      }
+    }
+
+    ways = slips.ways_behind(sheet, orders, Cell { step, week })
+    slip = ways.first()?.slip else continue
+    latest = Way.all.filter(way => way.slip == slip and (ways.has(way) or open.has(way)))
+    open = open.filter(way => way.slip != slip) + latest
+  }
+
+  open
 }
 
 // A row of zeros may follow from her other figures, but it takes no skill to leave one blank.

@@ -10,7 +10,8 @@ pub view Skills(...section) {
   <section class="paper" ...>
     <h2>"Your rows"</h2>
     <p class="muted">
-      "Get a row right on {mastery} parts running, and new products come with it filled in."
+      "Get a row right on {mastery} parts running, and new products come with it filled in. "
+      "A slip holds it back until you get a part right where that slip would have shown."
     </p>
     <ul>
       for step in Step.all {
@@ -42,8 +43,8 @@ view SkillRow(step: Step, skill: Skill) {
 
 fn status(step: Step, skill: Skill) -> Text {
   if skill.streak == mastery { return "Mastered" }
+  if skill.open_slip() is some(slip) { return slip.title }
   if step == :use and skill.streak == mastery - 1 { return "Now a shared part" }
-  if skill.streak == 0 and skill.slip is some(slip) { return slip.title }
   "{mastery - skill.streak} to go"
 }
 

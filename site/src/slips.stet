@@ -170,12 +170,18 @@ pub fn ways_behind(sheet: Sheet, orders: [Row], cell: Cell) -> List<Way> {
 // Whether a row shows that she didn't make a slip in this way, since it would have given a wrong
 // figure where she has another. A way that leaves out a parent has to show whichever one that is.
 pub fn rules_out(sheet: Sheet, orders: [Row], step: Step, way: Way) -> Bool {
+  claim every guess in guesses(sheet, orders, step) {
+    if guess.way == way and guess.row == sheet.figures.row(step) { not result }
+  }
+
   rows = guesses(sheet, orders, step).filter(it => it.way == way)
   not rows.is_empty() and rows.all(it => differs(sheet, step, it.row))
 }
 
 // Her figure and the expected one can both be right, if she has added what's overdue to an order.
 fn differs(sheet: Sheet, step: Step, row: Row) -> Bool {
+  claim if result { row != sheet.figures.row(step) }
+
   for week in 0..weeks {
     cell = Cell { step, week }
     if row[week] != sheet.figures.at(cell) and row[week] != sheet.expected(cell) { return true }

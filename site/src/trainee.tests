@@ -56,6 +56,36 @@ test "a saved product that would need an order before the first week isn't loade
   expect tab.texts(css(".facts dd"))[0] == "20" and tab.value("Shortage, week 5") == ""
 }
 
+test "work from before slips stayed open keeps its runs, and an unmastered row's last slip is open" {
+  skills = [
+    `{"streak":2}`,
+    `{"streak":3,"slip":"forgot_delivery"}`,
+    `{"streak":2,"slip":"too_few_batches"}`,
+    `{"streak":0,"slip":"use_not_taken"}`,
+    `{"streak":1}`,
+  ]
+  part = `{"kind":"robot","stock":0,"lead":1,"batch":25,"sales":[0,0,10,0,0,0,0,0]}`
+  product = `{"problem":[` + part + `],"steps":["arrival"]}`
+  progress = `{"skills":[` + skills.join(",") + `]}`
+  tab = open_tab("/")
+  tab.store(
+    :local,
+    "training",
+    `{"progress":` + progress + `,"attempt":` + product + `,"number":2}`,
+  )
+  tab.reload()
+  statuses: List<Text> = [
+    "Now a shared part", "Mastered", "Too few batches", "Use not taken off", "2 to go",
+  ]
+  expect tab.texts(css(".skills li small")) == statuses and tab.count(css(".earned")) == 8
+
+  // One batch is enough here, so this can't be the third.
+  tab.type("New arrivals, week 3", "25")
+  tab.click("Check this sheet")
+  expect tally(tab) == ["8 right"]
+  expect tab.texts(css(".skills li small")) == statuses and tab.count(css(".earned")) == 8
+}
+
 test "she can go on when the browser has no room to save" {
   tab = open_tab("/")
   tab.set_storage_full(true)
