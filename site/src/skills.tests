@@ -18,6 +18,21 @@ test "the panel counts clean rows, and names the slip that broke a run" {
   expect statuses(tab)[..3] == ["3 to go", "2 to go", "Batch size ignored"]
 }
 
+test "she earns nothing by a product in which she never takes off the use" {
+  tab = open_tab("/")
+  for closing in [
+    "20 20 20 30 30 30 30 30",
+    "15 15 15 30 30 30 30 30",
+    "110 110 110 170 170 170 170 170",
+  ] {
+    fill(tab, :closing, closing)
+    hand_in(tab)
+  }
+
+  expect tab.texts(css("#headline")) == ["4 mistakes, and 40 figures carried correctly"]
+  expect runs(tab) == [0, 0, 0, 0, 0] and statuses(tab)[3] == "Use not taken off"
+}
+
 test "too few batches stays open through parts where one batch is enough, and through a reload" {
   tab = open_tab("/")
   steps.plan_with_single_batches(tab)
