@@ -43,6 +43,11 @@ fn Skill.record(edit self, sheet: Sheet, orders: [Row], step: Step, was_helped: 
   claim if has_mistake { @streak == 0 } else { old @streak <= @streak <= old @streak + 1 }
   claim if was_helped { @streak <= old @streak }
 
+  // A sheet on which nothing is used counts toward no row.
+  claim if sheet.figures.use.all(figure => figure == 0) and not has_mistake {
+    identical(self, old self)
+  }
+
   // Every slip that the page names in the row is open, and only a mistake there opens one.
   claim every week in 0..weeks {
     if slips.diagnose(sheet, orders, Cell { step, week }) is some(slip) {
