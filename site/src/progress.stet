@@ -115,10 +115,12 @@ fn with_slips_named(earlier: [Way], sheet: Sheet, orders: [Row], step: Step) -> 
   open
 }
 
-// A row of zeros may follow from her other figures, but it takes no skill to leave one blank.
+// A row of zeros may follow from her other figures, but it takes no skill to leave one blank. Nor
+// is there anything to plan for a part that isn't used.
 fn shows_skill(sheet: Sheet, step: Step) -> Bool {
   sheet.marks(step).all(mark => mark is :right | :carried)
     and sheet.figures.row(step).any(figure => figure != 0)
+    and sheet.figures.use.any(figure => figure != 0)
 }
 
 // Returns the rows that she hasn't mastered.

@@ -84,3 +84,22 @@ test "a slip closes on a part that would have shown it the way she made it, and 
   expect rounding.skill(:arrival).open_slip() == :too_few_batches
   expect single.skill(:arrival).open_slip() is none
 }
+
+test "a sheet with no use on it closes no slip, but a mistake on it still counts" {
+  var progress = Progress {}
+  expect after(edit progress, 1, :closing, [10, 10, 10, 20, 20, 10, 10, 10]).1 == :forgot_delivery
+  unused = (Step.use, [0; weeks])
+  orders = samples.bicycle_problem().orders()
+  progress.record(
+    samples.sheet_with(1, [unused, (:closing, [10, 15, 15, 15, 15, 15, 15, 15])]),
+    orders,
+    [],
+  )
+  expect progress.skill(:closing).streak == 0
+    and progress.skill(:closing).open_slip() == :forgot_delivery
+
+  expect after(edit progress, 1, :closing, right_wheels) == (1, none)
+  progress.record(samples.sheet_with(1, [unused, (:closing, [10; weeks])]), orders, [])
+  expect progress.skill(:closing).streak == 0
+    and progress.skill(:closing).open_slip() == :forgot_delivery
+}
