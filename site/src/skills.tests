@@ -31,6 +31,10 @@ test "she earns nothing by a product in which she never takes off the use" {
 
   expect tab.texts(css("#headline")) == ["4 mistakes, and 40 figures carried correctly"]
   expect runs(tab) == [0, 0, 0, 0, 0] and statuses(tab)[3] == "Use not taken off"
+  expect tab.is_visible("The next product is built to stress the Closing stock row.")
+  tab.click("Next product")
+  expect tab.texts(css(".stress"))
+    == ["Built to stress Closing stock, and catch this slip: Use not taken off."]
 }
 
 test "too few batches stays open through parts where one batch is enough, and through a reload" {

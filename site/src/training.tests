@@ -3,7 +3,8 @@ import ./habits { Habit }
 import ./method { max_figure }
 import ./part { Batch, Part, Quantity }
 import ./problem
-import ./slips
+import ./progress { Skill }
+import ./slips { Way }
 
 // Fills in the open sheet in the order of working and hands it in. `figure` is given each cell and
 // what follows from her earlier figures.
@@ -84,6 +85,26 @@ test "after too few batches, the row isn't mastered until a shortage has taken m
   expect training.progress.skill(:arrival).streak == 2
   plan_arrivals(edit training, 25, [0, 0, 60, 0, 0, 0, 0, 0])
   expect training.progress.has_mastered(:arrival)
+}
+
+test "the next product is built for an open slip, though another row has a shorter run" {
+  var training = Training()
+  for step in [Step.shortage, :closing, :order] { training.progress.skill(step).streak = 3 }
+  training.progress.skill(:arrival) = Skill { streak: 2, open: [:one_batch] }
+  training.start_next(7)
+  expect training.attempt.steps == [:use, :arrival]
+  expect training.stress == Stress { step: :arrival, slip: :too_few_batches }
+}
+
+test "a drill is built for its row's latest open slip, and not for one that has closed" {
+  var training = Training()
+  training.progress.skill(:closing) = Skill {
+    slip: :use_not_taken,
+    open: [:stock_reused, :no_delivery],
+  }
+
+  training.start_drill(7, :closing)
+  expect training.stress == Stress { step: :closing, slip: :forgot_delivery }
 }
 
 test "blank sheets master nothing, though their zeros follow from each other" {
@@ -174,4 +195,23 @@ test "nor does she if she has a second slip, or drills rows on the way" (
 ) {
   set_time_limit(120s)
   expect not is_wrongly_mastered([habit, other], seed, drills)
+}
+
+// Opens a slip in every way that it can be made, and has her plan the product that's built for it.
+// Returns the ways that are still open.
+fn left_open(stress: Stress, seed: Int) -> List<Way> {
+  var training = Training()
+  training.progress.skill(stress.step) = Skill {
+    slip: stress.slip,
+    open: Way.all.filter(way => way.slip == stress.slip),
+  }
+
+  training.start_next(seed)
+  expect training.stress == stress
+  work_product(edit training, (_, due) => due)
+  training.progress.skill(stress.step).open_ways()
+}
+
+test "a product closes taking the largest parent, though parents don't always order in one week" {
+  expect left_open(Stress { step: :use, slip: :counted_once }, 16) == []
 }
