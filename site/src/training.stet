@@ -40,6 +40,16 @@ pub fn Training.start_next(edit self, seed: Int) {
     every step: Step { @attempt.steps.has(step) == not @progress.has_mastered(step) }
   }
 
+  // If she has a row with an open slip left to master, the product is built for such a row's
+  // latest.
+  claim if any step: Step {
+    not @progress.has_mastered(step) and @progress.skill(step).open_slip() is not none
+  } {
+    @stress is some(it)
+      and @progress.skill(it.step).open_slip() == it.slip
+      and @attempt.steps.has(it.step)
+  }
+
   if @progress.weakest() is some(step) {
     @start(seed, @progress.remaining(), step)
   } else {
@@ -48,7 +58,11 @@ pub fn Training.start_next(edit self, seed: Int) {
 }
 
 // Starts a product in which just one row is hers, because she has asked to practice it.
-pub fn Training.start_drill(edit self, seed: Int, step: Step) { @start(seed, [step], step) }
+pub fn Training.start_drill(edit self, seed: Int, step: Step) {
+  claim if @progress.skill(step).open_slip() is some(slip) { @stress == Stress { step, slip } }
+
+  @start(seed, [step], step)
+}
 
 fn Training.start(edit self, seed: Int, take steps: List<Step>, stressed: Step) {
   stress = @progress.stress_for(stressed)

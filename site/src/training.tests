@@ -215,3 +215,12 @@ fn left_open(stress: Stress, seed: Int) -> List<Way> {
 test "a product closes taking the largest parent, though parents don't always order in one week" {
   expect left_open(Stress { step: :use, slip: :counted_once }, 16) == []
 }
+
+test "a product that's built for an open slip, planned correctly and unaided, closes it" (
+  seed: Int,
+) {
+  set_time_limit(120s)
+  for step in Step.all {
+    for slip in slips.slips_in(step) { expect left_open(Stress { step, slip }, seed) == [] }
+  }
+}
