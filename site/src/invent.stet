@@ -8,9 +8,12 @@ import ./method
 import ./part { Batch, Lead, Link, Part, Quantity }
 import ./problem { Problem }
 import ./sheet { Sheet }
-import ./slips { Slip }
+import ./slips { Slip, Way }
 
 const tries_per_part = 60
+
+// For the hardest slip to build for, about one product in 30 has to be thrown away.
+const tries_per_product = 100
 
 // Every quantity is a multiple of this, so that the sums can be done in her head.
 const unit = 5
@@ -20,7 +23,32 @@ pub data Stress is Json { step: Step, slip: Slip }
 
 // A product with no stress is a small one, for a beginner.
 pub fn invent(seed: Int, family: Family, stress: Stress?) -> Problem {
-  var rng = random.new(seed), problem = Problem()
+  claim if stress is some(it) { can_close(result, it) }
+
+  var rng = random.new(seed)
+  for _ in 0..tries_per_product {
+    problem = propose(edit rng, family, stress)
+    wanted = stress else return problem
+    if can_close(problem, wanted) { return problem }
+  }
+
+  panic("some product can close the slip")
+}
+
+// Whether planning a product correctly would close a slip, whichever way she made it.
+fn can_close(problem: Problem, stress: Stress) -> Bool {
+  (orders, step) = (problem.orders(), stress.step)
+
+  // The finished product's use is never hers to fill in.
+  hers = problem.items.filter(item => step != :use or not item.part.goes_into.is_empty())
+  sheets = hers.map(item => Sheet(item, item.demand, method.no_answers))
+  Way.all.filter(way => way.slip == stress.slip).all(way => {
+    sheets.any(sheet => sheet.takes_skill(step) and slips.rules_out(sheet, orders, step, way))
+  })
+}
+
+fn propose(edit rng: Rng, family: Family, stress: Stress?) -> Problem {
+  var problem = Problem()
   places = family.places(pick_shape(edit rng, stress))
   for at, place in places {
     outline = outline_part(edit rng, place, stress)

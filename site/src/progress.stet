@@ -115,12 +115,8 @@ fn with_slips_named(earlier: [Way], sheet: Sheet, orders: [Row], step: Step) -> 
   open
 }
 
-// A row of zeros may follow from her other figures, but it takes no skill to leave one blank. Nor
-// is there anything to plan for a part that isn't used.
 fn shows_skill(sheet: Sheet, step: Step) -> Bool {
-  sheet.marks(step).all(mark => mark is :right | :carried)
-    and sheet.figures.row(step).any(figure => figure != 0)
-    and sheet.figures.use.any(figure => figure != 0)
+  sheet.marks(step).all(mark => mark is :right | :carried) and sheet.takes_skill(step)
 }
 
 // Returns the rows that she hasn't mastered.
@@ -130,13 +126,20 @@ pub fn Progress.remaining(self) -> List<Step> {
   Step.all.filter(step => not @has_mastered(step))
 }
 
-// Returns the remaining row that she's furthest from mastering. Between equals, one in which she
-// has made a known slip comes first.
+// Returns the remaining row that she's furthest from mastering, of those with an open slip if there
+// are any. Between equals, one in which she has made a known slip comes first.
 pub fn Progress.weakest(self) -> Step? {
-  @remaining().min_by(step => (@skill(step).streak, @skill(step).slip is none))
+  @remaining().min_by(step => {
+    skill = @skill(step)
+    (skill.open_slip() is none, skill.streak, skill.slip is none)
+  })
 }
 
-// Returns what to stress in a row, which is her own last slip there, or else the commonest.
+// Returns what to stress in a row, which is its latest open slip, or else her last slip there, or
+// else the commonest.
 pub fn Progress.stress_for(self, step: Step) -> Stress {
-  Stress { step, slip: @skill(step).slip else slips.slips_in(step)[0] }
+  Stress {
+    step,
+    slip: @skill(step).open_slip() else @skill(step).slip else slips.slips_in(step)[0],
+  }
 }

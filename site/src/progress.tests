@@ -3,18 +3,24 @@ import ./samples
 test "the weakest row has the shortest run, and a known slip settles a tie" {
   var progress = Progress {}
   for step in Step.all { progress.skill(step).streak = 2 }
-  progress.skill(:shortage).slip = :forgot_stock
+  progress.skill(:shortage) = Skill { streak: 2, slip: :forgot_stock, open: [] }
   progress.skill(:closing).streak = 1
   expect progress.weakest() == :closing
 
-  progress.skill(:order) = Skill { streak: 1, slip: :not_shifted }
+  progress.skill(:order) = Skill { streak: 1, slip: :not_shifted, open: [] }
   expect progress.weakest() == :order
+
+  // An open slip comes before all that, and then it's the shortest run again.
+  progress.skill(:shortage).open = [:no_stock]
+  expect progress.weakest() == :shortage
+  progress.skill(:arrival) = Skill { streak: 1, open: [:one_batch] }
+  expect progress.weakest() == :arrival
 }
 
 test "a row is stressed for her own last slip, or else for the commonest" {
   var progress = Progress {}
   expect progress.stress_for(:order).slip == :shifted_later
-  progress.skill(:order).slip = :not_shifted
+  progress.skill(:order) = Skill { slip: :not_shifted, open: [] }
   expect progress.stress_for(:order).slip == :not_shifted
 }
 

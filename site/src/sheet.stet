@@ -102,3 +102,9 @@ pub fn Sheet.mistakes(self) -> List<Cell> {
 pub fn Sheet.marks(self, step: Step) -> List<Mark> {
   List.filled_by(weeks, week => @mark(Cell { step, week }))
 }
+
+// A row of zeros may follow from her other figures, but it takes no skill to leave one blank. Nor
+// is there anything to plan for a part that isn't used.
+pub fn Sheet.takes_skill(self, step: Step) -> Bool {
+  @figures.row(step).any(figure => figure != 0) and @figures.use.any(figure => figure != 0)
+}
