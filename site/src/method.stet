@@ -118,9 +118,20 @@ pub spec fn is_sound(part: Part, demand: Row, figures: Figures) -> Bool {
     figures.use[week] == demand[week]
       and figures.closing[week] == opening + receipts - figures.use[week]
       and figures.closing[week] >= 0
+      // The shortage is the least that could arrive and leave nothing owed.
+      and figures.shortage[week] >= 0
+      and opening + part.on_order[week] + figures.shortage[week] >= figures.use[week]
+      and (figures.shortage[week] == 0
+        or opening + part.on_order[week] + figures.shortage[week] == figures.use[week])
       and figures.arrival[week] >= 0
       and figures.arrival[week] % part.batch == 0
       and (figures.arrival[week] == 0 or figures.closing[week] < part.batch)
       and figures.order[week] == (figures.arrival.get(week + part.lead) else 0)
   }
+}
+
+// A good plan leaves no figure open to choice, so `is_sound` can't be silent about a row.
+pub proof fn sound_plan_follows(part: Part, demand: Row, figures: Figures, cell: Cell) {
+  require is_sound(part, demand, figures)
+  claim figures.at(cell) == following(part, demand, figures, cell)
 }

@@ -75,6 +75,8 @@ fn plan_in_time(part: Part, demand: Row) -> Planned {
 }
 
 pub fn problem_of(parts: [Part]) -> Problem {
+  claim if succeeds { result.parts() == parts }
+
   var problem = Problem()
   for part in parts { problem.add(part) }
 

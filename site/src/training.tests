@@ -1,3 +1,4 @@
+import json
 import ./grid { Cell, weeks }
 import ./habits { Habit }
 import ./method { max_figure }
@@ -223,4 +224,16 @@ test "a product that's built for an open slip, planned correctly and unaided, cl
   for step in Step.all {
     for slip in slips.slips_in(step) { expect left_open(Stress { step, slip }, seed) == [] }
   }
+}
+
+// The page saved this on the first product's second sheet, before `is_sound` covered shortages.
+const saved_work: Str = embed "golden/training.json"
+
+test "work that an earlier page saved is read as it was, and is saved again unchanged" {
+  training = json.decode_saved<Training>(saved_work)
+  expect training.attempt.problem.items[1].figures.shortage == [0, 0, 0, 0, 0, 10, 55, 0]
+  expect training.attempt.sheets()[0].mistakes() == [Cell { step: :arrival, week: 7 }]
+  expect training.attempt.draft.texts.use[3] == "2." and training.attempt.draft.helped == [:use]
+  expect training.progress.skill(:arrival).open_ways() == [:one_batch]
+  expect json.encode(training) == saved_work.trim()
 }
