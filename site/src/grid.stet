@@ -72,3 +72,9 @@ pub fn cell_at(turn: Turn) -> Cell {
 }
 
 pub const working_order: List<Cell> = List.filled_by(cell_count, turn => cell_at(turn))
+
+pub proof fn has_every_cell() {
+  claim every cell: Cell {
+    working_order[cell.turn()] == cell and working_order.has(cell)
+  }
+}

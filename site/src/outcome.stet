@@ -34,6 +34,16 @@ pub type Outcome =
   | gets_by
 
 pub fn outcome_of(sheet: Sheet) -> Outcome {
+  spec levels = real_stock(sheet)
+  claim (result is :runs_out(_, _)) == any week in 0..weeks { levels[week] < 0 }
+  claim if result is :runs_out(first, missing) {
+    missing == -levels[first] > 0 and every week in 0..first { levels[week] >= 0 }
+  }
+
+  claim if result is not :runs_out(_, _) {
+    (result == :as_planned) == (sheet.figures.order == sheet.system.order)
+  }
+
   stock = real_stock(sheet)
   if stock.find_where(level => level < 0) is some(week) { return :runs_out(week, -stock[week]) }
   if sheet.figures.order == sheet.system.order { :as_planned } else { :gets_by }

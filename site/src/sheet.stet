@@ -40,7 +40,11 @@ pub type Mark =
   | mistake
 
 // Returns the figure that follows from her earlier ones.
-pub fn Sheet.expected(self, cell: Cell) -> Int { method.derive(@part, @demand, @figures, cell) }
+pub fn Sheet.expected(self, cell: Cell) -> Int {
+  claim result == following(@part, @demand, @figures, cell)
+
+  method.derive(@part, @demand, @figures, cell)
+}
 
 // Returns how much her figures need to arrive too soon for any order to bring it. The system's plan
 // never has any, so it comes from a mistake.
@@ -71,7 +75,12 @@ pub fn Sheet.mark(self, cell: Cell) -> Mark {
     result == :mistake
   }
 
-  claim if result is :right | :carried { hers == due or is_rush_order }
+  // She gets the credit for just those of her figures that follow, and a tick if the system agrees.
+  claim (result is :right | :carried)
+    == (@answers.at(cell) is not none and (hers == due or is_rush_order))
+  claim if result == :carried { hers != @system.at(cell) }
+  claim if result == :recovered { is_recovery }
+  claim if result == :excused { due.abs() > max_figure }
   claim if result is :right | :recovered { hers == @system.at(cell) }
 
   // A closing stock that's ticked, or that the page filled in, balances with her other figures.
@@ -96,6 +105,9 @@ pub fn Sheet.count(self, mark: Mark) -> Size {
 }
 
 pub fn Sheet.mistakes(self) -> List<Cell> {
+  claim every cell: Cell { result.has(cell) == (@mark(cell) == :mistake) }
+
+  proof grid.has_every_cell()
   grid.working_order.filter(cell => @mark(cell) == :mistake)
 }
 
@@ -107,4 +119,12 @@ pub fn Sheet.marks(self, step: Step) -> List<Mark> {
 // is there anything to plan for a part that isn't used.
 pub fn Sheet.takes_skill(self, step: Step) -> Bool {
   @figures.row(step).any(figure => figure != 0) and @figures.use.any(figure => figure != 0)
+}
+
+// Whoever plans a part well, by whatever method, has nothing marked against her.
+pub proof fn sound_plan_is_credited(sheet: Sheet, cell: Cell) {
+  require method.is_sound(sheet.part, sheet.demand, sheet.figures)
+  claim sheet.mark(cell) is :filled | :right | :carried
+
+  method.sound_plan_follows(sheet.part, sheet.demand, sheet.figures, cell)
 }
