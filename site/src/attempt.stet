@@ -18,6 +18,11 @@ pub type Attempt {
 pub Attempt is Json
 
 pub fn Attempt.new(take problem: Problem, steps: [Step]) -> Attempt {
+  claim result.problem == problem and result.steps == steps and result.draft == Draft {}
+
+  // The only sheet that's ever skipped is the first, when it has no row for her.
+  claim result.handed_in == if steps.all(step => step == :use) { [method.no_answers] } else { [] }
+
   var attempt = Attempt { problem, steps }
 
   // If the only row that's hers is the use, she has nothing to do for the finished product.
@@ -28,6 +33,10 @@ pub fn Attempt.new(take problem: Problem, steps: [Step]) -> Attempt {
 // Returns the rows that are hers on one part's sheet. The finished product's use is always given,
 // since it's what the customers want.
 pub fn Attempt.steps_for(self, at: Size) -> List<Step> {
+  claim every step: Step {
+    result.has(step) == (@steps.has(step) and (at, step) != (0, :use))
+  }
+
   @steps.filter(step => at > 0 or step != :use)
 }
 
@@ -44,6 +53,14 @@ pub fn Attempt.is_under_way(self) -> Bool {
 
 pub fn Attempt.write(edit self, cell: Cell, text: Str) {
   claim @handed_in == old @handed_in
+  claim @problem == old @problem and @steps == old @steps and @draft.helped == old @draft.helped
+
+  // The text goes in the cell that she typed it in, if that's hers, and in no other.
+  spec is_hers = old @open_part() is some(open) and old @steps_for(open).has(cell.step)
+  claim every other: Cell {
+    @draft.texts.at(other)
+      == if other == cell and is_hers { text } else { old @draft.texts.at(other) }
+  }
 
   at = @open_part() else return
   if @steps_for(at).has(cell.step) { @draft.texts.at(cell) = text }
@@ -51,6 +68,11 @@ pub fn Attempt.write(edit self, cell: Cell, text: Str) {
 
 pub fn Attempt.note_help(edit self, step: Step) {
   claim @handed_in == old @handed_in
+  claim @problem == old @problem and @steps == old @steps and @draft.texts == old @draft.texts
+  claim every other: Step {
+    @draft.helped.has(other)
+      == (old @draft.helped.has(other) or (other == step and @open_part() is not none))
+  }
 
   if @open_part() is not none and not @draft.helped.has(step) { @draft.helped.push(step) }
 }
@@ -60,6 +82,16 @@ pub fn Attempt.note_help(edit self, step: Step) {
 pub fn Attempt.hand_in(edit self) -> Bool {
   claim if not result { identical(self, old self) }
   claim @handed_in[..old @handed_in.size] == old @handed_in
+  claim @problem == old @problem and @steps == old @steps
+  claim result == (old @open_part() is not none and old @draft.is_readable())
+
+  // What's handed in is what she typed, and the next sheet starts blank and unaided.
+  spec open = old @handed_in.size
+  claim if result {
+    @handed_in.size == open + 1
+      and (old @draft).spells(@steps_for(open), @handed_in[open])
+      and @draft == Draft {}
+  }
 
   at = @open_part() else return false
   if @draft.first_unreadable() is not none { return false }
@@ -70,30 +102,37 @@ pub fn Attempt.hand_in(edit self) -> Bool {
 
 // Returns the sheets that she has handed in, and then the open one as it stands.
 pub fn Attempt.sheets(self) -> List<Sheet> {
+  claim result.size == min(@handed_in.size + 1, @problem.items.size)
+  claim every at, answers in @handed_in { result[at].answers == answers }
+  claim if @open_part() is some(at) { @draft.spells(@steps_for(at), result[at].answers) }
+  claim goes_down(@problem, result)
+
   var answers = @handed_in
   if @open_part() is some(at) { answers.push(@draft.answers(@steps_for(at))) }
   follow_down(@problem, answers)
+}
+
+// Whether these are sheets for a problem's first parts, each of which is marked by her own orders
+// for its parents, and not by the system's.
+pub spec fn goes_down(problem: Problem, sheets: [Sheet]) -> Bool {
+  every at, sheet in sheets {
+    sheet.part == problem.items[at].part
+      and sheet.system == problem.items[at].figures
+      and every week in 0..weeks {
+        sheet.demand[week]
+          == sheet.part.sales[week] + sheet.part.goes_into.sum(
+            link => link.quantity * sheets[link.parent].figures.order[week]
+          )
+      }
+  }
 }
 
 // Makes a sheet of each set of answers, from the finished product down.
 fn follow_down(problem: Problem, answers: [Answers]) -> List<Sheet> {
   require answers.size <= problem.items.size
   claim result.size == answers.size
-  claim every at, sheet in result {
-    sheet.answers == answers[at]
-      and sheet.part == problem.items[at].part
-      and sheet.system == problem.items[at].figures
-  }
-
-  // Each part is marked by her own orders for its parents, and not by the system's.
-  claim every sheet in result {
-    every week in 0..weeks {
-      sheet.demand[week]
-        == sheet.part.sales[week] + sheet.part.goes_into.sum(
-          link => link.quantity * result[link.parent].figures.order[week]
-        )
-    }
-  }
+  claim every at, sheet in result { sheet.answers == answers[at] }
+  claim goes_down(problem, result)
 
   var sheets = List<Sheet>()
   for at, written in answers {
@@ -104,4 +143,9 @@ fn follow_down(problem: Problem, answers: [Answers]) -> List<Sheet> {
   sheets
 }
 
-pub fn orders_of(sheets: [Sheet]) -> List<Row> { sheets.map(sheet => sheet.figures.order) }
+pub fn orders_of(sheets: [Sheet]) -> List<Row> {
+  claim result.size == sheets.size
+  claim every at, sheet in sheets { result[at] == sheet.figures.order }
+
+  sheets.map(sheet => sheet.figures.order)
+}
