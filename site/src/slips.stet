@@ -3,6 +3,7 @@
 import ./grid { Cell, Row, Step, weeks }
 import ./method
 import ./sheet { Sheet }
+import ./slipping { can_slip, explains, gives, link_count, stands_out, would_show }
 
 pub table Slip     | title: Str {
   counted_once     | "Shared part counted once"
@@ -54,9 +55,34 @@ pub fn slips_in(step: Step) -> List<Slip> {
 // A row that someone would write by making a slip in one way.
 pub data Guess { way: Way, row: Row }
 
+// Whether each guess is what its way gives.
+spec fn are_all_slips(found: [Guess], sheet: Sheet, orders: [Row], step: Step) -> Bool {
+  every it in found {
+    can_slip(it.way, sheet.part, step) and any link in 0..link_count(it.way, sheet.part) {
+      gives(it.way, link, sheet, orders, step, it.row)
+    }
+  }
+}
+
+// Whether no way is missing, for any choice of parent.
+spec fn has_every_slip(found: [Guess], sheet: Sheet, orders: [Row], step: Step) -> Bool {
+  every way: Way {
+    if can_slip(way, sheet.part, step) {
+      every link in 0..link_count(way, sheet.part) {
+        any it in found {
+          it.way == way and gives(way, link, sheet, orders, step, it.row)
+        }
+      }
+    }
+  }
+}
+
 // Returns what each slip would give for a row, from the other figures on her sheet. `orders` has
 // her orders for each earlier part.
 pub fn guesses(sheet: Sheet, orders: [Row], step: Step) -> List<Guess> {
+  claim are_all_slips(result, sheet, orders, step)
+  claim has_every_slip(result, sheet, orders, step)
+
   match step {
     :use => use_guesses(sheet, orders)
     :shortage => balance_guesses(sheet, (week, left) => max(sheet.figures.use[week] - left, 0))
@@ -67,6 +93,8 @@ pub fn guesses(sheet: Sheet, orders: [Row], step: Step) -> List<Guess> {
 }
 
 fn guess(way: Way, figure: fn(Int) -> Int) -> Guess {
+  claim result.way == way and every week in 0..weeks { result.row[week] == figure(week) }
+
   var row = [0; weeks]
   for week in 0..weeks { row[week] = figure(week) }
 
@@ -74,11 +102,23 @@ fn guess(way: Way, figure: fn(Int) -> Int) -> Guess {
 }
 
 fn use_guesses(sheet: Sheet, orders: [Row]) -> List<Guess> {
+  claim are_all_slips(result, sheet, orders, :use)
+  claim has_every_slip(result, sheet, orders, :use)
+
   links = sheet.part.goes_into
   var found = List<Guess>()
   if sheet.part.is_shared() {
     // She may count just one parent, leave just one out, or take the largest in each week.
-    for link in links {
+    for at, link in links {
+      invariant are_all_slips(found, sheet, orders, :use)
+      invariant found.size == 2 * at
+      invariant every done in 0..at {
+        found[2 * done].way == :one_parent
+          and gives(:one_parent, done, sheet, orders, :use, found[2 * done].row)
+          and found[2 * done + 1].way == :all_but_one_parent
+          and gives(:all_but_one_parent, done, sheet, orders, :use, found[2 * done + 1].row)
+      }
+
       found.push(guess(:one_parent, week => link.call(orders, week)))
       found.push(guess(:all_but_one_parent, week => sheet.demand[week] - link.call(orders, week)))
     }
@@ -86,9 +126,11 @@ fn use_guesses(sheet: Sheet, orders: [Row]) -> List<Guess> {
     found.push(
       guess(:largest_parent, week => links.map(link => link.call(orders, week)).max() else 0)
     )
+    prove gives(:largest_parent, 0, sheet, orders, :use, found[found.size - 1].row)
   }
 
   found.push(guess(:quantity_ignored, week => links.sum(link => orders[link.parent][week])))
+  prove gives(:quantity_ignored, 0, sheet, orders, :use, found[found.size - 1].row)
   found
 }
 
@@ -150,9 +192,15 @@ pub fn diagnose(sheet: Sheet, orders: [Row], cell: Cell) -> Slip? {
 pub fn ways_behind(sheet: Sheet, orders: [Row], cell: Cell) -> List<Way> {
   claim if not result.is_empty() { sheet.mark(cell) == :mistake }
 
+  // She's never blamed for a slip that doesn't give the figure that she wrote.
+  claim every way in result {
+    way.slip == result[0].slip and explains(way, sheet, orders, cell)
+  }
+
   if sheet.mark(cell) != :mistake { return [] }
   hers = sheet.figures.row(cell.step)
   var likely = guesses(sheet, orders, cell.step)
+  spec all = likely
   likely.retain(it => it.row[cell.week] == hers[cell.week] and has_evidence(sheet, cell.step, it))
 
   // She can't have forgotten stock in a week that opens with none.
@@ -160,6 +208,8 @@ pub fn ways_behind(sheet: Sheet, orders: [Row], cell: Cell) -> List<Way> {
     likely.retain(it => it.way.slip != :forgot_stock)
   }
 
+  prove every it in likely { all.has(it) and it.row[cell.week] == sheet.figures.at(cell) }
+  prove every it in likely { explains(it.way, sheet, orders, cell) }
   best = likely.min_by(it => count_differences(it.row, hers)) else return []
   (slip, fewest) = (best.way.slip, count_differences(best.row, hers))
   likely
@@ -167,20 +217,37 @@ pub fn ways_behind(sheet: Sheet, orders: [Row], cell: Cell) -> List<Way> {
     .map(it => it.way)
 }
 
-// Whether a row shows that she didn't make a slip in this way, since it would have given a wrong
-// figure where she has another. A way that leaves out a parent has to show whichever one that is.
+// Whether a row shows that she didn't make a slip in this way.
 pub fn rules_out(sheet: Sheet, orders: [Row], step: Step, way: Way) -> Bool {
+  claim result == would_show(way, sheet, orders, step)
   claim every guess in guesses(sheet, orders, step) {
     if guess.way == way and guess.row == sheet.figures.row(step) { not result }
   }
 
   rows = guesses(sheet, orders, step).filter(it => it.way == way)
+  prove every it in rows { it.way == way and can_slip(way, sheet.part, step) }
+  prove every it in rows {
+    any link in 0..link_count(way, sheet.part) { gives(way, link, sheet, orders, step, it.row) }
+  }
+
+  prove if would_show(way, sheet, orders, step) {
+    not rows.is_empty() and every it in rows {
+      any week in 0..weeks { stands_out(it.row[week], sheet, Cell { step, week }) }
+    }
+  }
+
+  prove if can_slip(way, sheet.part, step) {
+    every link in 0..link_count(way, sheet.part) {
+      any it in rows { gives(way, link, sheet, orders, step, it.row) }
+    }
+  }
+
   not rows.is_empty() and rows.all(it => differs(sheet, step, it.row))
 }
 
-// Her figure and the expected one can both be right, if she has added what's overdue to an order.
 fn differs(sheet: Sheet, step: Step, row: Row) -> Bool {
   claim if result { row != sheet.figures.row(step) }
+  claim result == any week in 0..weeks { stands_out(row[week], sheet, Cell { step, week }) }
 
   for week in 0..weeks {
     cell = Cell { step, week }
