@@ -6,7 +6,7 @@ import ./catalog { Family, Place, Shape }
 import ./grid { Row, Step, weeks }
 import ./method
 import ./part { Batch, Lead, Link, Part, Quantity }
-import ./problem { Problem }
+import ./problem { Planned, Problem }
 import ./sheet { Sheet }
 import ./slips { Slip, Way }
 
@@ -29,7 +29,11 @@ pub fn invent(seed: Int, family: Family, stress: Stress?) -> Problem {
   for _ in 0..tries_per_product {
     problem = propose(edit rng, family, stress)
     wanted = stress else return problem
-    if can_close(problem, wanted) { return problem }
+
+    // Her own orders change the parts below, so only the first is sure to be met as it's planned.
+    if can_close(problem, wanted) and not might_go_unnamed(wanted, problem.items[0]) {
+      return problem
+    }
   }
 
   panic("some product can close the slip")
@@ -137,7 +141,7 @@ fn merit(problem: Problem, part: Part, stress: Stress?, is_parent: Bool) -> (Int
   first_useful = if not is_parent { 0 } else if part.goes_into.is_empty() { 4 } else { 2 }
   useful_orders = sheet.figures.order[first_useful..].count(order => order > 0)
 
-  catches = if stress is some(it) {
+  catches = if stress is some(it) and not might_go_unnamed(it, planned) {
     slips.count_giveaways(sheet, orders, it.step, it.slip)
   } else {
     0
@@ -148,4 +152,14 @@ fn merit(problem: Problem, part: Part, stress: Stress?, is_parent: Bool) -> (Int
   })
 
   (min(useful_orders, 2), min(catches, 1), rows_tested, min(catches, 3))
+}
+
+// Whether a slip might show on a part only as zeros, which are taken for blanks. That can happen to
+// rounding down if it begins with a 0. She's then a batch behind, so all her later arrivals can be
+// the system's, and back on track.
+fn might_go_unnamed(stress: Stress, planned: Planned) -> Bool {
+  if stress.slip != :too_few_batches { return false }
+  batch = planned.part.batch
+  first = planned.figures.shortage.first_where(shortage => shortage % batch != 0) else return true
+  first < batch
 }

@@ -1,4 +1,6 @@
 import ./catalog
+import ./grid { Cell }
+import ./habits { Habit }
 import ./method { max_figure }
 
 fn every_stress() -> List<Stress> {
@@ -7,32 +9,48 @@ fn every_stress() -> List<Stress> {
 
 fn family_for(seed: Int) -> Family { catalog.families[seed.floor_mod(catalog.families.size)] }
 
-// Plays a trainee who makes the slip throughout one row of each part, and returns whether the
-// marking names it at least once.
-fn is_caught(problem: Problem, stress: Stress) -> Bool {
+// Plays a trainee who keeps a habit throughout one row of each part, and returns whether the
+// marking names its slip at least once.
+fn is_caught(problem: Problem, habit: Habit) -> Bool {
   orders = problem.orders()
   for planned in problem.items {
-    if stress.step == :use and planned.part.goes_into.is_empty() { continue }
+    if habit.step == :use and planned.part.goes_into.is_empty() { continue }
     var answers = method.no_answers
-    guesses = slips.guesses(Sheet(planned, planned.demand, answers), orders, stress.step)
-    guess = guesses.first_where(it => it.way.slip == stress.slip) else continue
-    for week in 0..weeks { answers.row(stress.step)[week] = guess.row[week] }
+    for week in 0..weeks {
+      figure = habit.figure(Sheet(planned, planned.demand, answers), orders, week)
+      answers.at(Cell { step: habit.step, week }) = figure
+    }
 
     findings = slips.findings(Sheet(planned, planned.demand, answers), orders)
-    if findings.any(finding => finding.slip == stress.slip) { return true }
+    if findings.any(finding => finding.slip == habit.slip) { return true }
   }
 
   false
 }
 
-test "a product catches the slip that it was built for" {
+fn built_for(habit: Habit, seed: Int) -> Problem {
+  invent(seed, family_for(seed), Stress { step: habit.step, slip: habit.slip })
+}
+
+test "a product catches the slip that it was built for, whichever way she makes it" {
   set_time_limit(120s)
   for stress in every_stress() {
+    ways = Habit.all.filter(habit => habit.step == stress.step and habit.slip == stress.slip)
+    expect not ways.is_empty()
     for seed in 0..40 {
-      expect (seed, stress, is_caught(invent(seed, family_for(seed), stress), stress))
-        == (seed, stress, true)
+      problem = invent(seed, family_for(seed), stress)
+      expect (seed, ways.filter(habit => not is_caught(problem, habit))) == (seed, [])
     }
   }
+}
+
+test "so does one from any seed" (seed: Int, habit: Habit) {
+  set_time_limit(120s)
+  expect is_caught(built_for(habit, seed), habit)
+}
+
+test "rounding down is caught, though its only mistakes can be zeros, which look like blanks" {
+  expect is_caught(built_for(:rounds_down, each(502, 794, 2033)), :rounds_down)
 }
 
 test "a product ends in a shared part, and every part has an order to place" (
@@ -53,6 +71,5 @@ test "a beginner's product has three parts" (seed: Int) {
 }
 
 test "a forgotten delivery is caught in a product whose demand all comes late" {
-  stress = Stress { step: :shortage, slip: :forgot_delivery }
-  expect is_caught(invent(279, family_for(279), stress), stress)
+  expect is_caught(built_for(:shortage_without_delivery, 279), :shortage_without_delivery)
 }

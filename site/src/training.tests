@@ -237,3 +237,25 @@ test "work that an earlier page saved is read as it was, and is saved again unch
   expect training.progress.skill(:arrival).open_ways() == [:one_batch]
   expect json.encode(training) == saved_work.trim()
 }
+
+// Has her keep a habit through a drill that's built for its slip, with her own orders going down
+// the product. Returns whether the page names the slip.
+fn is_named_in_drill(habit: Habit, seed: Int) -> Bool {
+  var training = Training(), was_named = false
+  training.progress.skill(habit.step).slip = habit.slip
+  training.start_drill(seed, habit.step)
+  while training.attempt.open_part() is not none {
+    if work_by_habit(edit training, [habit]) { was_named = true }
+  }
+
+  was_named
+}
+
+test "a drill that's built for her slip names it" (habit: Habit, seed: Int) {
+  set_time_limit(120s)
+  expect is_named_in_drill(habit, seed)
+}
+
+test "it names rounding down, though that could leave her with just zeros and the system's figures" {
+  expect is_named_in_drill(:rounds_down, each(158, 314, 2923, 22075, 22980, 28485))
+}
