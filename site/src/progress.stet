@@ -1,6 +1,6 @@
 // Which rows she has mastered, and so what her next product should ask of her.
 import json { Json }
-import ./grid { Cell, Row, Step, weeks }
+import ./grid { Cell, Row, Step, Week, weeks }
 import ./invent { Stress }
 import ./sheet { Sheet }
 import ./slips { Slip, Way }
@@ -55,6 +55,13 @@ fn Skill.record(edit self, sheet: Sheet, orders: [Row], step: Step, was_helped: 
     }
   }
 
+  // Of those, the one in the latest week is her last slip, and the latest that's open.
+  claim every week in 0..weeks {
+    if is_last_named(sheet, orders, step, week) {
+      @slip == slips.diagnose(sheet, orders, Cell { step, week }) and @open_slip() == @slip
+    }
+  }
+
   claim if not has_mistake {
     every way in @open_ways() { old @open_ways().has(way) }
   }
@@ -75,10 +82,10 @@ fn Skill.record(edit self, sheet: Sheet, orders: [Row], step: Step, was_helped: 
     }
   }
 
-  if sheet.marks(step).find(:mistake) is some(week) {
+  if sheet.marks(step).has(:mistake) {
     @open = with_slips_named(@open_ways(), sheet, orders, step)
     @streak = 0
-    @slip = slips.diagnose(sheet, orders, Cell { step, week }) else @slip
+    @slip = last_slip_named(sheet, orders, step) else @slip
   } else if not was_helped and shows_skill(sheet, step) {
     @open = @open_ways().filter(way => not slips.rules_out(sheet, orders, step, way))
 
@@ -86,6 +93,13 @@ fn Skill.record(edit self, sheet: Sheet, orders: [Row], step: Step, was_helped: 
     can_master = @open_ways().is_empty() and (step != :use or sheet.part.is_shared())
     if @streak < mastery - 1 or (can_master and @streak < mastery) { @streak += 1 }
   }
+}
+
+spec fn is_last_named(sheet: Sheet, orders: [Row], step: Step, week: Week) -> Bool {
+  slips.diagnose(sheet, orders, Cell { step, week }) is not none
+    and every later in week + 1..weeks {
+      slips.diagnose(sheet, orders, Cell { step, week: later }) is none
+    }
 }
 
 // Adds the ways behind each mistake in a row. A slip that's named again becomes the latest.
@@ -97,8 +111,20 @@ fn with_slips_named(earlier: [Way], sheet: Sheet, orders: [Row], step: Step) -> 
     }
   }
 
+  claim every week in 0..weeks {
+    if is_last_named(sheet, orders, step, week) {
+      result.last()?.slip == slips.diagnose(sheet, orders, Cell { step, week })
+    }
+  }
+
   var open: List<Way> = earlier
   for week in 0..weeks {
+    invariant every done in 0..week {
+      if is_last_named(sheet, orders, step, done) {
+        open.last()?.slip == slips.diagnose(sheet, orders, Cell { step, week: done })
+      }
+    }
+
     invariant every way in earlier { open.has(way) }
     invariant every done in 0..week {
       if slips.ways_behind(sheet, orders, Cell { step, week: done }).first() is some(way) {
@@ -113,6 +139,14 @@ fn with_slips_named(earlier: [Way], sheet: Sheet, orders: [Row], step: Step) -> 
   }
 
   open
+}
+
+fn last_slip_named(sheet: Sheet, orders: [Row], step: Step) -> Slip? {
+  for week in reverse 0..weeks {
+    if slips.diagnose(sheet, orders, Cell { step, week }) is some(slip) { return slip }
+  }
+
+  none
 }
 
 fn shows_skill(sheet: Sheet, step: Step) -> Bool {

@@ -109,3 +109,20 @@ test "a sheet with no use on it closes no slip, but a mistake on it still counts
   expect progress.skill(:closing).streak == 0
     and progress.skill(:closing).open_slip() == :forgot_delivery
 }
+
+test "once its slips have closed, a row is stressed for the one in the latest week" {
+  var progress = Progress {}
+
+  // She leaves out the delivery in week 2, and the stock in week 3.
+  expect after(edit progress, 1, :closing, [10, 10, 0, 10, 10, 0, 0, 0]) == (0, :forgot_stock)
+  expect after(edit progress, 1, :closing, right_wheels) == (1, none)
+  expect progress.stress_for(:closing).slip == :forgot_stock
+}
+
+test "a slip is her last though a stray figure comes before it" {
+  var progress = Progress {}
+  expect after(edit progress, 1, :closing, [11, 11, 11, 21, 21, 11, 11, 11])
+    == (0, :forgot_delivery)
+  expect after(edit progress, 1, :closing, right_wheels) == (1, none)
+  expect progress.stress_for(:closing).slip == :forgot_delivery
+}
