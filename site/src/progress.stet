@@ -3,6 +3,7 @@ import json { Json }
 import ./grid { Cell, Row, Step, Week, weeks }
 import ./invent { Stress }
 import ./sheet { Sheet }
+import ./slipping { would_show }
 import ./slips { Slip, Way }
 
 // She has mastered a row once she gets it right on this many parts running.
@@ -30,14 +31,57 @@ pub fn Progress.skill(self, step: Step) -> edit Skill { @skills[Int(step)] }
 
 pub fn Progress.has_mastered(self, step: Step) -> Bool { @skill(step).streak == mastery }
 
+// Whether a row's skill has changed as the rules for mastering a row say, after one sheet. It's
+// written apart from `Skill.record`, its helpers and `mastery`, so that it can't share their
+// faults.
+pub spec fn is_recorded(
+  before: Skill,
+  after: Skill,
+  sheet: Sheet,
+  orders: [Row],
+  step: Step,
+  was_helped: Bool,
+) -> Bool {
+  opaque
+
+  if any week in 0..weeks { sheet.mark(Cell { step, week }) == :mistake } {
+    // The run ends, nothing closes, and what opens is just what's behind her mistakes.
+    return after.streak == 0 and every way: Way {
+      after.open_ways().has(way)
+        == (before.open_ways().has(way) or any week in 0..weeks {
+          slips.ways_behind(sheet, orders, Cell { step, week }).has(way)
+        })
+    }
+  }
+
+  counts = not was_helped
+    and (every week in 0..weeks { sheet.mark(Cell { step, week }) is :right | :carried })
+    and (any week in 0..weeks { sheet.figures.row(step)[week] != 0 })
+    and (any week in 0..weeks { sheet.figures.use[week] != 0 })
+  if not counts { return after == before }
+
+  may_be_third = after.open_ways().is_empty() and (step != :use or sheet.part.goes_into.size > 1)
+  earns = before.streak < 2 or (before.streak == 2 and may_be_third)
+  after.streak == before.streak + (if earns { 1 } else { 0 })
+    and after.slip == before.slip
+    and after.open_ways()
+      == before.open_ways().filter(way => not would_show(way, sheet, orders, step))
+}
+
 // Takes account of a sheet that she has handed in. `helped` has the rows in which she was shown the
 // working.
 pub fn Progress.record(edit self, sheet: Sheet, orders: [Row], helped: [Step]) {
+  claim every step: Step {
+    is_recorded(old @skill(step), @skill(step), sheet, orders, step, helped.has(step))
+  }
+
   for step in Step.all { @skill(step).record(sheet, orders, step, helped.has(step)) }
 }
 
 fn Skill.record(edit self, sheet: Sheet, orders: [Row], step: Step, was_helped: Bool) {
   spec has_mistake = any week in 0..weeks { sheet.mark(Cell { step, week }) == :mistake }
+
+  claim is_recorded(old self, self, sheet, orders, step, was_helped)
 
   // Only a mistake in the row itself sets her back, so one that was carried into it never does.
   claim if has_mistake { @streak == 0 } else { old @streak <= @streak <= old @streak + 1 }
@@ -60,6 +104,10 @@ fn Skill.record(edit self, sheet: Sheet, orders: [Row], step: Step, was_helped: 
     if is_last_named(sheet, orders, step, week) {
       @slip == slips.diagnose(sheet, orders, Cell { step, week }) and @open_slip() == @slip
     }
+  }
+
+  claim if every week in 0..weeks { slips.diagnose(sheet, orders, Cell { step, week }) is none } {
+    @slip == old @slip
   }
 
   claim if not has_mistake {
@@ -104,7 +152,13 @@ spec fn is_last_named(sheet: Sheet, orders: [Row], step: Step, week: Week) -> Bo
 
 // Adds the ways behind each mistake in a row. A slip that's named again becomes the latest.
 fn with_slips_named(earlier: [Way], sheet: Sheet, orders: [Row], step: Step) -> List<Way> {
-  claim every way in earlier { result.has(way) }
+  claim every way: Way {
+    result.has(way)
+      == (earlier.has(way) or any week in 0..weeks {
+        slips.ways_behind(sheet, orders, Cell { step, week }).has(way)
+      })
+  }
+
   claim every week in 0..weeks {
     if slips.diagnose(sheet, orders, Cell { step, week }) is some(slip) {
       result.any(way => way.slip == slip)
@@ -125,17 +179,19 @@ fn with_slips_named(earlier: [Way], sheet: Sheet, orders: [Row], step: Step) -> 
       }
     }
 
-    invariant every way in earlier { open.has(way) }
-    invariant every done in 0..week {
-      if slips.ways_behind(sheet, orders, Cell { step, week: done }).first() is some(way) {
-        open.has(way)
-      }
+    invariant every way: Way {
+      open.has(way)
+        == (earlier.has(way) or any done in 0..week {
+          slips.ways_behind(sheet, orders, Cell { step, week: done }).has(way)
+        })
     }
 
     ways = slips.ways_behind(sheet, orders, Cell { step, week })
     slip = ways.first()?.slip else continue
     latest = Way.all.filter(way => way.slip == slip and (ways.has(way) or open.has(way)))
+    prove latest.has(ways[0])
     open = open.filter(way => way.slip != slip) + latest
+    prove open.last()?.slip == slip
   }
 
   open

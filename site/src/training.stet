@@ -4,7 +4,7 @@ import ./attempt { Attempt }
 import ./catalog
 import ./grid { Step }
 import ./invent { Stress }
-import ./progress { Progress }
+import ./progress { Progress, is_recorded }
 
 // `number` counts the products that she has started, and `stress` is what this one was built for.
 pub data Training is Json { progress: Progress, attempt: Attempt, number: Int, stress: Stress? }
@@ -23,6 +23,27 @@ pub fn Training.start_over(edit self) { self = Training { ..Training(), number: 
 // Hands in the open sheet, if it can be read, and returns whether it did.
 pub fn Training.hand_in(edit self) -> Bool {
   claim if not result { identical(self, old self) }
+  claim result == (old @attempt.open_part() is not none and old @attempt.draft.is_readable())
+  claim @attempt.problem == old @attempt.problem and @attempt.steps == old @attempt.steps
+  claim @attempt.handed_in[..old @attempt.handed_in.size] == old @attempt.handed_in
+
+  // The sheet that she typed is recorded once, each of its rows against her skill in that row.
+  spec open = old @attempt.handed_in.size
+  claim if result {
+    marked = @attempt.sheets()
+    @attempt.handed_in.size == open + 1
+      and (old @attempt.draft).spells(@attempt.steps_for(open), marked[open].answers)
+      and every step: Step {
+        is_recorded(
+          old @progress.skill(step),
+          @progress.skill(step),
+          marked[open],
+          attempt.orders_of(marked),
+          step,
+          old @attempt.draft.helped.has(step),
+        )
+      }
+  }
 
   at = @attempt.open_part() else return false
   helped = copy @attempt.draft.helped
