@@ -10,6 +10,9 @@ import ./skills { Skills }
 import ./trainee
 import ./worksheet { cell_id }
 
+// No button, on any screen, can forget her work without asking first.
+claim before trainee.start_over() { dialog.confirm returned true }
+
 view Page() {
   var shows_help = false
 

@@ -216,9 +216,26 @@ pub fn Progress.remaining(self) -> List<Step> {
   Step.all.filter(step => not @has_mastered(step))
 }
 
+// Whether a row is unmastered, and no other unmastered row should be stressed before it.
+pub spec fn Progress.is_weakest(self, step: Step) -> Bool {
+  (skill, is_open) = (@skill(step), not @skill(step).open_ways().is_empty())
+  skill.streak < mastery and every other in @skills {
+    if other.streak < mastery {
+      if is_open == not other.open_ways().is_empty() {
+        skill.streak <= other.streak
+      } else {
+        is_open
+      }
+    }
+  }
+}
+
 // Returns the remaining row that she's furthest from mastering, of those with an open slip if there
 // are any. Between equals, one in which she has made a known slip comes first.
 pub fn Progress.weakest(self) -> Step? {
+  claim (result is none) == every step: Step { @has_mastered(step) }
+  claim if result is some(step) { @is_weakest(step) }
+
   @remaining().min_by(step => {
     skill = @skill(step)
     (skill.open_slip() is none, skill.streak, skill.slip is none)

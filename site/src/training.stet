@@ -71,6 +71,18 @@ pub fn Training.start_next(edit self, seed: Int) {
       and @attempt.steps.has(it.step)
   }
 
+  claim if every step: Step { @progress.has_mastered(step) } {
+    @attempt.steps == Step.all
+  } else {
+    @stress is some(it) and @progress.is_weakest(it.step)
+  }
+
+  // With no slip open in that row, it's built for her last one there.
+  claim @stress is some(it)
+    and if @progress.skill(it.step).open_slip() is none {
+      @progress.skill(it.step).slip is none or @progress.skill(it.step).slip == it.slip
+    }
+
   if @progress.weakest() is some(step) {
     @start(seed, @progress.remaining(), step)
   } else {
@@ -80,6 +92,7 @@ pub fn Training.start_next(edit self, seed: Int) {
 
 // Starts a product in which just one row is hers, because she has asked to practice it.
 pub fn Training.start_drill(edit self, seed: Int, step: Step) {
+  claim @progress == old @progress and @attempt.steps == [step] and @stress?.step == step
   claim if @progress.skill(step).open_slip() is some(slip) { @stress == Stress { step, slip } }
 
   @start(seed, [step], step)
