@@ -7,7 +7,9 @@ import ./grid { Row, Step, weeks }
 import ./method
 import ./part { Batch, Lead, Link, Part, Quantity }
 import ./problem { Planned, Problem }
+import ./reserve { reserve }
 import ./sheet { Sheet }
+import ./slipping { would_show }
 import ./slips { Slip, Way }
 
 const tries_per_part = 60
@@ -21,9 +23,13 @@ const unit = 5
 // The row that a product is built to stress, and the slip to catch in it.
 pub data Stress is Json { step: Step, slip: Slip }
 
+// Whether the slip can be made in the row. Only saved work that was edited by hand has one that
+// can't, and no product could close that.
+pub fn Stress.is_possible(self) -> Bool { slips.slips_in(@step).has(@slip) }
+
 // A product with no stress is a small one, for a beginner.
 pub fn invent(seed: Int, family: Family, stress: Stress?) -> Problem {
-  claim if stress is some(it) { can_close(result, it) }
+  claim if stress is some(it) and it.is_possible() { closes(result, it) }
 
   var rng = random.new(seed)
   for _ in 0..tries_per_product {
@@ -36,16 +42,55 @@ pub fn invent(seed: Int, family: Family, stress: Stress?) -> Problem {
     }
   }
 
-  panic("some product can close the slip")
+  reserve.problem
+}
+
+// A product that will do for any slip. The build checks this of a constant.
+pub data Reserve { problem: Problem } where can_close_all(problem)
+
+fn can_close_all(problem: Problem) -> Bool {
+  claim if result {
+    every stress: Stress {
+      if stress.is_possible() { closes(problem, stress) }
+    }
+  }
+
+  Step.all.all(step => slips.slips_in(step).all(slip => can_close(problem, Stress { step, slip })))
+}
+
+// Whether each way of making a slip would show on a part where the row is hers, and counts.
+pub spec fn closes(problem: Problem, stress: Stress) -> Bool {
+  opaque
+
+  every way: Way {
+    if way.slip == stress.slip {
+      any sheet: Sheet {
+        is_systems(sheet, problem, stress.step)
+          and sheet.figures.row(stress.step).any(figure => figure != 0)
+          and sheet.figures.use.any(figure => figure != 0)
+          and would_show(way, sheet, problem.orders(), stress.step)
+      }
+    }
+  }
+}
+
+// Whether a sheet is the system's, for a part on which this row can be hers.
+spec fn is_systems(sheet: Sheet, problem: Problem, step: Step) -> Bool {
+  sheet.answers == method.no_answers
+    and (step != :use or sheet.part.goes_into.size > 0)
+    and any item in problem.items { item.part == sheet.part and item.demand == sheet.demand }
 }
 
 // Whether planning a product correctly would close a slip, whichever way she made it.
 fn can_close(problem: Problem, stress: Stress) -> Bool {
+  claim if result { closes(problem, stress) }
+
   (orders, step) = (problem.orders(), stress.step)
 
   // The finished product's use is never hers to fill in.
   hers = problem.items.filter(item => step != :use or not item.part.goes_into.is_empty())
   sheets = hers.map(item => Sheet(item, item.demand, method.no_answers))
+  prove every sheet in sheets { is_systems(sheet, problem, step) }
   Way.all.filter(way => way.slip == stress.slip).all(way => {
     sheets.any(sheet => sheet.takes_skill(step) and slips.rules_out(sheet, orders, step, way))
   })

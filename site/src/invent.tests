@@ -60,6 +60,9 @@ test "a product ends in a shared part, and every part has an order to place" (
   stress = every_stress().get(choice % 16)
   problem = invent(seed, family_for(seed), stress)
   expect problem.items[problem.items.size - 1].part.is_shared()
+
+  // The reserve would hide a search that never succeeds.
+  expect problem != reserve.problem and problem.items[0].part.kind == family_for(seed).product
   for item in problem.items {
     expect item.figures.order.sum() == item.figures.arrival.sum() > 0
     expect grid.working_order.all(cell => 0 <= item.figures.at(cell) <= max_figure)
@@ -72,4 +75,12 @@ test "a beginner's product has three parts" (seed: Int) {
 
 test "a forgotten delivery is caught in a product whose demand all comes late" {
   expect is_caught(built_for(:shortage_without_delivery, 279), :shortage_without_delivery)
+}
+
+test "the reserve product catches every habit" {
+  expect Habit.all.filter(habit => not is_caught(reserve.problem, habit)) == []
+}
+
+test "a slip that no product can close gets the reserve product, and not a panic" {
+  expect invent(1, family_for(1), Stress { step: :order, slip: :forgot_stock }) == reserve.problem
 }

@@ -56,7 +56,7 @@ pub fn Training.hand_in(edit self) -> Bool {
 // Starts a product that has her mastered rows filled in, and stresses her weakest. Once she has
 // mastered them all there would be nothing to do, so she gets a whole product to plan unaided.
 pub fn Training.start_next(edit self, seed: Int) {
-  claim @progress == old @progress
+  claim @progress == old @progress and @is_built_for_stress()
   claim if any step: Step { not @progress.has_mastered(step) } {
     every step: Step { @attempt.steps.has(step) == not @progress.has_mastered(step) }
   }
@@ -93,9 +93,15 @@ pub fn Training.start_next(edit self, seed: Int) {
 // Starts a product in which just one row is hers, because she has asked to practice it.
 pub fn Training.start_drill(edit self, seed: Int, step: Step) {
   claim @progress == old @progress and @attempt.steps == [step] and @stress?.step == step
+  claim @is_built_for_stress()
   claim if @progress.skill(step).open_slip() is some(slip) { @stress == Stress { step, slip } }
 
   @start(seed, [step], step)
+}
+
+// Whether the product that she has can close the slip that the page says it's built for.
+pub spec fn Training.is_built_for_stress(self) -> Bool {
+  @stress is some(it) and (not it.is_possible() or invent.closes(@attempt.problem, it))
 }
 
 fn Training.start(edit self, seed: Int, take steps: List<Step>, stressed: Step) {
