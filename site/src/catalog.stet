@@ -82,6 +82,16 @@ pub type Shape =
 pub data Place { kind: Kind, parents: List<Size> }
 
 pub fn Family.places(self, shape: Shape) -> List<Place> {
+  claim 3 <= result.size <= 5
+  claim every at, place in result {
+    place.parents.is_empty() == (at == 0)
+      and (place.parents.size < 3 or (place.parents.size == 3 and place.parents[0] == 0))
+      // Parts go only into the finished product and its own subassemblies, which come first.
+      and every parent in place.parents {
+        parent < at and (parent == 0 or result[parent].parents == [0])
+      }
+  }
+
   product = Place { kind: @product, parents: [] }
   first = Place { kind: @first, parents: [0] }
   second = Place { kind: @second, parents: [0] }

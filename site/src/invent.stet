@@ -6,9 +6,10 @@ import ./catalog { Family, Place, Shape }
 import ./grid { Row, Step, weeks }
 import ./method
 import ./part { Batch, Lead, Link, Part, Quantity }
-import ./problem { Planned, Problem }
+import ./problem { Planned, Problem, called_for, demand_for, lasts, max_parts }
 import ./reserve { reserve }
 import ./sheet { Sheet }
+import ./sizes { are_all_modest, can_follow, has_parents, has_small_parents, is_modest, most_used }
 import ./slipping { would_show }
 import ./slips { Slip, Way }
 
@@ -30,19 +31,29 @@ pub fn Stress.is_possible(self) -> Bool { slips.slips_in(@step).has(@slip) }
 // A product with no stress is a small one, for a beginner.
 pub fn invent(seed: Int, family: Family, stress: Stress?) -> Problem {
   claim if stress is some(it) and it.is_possible() { closes(result, it) }
+  claim never panics
+  claim terminates
+  claim result.items.size > 0
 
   var rng = random.new(seed)
   for _ in 0..tries_per_product {
     problem = propose(edit rng, family, stress)
     wanted = stress else return problem
-
-    // Her own orders change the parts below, so only the first is sure to be met as it's planned.
-    if can_close(problem, wanted) and not might_go_unnamed(wanted, problem.items[0]) {
-      return problem
-    }
+    if will_do(problem, wanted) { return problem }
   }
 
   reserve.problem
+}
+
+fn will_do(problem: Problem, stress: Stress) -> Bool {
+  proved require are_all_modest(problem) and problem.items.size > 0
+  claim never panics
+  claim if result { closes(problem, stress) }
+
+  proof sizes.orders_are_small(problem)
+
+  // Her own orders change the parts below, so only the first is sure to be met as it's planned.
+  can_close(problem, stress) and not might_go_unnamed(stress, problem.items[0])
 }
 
 // A product that will do for any slip. The build checks this of a constant.
@@ -66,12 +77,18 @@ pub spec fn closes(problem: Problem, stress: Stress) -> Bool {
     if way.slip == stress.slip {
       any sheet: Sheet {
         is_systems(sheet, problem, stress.step)
-          and sheet.figures.row(stress.step).any(figure => figure != 0)
-          and sheet.figures.use.any(figure => figure != 0)
-          and would_show(way, sheet, problem.orders(), stress.step)
+          and is_closed_on(way, sheet, problem.orders(), stress.step)
       }
     }
   }
+}
+
+spec fn is_closed_on(way: Way, sheet: Sheet, orders: [Row], step: Step) -> Bool {
+  opaque
+
+  sheet.figures.row(step).any(figure => figure != 0)
+    and sheet.figures.use.any(figure => figure != 0)
+    and would_show(way, sheet, orders, step)
 }
 
 // Whether a sheet is the system's, for a part on which this row can be hers.
@@ -89,27 +106,78 @@ fn can_close(problem: Problem, stress: Stress) -> Bool {
 
   // The finished product's use is never hers to fill in.
   hers = problem.items.filter(item => step != :use or not item.part.goes_into.is_empty())
-  sheets = hers.map(item => Sheet(item, item.demand, method.no_answers))
+  sheets = hers.map(item => systems_sheet(item))
   prove every sheet in sheets { is_systems(sheet, problem, step) }
-  Way.all.filter(way => way.slip == stress.slip).all(way => {
-    sheets.any(sheet => sheet.takes_skill(step) and slips.rules_out(sheet, orders, step, way))
-  })
+  prove if are_all_modest(problem) and sizes.are_small(orders) {
+    every sheet in sheets { sizes.is_small(sheet, orders) }
+  }
+
+  Way.all
+    .filter(way => way.slip == stress.slip)
+    .all(way => { sheets.any(sheet => would_close(way, sheet, orders, step)) })
+}
+
+fn would_close(way: Way, sheet: Sheet, orders: [Row], step: Step) -> Bool {
+  claim result == is_closed_on(way, sheet, orders, step)
+
+  sheet.takes_skill(step) and slips.rules_out(sheet, orders, step, way)
+}
+
+fn systems_sheet(planned: Planned) -> Sheet {
+  claim result.part == planned.part and result.demand == planned.demand
+  claim result.answers == method.no_answers
+  claim if is_modest(planned.part, planned.demand) { method.is_small(result.figures) }
+
+  Sheet(planned, planned.demand, method.no_answers)
 }
 
 fn propose(edit rng: Rng, family: Family, stress: Stress?) -> Problem {
+  claim never panics
+  claim are_all_modest(result) and result.items.size >= 3
+
   var problem = Problem()
   places = family.places(pick_shape(edit rng, stress))
   for at, place in places {
+    invariant problem.items.size == at and are_all_modest(problem)
+    invariant every done, item in problem.items { has_parents(item.part, places[done].parents) }
+
     outline = outline_part(edit rng, place, stress)
-    is_parent = places.any(other => other.parents.has(at))
+    proof sizes.orders_are_small(problem)
+    prove has_small_parents(outline.goes_into, problem.orders())
+    is_parent = places.any(other => other.parents.any(parent => parent == at))
     candidates =
       List.filled_by(tries_per_part, _ => vary(edit rng, outline, problem.orders(), stress))
+    prove every part in candidates {
+      part.goes_into == outline.goes_into and can_follow(part, problem.orders())
+    }
+
     best = candidates.max_by(part => merit(problem, part, stress, is_parent))
       else panic("there are candidates")
-    problem.add(best) catch _ { panic("its stock lasts") }
+    extend(edit problem, best)
   }
 
   problem
+}
+
+// Adds a part whose stock lasts, which a Problem never refuses.
+fn extend(edit problem: Problem, part: Part) {
+  proved require are_all_modest(problem) and problem.items.size < max_parts
+  proved require can_follow(part, problem.orders())
+  claim never panics
+  claim are_all_modest(problem) and problem.items.size == old problem.items.size + 1
+  claim problem.items[..old problem.items.size] == old problem.items
+  claim problem.items[old problem.items.size].part == part
+
+  add_small(edit problem, part) catch _ { panic("its stock lasts") }
+}
+
+// This is apart from `extend` to keep the proof short that no sum overflows.
+fn add_small(edit problem: Problem, part: Part) {
+  proved require has_small_parents(part.goes_into, problem.orders())
+  proved require every week in 0..weeks { 0 <= called_for(part, problem.orders(), week) <= 9999 }
+  claim never panics
+
+  problem.add(part)
 }
 
 fn pick<T: Copy>(edit rng: Rng, choices: [T]) -> T { choices[rng.below(choices.size)] }
@@ -126,6 +194,10 @@ fn pick_shape(edit rng: Rng, stress: Stress?) -> Shape {
 // Settles where a part goes and how long it takes. The search would otherwise always favor the
 // shortest delay, which leaves the most room on the sheet.
 fn outline_part(edit rng: Rng, place: Place, stress: Stress?) -> Part {
+  proved require place.parents.size <= 3
+  claim never panics
+  claim has_parents(result, place.parents) and result.lead <= 2 and result.sales == [0; weeks]
+
   is_shared = place.parents.size > 1
   var counts = if stress?.step == :use { [2, 3, 4] } else { [1, 2, 3] }
   rng.shuffle(edit counts)
@@ -148,6 +220,12 @@ fn outline_part(edit rng: Rng, place: Place, stress: Stress?) -> Part {
 
 // Gives a part random sales, stock, deliveries and a batch size, in proportion to its demand.
 fn vary(edit rng: Rng, outline: Part, orders: [Row], stress: Stress?) -> Part {
+  proved require has_small_parents(outline.goes_into, orders)
+  proved require outline.lead <= 2 and outline.sales == [0; weeks]
+  claim never panics
+  claim result.goes_into == outline.goes_into and can_follow(result, orders)
+
+  proof sizes.calls_are_small(outline.goes_into, orders)
   var part = outline
   if part.goes_into.is_empty() {
     for week in 1..weeks {
@@ -155,13 +233,21 @@ fn vary(edit rng: Rng, outline: Part, orders: [Row], stress: Stress?) -> Part {
     }
   }
 
-  demand = problem.demand_for(part, orders)
+  prove every week in 0..weeks {
+    0 <= part.sales[week] <= (if part.goes_into.is_empty() { 25 } else { 0 })
+  }
+
+  demand = demand_for(part, orders)
+  prove every week in 0..weeks { 0 <= demand[week] <= most_used(part.goes_into) }
   peak = demand.max() else 0
+  prove 0 <= peak <= most_used(part.goes_into)
   part.batch = pick_batch(edit rng, peak)
 
   // A forgotten delivery only shows in a shortage if it comes in a busy week, and those are late.
   last_delivery = if stress?.slip == :forgot_delivery { weeks - 2 } else { weeks / 2 }
   if rng.chance(0.7) { part.on_order[rng.between(1, last_delivery)] = part.batch }
+
+  prove 0 <= demand[..part.lead].sum() <= 5400
 
   // The stock has to last until a first order could come.
   part.stock = demand[..part.lead].sum() + unit * rng.between(1, max(peak / unit, 2))
@@ -169,18 +255,28 @@ fn vary(edit rng: Rng, outline: Part, orders: [Row], stress: Stress?) -> Part {
 }
 
 fn pick_batch(edit rng: Rng, peak: Int) -> Batch {
-  sizes = [10, 15, 20, 25, 30, 40, 50, 60, 75, 100, 150, 200, 250]
-  suitable = sizes.filter(size => min(peak / 5, 250) <= size <= max(peak * 3 / 4, 20))
+  proved require 0 <= peak <= method.max_figure
+  claim never panics
+  claim result <= max(peak * 3 / 4, 20)
+
+  batches = [10, 15, 20, 25, 30, 40, 50, 60, 75, 100, 150, 200, 250]
+  suitable = batches.filter(size => min(peak / 5, 250) <= size <= max(peak * 3 / 4, 20))
   pick(edit rng, suitable)
 }
 
 // Ranks a candidate for a problem's next part. Earlier members of the result matter more.
 fn merit(problem: Problem, part: Part, stress: Stress?, is_parent: Bool) -> (Int, Int, Int, Int) {
+  proved require are_all_modest(problem) and problem.items.size < max_parts
+  proved require can_follow(part, problem.orders())
+  claim never panics
+
   var extended = problem
-  extended.add(part) catch _ { panic("its stock lasts") }
+  extend(edit extended, part)
   planned = extended.items[problem.items.size]
-  sheet = Sheet(planned, planned.demand, method.no_answers)
+  sheet = systems_sheet(planned)
   orders = problem.orders()
+  proof sizes.orders_are_small(problem)
+  prove sizes.is_small(sheet, orders)
 
   // A parent's orders have to come late enough for the parts below it to be ordered in their turn.
   first_useful = if not is_parent { 0 } else if part.goes_into.is_empty() { 4 } else { 2 }

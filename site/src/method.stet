@@ -22,6 +22,7 @@ pub fn in_batches(shortage: Int, batch: Batch) -> Int {
   claim result % batch == 0 and result >= 0 and result >= shortage
   claim if result > 0 { result - batch < shortage }
 
+  prove max(shortage, 0).ceil_div(batch) * batch <= max(shortage, 0) + batch
   max(shortage, 0).ceil_div(batch) * batch
 }
 
@@ -74,12 +75,30 @@ pub fn sources(part: Part, cell: Cell) -> List<Cell> {
   found
 }
 
+pub spec fn fits_cells(row: Row) -> Bool {
+  every week in 0..weeks { 0 <= row[week] <= max_figure }
+}
+
+// Whether a sheet's figures are small enough that no sum of a few of them overflows.
+pub spec fn is_small(figures: Figures) -> Bool {
+  every week in 0..weeks {
+    0 <= figures.use[week] <= 10_000
+      and 0 <= figures.shortage[week] <= 10_000
+      and 0 <= figures.arrival[week] <= 11_000
+      and 0 <= figures.order[week] <= 11_000
+      and 0 <= figures.closing[week] <= 30_000 * (week + 2)
+  }
+}
+
 // Returns the whole sheet: her figure wherever she gave one, and elsewhere the one that follows
 // from those before it.
 pub fn complete(part: Part, demand: Row, answers: Answers) -> Figures {
   claim every cell: Cell {
     result.at(cell) == (answers.at(cell) else following(part, demand, result, cell))
   }
+
+  spec is_plain = answers == no_answers and fits_cells(demand)
+  claim if is_plain { is_small(result) }
 
   var figures = grid.filled_with(0)
   for turn in 0..grid.cell_count {
@@ -89,7 +108,16 @@ pub fn complete(part: Part, demand: Row, answers: Answers) -> Figures {
       }
     }
 
+    invariant if is_plain { is_small(figures) }
+
     cell = grid.cell_at(turn)
+    prove if is_plain and cell.step == :closing {
+      (short, arriving) = (Cell { ..cell, step: :shortage }, Cell { ..cell, step: :arrival })
+      figures.at(short) == following(part, demand, figures, short)
+        and figures.at(arriving) == following(part, demand, figures, arriving)
+        and figures.at(arriving) >= figures.at(short)
+    }
+
     figures.at(cell) = answers.at(cell) else derive(part, demand, figures, cell)
   }
 

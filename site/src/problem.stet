@@ -1,7 +1,8 @@
 // A product to plan, together with the plan that a planning system would make for it.
-import ./grid { Row, weeks }
+import ./grid { Row, Week, weeks }
 import ./method { Figures }
 import ./part { Part }
+import ./sizes
 
 pub const max_parts = 5
 
@@ -41,19 +42,53 @@ pub fn demand_for(part: Part, orders: [Row]) -> Row {
 
   var demand = [0; weeks]
   for week in 0..weeks {
+    prove if sizes.has_small_parents(part.goes_into, orders) {
+      every link in part.goes_into { 0 <= link.quantity * orders[link.parent][week] <= 9999 }
+    }
+
     demand[week] = part.sales[week] + part.goes_into.sum(link => link.call(orders, week))
+  }
+
+  prove if every week in 0..weeks { 0 <= called_for(part, orders, week) <= method.max_figure } {
+    method.fits_cells(demand)
   }
 
   demand
 }
 
-pub fn Problem.orders(self) -> List<Row> { @items.map(item => item.figures.order) }
+pub fn Problem.orders(self) -> List<Row> {
+  claim result.size == @items.size
+  claim every at, item in @items { result[at] == item.figures.order }
+
+  @items.map(item => item.figures.order)
+}
 
 pub fn Problem.parts(self) -> List<Part> { @items.map(item => item.part) }
+
+pub spec fn Problem.has_room_for(self, part: Part) -> Bool {
+  @items.size < max_parts and part.goes_into.all(link => link.parent < @items.size)
+}
+
+// Whether a part's stock lasts until a first order could come.
+pub spec fn lasts(part: Part, orders: [Row]) -> Bool {
+  (every week in 0..weeks { called_for(part, orders, week) >= 0 })
+    and part.stock
+      >= called_for(part, orders, 0)
+        + (if part.lead > 1 { called_for(part, orders, 1) } else { 0 })
+        + (if part.lead > 2 { called_for(part, orders, 2) } else { 0 })
+}
+
+pub spec fn called_for(part: Part, orders: [Row], week: Week) -> Int {
+  part.sales[week] + part.goes_into.sum(link => link.quantity * orders[link.parent][week])
+}
 
 // Plans one more part, below those that are there.
 pub fn Problem.add(edit self, part: Part) {
   claim if fails { identical(self, old self) } else { @parts() == old @parts() + [part] }
+  claim if succeeds { @items[..old @items.size] == old @items }
+
+  // A part is never refused if there's room, its parents are there, and its stock lasts.
+  claim if old @has_room_for(part) and lasts(part, old @orders()) { never fails }
 
   if @items.size == max_parts { fail Refusal.too_many_parts }
   if part.goes_into.any(link => link.parent >= @items.size) { fail Refusal.unknown_parent }

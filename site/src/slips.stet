@@ -3,6 +3,7 @@
 import ./grid { Cell, Row, Step, weeks }
 import ./method
 import ./sheet { Sheet }
+import ./sizes
 import ./slipping { can_slip, explains, gives, link_count, stands_out, would_show }
 
 pub table Slip     | title: Str {
@@ -127,6 +128,12 @@ fn use_guesses(sheet: Sheet, orders: [Row]) -> List<Guess> {
       guess(:largest_parent, week => links.map(link => link.call(orders, week)).max() else 0)
     )
     prove gives(:largest_parent, 0, sheet, orders, :use, found[found.size - 1].row)
+  }
+
+  prove if sizes.is_small(sheet, orders) {
+    links.size <= 3 and every link in links {
+      every week in 0..weeks { 0 <= orders[link.parent][week] <= 9999 }
+    }
   }
 
   found.push(guess(:quantity_ignored, week => links.sum(link => orders[link.parent][week])))
@@ -292,6 +299,9 @@ pub fn findings(sheet: Sheet, orders: [Row]) -> List<Finding> {
 // Returns how many figures in a row would give a slip away, because it makes them wrong, and not
 // zero, in a way that no other slip does.
 pub fn count_giveaways(sheet: Sheet, orders: [Row], step: Step, slip: Slip) -> Int {
+  proved require sizes.is_small(sheet, orders)
+  claim never panics
+
   all = guesses(sheet, orders, step)
   var count = 0
   for week in 0..weeks {

@@ -56,6 +56,8 @@ pub fn Training.hand_in(edit self) -> Bool {
 // Starts a product that has her mastered rows filled in, and stresses her weakest. Once she has
 // mastered them all there would be nothing to do, so she gets a whole product to plan unaided.
 pub fn Training.start_next(edit self, seed: Int) {
+  require @number < Int.max_value()
+  claim never panics
   claim @progress == old @progress and @is_built_for_stress()
   claim if any step: Step { not @progress.has_mastered(step) } {
     every step: Step { @attempt.steps.has(step) == not @progress.has_mastered(step) }
@@ -92,6 +94,8 @@ pub fn Training.start_next(edit self, seed: Int) {
 
 // Starts a product in which just one row is hers, because she has asked to practice it.
 pub fn Training.start_drill(edit self, seed: Int, step: Step) {
+  require @number < Int.max_value()
+  claim never panics
   claim @progress == old @progress and @attempt.steps == [step] and @stress?.step == step
   claim @is_built_for_stress()
   claim if @progress.skill(step).open_slip() is some(slip) { @stress == Stress { step, slip } }
@@ -105,6 +109,10 @@ pub spec fn Training.is_built_for_stress(self) -> Bool {
 }
 
 fn Training.start(edit self, seed: Int, take steps: List<Step>, stressed: Step) {
+  require @number < Int.max_value()
+  proved require steps.size <= 5
+  claim never panics
+
   stress = @progress.stress_for(stressed)
   family = catalog.family_after(@attempt.problem.items[0].part.kind)
   @attempt = Attempt(invent.invent(seed, family, stress), steps)
