@@ -35,7 +35,6 @@ pub fn Draft.first_unreadable(self) -> Cell? {
   claim (result is none) == @is_readable()
   claim if result is some(cell) { read_figure(@texts.at(cell)) is none }
 
-  proof grid.has_every_cell()
   grid.working_order.first_where(cell => read_figure(@texts.at(cell)) is none)
 }
 

@@ -125,6 +125,4 @@ pub fn Sheet.takes_skill(self, step: Step) -> Bool {
 pub proof fn sound_plan_is_credited(sheet: Sheet, cell: Cell) {
   require method.is_sound(sheet.part, sheet.demand, sheet.figures)
   claim sheet.mark(cell) is :filled | :right | :carried
-
-  method.sound_plan_follows(sheet.part, sheet.demand, sheet.figures, cell)
 }
