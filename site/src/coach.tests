@@ -1,4 +1,4 @@
-import test_tabs { BrowserTab, css, open_tab }
+import test_tabs { BrowserTab, css, open_tab, role }
 import ./steps { cell, fill, fill_bicycle, fill_bolt, fill_wheel, hand_in }
 
 with test_tabs
@@ -93,4 +93,22 @@ test "she's told when her figures would need an order before the first week" {
   expect tab.has_text(css(".alert"), "Your figures have 10 bicycles arriving sooner")
   tab.type("New arrivals, week 1", "0")
   expect tab.count(css(".alert")) == 0
+}
+
+test "help counts against the row whose working she saw, and no other" {
+  tab = open_tab("/")
+  fill_bicycle(tab)
+  tab.focus("Closing stock, week 5")
+  tab.click("Show the working")
+  tab.click("Check this sheet")
+  expect tab.is_visible(role(:img, "Closing stock: 0 of 3")) and tab.count(css(".earned")) == 3
+}
+
+test "a filled figure's working is kept back until she has given what it's made from" {
+  tab = open_tab("/")
+  tab.click("Drill Shortage alone")
+  expect working_for(tab, cell(:arrival, 3)) == ""
+  tab.type("Shortage, week 3", "1")
+  batch = tab.texts(css(".facts dd"))[2]
+  expect working_for(tab, cell(:arrival, 3)) == "1 → 1 × {batch} = {batch}"
 }

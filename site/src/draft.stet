@@ -25,7 +25,11 @@ pub proof fn refuses_fractions(whole: Int, fraction: Size) {
   claim read_figure("{whole}.{fraction}") is none
 }
 
-pub fn Draft.is_blank(self) -> Bool { grid.working_order.all(cell => @texts.at(cell).is_blank()) }
+pub fn Draft.is_blank(self) -> Bool {
+  claim result == every cell: Cell { @texts.at(cell).is_blank() }
+
+  grid.working_order.all(cell => @texts.at(cell).is_blank())
+}
 
 pub spec fn Draft.is_readable(self) -> Bool {
   every cell: Cell { read_figure(@texts.at(cell)) is not none }

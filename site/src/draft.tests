@@ -22,3 +22,7 @@ test "a filled row waits for her figures, as far as it's made from them" {
   draft.texts.shortage[1] = "-"
   expect weeks_known(draft, [:shortage]) == [8, 3, 3, 1, 4]
 }
+
+test "two numbers in a cell aren't run together" {
+  expect read_figure(each("1 0", "- 5", "5 -", "5+5")) is none
+}

@@ -12,3 +12,8 @@ test "late orders run out, and early ones get by" {
   expect outcome_of(late) == :runs_out(3, 25)
   expect outcome_of(sheet_with(1, [(:order, [125, 0, 0, 0, 0, 0, 0, 0])])) == :gets_by
 }
+
+test "an order below zero brings nothing, and sends nothing back" {
+  expect real_stock(sheet_with(1, [(:order, [-5, 25, 0, 75, 0, 0, 0, 0])]))
+    == [10, 15, 15, 0, 0, 15, 15, 15]
+}

@@ -126,3 +126,16 @@ test "a drill asks between two sheets as well, but not once the product is finis
   tab.click("Drill Orders alone")
   expect tab.is_visible("What goes into a robot")
 }
+
+test "the kinds of product come round in turn, and with new figures each time" {
+  tab = open_tab("/")
+  var kinds = List<Text>(), sales = List<Text>()
+  for _ in 0..8 {
+    tab.click("Drill Orders alone")
+    kinds.extend(tab.texts(css(".facts h2")))
+    sales.push(row(tab, :use))
+  }
+
+  expect kinds.join(" ") == "Robot Drone Telescope Sailboat Radio Rocket Bicycle Robot"
+  expect sales[0] != sales[7]
+}

@@ -204,6 +204,10 @@ pub fn ways_behind(sheet: Sheet, orders: [Row], cell: Cell) -> List<Way> {
     way.slip == result[0].slip and explains(way, sheet, orders, cell)
   }
 
+  claim if result.first()?.slip == :forgot_stock {
+    method.opening_stock(sheet.part, sheet.figures, cell.week) > 0
+  }
+
   if sheet.mark(cell) != :mistake { return [] }
   hers = sheet.figures.row(cell.step)
   var likely = guesses(sheet, orders, cell.step)

@@ -93,3 +93,15 @@ test "a shared part shows nothing about counting once if one of its parents has 
   sheet = Sheet(planned, [0, 0, 0, 80, 0, 120, 0, 0], method.no_answers)
   expect Way.all.filter(way => rules_out(sheet, orders, :use, way)) == [:quantity_ignored]
 }
+
+test "each row's mistakes are found apart, and one row's aren't evidence for a slip in another" {
+  // She skips week 7's arrival. Rounding down would too, and gives her 20 in week 5, but that's a
+  // mistake only in the row above.
+  sheet = samples.sheet_with(0, [
+    (:shortage, [0, 0, 0, 0, 20, 0, 5, 0]),
+    (:arrival, [0, 0, 0, 0, 20, 0, 0, 0]),
+  ])
+  found = findings(sheet, []).filter(it => it.step == :arrival)
+  expect found
+    == [Finding { step: :arrival, slip: none, cells: [Cell { step: :arrival, week: 6 }] }]
+}

@@ -259,3 +259,53 @@ test "a drill that's built for her slip names it" (habit: Habit, seed: Int) {
 test "it names rounding down, though that could leave her with just zeros and the system's figures" {
   expect is_named_in_drill(:rounds_down, each(158, 314, 2923, 22075, 22980, 28485))
 }
+
+test "once she has mastered every row, products stress each in turn" {
+  var training = Training(), stressed = List<Step?>()
+  for step in Step.all { training.progress.skill(step).streak = 3 }
+  for seed in 0..5 {
+    training.start_next(seed)
+    stressed.push(training.stress?.step)
+  }
+
+  expect Step.all.all(step => stressed.has(step))
+}
+
+type Move =
+  | write(Cell, i16)
+  | scribble(Cell, Text)
+  | help(Step)
+  | hand_in
+  | next(Int)
+  | drill(Int, Step)
+
+type Moves = List<Move> where it.size <= 30
+
+test "whatever she does, what's saved is read back as it was" (moves: Moves) {
+  set_time_limit(120s)
+  var training = Training()
+  for move in moves {
+    match move {
+      :write(cell, figure) => training.attempt.write(cell, "{figure}")
+      :scribble(cell, text) => training.attempt.write(cell, text)
+      :help(step) => training.attempt.note_help(step)
+      :hand_in => _ = training.hand_in()
+      :next(seed) => training.start_next(seed)
+      :drill(seed, step) => training.start_drill(seed, step)
+    }
+
+    expect json.decode_saved<Training>(json.encode(training)) == training
+  }
+}
+
+// Marking isn't proved free of overflow, and filled rows multiply her figures on the way down.
+test "the largest figures are marked all the way down a product, whichever row is hers" {
+  (step, figure) = (each(Step.all), each(-max_figure, max_figure))
+  var training = Training()
+  training.start_drill(16, :use)
+  training.attempt = Attempt(training.attempt.problem, [step])
+  work_product(edit training, (_, _) => figure)
+  sheets = training.attempt.sheets()
+  expect sheets.any(sheet => not slips.findings(sheet, attempt.orders_of(sheets)).is_empty())
+  expect streaks(training) == [0, 0, 0, 0, 0]
+}
