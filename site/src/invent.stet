@@ -114,7 +114,7 @@ fn can_close(problem: Problem, stress: Stress) -> Bool {
 
   Way.all
     .filter(way => way.slip == stress.slip)
-    .all(way => { sheets.any(sheet => would_close(way, sheet, orders, step)) })
+    .all(way => sheets.any(sheet => would_close(way, sheet, orders, step)))
 }
 
 fn would_close(way: Way, sheet: Sheet, orders: [Row], step: Step) -> Bool {

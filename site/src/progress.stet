@@ -25,6 +25,13 @@ pub fn Skill.open_ways(self) -> List<Way> {
 // Returns the latest of the row's open slips.
 pub fn Skill.open_slip(self) -> Slip? { @open_ways().last()?.slip }
 
+// Whether it has only slips that can be made in this row.
+spec fn Skill.suits(self, step: Step) -> Bool {
+  possible = slips.slips_in(step)
+  (if @slip is some(last) { possible.has(last) })
+    and every way in @open_ways() { possible.has(way.slip) }
+}
+
 pub data Progress is Json { skills: [Skill; 5] = [Skill {}; 5] }
 
 pub fn Progress.skill(self, step: Step) -> edit Skill { @skills[Int(step)] }
@@ -82,6 +89,7 @@ fn Skill.record(edit self, sheet: Sheet, orders: [Row], step: Step, was_helped: 
   spec has_mistake = any week in 0..weeks { sheet.mark(Cell { step, week }) == :mistake }
 
   claim is_recorded(old self, self, sheet, orders, step, was_helped)
+  claim if (old self).suits(step) { @suits(step) }
 
   // Only a mistake in the row itself sets her back, so one that was carried into it never does.
   claim if has_mistake { @streak == 0 } else { old @streak <= @streak <= old @streak + 1 }
@@ -106,8 +114,9 @@ fn Skill.record(edit self, sheet: Sheet, orders: [Row], step: Step, was_helped: 
     }
   }
 
+  // A mistake with no name changes no slip.
   claim if every week in 0..weeks { slips.diagnose(sheet, orders, Cell { step, week }) is none } {
-    @slip == old @slip
+    @slip == old @slip and (not has_mistake or @open_ways() == old @open_ways())
   }
 
   claim if not has_mistake {
@@ -171,8 +180,18 @@ fn with_slips_named(earlier: [Way], sheet: Sheet, orders: [Row], step: Step) -> 
     }
   }
 
+  claim if every week in 0..weeks { slips.diagnose(sheet, orders, Cell { step, week }) is none } {
+    result == earlier
+  }
+
   var open: List<Way> = earlier
   for week in 0..weeks {
+    invariant if every done in 0..week {
+      slips.diagnose(sheet, orders, Cell { step, week: done }) is none
+    } {
+      open == earlier
+    }
+
     invariant every done in 0..week {
       if is_last_named(sheet, orders, step, done) {
         open.last()?.slip == slips.diagnose(sheet, orders, Cell { step, week: done })
@@ -190,6 +209,10 @@ fn with_slips_named(earlier: [Way], sheet: Sheet, orders: [Row], step: Step) -> 
     slip = ways.first()?.slip else continue
     latest = Way.all.filter(way => way.slip == slip and (ways.has(way) or open.has(way)))
     prove latest.has(ways[0])
+    prove every way: Way {
+      latest.has(way) == (ways.has(way) or (way.slip == slip and open.has(way)))
+    }
+
     open = open.filter(way => way.slip != slip) + latest
     prove open.last()?.slip == slip
   }
@@ -198,6 +221,16 @@ fn with_slips_named(earlier: [Way], sheet: Sheet, orders: [Row], step: Step) -> 
 }
 
 fn last_slip_named(sheet: Sheet, orders: [Row], step: Step) -> Slip? {
+  claim if result is some(slip) { slips.slips_in(step).has(slip) }
+  claim (result is none)
+    == every week in 0..weeks { slips.diagnose(sheet, orders, Cell { step, week }) is none }
+
+  claim every week in 0..weeks {
+    if is_last_named(sheet, orders, step, week) {
+      result == slips.diagnose(sheet, orders, Cell { step, week })
+    }
+  }
+
   for week in reverse 0..weeks {
     if slips.diagnose(sheet, orders, Cell { step, week }) is some(slip) { return slip }
   }
@@ -245,6 +278,8 @@ pub fn Progress.weakest(self) -> Step? {
 // Returns what to stress in a row, which is its latest open slip, or else her last slip there, or
 // else the commonest.
 pub fn Progress.stress_for(self, step: Step) -> Stress {
+  claim if @skill(step).suits(step) { result.is_possible() }
+
   Stress {
     step,
     slip: @skill(step).open_slip() else @skill(step).slip else slips.slips_in(step)[0],

@@ -1,5 +1,5 @@
-// How large an invented product's figures can get. Only claims use this, to show that every figure
-// fits in a cell, and that inventing never panics.
+// How large an invented product's figures can get. Only claims use this, to show that inventing
+// never panics. If the numbers in invent.stet or the catalog's counts grow, these have to as well.
 import ./grid { Row, Week, weeks }
 import ./method
 import ./part { Link, Part }

@@ -190,6 +190,10 @@ fn order_guesses(sheet: Sheet) -> List<Guess> {
 // gives it.
 pub fn diagnose(sheet: Sheet, orders: [Row], cell: Cell) -> Slip? {
   claim if result is not none { sheet.mark(cell) == :mistake }
+  claim if result is some(slip) {
+    slips_in(cell.step).has(slip)
+      and any way: Way { way.slip == slip and explains(way, sheet, orders, cell) }
+  }
 
   ways_behind(sheet, orders, cell).first()?.slip
 }
