@@ -29,6 +29,19 @@ test "stock isn't called forgotten in a week that opens with none" {
   expect causes(0, :closing, [15, 5, 5, 5, -5, 0, 0, 0]) == [(none, [5, 6])]
 }
 
+test "nor is such a week blamed on another slip that happens to give the same figure" {
+  // She starts every week from nothing. Week 5 opens 10 below zero and uses 10, so leaving out
+  // what's owed gives the 10 that she'd get by not taking off the use.
+  sheet = samples.sheet_with(0, [
+    (:use, [0, 0, 0, 10, 10, 0, 0, 0]),
+    (:arrival, [0, 0, 0, 0, 20, 0, 0, 0]),
+    (:closing, [0, 0, 0, -10, 10, 0, 0, 0]),
+  ])
+  expect sheet.mark(Cell { step: :closing, week: 4 }) == :mistake
+  expect [1, 5, 6].map(week => diagnose(sheet, [], Cell { step: :closing, week: week - 1 }))
+    == [:forgot_stock, none, :forgot_stock]
+}
+
 test "an ignored batch size is told from too few batches" {
   expect causes(0, :arrival, [0, 0, 0, 0, 15, 0, 30, 0]) == [(:batch_ignored, [5])]
   expect causes(0, :arrival, [0, 0, 0, 0, 20, 0, 10, 0])[0] == (:too_few_batches, [7])
