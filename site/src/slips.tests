@@ -42,6 +42,14 @@ test "nor is such a week blamed on another slip that happens to give the same fi
     == [:forgot_stock, none, :forgot_stock]
 }
 
+test "a row that a forgotten delivery gives in full isn't blamed on forgotten stock" {
+  // Her one mistake is a 0, which could be a blank. She did count her stock in week 1.
+  sheet =
+    samples.sheet_with(1, [(:use, [5, 5, 0, 0, 0, 0, 0, 0]), (:closing, [5, 0, 0, 0, 0, 0, 0, 0])])
+  expect sheet.mistakes().filter(it => it.step == :closing) == [Cell { step: :closing, week: 1 }]
+  expect diagnose(sheet, [], Cell { step: :closing, week: 1 }) is none
+}
+
 test "an ignored batch size is told from too few batches" {
   expect causes(0, :arrival, [0, 0, 0, 0, 15, 0, 30, 0]) == [(:batch_ignored, [5])]
   expect causes(0, :arrival, [0, 0, 0, 0, 20, 0, 10, 0])[0] == (:too_few_batches, [7])

@@ -1,11 +1,12 @@
 import json
-import ./grid { Cell, weeks }
+import ./grid { Cell, Row, weeks }
 import ./habits { Habit }
 import ./method { max_figure }
 import ./part { Batch, Part, Quantity }
 import ./problem
 import ./progress { Skill }
-import ./slips { Way }
+import ./sheet { Sheet }
+import ./slips { Slip, Way }
 
 // Fills in the open sheet in the order of working and hands it in. `figure` is given each cell and
 // what follows from her earlier figures.
@@ -196,6 +197,48 @@ test "nor does she if she has a second slip, or drills rows on the way" (
 ) {
   set_time_limit(120s)
   expect not is_wrongly_mastered([habit, other], seed, drills)
+}
+
+// Whether it's true to tell a trainee with this habit that she made a slip on a sheet. It also is
+// if someone with that slip would have written the very same row, since nothing tells them apart.
+fn is_fair(slip: Slip, habit: Habit, sheet: Sheet, orders: [Row]) -> Bool {
+  forgets_both = habit is :shortage_without_either | :closing_without_either
+  if slip == habit.slip or (forgets_both and slip == :forgot_delivery) { return true }
+  Habit.all.any(other => {
+    other.step == habit.step
+      and other.slip == slip
+      and List.filled_by(weeks, week => other.figure(sheet, orders, week))
+        == sheet.figures.row(habit.step)
+  })
+}
+
+// Has her keep these habits through a product, and returns the slips that she's unfairly told of.
+fn unfair_blame(hers: [Habit], seed: Int) -> List<Slip> {
+  var training = Training()
+  training.start_next(seed)
+  while training.attempt.open_part() is not none { _ = work_by_habit(edit training, hers) }
+
+  sheets = training.attempt.sheets()
+  orders = attempt.orders_of(sheets)
+  sheets.flat_map(sheet => slips.findings(sheet, orders).filter_map(finding => {
+    slip = try finding.slip
+    habit = hers.first_where(it => it.step == finding.step) else return slip
+    if is_fair(slip, habit, sheet, orders) { none } else { slip }
+  }))
+}
+
+test "nobody who keeps a habit is told of a slip that she doesn't make" {
+  set_time_limit(120s)
+  for habit in Habit.all {
+    for seed in 0..12 {
+      expect (habit, seed, unfair_blame([habit], seed)) == (habit, seed, [])
+    }
+  }
+}
+
+test "nor is she if she has a second habit" (habit: Habit, other: Habit, seed: Int) {
+  set_time_limit(120s)
+  expect unfair_blame([habit, other], seed) == []
 }
 
 // Opens a slip in every way that it can be made, and has her plan the product that's built for it.
