@@ -216,17 +216,23 @@ pub fn ways_behind(sheet: Sheet, orders: [Row], cell: Cell) -> List<Way> {
   hers = sheet.figures.row(cell.step)
   var likely = guesses(sheet, orders, cell.step)
   spec all = likely
-  likely.retain(it => it.row[cell.week] == hers[cell.week] and has_evidence(sheet, cell.step, it))
+  likely.retain(it => it.row[cell.week] == hers[cell.week])
 
   // She can't have forgotten stock in a week that opens with none.
-  if method.opening_stock(sheet.part, sheet.figures, cell.week) <= 0 {
-    likely.retain(it => it.way.slip != :forgot_stock)
-  }
+  opening = method.opening_stock(sheet.part, sheet.figures, cell.week)
+  if opening == 0 { likely.retain(it => it.way.slip != :forgot_stock) }
+
+  // A way that gives her whole row clears the others, even if there's too little to name it by.
+  if likely.any(it => it.row == hers) { likely.retain(it => it.row == hers) }
+  likely.retain(it => has_evidence(sheet, cell.step, it))
 
   prove every it in likely { all.has(it) and it.row[cell.week] == sheet.figures.at(cell) }
   prove every it in likely { explains(it.way, sheet, orders, cell) }
   best = likely.min_by(it => count_differences(it.row, hers)) else return []
   (slip, fewest) = (best.way.slip, count_differences(best.row, hers))
+
+  // Leaving out what's owed has no name, and a slip that fits her row less well isn't to blame.
+  if slip == :forgot_stock and opening < 0 { return [] }
   likely
     .filter(it => it.way.slip == slip and count_differences(it.row, hers) == fewest)
     .map(it => it.way)
