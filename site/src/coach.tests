@@ -78,6 +78,21 @@ test "orders shifted the wrong way, and a shared part counted once, are each nam
   expect tab.texts(css(".findings li")) == ["Shared part counted once Use, week 8"]
 }
 
+test "she isn't told of a slip when she plans a part from her parent's corrected orders" {
+  tab = open_tab("/")
+  fill_bicycle(tab)
+  hand_in(tab)
+  fill_wheel(tab)
+  fill(tab, :order, "0 0 0 00 00 0 0 15")
+  hand_in(tab)
+
+  // This is the system's sheet, which counts both parents. Her own orders use 45 in week 8.
+  fill_bolt(tab)
+  tab.click("Check this sheet")
+  expect tab.texts(css(".findings li")) == ["Doesn't follow Use, week 8"]
+  expect tab.texts(css(".skills li small"))[0] == "3 to go"
+}
+
 test "stock that her figures leave below zero is owed in the next week" {
   tab = open_tab("/")
   tab.type("Closing stock, week 2", "-5")
