@@ -208,6 +208,9 @@ pub fn ways_behind(sheet: Sheet, orders: [Row], cell: Cell) -> List<Way> {
     way.slip == result[0].slip and explains(way, sheet, orders, cell)
   }
 
+  // A row that's right by the system shows no slip, however far her earlier figures are from it.
+  claim if sheet.figures.row(cell.step) == sheet.system.row(cell.step) { result.is_empty() }
+
   claim if result.first()?.slip == :forgot_stock {
     method.opening_stock(sheet.part, sheet.figures, cell.week) > 0
   }
