@@ -215,8 +215,8 @@ pub fn ways_behind(sheet: Sheet, orders: [Row], cell: Cell) -> List<Way> {
     method.opening_stock(sheet.part, sheet.figures, cell.week) > 0
   }
 
-  if sheet.mark(cell) != :mistake { return [] }
   hers = sheet.figures.row(cell.step)
+  if sheet.mark(cell) != :mistake or hers == sheet.system.row(cell.step) { return [] }
   var likely = guesses(sheet, orders, cell.step)
   spec all = likely
   likely.retain(it => it.row[cell.week] == hers[cell.week])
