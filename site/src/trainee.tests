@@ -35,6 +35,15 @@ test "a question that's left open in one tab can't hand in the sheet that anothe
   expect quick.is_visible("Check this sheet") and quick.texts(css(".facts h2")) == ["Wheel"]
 }
 
+test "nor can a yes to checking an empty sheet hand in one that she has since begun" {
+  slow = open_tab("/")
+  slow.click("Check this sheet")
+  quick = open_tab("/")
+  quick.type("Shortage, week 5", "5")
+  slow.click("Check it")
+  expect tally(quick) == [] and quick.value("Shortage, week 5") == "5"
+}
+
 test "a new product in one tab replaces the old in another" {
   first = open_tab("/")
   plan_with_late_wheels(first)
