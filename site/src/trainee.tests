@@ -1,4 +1,4 @@
-import test_tabs { css, open_tab, role }
+import test_tabs { BrowserTab, css, open_tab, role }
 import ./steps { fill_bicycle, plan_with_late_wheels, tally }
 
 with test_tabs
@@ -42,6 +42,38 @@ test "nor can a yes to checking an empty sheet hand in one that she has since be
   quick.type("Shortage, week 5", "5")
   slow.click("Check it")
   expect tally(quick) == [] and quick.value("Shortage, week 5") == "5"
+}
+
+type Elsewhere = types | asks_for_help | checks | drills
+type Meanwhile = List<Elsewhere> where 1 <= it.size <= 4
+
+fn act(tab: BrowserTab, move: Elsewhere) {
+  if move == :drills {
+    tab.click("Drill Orders alone")
+    if tab.is_visible("Start the drill") { tab.click("Start the drill") }
+    return
+  }
+
+  if tab.count(css("input")) == 0 { return }
+  tab.type("Orders, week 8", "5")
+  if move == :asks_for_help and tab.is_visible("Show the working") { tab.click("Show the working") }
+  if move == :checks { steps.hand_in(tab) }
+}
+
+test "whatever she has done in another tab, a yes to an older question leaves it as it is" (
+  has_moved_down: Bool,
+  meanwhile: Meanwhile,
+) {
+  set_time_limit(120s)
+  slow = open_tab("/")
+  if has_moved_down { act(slow, :checks) }
+  slow.click("Check this sheet")
+  quick = open_tab("/")
+  for move in meanwhile { act(quick, move) }
+
+  before = quick.stored(:local, "training")
+  slow.click("Check it")
+  expect quick.stored(:local, "training") == before
 }
 
 test "a new product in one tab replaces the old in another" {
