@@ -49,8 +49,9 @@ pub view PartPage(at: Size, sheet: Sheet, on.next) {
       return Window.focus(cell_id(cell))
     }
 
-    if trainee.attempt.draft.is_blank() and not await confirm_blank() { return }
-    trainee.hand_in(at)
+    seen = copy trainee.attempt
+    if seen.draft.is_blank() and not await confirm_blank() { return }
+    if not trainee.hand_in(seen) { return }
     first_mistake = trainee.sheets[at].mistakes().first()
     Window.focus(first_mistake.map(cell => cell_id(cell)) else "next")
   }

@@ -1,7 +1,7 @@
 // The page's state, which is one Training that's saved in the browser. Other files change it only
 // through the functions here.
 import storage
-import ./attempt { orders_of }
+import ./attempt { Attempt, orders_of }
 import ./grid { Cell, Step }
 import ./training { Training }
 
@@ -17,10 +17,9 @@ pub fn write(cell: Cell, text: Str) { @store.change(it => it.attempt.write(cell,
 
 pub fn note_help(step: Step) { @store.change(it => it.attempt.note_help(step)) }
 
-// Hands in the sheet for the part at position `at`, unless another tab has got there first.
-pub fn hand_in(at: Size) {
-  @store.change(it => if it.attempt.open_part() == at { _ = it.hand_in() })
-}
+// Hands in the open sheet as she saw it when she asked, and returns whether it did. It doesn't if
+// another tab has changed her work since.
+pub fn hand_in(seen: Attempt) -> Bool { @store.change(it => it.attempt == seen and it.hand_in()) }
 
 pub fn start_next() {
   seed = new_seed()

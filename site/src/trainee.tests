@@ -45,7 +45,6 @@ test "nor can a yes to checking an empty sheet hand in one that she has since be
 }
 
 type Elsewhere = types | asks_for_help | checks | drills
-type Meanwhile = List<Elsewhere> where 1 <= it.size <= 4
 
 fn act(tab: BrowserTab, move: Elsewhere) {
   if move == :drills {
@@ -60,11 +59,9 @@ fn act(tab: BrowserTab, move: Elsewhere) {
   if move == :checks { steps.hand_in(tab) }
 }
 
-test "whatever she has done in another tab, a yes to an older question leaves it as it is" (
-  has_moved_down: Bool,
-  meanwhile: Meanwhile,
-) {
+test "whatever she has done in another tab, a yes to an older question leaves it as it is" {
   set_time_limit(120s)
+  (has_moved_down, meanwhile) = (each(false, true), [each(Elsewhere.all), each(Elsewhere.all)])
   slow = open_tab("/")
   if has_moved_down { act(slow, :checks) }
   slow.click("Check this sheet")
