@@ -110,6 +110,25 @@ test "she's told when her figures would need an order before the first week" {
   expect tab.count(css(".alert")) == 0
 }
 
+test "if an earlier sheet is the cause, she isn't sent to look for a wrong figure on this one" {
+  tab = open_tab("/")
+  fill_bicycle(tab)
+  tab.type("Orders, week 1", "10")
+  hand_in(tab)
+
+  // She's told before she gets to the arrival, which she might otherwise leave out as impossible.
+  before = tab.texts(css(".alert"))
+  fill(tab, :use, "20 0 0 20 0 20 60 0")
+  fill(tab, :shortage, "5 0 0 0 0 15 60 0")
+  fill(tab, :arrival, "15 0 0 0 0 15 60 0")
+  fill(tab, :closing, "10 10 10 5 5 0 0 0")
+  fill(tab, :order, "0 0 0 15 60 0 0 0")
+  expect tab.has_text(css(".alert"), "Your orders on an earlier sheet use up the wheels")
+  expect tab.texts(css(".alert")) == before
+  tab.click("Check this sheet")
+  expect tab.count(css(".findings li")) == 0
+}
+
 test "help counts against the row whose working she saw, and no other" {
   tab = open_tab("/")
   fill_bicycle(tab)
