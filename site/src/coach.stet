@@ -114,7 +114,7 @@ pub view Findings(sheet: Sheet, on.pick: Cell) {
 // Warns her when her figures call for an order before the first week, so that she doesn't hunt for
 // a place to put it.
 pub view Overdue(sheet: Sheet) {
-  if sheet.overdue() > 0 {
+  if sheet.causes_overdue() {
     <p class="alert warning">
       "Your figures have {sheet.part.kind.amount(sheet.overdue())} arriving sooner than any order could bring them. "
       "No product here needs an order before week 1, so one of your figures is wrong."

@@ -50,6 +50,18 @@ pub fn Sheet.expected(self, cell: Cell) -> Int {
 // never has any, so it comes from a mistake.
 pub fn Sheet.overdue(self) -> Int { @figures.arrival[..@part.lead].sum() }
 
+// Whether something is overdue because of a figure on this sheet, which she can still put right.
+pub fn Sheet.causes_overdue(self) -> Bool {
+  // She's never sent to look for a wrong figure on a sheet that has none.
+  claim if result {
+    any cell: Cell {
+      @figures.at(cell) != following(@part, @demand, @figures, cell)
+    }
+  }
+
+  @overdue() > 0
+}
+
 // Whether her figure follows from her earlier ones. An overdue order has no week of its own, so she
 // may leave it off, or place it at once as a planning system would.
 fn Sheet.follows(self, cell: Cell) -> Bool {
