@@ -112,12 +112,18 @@ pub view Findings(sheet: Sheet, on.pick: Cell) {
 }
 
 // Warns her when her figures call for an order before the first week, so that she doesn't hunt for
-// a place to put it.
-pub view Overdue(sheet: Sheet) {
-  if sheet.causes_overdue() {
+// a place to put it. `has_reached` says whether she has got as far as those arrivals.
+pub view Overdue(sheet: Sheet, has_reached: Bool) {
+  if sheet.inherits_overdue() {
+    <p class="alert">
+      "Your orders on an earlier sheet use up the {sheet.part.kind.plural()} sooner than any order could bring more. "
+      "That isn't another mistake, so plan the arrivals as usual. "
+      "What would have to be ordered before week 1 can be added to week 1's order, or left off."
+    </p>
+  } else if has_reached and sheet.causes_overdue() {
     <p class="alert warning">
       "Your figures have {sheet.part.kind.amount(sheet.overdue())} arriving sooner than any order could bring them. "
-      "No product here needs an order before week 1, so one of your figures is wrong."
+      "No product here needs an order before week 1, so one of your figures on this sheet is wrong."
     </p>
   }
 }

@@ -74,7 +74,7 @@ pub view PartPage(at: Size, sheet: Sheet, on.next) {
     on.finish={Window.focus("check")}
   />
   if @is_open {
-    if @known.arrival[..sheet.part.lead].all(it => it) { <Overdue sheet={sheet}/> }
+    <Overdue sheet={sheet} has_reached={@known.arrival[..sheet.part.lead].all(it => it)}/>
     <Prompt
       sheet={sheet}
       cell={@selected}

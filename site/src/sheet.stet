@@ -50,6 +50,17 @@ pub fn Sheet.expected(self, cell: Cell) -> Int {
 // never has any, so it comes from a mistake.
 pub fn Sheet.overdue(self) -> Int { @figures.arrival[..@part.lead].sum() }
 
+// Whether her orders for the part's parents would make something overdue, however well she planned
+// this sheet.
+pub fn Sheet.inherits_overdue(self) -> Bool {
+  // That's when its stock and deliveries run out before a first order could come.
+  claim result == any week in 0..@part.lead {
+    @demand[..week + 1].sum() > @part.stock + @part.on_order[..week + 1].sum()
+  }
+
+  method.plan(@part, @demand).arrival[..@part.lead].any(arrival => arrival > 0)
+}
+
 // Whether something is overdue because of a figure on this sheet, which she can still put right.
 pub fn Sheet.causes_overdue(self) -> Bool {
   // She's never sent to look for a wrong figure on a sheet that has none.
@@ -59,7 +70,20 @@ pub fn Sheet.causes_overdue(self) -> Bool {
     }
   }
 
-  @overdue() > 0
+  // Whatever is overdue gets one warning or the other.
+  claim if @overdue() > 0 { result or @inherits_overdue() }
+
+  prove if every cell: Cell {
+    @figures.at(cell) == following(@part, @demand, @figures, cell)
+  } {
+    every step: Step {
+      every week in 0..3 {
+        @figures.at(Cell { step, week }) == following(@part, @demand, @figures, Cell { step, week })
+      }
+    }
+  }
+
+  @overdue() > 0 and not @inherits_overdue()
 }
 
 // Whether her figure follows from her earlier ones. An overdue order has no week of its own, so she
