@@ -24,6 +24,16 @@ test "an open cell's working is shown only when she asks, and only for that cell
   expect not tab.is_visible("Show the working")
 }
 
+// Tabbing to the button won't do, since it picks each later cell on the way.
+test "she can ask for the working of the cell that she's in with only a keyboard" {
+  tab = open_tab("/")
+  fill_bicycle(tab)
+  tab.press_in("Shortage, week 5", "ctrl+/")
+  expect working_shown(tab) == "15 − 10 − 0 = 5" and tab.is_focused("Shortage, week 5")
+  tab.click("Check this sheet")
+  expect tab.is_visible(role(:img, "Shortage: 0 of 3")) and tab.count(css(".earned")) == 3
+}
+
 test "a checked sheet shows the working of each row, and the figures that it's made from" {
   tab = open_tab("/")
   fill_bicycle(tab)
