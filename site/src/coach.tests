@@ -1,4 +1,5 @@
 import test_tabs { BrowserTab, css, open_tab, role }
+import ./grid { Step }
 import ./steps { cell, fill, fill_bicycle, fill_bolt, fill_wheel, hand_in }
 
 with test_tabs
@@ -32,6 +33,26 @@ test "she can ask for the working of the cell that she's in with only a keyboard
   expect working_shown(tab) == "15 − 10 − 0 = 5" and tab.is_focused("Shortage, week 5")
   tab.click("Check this sheet")
   expect tab.is_visible(role(:img, "Shortage: 0 of 3")) and tab.count(css(".earned")) == 3
+}
+
+test "in every cell, the keyboard shows and costs just what the mouse does" {
+  set_time_limit(120s)
+  (by_mouse, by_keys) = (open_tab("/"), open_tab("/", browser: "another"))
+  step = each(Step.all)
+  for tab in [by_mouse, by_keys] {
+    // Her later weeks are blank, so some cells have no working to give yet.
+    fill(tab, :shortage, "0 0 0 0 5")
+    fill(tab, :arrival, "0 0 0 0 10")
+    fill(tab, :closing, "20 20 0 10 5")
+  }
+
+  for week in reverse 1..=8 {
+    by_mouse.click(cell(step, week))
+    if by_mouse.is_visible("Show the working") { by_mouse.click("Show the working") }
+    by_keys.press_in(cell(step, week), "ctrl+/")
+    expect by_keys.texts(css(".coach")) == by_mouse.texts(css(".coach"))
+    expect by_keys.stored(:local, "training") == by_mouse.stored(:local, "training")
+  }
 }
 
 test "a checked sheet shows the working of each row, and the figures that it's made from" {
