@@ -1,5 +1,6 @@
 // What the page says under a sheet: the rule or the verdict for one cell, and the slips she made.
 import icons { Icon }
+import widgets/shortcuts
 import ./grid { Cell }
 import ./method
 import ./sheet { Sheet }
@@ -7,6 +8,9 @@ import ./slips
 import ./trainee
 import ./wording { cell_name, figure_text }
 import ./working
+
+// Tab can't reach the button from a cell without picking each later one, so it has keys of its own.
+pub const ask_command = shortcuts.Command { id: 0, label: "Show the working", keys: "mod+/" }
 
 // Gives the rule for a cell on the open sheet. `on.ask` asks for its working, which `can_ask` says
 // is there to be shown.
@@ -21,8 +25,9 @@ pub view Prompt(sheet: Sheet, cell: Cell, shows_working: Bool, can_ask: Bool, on
     } else if can_ask {
       <div class="row">
         <button class="small outlined" on.click={on.ask()}>
-          <Icon name={icons.lightbulb}/>"Show the working"
+          <Icon name={icons.lightbulb}/>{ask_command.label}
         </button>
+        <small class="muted"><shortcuts.KeyCaps keys={ask_command.keys}/></small>
         <small class="muted">"This row then won't count toward mastery on this part."</small>
       </div>
     } else {

@@ -72,6 +72,7 @@ pub view PartPage(at: Size, sheet: Sheet, on.next) {
     selected={edit @selected}
     shows_sources={@shows_working}
     on.finish={Window.focus("check")}
+    on.ask={if @has_sources and not @shows_working { reveal_working() }}
   />
   if @is_open {
     <Overdue sheet={sheet} has_reached={@known.arrival[..sheet.part.lead].all(it => it)}/>

@@ -1,6 +1,8 @@
 // The table of one part's figures, which she fills in and then sees marked.
 import browser
 import extra/data_table/cells
+import widgets/shortcuts
+import ./coach
 import ./draft { read_figure }
 import ./grid { Cell, Row, Step, weeks }
 import ./method
@@ -11,8 +13,17 @@ import ./wording { cell_name, figure_text }
 pub fn cell_id(cell: Cell) -> HtmlName { "cell-{cell.step.name}-{cell.week}" }
 
 // With `shows_sources`, the figures that the selected one is made from stand out. `on.finish` is
-// sent when she presses Enter in the last cell that's hers.
-pub view Worksheet(at: Size, sheet: Sheet, edit selected: Cell, shows_sources: Bool, on.finish) {
+// sent when she presses Enter in the last cell that's hers, and `on.ask` when she presses the keys
+// for a cell's working.
+pub view Worksheet(
+  at: Size,
+  sheet: Sheet,
+  edit selected: Cell,
+  shows_sources: Bool,
+  on.finish,
+  on.ask,
+) {
+  var listener = shortcuts.Listener()
   live is_open = trainee.attempt.open_part() == at
   live steps = trainee.attempt.steps_for(at)
   live known = trainee.attempt.draft.known(sheet.part, @steps)
@@ -22,16 +33,17 @@ pub view Worksheet(at: Size, sheet: Sheet, edit selected: Cell, shows_sources: B
     if shows_sources and is_source { @selected.week } else { none }
   }
 
+  fn press(event: KeyEvent) {
+    if @listener.press(event, [coach.ask_command]) is not none { return on.ask() }
+    move_by_key(@selected, event)
+  }
+
   fn go_on_from(cell: Cell) {
     next = grid.working_order[cell.turn() + 1..].first_where(it => @steps.has(it.step))
     if next is some(it) { Window.focus(cell_id(it)) } else { on.finish() }
   }
 
-  <table
-    class="worksheet"
-    aria-label="{sheet.part.kind.label} sheet"
-    on.keydown={move_by_key(@selected, event)}
-  >
+  <table class="worksheet" aria-label="{sheet.part.kind.label} sheet" on.keydown={press(event)}>
     <thead>
       <tr>
         <th scope="col">"Week"</th>
