@@ -121,6 +121,18 @@ test "a sheet and the results fit a small phone" {
   expect not tab.overflows_horizontally(css("html"))
 }
 
+test "on a small phone she can read back a figure of any length that a cell takes" {
+  tab = open_tab("/")
+  tab.resize(360, 700)
+  figures = ["8", "88", "888", "-88", "-120", "8888", "-8888"]
+  for week, figure in figures { tab.type("Closing stock, week {week + 1}", figure) }
+
+  tab.focus("Orders, week 1")
+  cut_off =
+    List.filled_by(figures.size, week => tab.overflows_horizontally(cell(:closing, week + 1)))
+  expect cut_off == List.filled(figures.size, false)
+}
+
 test "the page survives whatever is pressed" {
   set_time_limit(120s)
   open_tab("/").run_random_steps(150)
