@@ -71,4 +71,7 @@ input[aria-invalid="true"] { border-color: var(--mistake); color: var(--mistake)
   td, .figure { font-size: 0.9rem }
   .figure { flex-direction: column; gap: 0; line-height: 1.1 }
   .figure del { font-size: 0.7rem }
+
+  /* It keeps its size while she types, since a phone zooms in on a field with small text. */
+  input.long:not(:focus) { font-size: min(2.9vw, 1rem); letter-spacing: -0.03em }
 }
