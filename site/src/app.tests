@@ -60,6 +60,15 @@ test "a figure that isn't whole stops the check, until it's mended" {
   expect tally(tab) == ["32 right"]
 }
 
+test "a refusal gives the largest figure in a spelling that a cell takes" {
+  tab = open_tab("/")
+  tab.type("Shortage, week 5", "1,200")
+  tab.click("Check this sheet")
+  largest = tab.texts(role(:alert))[0].cut_text("up to ").1?.cut(' ').0 else panic("it has a limit")
+  tab.type("Shortage, week 5", largest.strip_suffix(".") else largest)
+  expect tab.count(role(:alert)) == 0
+}
+
 test "an empty sheet is checked only if she says so" {
   tab = open_tab("/")
   tab.click("Check this sheet")
