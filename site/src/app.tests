@@ -52,7 +52,8 @@ test "a figure that isn't whole stops the check, until it's mended" {
   fill_bicycle(tab)
   tab.type("Shortage, week 5", "4.5")
   tab.click("Check this sheet")
-  expect tab.texts(role(:alert)) == ["Shortage, week 5 needs a whole number, up to 9,999."]
+  expect tab.texts(role(:alert))
+    == ["Shortage, week 5 needs a whole number, up to 9999 and with no commas."]
   expect tab.is_focused("Shortage, week 5") and tally(tab).is_empty()
   tab.type("Shortage, week 5", "5")
   expect tab.count(role(:alert)) == 0
@@ -65,7 +66,7 @@ test "a refusal gives the largest figure in a spelling that a cell takes" {
   tab.type("Shortage, week 5", "1,200")
   tab.click("Check this sheet")
   largest = tab.texts(role(:alert))[0].cut_text("up to ").1?.cut(' ').0 else panic("it has a limit")
-  tab.type("Shortage, week 5", largest.strip_suffix(".") else largest)
+  tab.type("Shortage, week 5", largest)
   expect tab.count(role(:alert)) == 0
 }
 

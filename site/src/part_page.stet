@@ -89,7 +89,7 @@ pub view PartPage(at: Size, sheet: Sheet, on.next) {
       </button>
       if @was_refused and trainee.attempt.draft.first_unreadable() is some(cell) {
         <p class="danger" role="alert">
-          "{cell_name(cell)} needs a whole number, up to {max_figure.with_commas()}."
+          "{cell_name(cell)} needs a whole number, up to {max_figure} and with no commas."
         </p>
       } else {
         <p class="muted">"A blank counts as 0. " <kbd>"Enter"</kbd> " goes to the next figure."</p>
