@@ -1,5 +1,6 @@
 // What would really happen if her orders were placed, whatever else her sheet says.
 import ./grid { Row, Week, weeks }
+import ./method
 import ./sheet { Sheet }
 
 // Returns how many her orders bring in a week.
@@ -23,6 +24,16 @@ pub fn real_stock(sheet: Sheet) -> Row {
   }
 
   stock
+}
+
+// Her orders bring just what she planned to arrive, if each is placed its delay ahead. So a good
+// plan leaves the stock that it says, and is never told that it runs out.
+pub proof fn good_plan_comes_true(sheet: Sheet) {
+  require method.is_sound(sheet.part, sheet.demand, sheet.figures)
+  require every week in 0..weeks { sheet.demand[week] >= 0 }
+  require every week in 0..sheet.part.lead { sheet.figures.arrival[week] == 0 }
+  claim real_stock(sheet) == sheet.figures.closing
+  claim outcome_of(sheet) is not :runs_out(_, _)
 }
 
 pub type Outcome =
