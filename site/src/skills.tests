@@ -1,5 +1,8 @@
 import test_tabs { BrowserTab, css, open_tab, role }
-import ./steps { cell, fill, fill_bicycle, hand_in, plan_first_product, plan_with_late_wheels, row }
+import ./grid
+import ./steps {
+  cell, fill, fill_bicycle, hand_in, plan_first_product, plan_with_late_wheels, row, tally,
+}
 
 with test_tabs
 
@@ -73,6 +76,75 @@ test "a slip closes on a part where it would have shown, and its row is still th
   tab.click("Next product")
   expect tab.texts(css(".stress"))
     == ["Built to stress Orders, and catch this slip: Order not shifted."]
+}
+
+// Returns the cells on a checked sheet that have a mark, by name.
+fn marked(tab: BrowserTab, mark: Str) -> List<Text> {
+  grid.working_order.filter_map(it => {
+    name = tab.name_of(cell(it.step, it.week + 1))
+    if name.ends_with(", {mark}") { Text(name.cut(':').0) } else { none }
+  })
+}
+
+test "the system's sheets have no mistake on them, though she ordered the bicycles late" {
+  tab = open_tab("/")
+  fill_bicycle(tab)
+  fill(tab, :order, "0 0 0 00 10 00 10 30")
+  hand_in(tab)
+  for is_wheel in [true, false] {
+    if is_wheel { steps.fill_wheel(tab) } else { steps.fill_bolt(tab) }
+    tab.click("Check this sheet")
+    expect tally(tab) == ["35 right", "5 back on track"]
+    expect marked(tab, "back on track") == [4, 5, 6, 7, 8].map(week => "Use, week {week}")
+    tab.click(css("#next"))
+  }
+
+  expect tab.texts(css("#headline")) == ["5 mistakes"] and runs(tab) == [0, 3, 3, 3, 2]
+}
+
+// Shifts the wheels' orders the wrong way, and then fills in the system's sheet for the bolts. Her
+// own orders would use 45 bolts in week 8, where the system has 0.
+fn fill_bolt_after_wrong_wheels(tab: BrowserTab) {
+  fill_bicycle(tab)
+  hand_in(tab)
+  steps.fill_wheel(tab)
+  fill(tab, :order, "0 0 0 00 00 0 0 15")
+  tab.click("Check this sheet")
+  expect tally(tab) == ["37 right", "3 mistakes"] and runs(tab)[0] == 1
+  tab.click("Next: Bolt")
+  steps.fill_bolt(tab)
+}
+
+test "a row that's the system's leaves her run as it was, whether its 0 is typed or blank" {
+  tab = open_tab("/")
+  fill_bolt_after_wrong_wheels(tab)
+  tab.type("Use, week 8", each("0", ""))
+  tab.click("Check this sheet")
+  expect tally(tab) == ["37 right", "3 back on track"]
+  expect marked(tab, "back on track") == ["Use, week 4", "Use, week 5", "Use, week 8"]
+  expect (runs(tab)[0], statuses(tab)[0]) == (1, "2 to go")
+}
+
+test "that 0 is a mistake if the row differs from the system's in another week" {
+  tab = open_tab("/")
+  fill_bolt_after_wrong_wheels(tab)
+  fill(tab, :use, "0 0 0 65 170 20 60 0")
+  fill(tab, :shortage, "0 0 0 0 65 0 25 0")
+  fill(tab, :closing, "110 110 110 105 55 35 35 35")
+  tab.click("Check this sheet")
+  expect tally(tab) == ["31 right", "6 carried", "1 back on track", "2 mistakes"]
+  expect marked(tab, "mistake") == ["Use, week 5", "Use, week 8"] and runs(tab)[0] == 0
+}
+
+test "the system's arrivals aren't a second mistake after a stray shortage on the same sheet" {
+  tab = open_tab("/")
+  fill_bicycle(tab)
+  tab.type("Shortage, week 6", "5")
+  tab.click("Check this sheet")
+  expect tally(tab) == ["30 right", "1 back on track", "1 mistake"]
+  expect marked(tab, "mistake") == ["Shortage, week 6"]
+  expect marked(tab, "back on track") == ["New arrivals, week 6"]
+  expect runs(tab) == [0, 0, 0, 1, 1]
 }
 
 test "after a faultless product only the use is left, starting below the finished product" {
