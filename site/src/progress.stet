@@ -75,6 +75,39 @@ pub spec fn is_recorded(
       == before.open_ways().filter(way => not would_show(way, sheet, orders, step))
 }
 
+// The right answer never costs her a run or opens a slip, unless it could be a blank row.
+pub proof fn systems_row_costs_nothing(
+  before: Skill,
+  after: Skill,
+  sheet: Sheet,
+  orders: [Row],
+  step: Step,
+  was_helped: Bool,
+) {
+  require is_recorded(before, after, sheet, orders, step, was_helped)
+  require sheet.figures.row(step) == sheet.system.row(step)
+  require any week in 0..weeks { sheet.system.row(step)[week] != 0 }
+  claim after.streak >= before.streak
+  claim every way in after.open_ways() { before.open_ways().has(way) }
+}
+
+// A row with a figure that's back on track never adds to a run or closes a slip. If it has no
+// mistake either, it changes nothing.
+pub proof fn recovery_earns_nothing(
+  before: Skill,
+  after: Skill,
+  sheet: Sheet,
+  orders: [Row],
+  step: Step,
+  was_helped: Bool,
+) {
+  require is_recorded(before, after, sheet, orders, step, was_helped)
+  require any week in 0..weeks { sheet.mark(Cell { step, week }) == :recovered }
+  claim after.streak <= before.streak
+  claim every way in before.open_ways() { after.open_ways().has(way) }
+  claim after == before or any week in 0..weeks { sheet.mark(Cell { step, week }) == :mistake }
+}
+
 // Takes account of a sheet that she has handed in. `helped` has the rows in which she was shown the
 // working.
 pub fn Progress.record(edit self, sheet: Sheet, orders: [Row], helped: [Step]) {

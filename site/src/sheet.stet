@@ -162,3 +162,12 @@ pub proof fn sound_plan_is_credited(sheet: Sheet, cell: Cell) {
   require method.is_sound(sheet.part, sheet.demand, sheet.figures)
   claim sheet.mark(cell) is :filled | :right | :carried
 }
+
+// The right answer is never marked against her, whatever she wrote before it.
+pub proof fn systems_row_has_no_mistake(sheet: Sheet, step: Step) {
+  require sheet.figures.row(step) == sheet.system.row(step)
+  require any week in 0..weeks { sheet.system.row(step)[week] != 0 }
+  claim every week in 0..weeks {
+    sheet.mark(Cell { step, week }) is :filled | :right | :recovered
+  }
+}

@@ -157,6 +157,26 @@ fn work_by_habit(edit training: Training, hers: [Habit]) -> Bool {
   })
 }
 
+test "after any slip on one sheet, the system's figures below it cost her nothing" (
+  habit: Habit,
+  seed: Int,
+  is_drill: Bool,
+) {
+  set_time_limit(120s)
+  var training = Training()
+  if is_drill { training.start_drill(seed, habit.step) } else { training.start_next(seed) }
+  _ = work_by_habit(edit training, [habit])
+  while training.attempt.open_part() is some(at) {
+    system = copy training.attempt.problem.items[at].figures
+    before = streaks(training)
+    work_part(edit training, (cell, _) => system.at(cell))
+    for step in Step.all.filter(it => system.row(it) != [0; weeks]) {
+      expect not training.attempt.sheets()[at].marks(step).has(:mistake)
+      expect streaks(training)[Int(step)] >= before[Int(step)]
+    }
+  }
+}
+
 // Plays her through the first product and one more for each of `drills`, where none stands for
 // "Next product". Returns whether the first habit's row is ever mastered after its slip is named.
 fn is_wrongly_mastered(hers: [Habit], seed: Int, drills: [Step?]) -> Bool {
