@@ -79,6 +79,7 @@ fn verdict_text(sheet: Sheet, cell: Cell) -> Text {
     :right | :carried if hers != due => "You added what's overdue to this order, as a planning system would. It isn't another mistake."
     :right => "It follows from your earlier figures, and it's what the system has."
     :carried => "The system has {systems}, but {hers} follows correctly from your earlier figures. It isn't another mistake."
+    :recovered if sheet.figures.at(cell) == 0 => "Your earlier figures lead to {due}, but 0 is what the system has, and so is the rest of your row. It isn't another mistake."
     :recovered => "Your earlier figures lead to {due}, but {hers} is what the system has. It isn't another mistake."
     :excused =>
       "Your earlier figures lead to {due}, which is too large to type. It isn't another mistake."

@@ -120,8 +120,16 @@ test "she isn't told of a slip when she plans a part from her parent's corrected
   // This is the system's sheet, which counts both parents. Her own orders use 45 in week 8.
   fill_bolt(tab)
   tab.click("Check this sheet")
-  expect tab.texts(css(".findings li")) == ["Doesn't follow Use, week 8"]
-  expect tab.texts(css(".skills li small"))[0] == "3 to go"
+  expect tab.texts(css(".findings li")) == []
+  expect tab.texts(css(".skills li small"))[0] == "2 to go"
+
+  expect working_for(tab, cell(:use, 8)) == "0 × 2 + 15 × 3 = 45"
+  expect tab.texts(css(".coach h3")) == ["Use, week 8: back on track"]
+  expect tab.texts(css(".coach p"))[0]
+    == "Your earlier figures lead to 45, but 0 is what the system has, and so is the rest of your row. It isn't another mistake."
+  tab.click(cell(:use, 4))
+  expect tab.texts(css(".coach p"))[0]
+    == "Your earlier figures lead to 20, but 65 is what the system has. It isn't another mistake."
 }
 
 test "stock that her figures leave below zero is owed in the next week" {

@@ -8,7 +8,7 @@ import ./wording
 table meaning_of(mark: Mark) -> Str {
   :right     => "It follows from your earlier figures, and the system has the same."
   :carried   => "It follows from an earlier mistake of yours, so it isn't another."
-  :recovered => "It doesn't follow from your figures, but it's the system's."
+  :recovered => "It doesn't follow from your figures, but it's the system's, and counts neither for nor against you. A 0 or a blank gets this mark only if your whole row is the system's, and isn't all zeros."
   :mistake   => "It doesn't follow. Your figure is struck out, beside the one that does."
   :filled    => "Its row isn't yours to do, so the page works it out from your other figures."
   :excused   => "The figure that follows from yours is too large to type."

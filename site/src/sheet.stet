@@ -33,7 +33,7 @@ pub type Mark =
   // It follows from her earlier figures, and differs from the system's only because they do.
   | carried
   // It doesn't follow from her earlier figures, but it's the system's, so she's back on track.
-  // That's never said of a 0, which she may simply have left blank.
+  // A 0 may simply be a blank, so it takes a whole row that's the system's, and isn't all zeros.
   | recovered
   // What follows from her earlier figures is too large to type, so she couldn't have given it.
   | excused
@@ -93,12 +93,21 @@ fn Sheet.follows(self, cell: Cell) -> Bool {
   extra == 0 or (cell == Cell { step: :order, week: 0 } and extra == @overdue())
 }
 
+// Whether a row is the system's in every week. One that's all zeros may just have been left blank.
+fn Sheet.has_systems_row(self, step: Step) -> Bool {
+  @figures.row(step) == @system.row(step) and @figures.row(step) != [0; weeks]
+}
+
 pub fn Sheet.mark(self, cell: Cell) -> Mark {
   spec hers = @figures.at(cell)
   spec due = following(@part, @demand, @figures, cell)
   spec is_rush_order =
     cell.step == :order and cell.week == 0 and hers == due + @figures.arrival[..@part.lead].sum()
-  spec is_recovery = hers == @system.at(cell) and hers != 0
+  spec is_systems_row = (every week in 0..weeks {
+    @figures.row(cell.step)[week] == @system.row(cell.step)[week]
+  }) and (any week in 0..weeks { @system.row(cell.step)[week] != 0 })
+
+  spec is_recovery = is_systems_row or (hers == @system.at(cell) and hers != 0)
 
   // A figure that's correctly derived from her earlier ones is never a mistake, however wrong they
   // are. Nor is she blamed for getting back to the system's figure, or for one that she didn't
@@ -115,7 +124,7 @@ pub fn Sheet.mark(self, cell: Cell) -> Mark {
   claim (result is :right | :carried)
     == (@answers.at(cell) is not none and (hers == due or is_rush_order))
   claim if result == :carried { hers != @system.at(cell) }
-  claim if result == :recovered { is_recovery }
+  claim (result == :recovered) == (is_recovery and hers != due and not is_rush_order)
   claim if result == :excused { due.abs() > max_figure }
   claim if result is :right | :recovered { hers == @system.at(cell) }
 
@@ -132,7 +141,7 @@ pub fn Sheet.mark(self, cell: Cell) -> Mark {
     return if is_systems { :right } else { :carried }
   }
 
-  if is_systems and figure != 0 { return :recovered }
+  if is_systems and (figure != 0 or @has_systems_row(cell.step)) { return :recovered }
   if @expected(cell).abs() > max_figure { :excused } else { :mistake }
 }
 

@@ -24,6 +24,24 @@ test "a blank that doesn't follow from her figures is a mistake, though the syst
   expect sheet.marks(:order)[0] == :mistake
 }
 
+test "a blank row that doesn't follow has a mistake, though the system's is all zeros too" {
+  planned = problem.problem_of([Part { ..samples.bicycle, stock: 60 }]).items[0]
+  var answers = method.no_answers
+  answers.shortage[4] = 5
+  answers.arrival = [0; weeks]
+  expect planned.figures.arrival == [0; weeks]
+  expect Sheet(planned, planned.demand, answers).marks(:arrival)[4] == :mistake
+}
+
+test "a 0 in the system's row is back on track, even if what follows is too large to type" {
+  sheet = sheet_with(0, [
+    (:shortage, [0, 0, 0, 0, 15, 0, 25, 9999]),
+    (:arrival, [0, 0, 0, 0, 20, 0, 30, 0]),
+  ])
+  expect sheet.expected(Cell { step: :arrival, week: 7 }) == 10_000
+  expect sheet.marks(:arrival)[7] == :recovered
+}
+
 test "an order that her mistake makes overdue may be left off, or placed in the first week" {
   shortage = (Step.shortage, [10, 0, 0, 0, 0, 0, 0, 0])
   expect sheet_with(0, [shortage]).overdue() == 10
