@@ -131,3 +131,27 @@ test "she can go on when the browser has no room to save" {
   tab.click("Check this sheet")
   expect tally(tab) == ["32 right"]
 }
+
+const notice = "Your saved work couldn't be read, so the drill has started again."
+const cut_short = `{"progress":`
+
+// Opens the page after her checked bicycle sheet has been cut short in storage.
+fn open_after_loss() -> BrowserTab {
+  tab = open_tab("/")
+  expect not tab.is_visible(notice)
+  fill_bicycle(tab)
+  tab.click("Check this sheet")
+  tab.store(:local, "training", cut_short)
+  tab.reload()
+  tab
+}
+
+test "she's told that her saved work couldn't be read, until new work has been saved" {
+  tab = open_after_loss()
+  expect tab.is_visible(notice) and tab.texts(css(".facts h2")) == ["Bicycle"]
+  expect tab.value("Shortage, week 5") == "" and tab.count(css(".earned")) == 0
+  tab.type("Shortage, week 5", "5")
+  tab.reload()
+  expect tab.value("Shortage, week 5") == "5" and not tab.is_visible(notice)
+  expect tab.stored(:local, "training.unread") == cut_short
+}
