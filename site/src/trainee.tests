@@ -155,3 +155,51 @@ test "she's told that her saved work couldn't be read, until new work has been s
   expect tab.value("Shortage, week 5") == "5" and not tab.is_visible(notice)
   expect tab.stored(:local, "training.unread") == cut_short
 }
+
+fn is_told(tab: BrowserTab) -> Bool { tab.screen().contains(notice) }
+
+// A tab that's frozen doesn't hear of the damage, and only meets it at its next save.
+type Meeting = on_opening | while_open | after_freezing
+
+fn meet_damage(tab: BrowserTab, text: Str, meeting: Meeting) {
+  tab.store(:local, "training", text, is_heard: meeting == :while_open)
+  if meeting == :on_opening { tab.reload() }
+}
+
+test "she's told whatever the damage is, and however the page comes upon it" {
+  set_time_limit(120s)
+  tab = open_tab("/")
+  tab.type("Shortage, week 5", "5")
+  saved = tab.stored(:local, "training") else panic("it was saved")
+  damages: List<Text> = [
+    "",
+    "null",
+    saved[..saved.size - 1],
+    saved.replace("bicycle", "tricycle"),
+    saved.replace(`"stock":20`, `"stock":0`),
+  ]
+  (damaged, meeting) = (each(damages), each(Meeting.all))
+  meet_damage(tab, damaged, meeting)
+  expect is_told(tab) == (meeting != :after_freezing)
+  tab.type("Shortage, week 6", "6")
+  expect is_told(tab) and tab.stored(:local, "training.unread") == damaged
+}
+
+test "nothing that she does replaces unreadable work without her being told" {
+  set_time_limit(120s)
+  tab = open_tab("/")
+  meet_damage(tab, cut_short, each(Meeting.all))
+  buttons = each(
+    "Show the working",
+    "Check this sheet, Check it",
+    "Drill Orders alone",
+    "How it works, Start over, Forget it all",
+  )
+  var was_told = is_told(tab)
+  for button in buttons.split_text(", ") {
+    tab.click(button)
+    if is_told(tab) { was_told = true }
+  }
+
+  expect was_told and tab.stored(:local, "training.unread") == cut_short
+}
