@@ -34,6 +34,9 @@ html, body { background: var(--desk) }
 button.outlined { border: 1px solid var(--rule); background: var(--paper) }
 button.outlined:hover { border-color: var(--ink) }
 
+/* At the foot of the window, a toast that stays would cover buttons that can't scroll clear of it. */
+.toasts { --toasts-inset: 0 0 auto 0; margin-inline: auto }
+
 .paper {
   padding: 1.1rem 1.25rem;
   border: 1px solid var(--rule);

@@ -4,6 +4,7 @@ import widgets/dialog
 import widgets/tabs
 import ./diagram { Diagram }
 import ./help { Help }
+import ./loss_notice { LossNotice }
 import ./part_page { PartPage, first_cell }
 import ./results { Results }
 import ./skills { Skills }
@@ -26,6 +27,7 @@ view Page() {
         <Icon name={icons.book_open}/>"How it works"
       </button>
     </header>
+    <LossNotice/>
     <Desk key={trainee.current.number}/>
     if @shows_help { <Help on.close={@shows_help = false}/> }
     <dialog.ConfirmDialog/>

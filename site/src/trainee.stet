@@ -13,24 +13,48 @@ pub live parts = @attempt.problem.parts()
 pub live sheets = @attempt.sheets()
 pub live orders = orders_of(@sheets)
 
-pub fn write(cell: Cell, text: Str) { @store.change(it => it.attempt.write(cell, text)) }
+// Whether saved work couldn't be read, and she has yet to dismiss the notice. It outlasts the save
+// that replaces that work, so that typing can't take the notice away before she has read it.
+pub var has_loss_notice = false
 
-pub fn note_help(step: Step) { @store.change(it => it.attempt.note_help(step)) }
+task notice_loss {
+  run while @store.is_unreadable
+
+  @has_loss_notice = true
+}
+
+pub fn dismiss_loss_notice() { @has_loss_notice = false }
+
+// Every save goes through here. It looks before it writes, since a tab that was frozen may not have
+// heard that what it's about to replace is unreadable.
+fn change<R: Owned>(make_change: pure fn(edit Training) -> R) -> R {
+  was_known = @store.is_unreadable
+  @store.read_again()
+  if @store.is_unreadable and not was_known { @has_loss_notice = true }
+  @store.change(make_change)
+}
+
+pub fn write(cell: Cell, text: Str) { change(it => it.attempt.write(cell, text)) }
+
+pub fn note_help(step: Step) { change(it => it.attempt.note_help(step)) }
 
 // Hands in the open sheet as she saw it when she asked, and returns whether it did. It doesn't if
 // another tab has changed her work since.
-pub fn hand_in(seen: Attempt) -> Bool { @store.change(it => it.attempt == seen and it.hand_in()) }
+pub fn hand_in(seen: Attempt) -> Bool { change(it => it.attempt == seen and it.hand_in()) }
 
 pub fn start_next() {
   seed = new_seed()
-  @store.change(it => it.start_next(seed))
+  change(it => it.start_next(seed))
 }
 
 pub fn start_drill(step: Step) {
   seed = new_seed()
-  @store.change(it => it.start_drill(seed, step))
+  change(it => it.start_drill(seed, step))
 }
 
-pub fn start_over() { @store.change(it => it.start_over()) }
+pub fn start_over() {
+  dismiss_loss_notice()
+  change(it => it.start_over())
+}
 
 fn new_seed() -> Int { Random.below(1_000_000_000) }

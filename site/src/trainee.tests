@@ -1,4 +1,4 @@
-import test_tabs { BrowserTab, css, open_tab, role }
+import test_tabs { BrowserTab, css, open_tab, role, wait }
 import ./steps { fill_bicycle, plan_with_late_wheels, tally }
 
 with test_tabs
@@ -116,6 +116,7 @@ test "work from before slips stayed open keeps its runs, and an unmastered row's
     "Now a shared part", "Mastered", "Too few batches", "Use not taken off", "2 to go",
   ]
   expect tab.texts(css(".skills li small")) == statuses and tab.count(css(".earned")) == 8
+  expect not is_told(tab)
 
   // One batch is enough here, so this can't be the third.
   tab.type("New arrivals, week 3", "25")
@@ -202,4 +203,58 @@ test "nothing that she does replaces unreadable work without her being told" {
   }
 
   expect was_told and tab.stored(:local, "training.unread") == cut_short
+}
+
+test "the notice is announced, and stays while she works until she dismisses it" {
+  tab = open_after_loss()
+  expect tab.count(css("[aria-live]", showing: notice)) == 1 and tab.count(role(:dialog)) == 0
+
+  // With no room to save, the unreadable text is still there at each later save.
+  tab.set_storage_full(each(false, true))
+  tab.type("Shortage, week 5", "5")
+  wait(10m)
+  expect tab.is_visible(notice) and tab.is_focused("Shortage, week 5")
+  tab.click(each(css(".toast button", text: "OK"), css(".toast [aria-label=Dismiss]")))
+  tab.type("Shortage, week 7", "10")
+  expect not is_told(tab) and tab.value("Shortage, week 5") == "5"
+}
+
+test "the notice fits the window, and covers nothing that she can press" {
+  tab = open_after_loss()
+  for width in [360, 700, 1280] {
+    tab.resize(width, 700)
+    box = tab.bounding_box(css(".toast"))
+    expect box.x >= 0.0 and box.x + box.width <= F64(width)
+    controls = tab.bounding_boxes(css(".masthead button, main button, main input"))
+    expect (width, controls.filter(it => it.overlaps(box))) == (width, [])
+  }
+}
+
+test "starting over takes the notice away, and a later loss brings it back" {
+  tab = open_after_loss()
+  for button in ["How it works", "Start over", "Forget it all"] { tab.click(button) }
+
+  expect not is_told(tab)
+  tab.store(:local, "training", cut_short)
+  expect tab.is_visible(notice)
+}
+
+test "a tab that was open keeps her work and says so, and its next save restores another tab" {
+  open = open_tab("/")
+  open.type("Shortage, week 5", "5")
+  open.store(:local, "training", cut_short)
+  fresh = open_tab("/")
+  expect open.is_visible("{notice} It starts from the work that was open in this tab.")
+  expect fresh.is_visible(notice) and fresh.value("Shortage, week 5") == ""
+  open.type("Shortage, week 7", "10")
+  expect fresh.value("Shortage, week 5") == "5"
+}
+
+test "what she types after the browser runs out of room isn't lost to her last save" {
+  tab = open_tab("/")
+  tab.type("Shortage, week 5", "4")
+  tab.set_storage_full(true)
+  fill_bicycle(tab)
+  tab.click("Check this sheet")
+  expect tally(tab) == ["32 right"] and not is_told(tab)
 }
