@@ -44,7 +44,7 @@ view SkillRow(step: Step, skill: Skill) {
 fn status(step: Step, skill: Skill) -> Text {
   if skill.streak == mastery { return "Mastered" }
   if skill.open_slip() is some(slip) { return slip.title }
-  if step == :use and skill.streak == mastery - 1 { return "Now a shared part" }
+  if step == :use and skill.streak == mastery - 1 { return "1 to go, on a shared part" }
   "{mastery - skill.streak} to go"
 }
 

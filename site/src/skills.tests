@@ -150,7 +150,8 @@ test "the system's arrivals aren't a second mistake after a stray shortage on th
 test "after a faultless product only the use is left, starting below the finished product" {
   tab = open_tab("/")
   plan_first_product(tab)
-  expect statuses(tab) == ["Now a shared part", "Mastered", "Mastered", "Mastered", "Mastered"]
+  expect statuses(tab)
+    == ["1 to go, on a shared part", "Mastered", "Mastered", "Mastered", "Mastered"]
   expect tab.count(css(".earned")) == 14
   tab.click("Next product")
   expect tab.texts(css(".stress"))

@@ -113,7 +113,11 @@ test "work from before slips stayed open keeps its runs, and an unmastered row's
   )
   tab.reload()
   statuses: List<Text> = [
-    "Now a shared part", "Mastered", "Too few batches", "Use not taken off", "2 to go",
+    "1 to go, on a shared part",
+    "Mastered",
+    "Too few batches",
+    "Use not taken off",
+    "2 to go",
   ]
   expect tab.texts(css(".skills li small")) == statuses and tab.count(css(".earned")) == 8
   expect not is_told(tab)
