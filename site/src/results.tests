@@ -38,6 +38,7 @@ test "late orders are drawn beside the system's, with the shortages that they ca
   plan_with_late_wheels(tab)
   expect tab.texts(css("#headline")) == ["4 mistakes, and 13 figures carried correctly"]
   expect tab.texts(css(".hers .arrow")) == ["15", "60", "180"]
+  expect tab.count(css(".no-orders")) == 0
   expect tab.texts(css(".short")) == ["10 short", "70 short", "55 short"]
   expect table_cells(tab)
     == [
@@ -45,6 +46,34 @@ test "late orders are drawn beside the system's, with the shortages that they ca
       "Wheel | 4 | 0 | Order not shifted | 10 wheels short in week 6",
       "Bolt | 0 | 13 | – | Never short, though it isn't what the system orders",
     ].join(" | ")
+}
+
+test "her lane says when she ordered none of a part, clear of its shortages" {
+  set_time_limit(120s)
+  tab = open_tab("/")
+  steps.fill(tab, :shortage, "0 0 0 0 5 0 10 25")
+  steps.fill(tab, :arrival, "0 0 0 0 10 0 10 30")
+  for closing in [
+    "20 20 0 10 5 5 0 5",
+    "15 15 15 30 30 30 30 30",
+    "110 110 110 170 170 170 170 170",
+  ] {
+    steps.fill(tab, :closing, closing)
+    steps.hand_in(tab)
+  }
+
+  expect tab.texts(css("tbody td:nth-child(2)")) == ["3", "0", "0"]
+  expect tab.texts(css(".hers .no-orders")) == ["no orders", "no orders", "no orders"]
+  expect tab.texts(css(".short")) == ["5 short", "5 short", "20 short", "45 short"]
+  for width in [1280, 360] {
+    tab.resize(width, 800)
+    week_boxes = tab.bounding_boxes(css(".weeks .in-week"))
+    expect tab.bounding_boxes(css(".hers .in-week")).map(box => box.x)
+      == week_boxes[4..].map(box => box.x)
+    for short in tab.bounding_boxes(css(".short")) {
+      expect not tab.bounding_boxes(css(".no-orders")).any(box => box.overlaps(short))
+    }
+  }
 }
 
 test "an arrow runs from the week of its order to the week that it arrives" {

@@ -50,13 +50,16 @@ button.arrow:focus-visible { outline: 2px dotted currentColor; outline-offset: -
 .hers .arrow { background: color-mix(in srgb, var(--carried) 22%, var(--paper)); color: var(--carried) }
 .short { display: inline-block; padding: 0.1rem 0.35rem; border-radius: 4px; background: var(--mistake-wash); color: var(--mistake); font-size: 0.78rem; font-weight: 650 }
 
+/* It takes a whole line of the track, since a shortage can fall in any week. */
+.no-orders { grid-column: 1 / -1; justify-self: start; padding-inline: 0.35rem; background: var(--paper); color: var(--carried); font-size: 0.9rem; font-style: italic }
+
 .reasons { display: grid; gap: 0.45rem; margin: 0.7rem 0 0; padding: 0.8rem 1rem; border-radius: var(--radius); background: var(--ink-wash); list-style: none }
 .reasons li { display: flex; gap: 0.6rem; margin: 0; font-size: 0.92rem }
 .reasons :global(svg) { flex: none; margin-top: 0.15rem; color: var(--ink) }
 
 @media (max-width: 40rem) {
   .lane { grid-template-columns: 4.3rem minmax(0, 1fr) }
-  .label, .arrow, .wanted { font-size: 0.78rem }
+  .label, .arrow, .wanted, .no-orders { font-size: 0.78rem }
   .wanted { padding-inline: 0.35rem }
   .short { padding-inline: 0.15rem; font-size: 0.68rem; line-height: 1.1 }
 }
