@@ -123,6 +123,17 @@ test "going back to a checked sheet starts at her first mistake" {
   expect tab.count(css("input")) == 0
 }
 
+test "each tab's icon is wholly inside its tab, and the strip that clips them" {
+  tab = open_tab("/")
+  strip = tab.bounding_box(css("[role=tablist]"))
+  pictures = tab.bounding_boxes(css("[role=tab] svg"))
+  expect pictures.size == 4
+  for at, box in tab.bounding_boxes(role(:tab)) {
+    expect strip.x <= box.x <= pictures[at].x
+    expect pictures[at].x + pictures[at].width <= box.x + box.width <= strip.x + strip.width
+  }
+}
+
 test "a sheet and the results fit a small phone" {
   tab = open_tab("/")
   tab.resize(360, 700)
