@@ -19,6 +19,9 @@
 .work { grid-area: work; padding-top: 0.4rem }
 .work :global([role="tablist"]) { margin-bottom: 0.9rem }
 
+/* The look pulls a button's icon into its padding, and a tab has none. */
+.work :global([role="tab"] svg) { margin-inline-start: 0 }
+
 @media (max-width: 62rem) {
   .desk { grid-template: "product" "work" "skills" / minmax(0, 1fr) }
 }
