@@ -1,4 +1,4 @@
-import test_tabs { css, open_tab, role }
+import test_tabs { BrowserTab, css, open_tab, role }
 import ./steps { cell, fill, fill_bicycle, fill_bolt, fill_wheel, hand_in, row, tally }
 
 with test_tabs
@@ -152,6 +152,29 @@ test "on a small phone she can read back a figure of any length that a cell take
   cut_off =
     List.filled_by(figures.size, week => tab.overflows_horizontally(cell(:closing, week + 1)))
   expect cut_off == List.filled(figures.size, false)
+}
+
+// Returns the figures on a checked sheet that have a mark, and that its sign runs into.
+fn touched_figures(tab: BrowserTab, mark: Str) -> List<Text> {
+  digits = css("[data-mark={mark}] .digits")
+  (texts, boxes) = (tab.texts(digits), tab.bounding_boxes(digits))
+  signs = tab.bounding_boxes(css("[data-mark={mark}] .corner"))
+  expect signs.size == boxes.size > 0
+  var touched = List<Text>()
+  for at, sign in signs {
+    if sign.overlaps(boxes[at]) { touched.push(texts[at]) }
+  }
+
+  touched
+}
+
+test "on a small phone, the arrow of a carried figure doesn't touch it" {
+  set_time_limit(120s)
+  tab = open_tab("/")
+  tab.resize(360, 700)
+  steps.plan_with_late_wheels(tab)
+  tab.click(role(:tab, "Bolt"))
+  expect touched_figures(tab, "carried") == []
 }
 
 test "the page survives whatever is pressed" {

@@ -55,10 +55,10 @@ input[aria-invalid="true"] { border-color: var(--mistake); color: var(--mistake)
 .figure ins { text-decoration: none }
 
 /* A sign in the corner tells the marks apart without their colors. */
-.figure::after { position: absolute; inset: 2px 4px auto auto; color: var(--mark); font-size: 0.7rem; line-height: 1 }
-.figure[data-mark="carried"]::after { content: "↳" }
-.figure[data-mark="recovered"]::after { content: "↺" }
-.figure[data-mark="excused"]::after { content: "?" }
+.corner { position: absolute; inset: 2px 4px auto auto; color: var(--mark); font-size: 0.7rem; line-height: 1 }
+.figure[data-mark="carried"] .corner::after { content: "↳" }
+.figure[data-mark="recovered"] .corner::after { content: "↺" }
+.figure[data-mark="excused"] .corner::after { content: "?" }
 
 .given .source, .source > * { outline: 2px dashed var(--ink); outline-offset: -2px }
 .selected > * { outline: 2px solid var(--ink); outline-offset: 0 }

@@ -193,7 +193,8 @@ view Figure(sheet: Sheet, cell: Cell, is_known: Bool, is_selected: Bool) {
       <del>{figure_text(@figure)}</del>
       <ins>{figure_text(sheet.expected(cell))}</ins>
     } else {
-      {figure_text(@figure)}
+      <span class="digits">{figure_text(@figure)}</span>
+      if @mark is :carried | :recovered | :excused { <span class="corner"></span> }
     }
   </button>
 }
