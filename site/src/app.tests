@@ -177,6 +177,22 @@ test "on a small phone, the arrow of a carried figure doesn't touch it" {
   expect touched_figures(tab, "carried") == []
 }
 
+test "no mark's sign touches its figure, however long that is and however wide the screen" {
+  set_time_limit(120s)
+  tab = open_tab("/")
+  fill(tab, :arrival, "0 100 0 1000 9999 0 0 30")
+  fill(tab, :closing, "20 120 100 1110 -9999 -9999 1 5")
+  tab.click("Check this sheet")
+
+  // 641 and 993 are the narrowest widths of the two wider layouts.
+  for width in [1280, 993, 641, 640, 360, 320] {
+    tab.resize(width, 700)
+    for mark in ["carried", "recovered", "excused"] {
+      expect (width, mark, touched_figures(tab, mark)) == (width, mark, [])
+    }
+  }
+}
+
 test "the page survives whatever is pressed" {
   set_time_limit(120s)
   open_tab("/").run_random_steps(150)
