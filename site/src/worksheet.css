@@ -54,8 +54,10 @@ input[aria-invalid="true"] { border-color: var(--mistake); color: var(--mistake)
 .figure del { color: var(--muted-foreground); font-size: 0.85rem; font-weight: 400 }
 .figure ins { text-decoration: none }
 
-/* A sign in the corner tells the marks apart without their colors. */
-.corner { position: absolute; inset: 2px 4px auto auto; color: var(--mark); font-size: 0.7rem; line-height: 1 }
+/* A sign in the corner tells the marks apart without their colors. It stays above the digits, which
+   can be as wide as the cell. */
+.digits { line-height: 1 }
+.corner { position: absolute; inset: 0 4px auto auto; color: var(--mark); font-size: 0.68rem; line-height: 1 }
 .figure[data-mark="carried"] .corner::after { content: "↳" }
 .figure[data-mark="recovered"] .corner::after { content: "↺" }
 .figure[data-mark="excused"] .corner::after { content: "?" }
