@@ -216,7 +216,7 @@ pub fn ways_behind(sheet: Sheet, orders: [Row], cell: Cell) -> List<Way> {
   }
 
   hers = sheet.figures.row(cell.step)
-  if sheet.mark(cell) != :mistake or hers == sheet.system.row(cell.step) { return [] }
+  if sheet.mark(cell) != :mistake { return [] }
   var likely = guesses(sheet, orders, cell.step)
   spec all = likely
   likely.retain(it => it.row[cell.week] == hers[cell.week])
