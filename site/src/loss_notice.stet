@@ -9,7 +9,12 @@ pub view LossNotice() {
   task tell {
     run while trainee.has_loss_notice
 
-    _ = await toasts.show_with_button(notice_text(trainee.current), "OK", kind: :warning, duration: 0s)
+    _ = await toasts.show_with_button(
+      notice_text(trainee.current),
+      "OK",
+      kind: :warning,
+      duration: 0s,
+    )
     trainee.dismiss_loss_notice()
   }
 

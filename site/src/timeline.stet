@@ -66,7 +66,9 @@ fn order_name(problem: Problem, order: Order) -> Text {
 
 view HerOrders(sheet: Sheet) {
   <Lane label="yours" class="hers">
-    if sheet.figures.order.all(quantity => quantity == 0) { <span class="no-orders">"no orders"</span> }
+    if sheet.figures.order.all(quantity => quantity == 0) {
+      <span class="no-orders">"no orders"</span>
+    }
     for week, quantity in sheet.figures.order key week {
       if quantity != 0 {
         <span
