@@ -26,15 +26,40 @@ pub fn in_batches(shortage: Int, batch: Batch) -> Int {
   max(shortage, 0).ceil_div(batch) * batch
 }
 
+// Returns how much of the next week's use isn't met by what's on order for that week.
+pub fn next_weeks_need(part: Part, figures: Figures, week: Week) -> Int {
+  if week + 1 == weeks { return 0 }
+  max(figures.use[week + 1] - part.on_order[week + 1], 0)
+}
+
+// Returns what a part's ordering rule brings in a week.
+fn arrival_by_rule(part: Part, figures: Figures, week: Week) -> Int {
+  shortage = figures.shortage[week]
+  if shortage <= 0 { return 0 }
+  match part.rule {
+    :batches => in_batches(shortage, part.batch)
+    :at_least => max(shortage, part.batch)
+    :two_weeks => shortage + next_weeks_need(part, figures, week)
+  }
+}
+
 // The figure that follows from the others on a sheet. Claims use this in place of `derive`.
 pub spec fn following(part: Part, demand: Row, figures: Figures, cell: Cell) -> Int {
   week = cell.week
   opening = if week == 0 { part.stock } else { figures.closing[week - 1] }
   left = opening + part.on_order[week] - figures.use[week]
+  short = figures.shortage[week]
   match cell.step {
     :use => demand[week]
-    :shortage => if left < 0 { -left } else { 0 }
-    :arrival => (max(figures.shortage[week], 0) + part.batch - 1) / part.batch * part.batch
+    :shortage => if left < part.safety { part.safety - left } else { 0 }
+    :arrival if short <= 0 => 0
+    :arrival => match part.rule {
+      :batches => (short + part.batch - 1) / part.batch * part.batch
+      :at_least => if short < part.batch { part.batch } else { short }
+      :two_weeks if week < 7 and figures.use[week + 1] > part.on_order[week + 1] =>
+        short + figures.use[week + 1] - part.on_order[week + 1]
+      :two_weeks => short
+    }
     :closing => left + figures.arrival[week]
     :order => figures.arrival.get(week + part.lead) else 0
   }
@@ -49,8 +74,8 @@ pub fn derive(part: Part, demand: Row, figures: Figures, cell: Cell) -> Int {
   available = opening_stock(part, figures, week) + part.on_order[week]
   match cell.step {
     :use => demand[week]
-    :shortage => max(figures.use[week] - available, 0)
-    :arrival => in_batches(figures.shortage[week], part.batch)
+    :shortage => max(figures.use[week] + part.safety - available, 0)
+    :arrival => arrival_by_rule(part, figures, week)
     :closing => available + figures.arrival[week] - figures.use[week]
     :order => if week + part.lead < weeks { figures.arrival[week + part.lead] } else { 0 }
   }
@@ -62,6 +87,10 @@ pub fn sources(part: Part, cell: Cell) -> List<Cell> {
   var found: List<Cell> = match cell.step {
     :use => []
     :shortage => [Cell { step: :use, week }]
+    :arrival if part.rule == :two_weeks and week + 1 < weeks => [
+      Cell { step: :shortage, week },
+      Cell { step: :use, week: week + 1 },
+    ]
     :arrival => [Cell { step: :shortage, week }]
     :closing => [Cell { step: :use, week }, Cell { step: :arrival, week }]
     :order if week + part.lead < weeks => [Cell { step: :arrival, week: week + part.lead }]
@@ -83,10 +112,10 @@ pub spec fn fits_cells(row: Row) -> Bool {
 pub spec fn is_small(figures: Figures) -> Bool {
   every week in 0..weeks {
     0 <= figures.use[week] <= 10_000
-      and 0 <= figures.shortage[week] <= 10_000
-      and 0 <= figures.arrival[week] <= 11_000
-      and 0 <= figures.order[week] <= 11_000
-      and 0 <= figures.closing[week] <= 30_000 * (week + 2)
+      and 0 <= figures.shortage[week] <= 20_000
+      and 0 <= figures.arrival[week] <= 30_000
+      and 0 <= figures.order[week] <= 30_000
+      and 0 <= figures.closing[week] <= 50_000 * (week + 2)
   }
 }
 
@@ -143,18 +172,34 @@ pub spec fn is_sound(part: Part, demand: Row, figures: Figures) -> Bool {
   every week in 0..weeks {
     opening = if week == 0 { part.stock } else { figures.closing[week - 1] }
     receipts = part.on_order[week] + figures.arrival[week]
+    least_left = opening + part.on_order[week] + figures.shortage[week] - figures.use[week]
     figures.use[week] == demand[week]
       and figures.closing[week] == opening + receipts - figures.use[week]
-      and figures.closing[week] >= 0
-      // The shortage is the least that could arrive and leave nothing owed.
+      and figures.closing[week] >= part.safety
+      // The shortage is the least that could arrive and leave the safety stock whole.
       and figures.shortage[week] >= 0
-      and opening + part.on_order[week] + figures.shortage[week] >= figures.use[week]
-      and (figures.shortage[week] == 0
-        or opening + part.on_order[week] + figures.shortage[week] == figures.use[week])
-      and figures.arrival[week] >= 0
-      and figures.arrival[week] % part.batch == 0
-      and (figures.arrival[week] == 0 or figures.closing[week] < part.batch)
+      and least_left >= part.safety
+      and (figures.shortage[week] == 0 or least_left == part.safety)
+      and (if figures.shortage[week] == 0 {
+        figures.arrival[week] == 0
+      } else {
+        is_least_allowed(part, figures, week)
+      })
       and figures.order[week] == (figures.arrival.get(week + part.lead) else 0)
+  }
+}
+
+// Whether a week's arrival keeps to the part's rule, and leaves no more to spare than that takes.
+pub spec fn is_least_allowed(part: Part, figures: Figures, week: Week) -> Bool {
+  (arrival, spare) = (figures.arrival[week], figures.closing[week] - part.safety)
+  match part.rule {
+    :batches => arrival % part.batch == 0 and spare < part.batch
+    :at_least => arrival >= part.batch and (arrival == part.batch or spare == 0)
+    :two_weeks if week == weeks - 1 => spare == 0
+    :two_weeks => {
+      spare_next_week = spare + part.on_order[week + 1] - figures.use[week + 1]
+      spare_next_week >= 0 and (spare_next_week == 0 or spare == 0)
+    }
   }
 }
 

@@ -69,10 +69,10 @@ pub spec fn Problem.has_room_for(self, part: Part) -> Bool {
   @items.size < max_parts and part.goes_into.all(link => link.parent < @items.size)
 }
 
-// Whether a part's stock lasts until a first order could come.
+// Whether a part's stock, less its safety stock, lasts until a first order could come.
 pub spec fn lasts(part: Part, orders: [Row]) -> Bool {
   (every week in 0..weeks { called_for(part, orders, week) >= 0 })
-    and part.stock
+    and part.stock - part.safety
       >= called_for(part, orders, 0)
         + (if part.lead > 1 { called_for(part, orders, 1) } else { 0 })
         + (if part.lead > 2 { called_for(part, orders, 2) } else { 0 })
@@ -102,7 +102,9 @@ fn plan_in_time(part: Part, demand: Row) -> Planned {
   claim if succeeds { result.figures.order.sum() == result.figures.arrival.sum() }
 
   // A part is never refused if its stock lasts until a first order could come.
-  claim if demand.all(it => it >= 0) and part.stock >= demand[..part.lead].sum() { never fails }
+  claim if demand.all(it => it >= 0) and part.stock - part.safety >= demand[..part.lead].sum() {
+    never fails
+  }
 
   figures = method.plan(part, demand)
   if figures.arrival[..part.lead].any(it => it != 0) { fail Refusal.order_before_first_week }

@@ -20,6 +20,16 @@ test "a part that would have to be ordered before the first week is refused" {
   expect problem_of([bicycle, wheel, Part { ..bolt, lead: 2, stock: 75 }]).items.size == 3
 }
 
+test "so is one that would dip into its safety stock before an order could come" {
+  slow_bolt = Part { ..bolt, lead: 2, safety: 20 }
+  expect problem_of([
+    bicycle,
+    wheel,
+    Part { ..slow_bolt, stock: 94 },
+  ]) fails :order_before_first_week
+  expect problem_of([bicycle, wheel, Part { ..slow_bolt, stock: 95 }]).items.size == 3
+}
+
 test "a part can't come before one that it goes into" {
   expect problem_of([bicycle, bolt, wheel]) fails :unknown_parent
 }

@@ -53,9 +53,9 @@ pub fn Sheet.overdue(self) -> Int { @figures.arrival[..@part.lead].sum() }
 // Whether her orders for the part's parents would make something overdue, however well she planned
 // this sheet.
 pub fn Sheet.inherits_overdue(self) -> Bool {
-  // That's when its stock and deliveries run out before a first order could come.
+  // That's when they'd run it out, or take it below its safety stock, before an order could come.
   claim result == any week in 0..@part.lead {
-    @demand[..week + 1].sum() > @part.stock + @part.on_order[..week + 1].sum()
+    @part.stock + @part.on_order[..week + 1].sum() - @demand[..week + 1].sum() < @part.safety
   }
 
   method.plan(@part, @demand).arrival[..@part.lead].any(arrival => arrival > 0)

@@ -292,13 +292,13 @@ test "a product that's built for an open slip, planned correctly and unaided, cl
 // The page saved this on the first product's second sheet, before `is_sound` covered shortages.
 const saved_work: Str = embed "golden/training.json"
 
-test "work that an earlier page saved is read as it was, and is saved again unchanged" {
+test "work that an earlier page saved is read as it was, and only gains the new fields" {
   training = json.decode_saved<Training>(saved_work)
   expect training.attempt.problem.items[1].figures.shortage == [0, 0, 0, 0, 0, 10, 55, 0]
   expect training.attempt.sheets()[0].mistakes() == [Cell { step: :arrival, week: 7 }]
   expect training.attempt.draft.texts.use[3] == "2." and training.attempt.draft.helped == [:use]
   expect training.progress.skill(:arrival).open_ways() == [:one_batch]
-  expect json.encode(training) == saved_work.trim()
+  expect json.encode(training).replace(`,"safety":0,"rule":"batches"`, "") == saved_work.trim()
 }
 
 // Has her keep a habit through a drill that's built for its slip, with her own orders going down
