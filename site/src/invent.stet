@@ -26,7 +26,7 @@ pub data Stress is Json { step: Step, slip: Slip }
 
 // Whether the slip can be made in the row. Only saved work that was edited by hand has one that
 // can't, and no product could close that.
-pub fn Stress.is_possible(self) -> Bool { slips.slips_in(@step).has(@slip) }
+pub fn Stress.is_possible(self) -> Bool { slips.slips_in(@step).has(@slip) and @slip.level == 1 }
 
 // A product with no stress is a small one, for a beginner.
 pub fn invent(seed: Int, family: Family, stress: Stress?) -> Problem {
@@ -66,7 +66,10 @@ fn can_close_all(problem: Problem) -> Bool {
     }
   }
 
-  Step.all.all(step => slips.slips_in(step).all(slip => can_close(problem, Stress { step, slip })))
+  Step.all.all(
+    step => slips.slips_in(step)
+      .all(slip => slip.level > 1 or can_close(problem, Stress { step, slip }))
+  )
 }
 
 // Whether each way of making a slip would show on a part where the row is hers, and counts.

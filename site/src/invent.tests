@@ -4,7 +4,9 @@ import ./habits { Habit }
 import ./method { max_figure }
 
 fn every_stress() -> List<Stress> {
-  Step.all.flat_map(step => slips.slips_in(step).map(slip => Stress { step, slip }))
+  Step.all
+    .flat_map(step => slips.slips_in(step).map(slip => Stress { step, slip }))
+    .filter(it => it.is_possible())
 }
 
 fn family_for(seed: Int) -> Family { catalog.families[seed.floor_mod(catalog.families.size)] }

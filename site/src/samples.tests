@@ -1,8 +1,8 @@
 // A product for tests, which is small enough to plan by hand.
 import ./grid { Row, Step, weeks }
 import ./method
-import ./part { Link, Part }
-import ./problem { Problem }
+import ./part { Link, Part, Rule }
+import ./problem { Planned, Problem }
 import ./sheet { Sheet }
 
 pub const bicycle = Part {
@@ -34,11 +34,21 @@ pub fn bicycle_problem() -> Problem { problem.problem_of([bicycle, wheel, bolt])
 
 // Returns her sheet for one of the bicycle's parts, on which she wrote the given rows.
 pub fn sheet_with(at: Size, rows: [(Step, Row)]) -> Sheet {
+  sheet_of(bicycle_problem().items[at], rows)
+}
+
+fn sheet_of(planned: Planned, rows: [(Step, Row)]) -> Sheet {
   var answers = method.no_answers
   for (step, row) in rows {
     for week in 0..weeks { answers.row(step)[week] = row[week] }
   }
 
-  planned = bicycle_problem().items[at]
   Sheet(planned, planned.demand, answers)
+}
+
+// Returns such a sheet when every part has this rule, and 5 more on hand as its safety stock.
+pub fn guarded_sheet_with(at: Size, rule: Rule, rows: [(Step, Row)]) -> Sheet {
+  parts =
+    [bicycle, wheel, bolt].map(part => Part { ..part, stock: part.stock + 5, safety: 5, rule })
+  sheet_of(problem.problem_of(parts).items[at], rows)
 }

@@ -8,7 +8,14 @@ import ./slips { Way, slips_in }
 
 // Whether a row of a part's sheet can be done in this way.
 pub spec fn can_slip(way: Way, part: Part, step: Step) -> Bool {
-  slips_in(step).has(way.slip) and (way.slip != :counted_once or part.goes_into.size > 1)
+  slips_in(step).has(way.slip) and match way.slip {
+    :counted_once => part.goes_into.size > 1
+    :batch_ignored | :too_few_batches => part.rule == :batches
+    :minimum_ignored | :minimum_as_batch => part.rule == :at_least
+    :next_week_missed => part.rule == :two_weeks
+    :forgot_safety | :safety_taken_off => part.safety > 0
+    else => true
+  }
 }
 
 // What a way of slipping gives in a cell, going by her other figures. `link` is the position of the
@@ -24,10 +31,10 @@ pub spec fn slipped(way: Way, link: Int, sheet: Sheet, orders: [Row], cell: Cell
     :all_but_one_parent => sheet.demand[week] - (calls.get(link) else 0)
     :largest_parent => largest(calls)
     :quantity_ignored => part.goes_into.sum(it => ordered(orders, it, week))
-    :no_stock => starting_with(part.on_order[week], hers, cell)
-    :no_stock_or_delivery => starting_with(0, hers, cell)
-    :no_delivery => starting_with(opening, hers, cell)
-    :stock_reused => starting_with(part.stock + part.on_order[week], hers, cell)
+    :no_stock => starting_with(part.on_order[week], part.safety, hers, cell)
+    :no_stock_or_delivery => starting_with(0, part.safety, hers, cell)
+    :no_delivery => starting_with(opening, part.safety, hers, cell)
+    :stock_reused => starting_with(part.stock + part.on_order[week], part.safety, hers, cell)
     :batch_ignored => hers.shortage[week]
     :one_batch => if hers.shortage[week] > 0 { part.batch } else { 0 }
     :rounded_down => hers.shortage[week] - hers.shortage[week] % part.batch
@@ -38,6 +45,12 @@ pub spec fn slipped(way: Way, link: Int, sheet: Sheet, orders: [Row], cell: Cell
     :a_week_late => hers.arrival.get(week + part.lead - 1) else 0
     :always_one_week => hers.arrival.get(week + 1) else 0
     :always_two_weeks => hers.arrival.get(week + 2) else 0
+    :no_safety => starting_with(opening + part.on_order[week], 0, hers, cell)
+    :minimum_ignored | :minimum_as_batch | :next_week_missed if hers.shortage[week] <= 0 => 0
+    :minimum_ignored | :next_week_missed => hers.shortage[week]
+    :minimum_as_batch => (hers.shortage[week] + part.batch - 1) / part.batch * part.batch
+    :safety_taken_off =>
+      starting_with(opening + part.on_order[week] - part.safety, part.safety, hers, cell)
   }
 }
 
@@ -53,10 +66,17 @@ spec fn largest(calls: [Int]) -> Int {
   max(calls[0], largest(calls[1..]))
 }
 
-// The shortage or the closing stock of a week in which she takes this much to be available.
-spec fn starting_with(available: Int, hers: Figures, cell: Cell) -> Int {
+// The shortage or the closing stock of a week in which she takes this much to be available, and
+// means to keep `safety`.
+spec fn starting_with(available: Int, safety: Int, hers: Figures, cell: Cell) -> Int {
   left = available - hers.use[cell.week]
-  if cell.step == :closing { left + hers.arrival[cell.week] } else if left < 0 { -left } else { 0 }
+  if cell.step == :closing {
+    left + hers.arrival[cell.week]
+  } else if left < safety {
+    safety - left
+  } else {
+    0
+  }
 }
 
 // How many choices of `link` a way has.

@@ -1,23 +1,30 @@
 // The usual ways to go wrong, and how to tell which of them is behind a mistake. Each slip is a
 // wrong method, so it predicts a whole row, and the prediction is compared with hers.
 import ./grid { Cell, Row, Step, weeks }
+import ./level { Level }
 import ./method
 import ./sheet { Sheet }
 import ./sizes
 import ./slipping { can_slip, explains, gives, link_count, stands_out, would_show }
 
-pub table Slip     | title: Str {
-  counted_once     | "Shared part counted once"
-  quantity_ignored | "Quantity ignored"
-  forgot_stock     | "Forgotten stock"
-  forgot_delivery  | "Forgotten delivery"
-  stock_reused     | "Stock used twice"
-  batch_ignored    | "Batch size ignored"
-  too_few_batches  | "Too few batches"
-  use_not_taken    | "Use not taken off"
-  shifted_later    | "Order shifted the wrong way"
-  not_shifted      | "Order not shifted"
-  wrong_lead       | "Order shifted by the wrong delay"
+// `level` is the first at which a slip can be made.
+pub table Slip     | level: Level | title: Str {
+  counted_once     | 1            | "Shared part counted once"
+  quantity_ignored | 1            | "Quantity ignored"
+  forgot_stock     | 1            | "Forgotten stock"
+  forgot_delivery  | 1            | "Forgotten delivery"
+  stock_reused     | 1            | "Stock used twice"
+  batch_ignored    | 1            | "Batch size ignored"
+  too_few_batches  | 1            | "Too few batches"
+  use_not_taken    | 1            | "Use not taken off"
+  shifted_later    | 1            | "Order shifted the wrong way"
+  not_shifted      | 1            | "Order not shifted"
+  wrong_lead       | 1            | "Order shifted by the wrong delay"
+  forgot_safety    | 2            | "Safety stock forgotten"
+  minimum_ignored  | 2            | "Minimum ignored"
+  minimum_as_batch | 2            | "Minimum taken for a batch"
+  next_week_missed | 2            | "Next week not covered"
+  safety_taken_off | 2            | "Safety stock taken off"
 }
 
 // Some slips can be made in several ways, and a part that would show one may hide another.
@@ -40,15 +47,22 @@ pub table Way          | slip: Slip {
   a_week_late          | :wrong_lead
   always_one_week      | :wrong_lead
   always_two_weeks     | :wrong_lead
+  no_safety            | :forgot_safety
+  minimum_ignored      | :minimum_ignored
+  minimum_as_batch     | :minimum_as_batch
+  next_week_missed     | :next_week_missed
+  safety_taken_off     | :safety_taken_off
 }
 
 // The slips that can be made in a row, with the commonest first.
 pub fn slips_in(step: Step) -> List<Slip> {
   match step {
     :use => [:counted_once, :quantity_ignored]
-    :shortage => [:forgot_stock, :forgot_delivery, :stock_reused]
-    :arrival => [:batch_ignored, :too_few_batches]
-    :closing => [:forgot_stock, :forgot_delivery, :stock_reused, :use_not_taken]
+    :shortage => [:forgot_stock, :forgot_delivery, :stock_reused, :forgot_safety]
+    :arrival => [
+      :batch_ignored, :too_few_batches, :minimum_ignored, :minimum_as_batch, :next_week_missed,
+    ]
+    :closing => [:forgot_stock, :forgot_delivery, :stock_reused, :use_not_taken, :safety_taken_off]
     :order => [:shifted_later, :not_shifted, :wrong_lead]
   }
 }
@@ -86,7 +100,7 @@ pub fn guesses(sheet: Sheet, orders: [Row], step: Step) -> List<Guess> {
 
   match step {
     :use => use_guesses(sheet, orders)
-    :shortage => balance_guesses(sheet, (week, left) => max(sheet.figures.use[week] - left, 0))
+    :shortage => shortage_guesses(sheet)
     :arrival => arrival_guesses(sheet)
     :closing => closing_guesses(sheet)
     :order => order_guesses(sheet)
@@ -153,13 +167,32 @@ fn balance_guesses(sheet: Sheet, figure: fn(Int, Int) -> Int) -> List<Guess> {
   ]
 }
 
+fn shortage_guesses(sheet: Sheet) -> List<Guess> {
+  (part, use) = (sheet.part, sheet.figures.use)
+  var found = balance_guesses(sheet, (week, left) => max(use[week] + part.safety - left, 0))
+  if part.safety > 0 {
+    found.push(guess(:no_safety, week => {
+      max(use[week] - method.opening_stock(part, sheet.figures, week) - part.on_order[week], 0)
+    }))
+  }
+
+  found
+}
+
 fn arrival_guesses(sheet: Sheet) -> List<Guess> {
   (shortage, batch) = (sheet.figures.shortage, sheet.part.batch)
-  [
-    guess(:batch_ignored, week => shortage[week]),
-    guess(:one_batch, week => if shortage[week] > 0 { batch } else { 0 }),
-    guess(:rounded_down, week => shortage[week] / batch * batch),
-  ]
+  match sheet.part.rule {
+    :batches => [
+      guess(:batch_ignored, week => shortage[week]),
+      guess(:one_batch, week => if shortage[week] > 0 { batch } else { 0 }),
+      guess(:rounded_down, week => shortage[week] / batch * batch),
+    ]
+    :at_least => [
+      guess(:minimum_ignored, week => max(shortage[week], 0)),
+      guess(:minimum_as_batch, week => method.in_batches(shortage[week], batch)),
+    ]
+    :two_weeks => [guess(:next_week_missed, week => max(shortage[week], 0))]
+  }
 }
 
 fn closing_guesses(sheet: Sheet) -> List<Guess> {
@@ -169,6 +202,12 @@ fn closing_guesses(sheet: Sheet) -> List<Guess> {
   found.push(guess(:use_not_taken, week => {
     sheet.expected(Cell { step: :closing, week }) + figures.use[week]
   }))
+
+  if sheet.part.safety > 0 {
+    found.push(guess(:safety_taken_off, week => {
+      sheet.expected(Cell { step: :closing, week }) - sheet.part.safety
+    }))
+  }
 
   found
 }
@@ -285,7 +324,10 @@ fn differs(sheet: Sheet, step: Step, row: Row) -> Bool {
 // It takes a wrong figure that isn't zero, except for the slips whose sign is a missing amount.
 fn has_evidence(sheet: Sheet, step: Step, candidate: Guess) -> Bool {
   hers = sheet.figures.row(step)
-  if candidate.way.slip is :counted_once | :forgot_stock { return hers.any(figure => figure != 0) }
+  if candidate.way.slip is :counted_once | :forgot_stock | :forgot_safety {
+    return hers.any(figure => figure != 0)
+  }
+
   sheet.mistakes().any(cell => {
     cell.step == step and hers[cell.week] != 0 and hers[cell.week] == candidate.row[cell.week]
   })

@@ -1,3 +1,4 @@
+import ./part { Rule }
 import ./samples
 
 // Returns the cause and the weeks, counted from 1, of each finding when she writes one row.
@@ -125,4 +126,56 @@ test "each row's mistakes are found apart, and one row's aren't evidence for a s
   found = findings(sheet, []).filter(it => it.step == :arrival)
   expect found
     == [Finding { step: :arrival, slip: none, cells: [Cell { step: :arrival, week: 6 }] }]
+}
+
+// Returns what `causes` does, for a bicycle with 20 on hand, a safety stock of 5 and this rule. Its
+// use is 0 10 0 0 20 0 30 0, and its rule's amount is 10.
+fn guarded_causes(rule: Rule, rows: [(Step, Row)]) -> List<(Slip?, List<Int>)> {
+  found = findings(samples.guarded_sheet_with(0, rule, rows), [])
+    .filter(it => it.step == rows[rows.size - 1].0)
+  found.map(finding => (finding.slip, finding.cells.map(cell => cell.week + 1)))
+}
+
+test "forgotten safety stock is named, even on a 0, unless the row could be blank" {
+  // Her 30 happens to be the system's, so it's back on track.
+  expect guarded_causes(:at_least, [(:shortage, [0, 0, 0, 0, 10, 0, 30, 0])])
+    == [(:forgot_safety, [5, 6, 8])]
+  expect guarded_causes(:at_least, [(:shortage, [0; 8])]).all(it => it.0 is none)
+}
+
+test "the old slips are named with the safety stock allowed for" {
+  expect guarded_causes(:batches, [(:shortage, [5, 15, 5, 5, 25, 5, 35, 5])]).map(it => it.0)
+    == [:forgot_stock]
+  expect guarded_causes(:batches, [(:shortage, [0, 0, 0, 0, 5, 0, 15, 0])]).map(it => it.0)
+    == [:stock_reused]
+}
+
+test "safety stock that's taken off is told from forgotten stock" {
+  expect guarded_causes(:batches, [(:closing, [15, 5, 5, 5, 5, 5, 5, 5])])
+    == [(:safety_taken_off, [1])]
+}
+
+test "a wrong arrival is only blamed on a slip about the part's own rule" {
+  // A shortage of 5 has 20 more to cover in the week after it.
+  shortage = (Step.shortage, [0, 0, 0, 5, 0, 0, 45, 0])
+  bare = [shortage, (:arrival, [0, 0, 0, 5, 0, 0, 45, 0])]
+  expect guarded_causes(:batches, bare) == [(:batch_ignored, [4, 7])]
+  expect guarded_causes(:at_least, bare) == [(:minimum_ignored, [4])]
+  expect guarded_causes(:two_weeks, bare) == [(:next_week_missed, [4])]
+
+  rounded_up = [shortage, (:arrival, [0, 0, 0, 10, 0, 0, 50, 0])]
+  expect guarded_causes(:at_least, rounded_up) == [(:minimum_as_batch, [7])]
+  expect guarded_causes(:two_weeks, rounded_up) == [(none, [4, 7])]
+
+  single = [shortage, (:arrival, [0, 0, 0, 10, 0, 0, 10, 0])]
+  expect guarded_causes(:batches, single) == [(:too_few_batches, [7])]
+  expect guarded_causes(:at_least, single) == [(none, [7])]
+}
+
+test "a shortage below zero shows nothing about minimums or the next week" {
+  sheet = samples.guarded_sheet_with(0, each(:at_least, :two_weeks), [
+    (:shortage, [-15, -5, -5, -5, 20, 0, 30, 0]),
+    (:arrival, [0, 0, 0, 0, 20, 0, 30, 0]),
+  ])
+  expect Way.all.filter(way => rules_out(sheet, [], :arrival, way)) == []
 }

@@ -285,7 +285,9 @@ test "a product that's built for an open slip, planned correctly and unaided, cl
 ) {
   set_time_limit(120s)
   for step in Step.all {
-    for slip in slips.slips_in(step) { expect left_open(Stress { step, slip }, seed) == [] }
+    for slip in slips.slips_in(step).filter(it => it.level == 1) {
+      expect left_open(Stress { step, slip }, seed) == []
+    }
   }
 }
 

@@ -47,6 +47,12 @@ pub fn advice_for(slip: Slip, part: Part) -> Text {
       "You ordered {delay} after they're needed. The delay means ordering {delay} before."
     :not_shifted => "You ordered in the week that they're needed, so they'd come {delay} late."
     :wrong_lead => "You moved the orders earlier, but not by this part's delay of {delay}."
+    :forgot_safety => "You left out the safety stock. The week has to end with {part.safety} still on the shelf, so add that to the use."
+    :minimum_ignored =>
+      "You asked for just the shortage, but no fewer than {part.batch} can be ordered."
+    :minimum_as_batch => "You rounded up to a multiple of {part.batch}, but that's only a minimum. Above it, bring just the shortage."
+    :next_week_missed => "You asked for just the shortage, but an order for {plural} covers next week too. Add next week's use, less what's on order for it."
+    :safety_taken_off => "You took off the safety stock of {part.safety}. Those {plural} are still on the shelf, so they're part of the closing stock."
   }
 }
 
