@@ -4,8 +4,9 @@ import json { Json }
 import random { Rng }
 import ./catalog { Family, Place, Shape }
 import ./grid { Row, Step, weeks }
+import ./level { Level, suits }
 import ./method
-import ./part { Batch, Lead, Link, Part, Quantity }
+import ./part { Batch, Lead, Link, Part, Quantity, Rule }
 import ./problem { Planned, Problem, called_for, demand_for, lasts, max_parts }
 import ./reserve { reserve }
 import ./sheet { Sheet }
@@ -21,28 +22,35 @@ const tries_per_product = 100
 // Every quantity is a multiple of this, so that the sums can be done in her head.
 const unit = 5
 
+// No part starts with more than this to spare, so that its stock fits in a cell.
+const most_spare = 3000
+
 // The row that a product is built to stress, and the slip to catch in it.
 pub data Stress is Json { step: Step, slip: Slip }
 
-// Whether the slip can be made in the row. Only saved work that was edited by hand has one that
-// can't, and no product could close that.
-pub fn Stress.is_possible(self) -> Bool { slips.slips_in(@step).has(@slip) and @slip.level == 1 }
+// Whether the slip can be made in the row, at this level. Only saved work that was edited by hand
+// has one that can't, and no product could close that.
+pub fn Stress.is_possible(self, level: Level) -> Bool {
+  slips.slips_in(@step).has(@slip) and @slip.level <= level
+}
 
 // A product with no stress is a small one, for a beginner.
-pub fn invent(seed: Int, family: Family, stress: Stress?) -> Problem {
-  claim if stress is some(it) and it.is_possible() { closes(result, it) }
+pub fn invent(seed: Int, family: Family, stress: Stress?, level: Level) -> Problem {
+  claim if stress is some(it) and it.is_possible(level) { closes(result, it) }
+  claim suits(level, result.parts())
   claim never panics
   claim terminates
   claim result.items.size > 0
 
   var rng = random.new(seed)
   for _ in 0..tries_per_product {
-    problem = propose(edit rng, family, stress)
+    problem = propose(edit rng, family, stress, level)
+    if not suits(level, problem.parts()) { continue }
     wanted = stress else return problem
     if will_do(problem, wanted) { return problem }
   }
 
-  reserve.problem
+  reserve.at(level)
 }
 
 fn will_do(problem: Problem, stress: Stress) -> Bool {
@@ -56,20 +64,24 @@ fn will_do(problem: Problem, stress: Stress) -> Bool {
   can_close(problem, stress) and not might_go_unnamed(stress, problem.items[0])
 }
 
-// A product that will do for any slip. The build checks this of a constant.
-pub data Reserve { problem: Problem } where can_close_all(problem)
+// For each level, a product that will do for any slip. The build checks this of a constant.
+pub data Reserve { first: Problem, second: Problem }
+  where can_close_all(first, 1) and can_close_all(second, 2)
 
-fn can_close_all(problem: Problem) -> Bool {
+fn Reserve.at(self, level: Level) -> Problem {
+  if level == 1 { @first } else { @second }
+}
+
+fn can_close_all(problem: Problem, level: Level) -> Bool {
   claim if result {
-    every stress: Stress {
-      if stress.is_possible() { closes(problem, stress) }
+    suits(level, problem.parts()) and every stress: Stress {
+      if stress.is_possible(level) { closes(problem, stress) }
     }
   }
 
-  Step.all.all(
-    step => slips.slips_in(step)
-      .all(slip => slip.level > 1 or can_close(problem, Stress { step, slip }))
-  )
+  suits(level, problem.parts()) and Step.all.all(step => slips.slips_in(step).all(slip => {
+    slip.level > level or can_close(problem, Stress { step, slip })
+  }))
 }
 
 // Whether each way of making a slip would show on a part where the row is hers, and counts.
@@ -134,17 +146,18 @@ fn systems_sheet(planned: Planned) -> Sheet {
   Sheet(planned, planned.demand, method.no_answers)
 }
 
-fn propose(edit rng: Rng, family: Family, stress: Stress?) -> Problem {
+fn propose(edit rng: Rng, family: Family, stress: Stress?, level: Level) -> Problem {
   claim never panics
   claim are_all_modest(result) and result.items.size >= 3
 
   var problem = Problem()
   places = family.places(pick_shape(edit rng, stress))
+  rules = pick_rules(edit rng, stress, level)
   for at, place in places {
     invariant problem.items.size == at and are_all_modest(problem)
     invariant every done, item in problem.items { has_parents(item.part, places[done].parents) }
 
-    outline = outline_part(edit rng, place, stress)
+    outline = outline_part(edit rng, place, stress, rules[at % rules.size], level)
     proof sizes.orders_are_small(problem)
     prove has_small_parents(outline.goes_into, problem.orders())
     is_parent = places.any(other => other.parents.any(parent => parent == at))
@@ -194,12 +207,36 @@ fn pick_shape(edit rng: Rng, stress: Stress?) -> Shape {
   pick(edit rng, [Shape.triangle, :diamond, :diamond, :kite])
 }
 
-// Settles where a part goes and how long it takes. The search would otherwise always favor the
-// shortest delay, which leaves the most room on the sheet.
-fn outline_part(edit rng: Rng, place: Place, stress: Stress?) -> Part {
+// Returns the rules that a product's parts take in turn. One that the slip is about comes first,
+// since only the finished product is sure to be met as it's planned.
+fn pick_rules(edit rng: Rng, stress: Stress?, level: Level) -> List<Rule> {
+  claim never panics
+  claim result.size > 0
+
+  if level == 1 { return [:batches] }
+  var rules: List<Rule> = Rule.all
+  rng.shuffle(edit rules)
+  if stress is some(it) { rules.sort_by(rule => rule != slips.rule_behind(it.slip)) }
+  rules
+}
+
+// The finished product always has some, and a part keeps more the more things it goes into.
+fn pick_safety(edit rng: Rng, place: Place) -> Quantity {
+  proved require place.parents.size <= 3
+  claim never panics
+  claim result <= 75
+
+  if place.parents.is_empty() { return unit * rng.between(1, 2) }
+  unit * pick(edit rng, [0, 2, 3, 4, 5]) * place.parents.size
+}
+
+// Settles where a part goes, how long it takes and its safety stock. The search would otherwise
+// always favor the shortest delay, which leaves the most room on the sheet.
+fn outline_part(edit rng: Rng, place: Place, stress: Stress?, rule: Rule, level: Level) -> Part {
   proved require place.parents.size <= 3
   claim never panics
   claim has_parents(result, place.parents) and result.lead <= 2 and result.sales == [0; weeks]
+  claim result.safety <= 75
 
   is_shared = place.parents.size > 1
   var counts = if stress?.step == :use { [2, 3, 4] } else { [1, 2, 3] }
@@ -218,13 +255,14 @@ fn outline_part(edit rng: Rng, place: Place, stress: Stress?) -> Part {
     rng.between(1, 2)
   }
 
-  Part { kind: place.kind, stock: 0, lead, batch: 1, goes_into }
+  safety = if level == 1 { 0 } else { pick_safety(edit rng, place) }
+  Part { kind: place.kind, stock: safety, lead, batch: 1, goes_into, safety, rule }
 }
 
 // Gives a part random sales, stock, deliveries and a batch size, in proportion to its demand.
 fn vary(edit rng: Rng, outline: Part, orders: [Row], stress: Stress?) -> Part {
   proved require has_small_parents(outline.goes_into, orders)
-  proved require outline.lead <= 2 and outline.sales == [0; weeks]
+  proved require outline.lead <= 2 and outline.sales == [0; weeks] and outline.safety <= 75
   claim never panics
   claim result.goes_into == outline.goes_into and can_follow(result, orders)
 
@@ -250,10 +288,11 @@ fn vary(edit rng: Rng, outline: Part, orders: [Row], stress: Stress?) -> Part {
   last_delivery = if stress?.slip == :forgot_delivery { weeks - 2 } else { weeks / 2 }
   if rng.chance(0.7) { part.on_order[rng.between(1, last_delivery)] = part.batch }
 
-  prove 0 <= demand[..part.lead].sum() <= 5400
+  prove 0 <= demand[..part.lead].sum() <= 6800
 
   // The stock has to last until a first order could come.
-  part.stock = demand[..part.lead].sum() + unit * rng.between(1, max(peak / unit, 2))
+  spare = unit * rng.between(1, max(min(peak, most_spare) / unit, 2))
+  part.stock = part.safety + demand[..part.lead].sum() + spare
   part
 }
 
@@ -295,7 +334,25 @@ fn merit(problem: Problem, part: Part, stress: Stress?, is_parent: Bool) -> (Int
     slips.count_giveaways(sheet, orders, step, slips.slips_in(step)[0]) > 0
   })
 
-  (min(useful_orders, 2), min(catches, 1), rows_tested, min(catches, 3))
+  (
+    min(useful_orders, 2),
+    min(catches, 1),
+    rows_tested + count_new_slips(sheet, orders),
+    min(catches, 3),
+  )
+}
+
+// Returns how many of level 2's slips a sheet would give away, so that its safety stock and its
+// rule make a difference.
+fn count_new_slips(sheet: Sheet, orders: [Row]) -> Int {
+  proved require sizes.is_small(sheet, orders)
+  claim never panics
+  claim 0 <= result <= 25
+
+  if suits(1, [sheet.part]) { return 0 }
+  Step.all.sum(step => slips.slips_in(step).count(slip => {
+    slip.level == 2 and slips.count_giveaways(sheet, orders, step, slip) > 0
+  }))
 }
 
 // Whether a slip might show on a part only as zeros, which are taken for blanks. That can happen to

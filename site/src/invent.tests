@@ -3,10 +3,9 @@ import ./grid { Cell }
 import ./habits { Habit }
 import ./method { max_figure }
 
-fn every_stress() -> List<Stress> {
-  Step.all
-    .flat_map(step => slips.slips_in(step).map(slip => Stress { step, slip }))
-    .filter(it => it.is_possible())
+fn every_stress(level: Level) -> List<Stress> {
+  all = Step.all.flat_map(step => slips.slips_in(step).map(slip => Stress { step, slip }))
+  all.filter(stress => stress.is_possible(level))
 }
 
 fn family_for(seed: Int) -> Family { catalog.families[seed.floor_mod(catalog.families.size)] }
@@ -30,25 +29,26 @@ fn is_caught(problem: Problem, habit: Habit) -> Bool {
   false
 }
 
-fn built_for(habit: Habit, seed: Int) -> Problem {
-  invent(seed, family_for(seed), Stress { step: habit.step, slip: habit.slip })
+fn built_for(habit: Habit, seed: Int, level: Level = 1) -> Problem {
+  invent(seed, family_for(seed), Stress { step: habit.step, slip: habit.slip }, level)
 }
 
 test "a product catches the slip that it was built for, whichever way she makes it" {
   set_time_limit(120s)
-  for stress in every_stress() {
+  level: Level = each(1, 2)
+  for stress in every_stress(level) {
     ways = Habit.all.filter(habit => habit.step == stress.step and habit.slip == stress.slip)
     expect not ways.is_empty()
     for seed in 0..40 {
-      problem = invent(seed, family_for(seed), stress)
+      problem = invent(seed, family_for(seed), stress, level)
       expect (seed, ways.filter(habit => not is_caught(problem, habit))) == (seed, [])
     }
   }
 }
 
-test "so does one from any seed" (seed: Int, habit: Habit) {
+test "so does one from any seed" (seed: Int, habit: Habit, level: Level) {
   set_time_limit(120s)
-  expect is_caught(built_for(habit, seed), habit)
+  expect is_caught(built_for(habit, seed, level: max(level, habit.slip.level)), habit)
 }
 
 test "rounding down is caught, though its only mistakes can be zeros, which look like blanks" {
@@ -58,13 +58,14 @@ test "rounding down is caught, though its only mistakes can be zeros, which look
 test "a product ends in a shared part, and every part has an order to place" (
   seed: Int,
   choice: u8,
+  level: Level,
 ) {
-  stress = every_stress().get(choice % 16)
-  problem = invent(seed, family_for(seed), stress)
+  stress = every_stress(level).get(choice % (every_stress(level).size + 2))
+  problem = invent(seed, family_for(seed), stress, level)
   expect problem.items[problem.items.size - 1].part.is_shared()
 
   // The reserve would hide a search that never succeeds.
-  expect problem != reserve.problem and problem.items[0].part.kind == family_for(seed).product
+  expect problem != reserve.at(level) and problem.items[0].part.kind == family_for(seed).product
   for item in problem.items {
     expect item.figures.order.sum() == item.figures.arrival.sum() > 0
     expect grid.working_order.all(cell => 0 <= item.figures.at(cell) <= max_figure)
@@ -72,17 +73,29 @@ test "a product ends in a shared part, and every part has an order to place" (
 }
 
 test "a beginner's product has three parts" (seed: Int) {
-  expect invent(seed, family_for(seed), none).items.size == 3
+  expect invent(seed, family_for(seed), none, 1).items.size == 3
 }
 
 test "a forgotten delivery is caught in a product whose demand all comes late" {
   expect is_caught(built_for(:shortage_without_delivery, 279), :shortage_without_delivery)
 }
 
-test "the reserve product catches every habit" {
-  expect Habit.all.filter(habit => not is_caught(reserve.problem, habit)) == []
+test "a level's reserve product catches every habit" {
+  level: Level = each(1, 2)
+  expect habits.at_level(level).filter(habit => not is_caught(reserve.at(level), habit)) == []
 }
 
 test "a slip that no product can close gets the reserve product, and not a panic" {
-  expect invent(1, family_for(1), Stress { step: :order, slip: :forgot_stock }) == reserve.problem
+  impossible = Stress { step: :order, slip: :forgot_stock }
+  expect invent(1, family_for(1), impossible, 1) == reserve.first
+  expect invent(1, family_for(1), impossible, 2) == reserve.second
+}
+
+test "only a level 2 product has safety stock and several rules" (seed: Int, choice: u8) {
+  stress = every_stress(1)[choice % every_stress(1).size]
+  plain = invent(seed, family_for(seed), stress, 1).parts()
+  expect plain.all(part => part.safety == 0 and part.rule == :batches)
+
+  parts = invent(seed, family_for(seed), stress, 2).parts()
+  expect parts.sum(part => Int(part.safety)) > 0 and Set.of(parts.map(part => part.rule)).size >= 2
 }

@@ -311,7 +311,7 @@ pub fn Progress.weakest(self) -> Step? {
 // Returns what to stress in a row, which is its latest open slip, or else her last slip there, or
 // else the commonest.
 pub fn Progress.stress_for(self, step: Step) -> Stress {
-  claim if @skill(step).suits(step) { result.is_possible() }
+  claim if @skill(step).suits(step) { result.is_possible(2) }
 
   Stress {
     step,

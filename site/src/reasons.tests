@@ -13,7 +13,7 @@ test "an order is traced through every parent to the customers" {
 }
 
 test "every order of the system's leads back to the finished product" (seed: Int) {
-  problem = invent.invent(seed, catalog.families[1], Stress { step: :use, slip: :counted_once })
+  problem = invent.invent(seed, catalog.families[1], Stress { step: :use, slip: :counted_once }, 1)
   for part in 0..problem.items.size {
     expect orders_for(problem, part).all(order => chain(problem, order).last()?.part == 0)
   }

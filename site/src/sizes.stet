@@ -8,12 +8,12 @@ import ./sheet { Sheet }
 
 // The most that's used in a week of the finished product, of a subassembly, and of any other part.
 pub spec fn most_used(links: [Link]) -> Int {
-  if links.is_empty() { 25 } else if links.size == 1 and links[0].parent == 0 { 180 } else { 2700 }
+  if links.is_empty() { 25 } else if links.size == 1 and links[0].parent == 0 { 200 } else { 3400 }
 }
 
 // The most that's ordered in a week of a part that others go into.
 spec fn most_ordered(parent: Size) -> Int {
-  if parent == 0 { 45 } else { 315 }
+  if parent == 0 { 50 } else { 400 }
 }
 
 // Whether a part has at most three parents, which take few of it and place small orders.
@@ -62,8 +62,7 @@ pub proof fn orders_are_small(problem: Problem) {
   require are_all_modest(problem)
   claim are_small(problem.orders())
   claim every item in problem.items {
-    limit = most_used(item.part.goes_into) + largest_batch(item.part.goes_into)
-    every week in 0..weeks { 0 <= item.figures.order[week] <= limit }
+    every week in 0..weeks { 0 <= item.figures.order[week] <= 2 * most_used(item.part.goes_into) }
   }
 }
 

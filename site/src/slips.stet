@@ -3,6 +3,7 @@
 import ./grid { Cell, Row, Step, weeks }
 import ./level { Level }
 import ./method
+import ./part { Rule }
 import ./sheet { Sheet }
 import ./sizes
 import ./slipping { can_slip, explains, gives, link_count, stands_out, would_show }
@@ -65,6 +66,14 @@ pub fn slips_in(step: Step) -> List<Slip> {
     :closing => [:forgot_stock, :forgot_delivery, :stock_reused, :use_not_taken, :safety_taken_off]
     :order => [:shifted_later, :not_shifted, :wrong_lead]
   }
+}
+
+// Returns the ordering rule that a slip is about, if it's about one.
+pub table rule_behind(slip: Slip) -> Rule? {
+  :batch_ignored or :too_few_batches => :batches
+  :minimum_ignored or :minimum_as_batch => :at_least
+  :next_week_missed => :two_weeks
+  else => none
 }
 
 // A row that someone would write by making a slip in one way.

@@ -13,7 +13,7 @@ pub data Training is Json { progress: Progress, attempt: Attempt, number: Int, s
 const first_seed = 13
 
 pub fn Training.new() -> Training {
-  attempt = Attempt(invent.invent(first_seed, catalog.families[0], none), Step.all)
+  attempt = Attempt(invent.invent(first_seed, catalog.families[0], none, 1), Step.all)
   Training { progress: Progress {}, attempt, number: 1, stress: none }
 }
 
@@ -105,7 +105,7 @@ pub fn Training.start_drill(edit self, seed: Int, step: Step) {
 
 // Whether the product that she has can close the slip that the page says it's built for.
 pub spec fn Training.is_built_for_stress(self) -> Bool {
-  @stress is some(it) and (not it.is_possible() or invent.closes(@attempt.problem, it))
+  @stress is some(it) and (not it.is_possible(1) or invent.closes(@attempt.problem, it))
 }
 
 fn Training.start(edit self, seed: Int, take steps: List<Step>, stressed: Step) {
@@ -115,7 +115,7 @@ fn Training.start(edit self, seed: Int, take steps: List<Step>, stressed: Step) 
 
   stress = @progress.stress_for(stressed)
   family = catalog.family_after(@attempt.problem.items[0].part.kind)
-  @attempt = Attempt(invent.invent(seed, family, stress), steps)
+  @attempt = Attempt(invent.invent(seed, family, stress, 1), steps)
   @stress = stress
   @number += 1
 }
