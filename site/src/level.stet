@@ -1,5 +1,6 @@
 // Level 1 plans in batches, down to an empty shelf. Level 2 adds safety stock and ordering rules.
-import ./part { Part }
+import ./part { Link, Part }
+import ./problem { Problem, problem_of }
 
 pub type Level = Int where 1 <= it <= 2
 
@@ -15,3 +16,10 @@ pub fn suits(level: Level, parts: [Part]) -> Bool {
   if level == 1 { return parts.all(part => part.safety == 0 and part.rule == :batches) }
   parts.any(part => part.safety > 0) and parts.any(part => part.rule != parts[0].rule)
 }
+
+// Everyone starts level 2 with the first bicycle again, so that she sees just what has changed.
+pub const second_bicycle: Problem = problem_of([
+  Part { kind: :bicycle, stock: 20, lead: 1, batch: 10, on_order: [0, 0, 0, 10, 0, 0, 0, 0], sales: [0, 0, 20, 0, 15, 0, 15, 25], safety: 5 },
+  Part { kind: :wheel, stock: 35, lead: 2, batch: 25, on_order: [0, 0, 0, 15, 0, 0, 0, 0], goes_into: [Link { parent: 0, quantity: 2 }], safety: 10, rule: :at_least },
+  Part { kind: :bolt, stock: 110, lead: 1, batch: 1, on_order: [0, 0, 0, 60, 0, 0, 0, 0], goes_into: [Link { parent: 0, quantity: 2 }, Link { parent: 1, quantity: 3 }], safety: 20, rule: :two_weeks },
+])

@@ -2,6 +2,7 @@
 import json { Json }
 import ./grid { Cell, Row, Step, Week, weeks }
 import ./invent { Stress }
+import ./level { Level, suits }
 import ./sheet { Sheet }
 import ./slipping { would_show }
 import ./slips { Slip, Way }
@@ -12,8 +13,14 @@ pub const mastery = 3
 pub type Streak = Int where 0 <= it <= mastery
 
 // `slip` is the last one that she was seen to make in the row, though it may have closed since.
-// `open` is none until a sheet has changed it, so read it through `open_ways`.
-pub data Skill is Json { streak: Streak = 0, slip: Slip? = none, open: List<Way>? = none }
+// `open` is none until a sheet has changed it, so read it through `open_ways`. `untried` has level
+// 2's ways of slipping that no part that counted would have shown yet.
+pub data Skill is Json {
+  streak: Streak = 0,
+  slip: Slip? = none,
+  open: List<Way>? = none,
+  untried: List<Way> = [],
+}
 
 // Returns the ways of slipping that she hasn't yet shown she has stopped, with the latest last.
 pub fn Skill.open_ways(self) -> List<Way> {
@@ -25,18 +32,62 @@ pub fn Skill.open_ways(self) -> List<Way> {
 // Returns the latest of the row's open slips.
 pub fn Skill.open_slip(self) -> Slip? { @open_ways().last()?.slip }
 
-// Whether it has only slips that can be made in this row.
-spec fn Skill.suits(self, step: Step) -> Bool {
-  possible = slips.slips_in(step)
-  (if @slip is some(last) { possible.has(last) })
-    and every way in @open_ways() { possible.has(way.slip) }
+// Whether no slip is open or untried.
+pub fn Skill.is_clear(self) -> Bool {
+  claim result == (@open_ways().is_empty() and @untried.is_empty())
+
+  @open_ways().is_empty() and @untried.is_empty()
 }
 
-pub data Progress is Json { skills: [Skill; 5] = [Skill {}; 5] }
+// Whether it has only slips that can be made in this row, at this level.
+spec fn Skill.suits(self, step: Step, level: Level) -> Bool {
+  (if @slip is some(last) { Stress { step, slip: last }.is_possible(level) })
+    and (every way in @open_ways() { Stress { step, slip: way.slip }.is_possible(level) })
+    and every way in @untried { Stress { step, slip: way.slip }.is_possible(level) }
+}
+
+// No row is mastered at level 2 with a slip open or untried.
+pub data Progress is Json { skills: [Skill; 5] = [Skill {}; 5], level: Level = 1 }
+  where level == 1 or skills.all(skill => skill.streak < mastery or skill.is_clear())
 
 pub fn Progress.skill(self, step: Step) -> edit Skill { @skills[Int(step)] }
 
 pub fn Progress.has_mastered(self, step: Step) -> Bool { @skill(step).streak == mastery }
+
+pub fn Progress.can_go_on(self) -> Bool {
+  claim result == (@level == 1 and every step: Step { @skill(step).streak == 3 })
+
+  @level == 1 and @remaining().is_empty()
+}
+
+// Goes on to level 2, where the rows that have new slips are to be mastered again.
+pub fn Progress.go_on(edit self) {
+  require @can_go_on()
+  claim @level == 2
+  claim every step: Step {
+    skill = @skill(step)
+    skill.streak == (if step is :use | :order { 3 } else { 0 })
+      and skill.open_ways().is_empty()
+      and every way: Way {
+        skill.untried.has(way) == (way.slip.level == 2 and slips.slips_in(step).has(way.slip))
+      }
+  }
+
+  var skills = @skills
+  for step in Step.all {
+    untried = Way.all.filter(way => way.slip.level == 2 and slips.slips_in(step).has(way.slip))
+
+    // Left as none, `open` would bring back an older page's last slip once the run is 0.
+    skills[Int(step)] = Skill {
+      ..@skill(step),
+      streak: if untried.is_empty() { mastery } else { 0 },
+      open: [],
+      untried,
+    }
+  }
+
+  self = Progress { skills, level: 2 }
+}
 
 // Whether a row's skill has changed as the rules for mastering a row say, after one sheet. It's
 // written apart from `Skill.record`, its helpers and `mastery`, so that it can't share their
@@ -52,8 +103,8 @@ pub spec fn is_recorded(
   opaque
 
   if any week in 0..weeks { sheet.mark(Cell { step, week }) == :mistake } {
-    // The run ends, nothing closes, and what opens is just what's behind her mistakes.
-    return after.streak == 0 and every way: Way {
+    // The run ends, nothing closes or is tried, and what opens is just what's behind her mistakes.
+    return after.streak == 0 and after.untried == before.untried and every way: Way {
       after.open_ways().has(way)
         == (before.open_ways().has(way) or any week in 0..weeks {
           slips.ways_behind(sheet, orders, Cell { step, week }).has(way)
@@ -67,12 +118,15 @@ pub spec fn is_recorded(
     and (any week in 0..weeks { sheet.figures.use[week] != 0 })
   if not counts { return after == before }
 
-  may_be_third = after.open_ways().is_empty() and (step != :use or sheet.part.goes_into.size > 1)
+  may_be_third = after.open_ways().is_empty()
+    and after.untried.is_empty()
+    and (step != :use or sheet.part.goes_into.size > 1)
   earns = before.streak < 2 or (before.streak == 2 and may_be_third)
   after.streak == before.streak + (if earns { 1 } else { 0 })
     and after.slip == before.slip
     and after.open_ways()
       == before.open_ways().filter(way => not would_show(way, sheet, orders, step))
+    and after.untried == before.untried.filter(way => not would_show(way, sheet, orders, step))
 }
 
 // The right answer never costs her a run or opens a slip, unless it could be a blank row.
@@ -111,6 +165,7 @@ pub proof fn recovery_earns_nothing(
 // Takes account of a sheet that she has handed in. `helped` has the rows in which she was shown the
 // working.
 pub fn Progress.record(edit self, sheet: Sheet, orders: [Row], helped: [Step]) {
+  claim @level == old @level
   claim every step: Step {
     is_recorded(old @skill(step), @skill(step), sheet, orders, step, helped.has(step))
   }
@@ -122,7 +177,8 @@ fn Skill.record(edit self, sheet: Sheet, orders: [Row], step: Step, was_helped: 
   spec has_mistake = any week in 0..weeks { sheet.mark(Cell { step, week }) == :mistake }
 
   claim is_recorded(old self, self, sheet, orders, step, was_helped)
-  claim if (old self).suits(step) { @suits(step) }
+  claim if (old self).suits(step, 2) { @suits(step, 2) }
+  claim if (old self).suits(step, 1) and suits(1, [sheet.part]) { @suits(step, 1) }
 
   // Only a mistake in the row itself sets her back, so one that was carried into it never does.
   claim if has_mistake { @streak == 0 } else { old @streak <= @streak <= old @streak + 1 }
@@ -156,8 +212,8 @@ fn Skill.record(edit self, sheet: Sheet, orders: [Row], step: Step, was_helped: 
     every way in @open_ways() { old @open_ways().has(way) }
   }
 
-  // A row never becomes mastered with a slip open.
-  claim if @streak == mastery and old @streak < mastery { @open_ways().is_empty() }
+  // A row never becomes mastered with a slip open or untried.
+  claim if @streak == mastery and (old @streak < mastery or old @is_clear()) { @is_clear() }
 
   // Nothing closes but by a clean row of her own, on which it would have given another figure.
   claim every way in old @open_ways() {
@@ -178,9 +234,10 @@ fn Skill.record(edit self, sheet: Sheet, orders: [Row], step: Step, was_helped: 
     @slip = last_slip_named(sheet, orders, step) else @slip
   } else if not was_helped and shows_skill(sheet, step) {
     @open = @open_ways().filter(way => not slips.rules_out(sheet, orders, step, way))
+    @untried = @untried.filter(way => not slips.rules_out(sheet, orders, step, way))
 
     // Nobody masters the use without adding up a shared part's.
-    can_master = @open_ways().is_empty() and (step != :use or sheet.part.is_shared())
+    can_master = @is_clear() and (step != :use or sheet.part.is_shared())
     if @streak < mastery - 1 or (can_master and @streak < mastery) { @streak += 1 }
   }
 }
@@ -308,13 +365,17 @@ pub fn Progress.weakest(self) -> Step? {
   })
 }
 
-// Returns what to stress in a row, which is its latest open slip, or else her last slip there, or
-// else the commonest.
+// Returns what to stress in a row, which is its latest open slip, or else an untried one, or else
+// her last slip there, or else the commonest.
 pub fn Progress.stress_for(self, step: Step) -> Stress {
-  claim if @skill(step).suits(step) { result.is_possible(2) }
+  claim if @skill(step).suits(step, @level) { result.is_possible(@level) }
 
+  skill = @skill(step)
   Stress {
     step,
-    slip: @skill(step).open_slip() else @skill(step).slip else slips.slips_in(step)[0],
+    slip: skill.open_slip()
+      else skill.untried.first()?.slip
+      else skill.slip
+      else slips.slips_in(step)[0],
   }
 }

@@ -4,6 +4,7 @@ import ./attempt { Attempt }
 import ./catalog
 import ./grid { Step }
 import ./invent { Stress }
+import ./level { second_bicycle, suits }
 import ./progress { Progress, is_recorded }
 
 // `number` counts the products that she has started, and `stress` is what this one was built for.
@@ -20,11 +21,29 @@ pub fn Training.new() -> Training {
 // Forgets everything but the count of products, by which the page tells that it has a new one.
 pub fn Training.start_over(edit self) { self = Training { ..Training(), number: @number + 1 } }
 
+// Takes her to level 2, if that's on offer. It may no longer be, in a tab that has fallen behind.
+pub fn Training.start_level_2(edit self) {
+  claim if old @progress.can_go_on() {
+    @progress.level == 2 and @attempt.problem == second_bicycle and every step: Step {
+      @attempt.steps.has(step) == (step is :shortage | :arrival | :closing)
+    }
+  } else {
+    identical(self, old self)
+  }
+
+  if not @progress.can_go_on() { return }
+  @progress.go_on()
+  @attempt = Attempt(second_bicycle, @progress.remaining())
+  @stress = none
+  @number += 1
+}
+
 // Hands in the open sheet, if it can be read, and returns whether it did.
 pub fn Training.hand_in(edit self) -> Bool {
   claim if not result { identical(self, old self) }
   claim result == (old @attempt.open_part() is not none and old @attempt.draft.is_readable())
   claim @attempt.problem == old @attempt.problem and @attempt.steps == old @attempt.steps
+  claim @progress.level == old @progress.level
   claim @attempt.handed_in[..old @attempt.handed_in.size] == old @attempt.handed_in
 
   // The sheet that she typed is recorded once, each of its rows against her skill in that row.
@@ -79,11 +98,8 @@ pub fn Training.start_next(edit self, seed: Int) {
     @stress is some(it) and @progress.is_weakest(it.step)
   }
 
-  // With no slip open in that row, it's built for her last one there.
-  claim @stress is some(it)
-    and if @progress.skill(it.step).open_slip() is none {
-      @progress.skill(it.step).slip is none or @progress.skill(it.step).slip == it.slip
-    }
+  // With no slip open in that row, it's built for an untried one, or else her last one there.
+  claim @stress is some(it) and @has_next_best(it)
 
   if @progress.weakest() is some(step) {
     @start(seed, @progress.remaining(), step)
@@ -99,13 +115,25 @@ pub fn Training.start_drill(edit self, seed: Int, step: Step) {
   claim @progress == old @progress and @attempt.steps == [step] and @stress?.step == step
   claim @is_built_for_stress()
   claim if @progress.skill(step).open_slip() is some(slip) { @stress == Stress { step, slip } }
+  claim @stress is some(it) and @has_next_best(it)
 
   @start(seed, [step], step)
 }
 
-// Whether the product that she has can close the slip that the page says it's built for.
+// Whether, if its row has no slip open, a stress is for an untried one, or else her last one there.
+pub spec fn Training.has_next_best(self, stress: Stress) -> Bool {
+  skill = @progress.skill(stress.step)
+  if skill.open_slip() is not none { return true }
+  if skill.untried.is_empty() { return skill.slip is none or skill.slip == stress.slip }
+  any way in skill.untried { way.slip == stress.slip }
+}
+
+// Whether the product that she has is of her level, and can close the slip that the page says it's
+// built for.
 pub spec fn Training.is_built_for_stress(self) -> Bool {
-  @stress is some(it) and (not it.is_possible(1) or invent.closes(@attempt.problem, it))
+  suits(@progress.level, @attempt.problem.parts())
+    and @stress is some(it)
+    and (not it.is_possible(@progress.level) or invent.closes(@attempt.problem, it))
 }
 
 fn Training.start(edit self, seed: Int, take steps: List<Step>, stressed: Step) {
@@ -115,7 +143,7 @@ fn Training.start(edit self, seed: Int, take steps: List<Step>, stressed: Step) 
 
   stress = @progress.stress_for(stressed)
   family = catalog.family_after(@attempt.problem.items[0].part.kind)
-  @attempt = Attempt(invent.invent(seed, family, stress, 1), steps)
+  @attempt = Attempt(invent.invent(seed, family, stress, @progress.level), steps)
   @stress = stress
   @number += 1
 }

@@ -1,8 +1,9 @@
 import json
 import ./grid { Cell, Row, weeks }
 import ./habits { Habit }
+import ./level { Level }
 import ./method { max_figure }
-import ./part { Batch, Part, Quantity }
+import ./part { Batch, Part, Quantity, Rule }
 import ./problem
 import ./progress { Skill }
 import ./sheet { Sheet }
@@ -22,6 +23,17 @@ fn work_part(edit training: Training, figure: fn(Cell, Int) -> Int) {
 
 fn work_product(edit training: Training, figure: fn(Cell, Int) -> Int) {
   while training.attempt.open_part() is not none { work_part(edit training, figure) }
+}
+
+// The page saved this before it had levels, after two products with no mistake.
+const second_results: Str = embed "golden/second_results.json"
+
+// Returns a trainee who has just begun a level.
+fn starting_at(level: Level) -> Training {
+  if level == 1 { return Training() }
+  var training = json.decode_saved<Training>(second_results)
+  training.start_level_2()
+  training
 }
 
 fn streaks(training: Training) -> List<Int> { training.progress.skills.map(skill => skill.streak) }
@@ -69,8 +81,13 @@ test "a slip holds back only its own row, and the next product is built to catch
 }
 
 // Has her plan the new arrivals correctly for a part that has no stock, and these sales.
-fn plan_arrivals(edit training: Training, batch: Batch, sales: [Quantity; weeks]) {
-  part = Part { kind: :robot, stock: 0, lead: 1, batch, sales }
+fn plan_arrivals(
+  edit training: Training,
+  batch: Batch,
+  sales: [Quantity; weeks],
+  rule: Rule = :batches,
+) {
+  part = Part { kind: :robot, stock: 0, lead: 1, batch, sales, rule }
   training.attempt = Attempt(problem.problem_of([part]), [:arrival])
   work_product(edit training, (_, due) => due)
 }
@@ -129,8 +146,9 @@ test "a row that she was helped with doesn't count, and nor does one that was fi
 test "whatever she writes, only the figures that she got wrong are mistakes" (
   seed: Int,
   wrong: List<(Cell, i8)>,
+  level: Level,
 ) {
-  var training = Training()
+  var training = starting_at(level)
   training.start_next(seed)
   work_product(edit training, (cell, due) => {
     (due + wrong.sum(it => if it.0 == cell { Int(it.1) } else { 0 })).clamp(-9999, 9999)
@@ -161,9 +179,10 @@ test "after any slip on one sheet, the system's figures below it cost her nothin
   habit: Habit,
   seed: Int,
   is_drill: Bool,
+  level: Level,
 ) {
   set_time_limit(120s)
-  var training = Training()
+  var training = starting_at(level)
   if is_drill { training.start_drill(seed, habit.step) } else { training.start_next(seed) }
   _ = work_by_habit(edit training, [habit])
   while training.attempt.open_part() is some(at) {
@@ -179,8 +198,8 @@ test "after any slip on one sheet, the system's figures below it cost her nothin
 
 // Plays her through the first product and one more for each of `drills`, where none stands for
 // "Next product". Returns whether the first habit's row is ever mastered after its slip is named.
-fn is_wrongly_mastered(hers: [Habit], seed: Int, drills: [Step?]) -> Bool {
-  var training = Training(), was_named = false
+fn is_wrongly_mastered(hers: [Habit], seed: Int, drills: [Step?], level: Level) -> Bool {
+  var training = starting_at(level), was_named = false
   for round in 0..=drills.size {
     while training.attempt.open_part() is not none {
       if work_by_habit(edit training, hers) { was_named = true }
@@ -200,8 +219,11 @@ fn is_wrongly_mastered(hers: [Habit], seed: Int, drills: [Step?]) -> Bool {
 
 test "nobody who keeps a slip that has been named sees its row mastered in five products" {
   set_time_limit(120s)
-  fooled = habits.at_level(1).filter(habit => {
-    List.filled_by(8, it => 10 * it).any(seed => is_wrongly_mastered([habit], seed, [none; 4]))
+  level: Level = each(1, 2)
+  fooled = habits.at_level(level).filter(habit => {
+    List
+      .filled_by(8, it => 10 * it)
+      .any(seed => is_wrongly_mastered([habit], seed, [none; 4], level))
   })
 
   expect fooled.map(habit => habit.name) == []
@@ -214,9 +236,10 @@ test "nor does she if she has a second slip, or drills rows on the way" (
   other: Habit,
   seed: Int,
   drills: Drills,
+  level: Level,
 ) {
   set_time_limit(120s)
-  expect not is_wrongly_mastered([habit, other], seed, drills)
+  expect not is_wrongly_mastered([habit, other], seed, drills, level)
 }
 
 // Whether it's true to tell a trainee with this habit that she made a slip on a sheet. It also is
@@ -233,8 +256,8 @@ fn is_fair(slip: Slip, habit: Habit, sheet: Sheet, orders: [Row]) -> Bool {
 }
 
 // Has her keep these habits through a product, and returns the slips that she's unfairly told of.
-fn unfair_blame(hers: [Habit], seed: Int) -> List<Slip> {
-  var training = Training()
+fn unfair_blame(hers: [Habit], seed: Int, level: Level) -> List<Slip> {
+  var training = starting_at(level)
   training.start_next(seed)
   while training.attempt.open_part() is not none { _ = work_by_habit(edit training, hers) }
 
@@ -249,22 +272,23 @@ fn unfair_blame(hers: [Habit], seed: Int) -> List<Slip> {
 
 test "nobody who keeps a habit is told of a slip that she doesn't make" {
   set_time_limit(120s)
-  for habit in Habit.all {
+  level: Level = each(1, 2)
+  for habit in habits.at_level(level) {
     for seed in 0..12 {
-      expect (habit, seed, unfair_blame([habit], seed)) == (habit, seed, [])
+      expect (habit, seed, unfair_blame([habit], seed, level)) == (habit, seed, [])
     }
   }
 }
 
-test "nor is she if she has a second habit" (habit: Habit, other: Habit, seed: Int) {
+test "nor is she if she has a second habit" (habit: Habit, other: Habit, seed: Int, level: Level) {
   set_time_limit(120s)
-  expect unfair_blame([habit, other], seed) == []
+  expect unfair_blame([habit, other], seed, level) == []
 }
 
 // Opens a slip in every way that it can be made, and has her plan the product that's built for it.
 // Returns the ways that are still open.
-fn left_open(stress: Stress, seed: Int) -> List<Way> {
-  var training = Training()
+fn left_open(stress: Stress, seed: Int, level: Level = 1) -> List<Way> {
+  var training = starting_at(level)
   training.progress.skill(stress.step) = Skill {
     slip: stress.slip,
     open: Way.all.filter(way => way.slip == stress.slip),
@@ -282,11 +306,12 @@ test "a product closes taking the largest parent, though parents don't always or
 
 test "a product that's built for an open slip, planned correctly and unaided, closes it" (
   seed: Int,
+  level: Level,
 ) {
   set_time_limit(120s)
   for step in Step.all {
-    for slip in slips.slips_in(step).filter(it => it.level == 1) {
-      expect left_open(Stress { step, slip }, seed) == []
+    for slip in slips.slips_in(step).filter(it => it.level <= level) {
+      expect left_open(Stress { step, slip }, seed, level: level) == []
     }
   }
 }
@@ -300,14 +325,20 @@ test "work that an earlier page saved is read as it was, and only gains the new 
   expect training.attempt.sheets()[0].mistakes() == [Cell { step: :arrival, week: 7 }]
   expect training.attempt.draft.texts.use[3] == "2." and training.attempt.draft.helped == [:use]
   expect training.progress.skill(:arrival).open_ways() == [:one_batch]
-  expect json.encode(training).replace(`,"safety":0,"rule":"batches"`, "") == saved_work.trim()
+  var saved_again = json.encode(training)
+  for added in [`,"safety":0,"rule":"batches"`, `,"untried":[]`, `,"level":1`] {
+    saved_again = saved_again.replace(added, "")
+  }
+
+  expect saved_again == saved_work.trim()
 }
 
 // Has her keep a habit through a drill that's built for its slip, with her own orders going down
 // the product. Returns whether the page names the slip.
-fn is_named_in_drill(habit: Habit, seed: Int) -> Bool {
-  var training = Training(), was_named = false
+fn is_named_in_drill(habit: Habit, seed: Int, level: Level = 1) -> Bool {
+  var training = starting_at(level), was_named = false
   training.progress.skill(habit.step).slip = habit.slip
+  training.progress.skill(habit.step).untried = []
   training.start_drill(seed, habit.step)
   while training.attempt.open_part() is not none {
     if work_by_habit(edit training, [habit]) { was_named = true }
@@ -316,9 +347,9 @@ fn is_named_in_drill(habit: Habit, seed: Int) -> Bool {
   was_named
 }
 
-test "a drill that's built for her slip names it" (habit: Habit, seed: Int) {
+test "a drill that's built for her slip names it" (habit: Habit, seed: Int, level: Level) {
   set_time_limit(120s)
-  expect habit.slip.level == 2 or is_named_in_drill(habit, seed)
+  expect is_named_in_drill(habit, seed, level: max(level, habit.slip.level))
 }
 
 test "it names rounding down, though that could leave her with just zeros and the system's figures" {
@@ -346,9 +377,9 @@ type Move =
 
 type Moves = List<Move> where it.size <= 30
 
-test "whatever she does, what's saved is read back as it was" (moves: Moves) {
+test "whatever she does, what's saved is read back as it was" (moves: Moves, level: Level) {
   set_time_limit(120s)
-  var training = Training()
+  var training = starting_at(level)
   for move in moves {
     match move {
       :write(cell, figure) => training.attempt.write(cell, "{figure}")
@@ -366,11 +397,126 @@ test "whatever she does, what's saved is read back as it was" (moves: Moves) {
 // Marking isn't proved free of overflow, and filled rows multiply her figures on the way down.
 test "the largest figures are marked all the way down a product, whichever row is hers" {
   (step, figure) = (each(Step.all), each(-max_figure, max_figure))
-  var training = Training()
+  var training = starting_at(each(1, 2))
   training.start_drill(16, :use)
   training.attempt = Attempt(training.attempt.problem, [step])
+  var runs_left = streaks(training)
+  runs_left[Int(step)] = 0
   work_product(edit training, (_, _) => figure)
   sheets = training.attempt.sheets()
   expect sheets.any(sheet => not slips.findings(sheet, attempt.orders_of(sheets)).is_empty())
-  expect streaks(training) == [0, 0, 0, 0, 0]
+  expect streaks(training) == runs_left
+}
+
+test "level 1 gives the products that it gave before there were levels" {
+  var training = Training()
+  work_product(edit training, (_, due) => due)
+  training.start_next(7)
+  work_product(edit training, (_, due) => due)
+  expect training == json.decode_saved<Training>(second_results)
+}
+
+test "level 2 can be taken only once, and only with every row mastered" {
+  var beginner = Training()
+  work_product(edit beginner, (_, due) => due)
+  var further = starting_at(2)
+  expect streaks(further) == [3, 0, 0, 0, 3]
+  work_product(edit further, (_, due) => due)
+  expect streaks(further) == [3, 3, 3, 3, 3]
+
+  before = each(beginner, further)
+  var after = copy before
+  after.start_level_2()
+  expect after == before
+}
+
+test "going on doesn't reopen the last slip that an older page saved" {
+  var training = Training()
+  for step in Step.all {
+    training.progress.skill(step) = Skill { streak: 3, slip: slips.slips_in(step)[0] }
+  }
+
+  training.start_level_2()
+  expect training.progress.skills.all(skill => skill.open_slip() is none)
+}
+
+test "the level 2 bicycle has the first one's parts, counts, delays, deliveries and customers" {
+  (first, second) = (Training().attempt.problem.parts(), second_bicycle.parts())
+  expect suits(2, second) and second.size == first.size
+  for at, part in second {
+    expect Part {
+      ..part,
+      safety: 0,
+      rule: :batches,
+      stock: first[at].stock,
+      batch: first[at].batch,
+    } == first[at]
+  }
+}
+
+// Plans the level 2 bicycle with no mistake, but with help on the wheels' new arrivals.
+fn with_minimums_untried() -> Training {
+  var training = starting_at(2)
+  work_part(edit training, (_, due) => due)
+  training.attempt.note_help(:arrival)
+  work_product(edit training, (_, due) => due)
+  expect streaks(training) == [3, 3, 2, 3, 3]
+  expect training.progress.skill(:arrival).untried == [:minimum_ignored, :minimum_as_batch]
+  training
+}
+
+test "no number of right parts under the other rules masters a row that has yet to meet a minimum" {
+  var training = with_minimums_untried()
+  for _ in 0..3 {
+    for rule in [Rule.batches, :two_weeks] {
+      plan_arrivals(edit training, 25, [0, 0, 10, 60, 0, 30, 0, 0], rule: rule)
+    }
+  }
+
+  expect streaks(training)[2] == 2
+
+  // Each of these would show just one of the two slips.
+  plan_arrivals(edit training, 25, [0, 0, 10, 0, 0, 0, 0, 0], rule: :at_least)
+  expect streaks(training)[2] == 2
+  plan_arrivals(edit training, 25, [0, 0, 30, 0, 0, 0, 0, 0], rule: :at_least)
+  expect streaks(training)[2] == 3
+}
+
+test "a product or a drill is built for an untried slip, and planning it tries that" (
+  seed: Int,
+  is_drill: Bool,
+) {
+  var training = with_minimums_untried()
+  training.progress.skill(:arrival).slip = :batch_ignored
+  if is_drill { training.start_drill(seed, :arrival) } else { training.start_next(seed) }
+  expect training.stress == Stress { step: :arrival, slip: :minimum_ignored }
+  expect training.attempt.problem.items.any(item => {
+    item.part.rule == :at_least and item.figures.shortage.any(it => 0 < it < item.part.batch)
+  })
+
+  work_product(edit training, (_, due) => due)
+  expect not training.progress.skill(:arrival).untried.has(:minimum_ignored)
+}
+
+test "an open slip is built for before an untried one" {
+  var training = with_minimums_untried()
+  training.progress.skill(:arrival).open = [:one_batch]
+  training.start_next(7)
+  expect training.stress == Stress { step: :arrival, slip: :too_few_batches }
+}
+
+test "nobody who keeps one of the new slips masters its row, whether or not it's ever named" (
+  seed: Int,
+) {
+  set_time_limit(120s)
+  for habit in Habit.all.filter(it => it.slip.level == 2) {
+    var training = starting_at(2)
+    for round in 0..3 {
+      training.start_next(seed +% round)
+      while training.attempt.open_part() is not none {
+        _ = work_by_habit(edit training, [habit])
+        expect not training.progress.has_mastered(habit.step)
+      }
+    }
+  }
 }
