@@ -70,10 +70,10 @@ pub fn slips_in(step: Step) -> List<Slip> {
 
 // Returns the ordering rule that a slip is about, if it's about one.
 pub table rule_behind(slip: Slip) -> Rule? {
-  :batch_ignored or :too_few_batches => :batches
+  :batch_ignored or :too_few_batches    => :batches
   :minimum_ignored or :minimum_as_batch => :at_least
-  :next_week_missed => :two_weeks
-  else => none
+  :next_week_missed                     => :two_weeks
+  else                                  => none
 }
 
 // A row that someone would write by making a slip in one way.
@@ -268,6 +268,11 @@ pub fn ways_behind(sheet: Sheet, orders: [Row], cell: Cell) -> List<Way> {
   var likely = guesses(sheet, orders, cell.step)
   spec all = likely
   likely.retain(it => it.row[cell.week] == hers[cell.week])
+
+  // If she starts every week from nothing, a delivery that she drops may equal the safety stock.
+  if likely.any(it => it.way == :no_stock_or_delivery and it.row == hers) {
+    likely.retain(it => it.way != :safety_taken_off)
+  }
 
   // She can't have forgotten stock in a week that opens with none.
   opening = method.opening_stock(sheet.part, sheet.figures, cell.week)

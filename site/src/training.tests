@@ -520,3 +520,7 @@ test "nobody who keeps one of the new slips masters its row, whether or not it's
     }
   }
 }
+
+test "leaving out a delivery that equals the safety stock isn't called taking that off" {
+  expect unfair_blame([:closing_without_either], each(50, 57, 63), 2) == []
+}
