@@ -2,7 +2,9 @@
 
 .masthead { display: flex; flex-wrap: wrap; align-items: center; justify-content: space-between; gap: 0.5rem 1rem; margin-bottom: 1rem }
 .masthead h1 { font-size: 1.75rem; letter-spacing: -0.01em }
-.masthead p { color: var(--muted-foreground) }
+.masthead hgroup { flex-grow: 1 }
+.masthead hgroup p { color: var(--muted-foreground) }
+.level { margin: 0; padding: 0.2rem 0.75rem; border-radius: 1rem; background: var(--ink-wash); color: var(--ink); font-weight: 650 }
 
 .desk {
   display: grid;

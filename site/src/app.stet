@@ -23,6 +23,7 @@ view Page() {
         <h1>"When to Order the Parts"</h1>
         <p>"Follow demand down through a product, and work out what to order in which week."</p>
       </hgroup>
+      <p class="level">"Level {trainee.level}"</p>
       <button class="outlined" on.click={@shows_help = true}>
         <Icon name={icons.book_open}/>"How it works"
       </button>

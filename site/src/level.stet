@@ -9,17 +9,48 @@ pub fn suits(level: Level, parts: [Part]) -> Bool {
   claim if level == 1 {
     result == every part in parts { part.safety == 0 and part.rule == :batches }
   } else {
-    result == ((any part in parts { part.safety > 0 })
-      and any part in parts { any other in parts { other.rule != part.rule } })
+    result
+      == ((any part in parts { part.safety > 0 }) and any part in parts {
+        any other in parts { other.rule != part.rule }
+      })
   }
 
-  if level == 1 { return parts.all(part => part.safety == 0 and part.rule == :batches) }
+  if level == 1 {
+    return parts.all(part => part.safety == 0 and part.rule == :batches)
+  }
+
   parts.any(part => part.safety > 0) and parts.any(part => part.rule != parts[0].rule)
 }
 
 // Everyone starts level 2 with the first bicycle again, so that she sees just what has changed.
 pub const second_bicycle: Problem = problem_of([
-  Part { kind: :bicycle, stock: 20, lead: 1, batch: 10, on_order: [0, 0, 0, 10, 0, 0, 0, 0], sales: [0, 0, 20, 0, 15, 0, 15, 25], safety: 5 },
-  Part { kind: :wheel, stock: 35, lead: 2, batch: 25, on_order: [0, 0, 0, 15, 0, 0, 0, 0], goes_into: [Link { parent: 0, quantity: 2 }], safety: 10, rule: :at_least },
-  Part { kind: :bolt, stock: 110, lead: 1, batch: 1, on_order: [0, 0, 0, 60, 0, 0, 0, 0], goes_into: [Link { parent: 0, quantity: 2 }, Link { parent: 1, quantity: 3 }], safety: 20, rule: :two_weeks },
+  Part {
+    kind: :bicycle,
+    stock: 20,
+    lead: 1,
+    batch: 10,
+    on_order: [0, 0, 0, 10, 0, 0, 0, 0],
+    sales: [0, 0, 20, 0, 15, 0, 15, 25],
+    safety: 5,
+  },
+  Part {
+    kind: :wheel,
+    stock: 35,
+    lead: 2,
+    batch: 25,
+    on_order: [0, 0, 0, 15, 0, 0, 0, 0],
+    goes_into: [Link { parent: 0, quantity: 2 }],
+    safety: 10,
+    rule: :at_least,
+  },
+  Part {
+    kind: :bolt,
+    stock: 110,
+    lead: 1,
+    batch: 1,
+    on_order: [0, 0, 0, 60, 0, 0, 0, 0],
+    goes_into: [Link { parent: 0, quantity: 2 }, Link { parent: 1, quantity: 3 }],
+    safety: 20,
+    rule: :two_weeks,
+  },
 ])

@@ -28,4 +28,5 @@
 @media (max-width: 40rem) {
   .facts dl { flex: 1 0 100% }
   .facts dl div { flex: 1; padding-inline: 0.6rem }
+  .facts dl.four { display: grid; grid-template-columns: auto auto }
 }

@@ -138,10 +138,15 @@ view Facts(part: Part, brief: Str) {
       <h2><Icon name={part.kind.icon}/>{part.kind.label}</h2>
       <p>{brief}</p>
     </hgroup>
-    <dl>
+    <dl class.four={trainee.level == 2}>
       <div><dt>"Stock on hand"</dt><dd>"{part.stock}"</dd></div>
+      if trainee.level == 2 { <div><dt>"Safety stock"</dt><dd>"{part.safety}"</dd></div> }
       <div><dt>"Delivery delay"</dt><dd>{part.lead.with_noun("week", "weeks")}</dd></div>
-      <div><dt>"Batch size"</dt><dd>"{part.batch}"</dd></div>
+      if trainee.level == 1 {
+        <div><dt>"Batch size"</dt><dd>"{part.batch}"</dd></div>
+      } else {
+        <div><dt>"Ordering rule"</dt><dd>{wording.rule_name(part.rule, "{part.batch}")}</dd></div>
+      }
     </dl>
   </header>
 }

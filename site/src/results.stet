@@ -5,6 +5,7 @@ import extra/data_table
 import ./grid { Step }
 import ./outcome
 import ./part_page
+import ./progress { mastery }
 import ./sheet { Sheet }
 import ./slips
 import ./timeline { Timeline }
@@ -34,6 +35,7 @@ fn summarize(sheet: Sheet) -> Summary {
 pub view Results() {
   live mistakes = trainee.sheets.sum(sheet => sheet.count(:mistake))
   live carried = trainee.sheets.sum(sheet => sheet.count(:carried))
+  live can_go_on = trainee.current.progress.can_go_on()
   live columns = [
     data_table.column("part", "Part", sortable: false),
     data_table.column("mistakes", "Mistakes", sortable: false),
@@ -53,10 +55,22 @@ pub view Results() {
         }
       </h2>
       <p>{whats_next()}</p>
+      if @can_go_on {
+        <p>
+          "Level 2 adds safety stock and ordering rules, and puts Shortage, New arrivals and Closing stock back to 0 of {mastery}."
+        </p>
+      }
     </hgroup>
-    <button class="primary" on.click={start_next()}>
-      "Next product" <Icon name={icons.arrow_right}/>
-    </button>
+    <div class="choices">
+      <button class="primary" on.click={start_next()}>
+        "Next product" <Icon name={icons.arrow_right}/>
+      </button>
+      if @can_go_on {
+        <button class="outlined" on.click={start_level_2()}>
+          "Go on to level 2" <Icon name={icons.chevrons_up}/>
+        </button>
+      }
+    </div>
   </header>
   <section>
     <h3>"Why the system orders when it does"</h3>
@@ -73,6 +87,11 @@ pub view Results() {
 
 fn start_next() {
   trainee.start_next()
+  part_page.focus_open_sheet()
+}
+
+fn start_level_2() {
+  trainee.start_level_2()
   part_page.focus_open_sheet()
 }
 

@@ -30,6 +30,9 @@ pub const bolt = Part {
   goes_into: [Link { parent: 0, quantity: 4 }, Link { parent: 1, quantity: 3 }],
 }
 
+// The page saved this before it had levels, after two products with no mistake.
+pub const second_results: Str = embed "golden/second_results.json"
+
 pub fn bicycle_problem() -> Problem { problem.problem_of([bicycle, wheel, bolt]) }
 
 // Returns her sheet for one of the bicycle's parts, on which she wrote the given rows.

@@ -1,16 +1,12 @@
 import test_tabs { BrowserTab, css, open_tab, role }
 import ./grid
 import ./steps {
-  cell, fill, fill_bicycle, hand_in, plan_first_product, plan_with_late_wheels, row, tally,
+  cell, fill, fill_bicycle, hand_in, plan_first_product, plan_with_late_wheels, row, runs, tally,
 }
 
 with test_tabs
 
 fn statuses(tab: BrowserTab) -> List<Text> { tab.texts(css(".skills li small")) }
-
-fn runs(tab: BrowserTab) -> List<Int> {
-  List.filled_by(5, row => tab.count(css(".skills li:nth-child({row + 1}) .earned")))
-}
 
 test "the panel counts clean rows, and names the slip that broke a run" {
   tab = open_tab("/")

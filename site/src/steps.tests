@@ -9,8 +9,9 @@
 //   batches of 15, 15 due in week 4  order   0   0   0  15  60   0   0   0
 //   Bolt: 110 in stock, 1 week,        use   0   0   0  65 180  20  60   0    2 to a bicycle,
 //   batches of 60, 60 due in week 4  order   0   0   0 120   0  60   0   0    and 3 to a wheel
-import test_tabs { BrowserTab, css }
+import test_tabs { BrowserTab, css, open_tab }
 import ./grid { Step }
+import ./samples
 
 // Types a row, given as its figures with spaces between them. Zeros are left blank.
 pub fn fill(tab: BrowserTab, step: Step, figures: Str) {
@@ -27,6 +28,11 @@ pub fn row(tab: BrowserTab, step: Step) -> Text {
 pub fn cell(step: Step, week: Int) -> Text { css("#cell-{step.name}-{week - 1}") }
 
 pub fn tally(tab: BrowserTab) -> List<Text> { tab.texts(css(".tally li")) }
+
+// Returns the run that each row has.
+pub fn runs(tab: BrowserTab) -> List<Int> {
+  List.filled_by(5, row => tab.count(css(".skills li:nth-child({row + 1}) .earned")))
+}
 
 pub fn fill_bicycle(tab: BrowserTab) {
   fill(tab, :shortage, "0 0 0 0 5 0 10 25")
@@ -99,4 +105,37 @@ pub fn plan_with_single_batches(tab: BrowserTab) {
   fill(tab, :use, "0 0 0 65 45 20 20 0")
   fill(tab, :closing, "110 110 110 105 60 40 20 20")
   hand_in(tab)
+}
+
+pub fn open_second_results() -> BrowserTab {
+  tab = open_tab("/")
+  tab.store(:local, "training", samples.second_results)
+  tab.reload()
+  tab
+}
+
+// The Shortage, New arrivals and Closing stock of a sheet.
+pub type Rows = [Literal; 3]
+
+// The system's rows for the first product of level 2, as the ticket gave them.
+pub const level_2_rows: [Rows; 3] = [
+  ["0 0 5 0 0 0 15 20", "0 0 10 0 0 0 20 20", "20 20 10 20 5 5 10 5"],
+  ["0 0 0 0 0 20 35 0", "0 0 0 0 0 25 35 0", "35 15 15 30 30 15 10 10"],
+  ["0 0 0 0 50 0 40 0", "0 0 0 0 90 0 40 0", "110 90 90 75 60 20 20 20"],
+]
+
+pub fn fill_rows(tab: BrowserTab, rows: Rows) {
+  for at, step in [Step.shortage, :arrival, :closing] { fill(tab, step, rows[at]) }
+}
+
+// Opens the page at level 2, and plans this many parts as the system does.
+pub fn open_level_2(done: Size = 0) -> BrowserTab {
+  tab = open_second_results()
+  tab.click("Go on to level 2")
+  for rows in level_2_rows[..done] {
+    fill_rows(tab, rows)
+    hand_in(tab)
+  }
+
+  tab
 }

@@ -8,6 +8,7 @@ import ./training { Training }
 live store = storage.slot("training", Training())
 
 pub live current = @store.value
+pub live level = @current.progress.level
 pub live attempt = @current.attempt
 pub live parts = @attempt.problem.parts()
 pub live sheets = @attempt.sheets()
@@ -51,6 +52,8 @@ pub fn start_drill(step: Step) {
   seed = new_seed()
   change(it => it.start_drill(seed, step))
 }
+
+pub fn start_level_2() { change(it => it.start_level_2()) }
 
 pub fn start_over() {
   dismiss_loss_notice()

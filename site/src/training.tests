@@ -6,6 +6,7 @@ import ./method { max_figure }
 import ./part { Batch, Part, Quantity, Rule }
 import ./problem
 import ./progress { Skill }
+import ./samples { second_results }
 import ./sheet { Sheet }
 import ./slips { Slip, Way }
 
@@ -24,9 +25,6 @@ fn work_part(edit training: Training, figure: fn(Cell, Int) -> Int) {
 fn work_product(edit training: Training, figure: fn(Cell, Int) -> Int) {
   while training.attempt.open_part() is not none { work_part(edit training, figure) }
 }
-
-// The page saved this before it had levels, after two products with no mistake.
-const second_results: Str = embed "golden/second_results.json"
 
 // Returns a trainee who has just begun a level.
 fn starting_at(level: Level) -> Training {

@@ -1,6 +1,6 @@
 // The page's words for figures, marks, rules and slips.
 import ./grid { Cell, Step }
-import ./part { Part }
+import ./part { Part, Rule }
 import ./sheet { Mark }
 import ./slips { Slip }
 
@@ -18,6 +18,14 @@ pub table mark_name(mark: Mark) -> Str {
   :recovered => "back on track"
   :excused   => "not marked"
   :mistake   => "mistake"
+}
+
+pub fn rule_name(rule: Rule, amount: Str) -> Text {
+  match rule {
+    :batches => "Batches of {amount}"
+    :at_least => "At least {amount}"
+    :two_weeks => "Two weeks' cover"
+  }
 }
 
 // The method for each row, which she may read without its counting as help.
