@@ -18,7 +18,13 @@ pub view Prompt(sheet: Sheet, cell: Cell, shows_working: Bool, can_ask: Bool, on
   <section class="coach" aria-label="Coach">
     <h3>{cell_name(cell)}</h3>
     <p>
-      {if can_ask { rule_text(sheet, cell) } else { wording.rule_for(cell.step) }}
+      {
+        if can_ask {
+          rule_text(sheet, cell)
+        } else {
+          wording.hint_for(cell.step, sheet.part, trainee.level)
+        }
+      }
     </p>
     if shows_working {
       <Working sheet={sheet} cell={cell}/>
@@ -43,7 +49,7 @@ fn rule_text(sheet: Sheet, cell: Cell) -> Text {
     return "This is what customers want. Every order in the plan starts here."
   }
 
-  rule = wording.rule_for(cell.step)
+  rule = wording.hint_for(cell.step, sheet.part, trainee.level)
   opening = method.opening_stock(sheet.part, sheet.figures, cell.week)
   if cell.step is :shortage | :closing and opening < 0 {
     return "{rule} This week opens below zero, and what's owed still has to be made up."
@@ -89,7 +95,8 @@ fn verdict_text(sheet: Sheet, cell: Cell) -> Text {
 
 view Working(sheet: Sheet, cell: Cell) {
   <p class="working">
-    for at, term in working.terms(sheet, trainee.parts, trainee.orders, cell) key at {
+    for at, term in working.terms(sheet, trainee.parts, trainee.orders, cell, trainee.level)
+        key at {
       if term.sign != "" { <span class="sign">" {term.sign} "</span> }
       <span class="term"><b>{term.amount}</b> " " <small>{term.label}</small></span>
     }
@@ -121,8 +128,14 @@ pub view Findings(sheet: Sheet, on.pick: Cell) {
 // a place to put it. `has_reached` says whether she has got as far as those arrivals.
 pub view Overdue(sheet: Sheet, has_reached: Bool) {
   if sheet.inherits_overdue() {
+    plural = sheet.part.kind.plural()
+    effect = if sheet.part.safety > 0 {
+      "take the {plural} below their safety stock"
+    } else {
+      "use up the {plural}"
+    }
     <p class="alert">
-      "Your orders on an earlier sheet use up the {sheet.part.kind.plural()} sooner than any order could bring more. "
+      "Your orders on an earlier sheet {effect} sooner than any order could bring more. "
       "That isn't another mistake, so plan the arrivals as usual. "
       "What would have to be ordered before week 1 can be added to week 1's order, or left off."
     </p>

@@ -1,6 +1,9 @@
 import test_tabs { BrowserTab, css, open_tab, role }
 import ./grid { Step }
-import ./steps { cell, fill, fill_bicycle, fill_bolt, fill_wheel, hand_in }
+import ./samples
+import ./steps {
+  cell, fill, fill_bicycle, fill_bolt, fill_rows, fill_wheel, hand_in, level_2_rows, open_level_2,
+}
 
 with test_tabs
 
@@ -184,4 +187,71 @@ test "a filled figure's working is kept back until she has given what it's made 
   tab.type("Shortage, week 3", "1")
   batch = tab.texts(css(".facts dd"))[2]
   expect working_for(tab, cell(:arrival, 3)) == "1 → 1 × {batch} = {batch}"
+}
+
+fn hint_in(tab: BrowserTab, target: Str) -> Text {
+  tab.focus(target)
+  tab.texts(css(".coach p"))[0]
+}
+
+test "at level 2, the hints give the safety stock and the part's own rule" {
+  done = each(0..3)
+  tab = open_level_2(done: done)
+  rules = [
+    "“Batches of 10”. Round the shortage up to a multiple of 10.",
+    "“At least 25”. Bring the shortage or 25, whichever is larger.",
+    "“Two weeks' cover”. Bring the shortage, plus whatever next week's use exceeds next week's On order by. Week 8 has no next week.",
+  ]
+  expect hint_in(tab, "Shortage, week 1").contains("use, plus the safety stock, exceed")
+  expect hint_in(tab, "Closing stock, week 1").ends_with("so don't take that off.")
+  expect hint_in(tab, "New arrivals, week 1").ends_with(rules[done])
+  tab.type("Shortage, week 1", "0")
+  expect hint_in(tab, "New arrivals, week 1").ends_with(rules[done])
+}
+
+test "the working adds the safety stock, and sets a shortage against the minimum" {
+  tab = open_level_2(done: 1)
+  fill_rows(tab, level_2_rows[1])
+  tab.click("Check this sheet")
+  expect working_for(tab, cell(:shortage, 6)) == "40 + 10 − 30 − 0 = 20"
+  expect working_for(tab, cell(:shortage, 4)) == "0 + 10 − 15 − 15 = −20 → 0"
+  expect working_for(tab, cell(:arrival, 5)) == "0 → 0"
+  expect working_for(tab, cell(:arrival, 6)) == "20 or 25 → 25"
+  expect working_for(tab, cell(:arrival, 7)) == "35 or 25 → 35"
+  expect working_for(tab, cell(:closing, 6)) == "30 + 0 + 25 − 40 = 15"
+}
+
+test "the working of two weeks' cover looks at next week's use, and what's on order for it" {
+  tab = open_level_2(done: 2)
+  fill(tab, :shortage, "0 0 5 0 50 0 0 10")
+  fill(tab, :closing, "110 15")
+  tab.click("Check this sheet")
+  expect working_for(tab, cell(:arrival, 3)) == "5 + 75 − 60 = 20"
+  expect tab.texts(css(".source")) == ["75", "60", "5"]
+  expect working_for(tab, cell(:arrival, 4)) == "0 → 0"
+  expect working_for(tab, cell(:arrival, 5)) == "50 + 40 − 0 = 90"
+  expect working_for(tab, cell(:arrival, 8)) == "10 + 0 = 10"
+}
+
+test "a delivery that's more than next week's use takes nothing off this week's arrivals" {
+  sheet = samples.guarded_sheet_with(1, :two_weeks, [(:shortage, [10, 0, 0, 0, 0, 0, 0, 0])])
+  shown = working.terms(sheet, [], [], Cell { step: :arrival, week: 0 }, 2)
+  expect shown.map(term => "{term.sign}{term.amount}").join("") == "10+0=10"
+}
+
+test "she's told when her earlier orders take a part below its safety stock too soon for any order" {
+  tab = open_level_2()
+  fill_rows(tab, ["0 0 5 0 0 0 10 25", "0 0 15 0 0 0 10 30", "20 20 15 25 10 10 5 10"])
+  tab.click("Check this sheet")
+  expect tab.texts(css(".findings li")) == ["Doesn't follow New arrivals, week 3"]
+  tab.click("Next: Wheel")
+  expect steps.row(tab, :use) == "0 30 0 0 0 20 60 0"
+
+  fill_rows(tab, ["0 5 0 0 0 0 45 0", "0 25 0 0 0 0 45 0", "35 30 30 45 45 25 10 10"])
+  [alert] = tab.texts(css(".alert")) else panic("there's one alert")
+  expect alert.starts_with(
+    "Your orders on an earlier sheet take the wheels below their safety stock sooner than any order could bring more. That isn't another mistake"
+  )
+  tab.click("Check this sheet")
+  expect steps.tally(tab) == ["13 right", "11 carried"]
 }

@@ -1,6 +1,7 @@
 // The dialog that explains the method and the marks, and lets her start over.
 import widgets/dialog
 import ./grid { Step }
+import ./part { Rule }
 import ./sheet { Mark }
 import ./trainee
 import ./wording
@@ -18,9 +19,10 @@ pub view Help(on.close) {
   action start_over() {
     skip if running
 
+    loss = "This forgets your product, and the rows that you've mastered."
     is_sure = await dialog.confirm(
       "Start over?",
-      detail: "This forgets your product, and the rows that you've mastered.",
+      detail: if trainee.level == 1 { loss } else { "{loss} You go back to level 1." },
       accept: "Forget it all",
       is_destructive: true,
     )
@@ -37,8 +39,22 @@ pub view Help(on.close) {
     </p>
     <h3>"The rows"</h3>
     <dl>
-      for step in Step.all { <dt>{step.label}</dt> <dd>{wording.rule_for(step)}</dd> }
+      for step in Step.all {
+        <dt>{step.label}</dt> <dd>{wording.rule_for(step, trainee.level)}</dd>
+      }
     </dl>
+    if trainee.level == 2 {
+      <h3>"Safety stock and ordering rules"</h3>
+      <dl>
+        <dt>"Safety stock"</dt>
+        <dd>
+          "A part's cushion against surprises, which may be 0. The system plans never to end a week below it, and so it orders while there's still stock on the shelf."
+        </dd>
+        for rule in Rule.all {
+          <dt>{wording.rule_name(rule, "N")}</dt> <dd>{wording.rule_meaning(rule, "N")}</dd>
+        }
+      </dl>
+    }
     <h3>"The marks"</h3>
     <dl>
       for mark in Mark.all {

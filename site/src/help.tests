@@ -26,3 +26,16 @@ test "starting over forgets everything, once she has agreed to it" {
   expect tab.count(role(:dialog)) == 0 and tab.count(css(".earned")) == 0
   expect tab.texts(css(".facts h2")) == ["Bicycle"] and tab.value("Shortage, week 5") == ""
 }
+
+test "the help explains safety stock and the ordering rules at level 2, and not before" {
+  tab = steps.open_second_results()
+  tab.click("How it works")
+  expect not tab.has_text(css(".help"), "afety stock")
+  for button in ["Back to the sheet", "Go on to level 2", "How it works"] { tab.click(button) }
+
+  expect tab.texts(css(".help dt"))[5..9]
+    == ["Safety stock", "Batches of N", "At least N", "Two weeks' cover"]
+  expect tab.has_text(css(".help"), "use, plus the safety stock, exceed")
+  tab.click("Start over")
+  expect tab.screen().contains("You go back to level 1.")
+}

@@ -1,5 +1,6 @@
 // The page's words for figures, marks, rules and slips.
 import ./grid { Cell, Step }
+import ./level { Level }
 import ./part { Part, Rule }
 import ./sheet { Mark }
 import ./slips { Slip }
@@ -29,12 +30,30 @@ pub fn rule_name(rule: Rule, amount: Str) -> Text {
 }
 
 // The method for each row, which she may read without its counting as help.
-pub table rule_for(step: Step) -> Str {
-  :use      => "Making something uses up its parts in the week that it's ordered. Take the orders for everything that this part goes into, times the number that each takes."
-  :shortage => "By how much does this week's use exceed what you'll have? You'll have the opening stock, and whatever is on order for this week. If that's enough, it's 0. Week 1 opens with the stock on hand, and each later week with the last one's closing stock."
-  :arrival  => "How many have to arrive to cover this week's shortage? They come only in whole batches, so round up."
-  :closing  => "What's left at the end of the week? Take the opening stock, add what's on order and the new arrivals, and take off the use."
-  :order    => "New arrivals have to be ordered ahead, by the delivery delay. What must you order this week, so that it arrives just when it's needed?"
+pub table rule_for(step: Step, level: Level) -> Str {
+  :use | _ => "Making something uses up its parts in the week that it's ordered. Take the orders for everything that this part goes into, times the number that each takes."
+  :shortage | 1 => "By how much does this week's use exceed what you'll have? You'll have the opening stock, and whatever is on order for this week. If that's enough, it's 0. Week 1 opens with the stock on hand, and each later week with the last one's closing stock."
+  :shortage | _ => "By how much does this week's use, plus the safety stock, exceed what you'll have? You'll have the opening stock, and whatever is on order for this week. If that's enough, it's 0. Week 1 opens with the stock on hand, and each later week with the last one's closing stock."
+  :arrival | 1 => "How many have to arrive to cover this week's shortage? They come only in whole batches, so round up."
+  :arrival | _ => "Nothing arrives unless this week's shortage is above 0. If it is, the part's ordering rule says how many."
+  :closing | 1 => "What's left at the end of the week? Take the opening stock, add what's on order and the new arrivals, and take off the use."
+  :closing | _ => "What's left at the end of the week? Take the opening stock, add what's on order and the new arrivals, and take off the use. The safety stock is still on the shelf, so don't take that off."
+  :order | _ => "New arrivals have to be ordered ahead, by the delivery delay. What must you order this week, so that it arrives just when it's needed?"
+}
+
+pub fn rule_meaning(rule: Rule, amount: Str) -> Text {
+  match rule {
+    :batches => "Round the shortage up to a multiple of {amount}."
+    :at_least => "Bring the shortage or {amount}, whichever is larger."
+    :two_weeks => "Bring the shortage, plus whatever next week's use exceeds next week's On order by. Week 8 has no next week."
+  }
+}
+
+// Returns the method for a row of one part's sheet.
+pub fn hint_for(step: Step, part: Part, level: Level) -> Text {
+  if step != :arrival or level == 1 { return rule_for(step, level) }
+  amount = "{part.batch}"
+  "{rule_for(step, level)} Here it's “{rule_name(part.rule, amount)}”. {rule_meaning(part.rule, amount)}"
 }
 
 // Says what she did, and what to do instead.

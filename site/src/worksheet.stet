@@ -33,6 +33,9 @@ pub view Worksheet(
     if shows_sources and is_source { @selected.week } else { none }
   }
 
+  // What's on order counts in the same weeks as the use does.
+  fn on_order_week() -> Int? { @sources.first_where(cell => cell.step == :use)?.week }
+
   fn press(event: KeyEvent) {
     if @listener.press(event, [coach.ask_command]) is not none { return on.ask() }
     move_by_key(@selected, event)
@@ -97,7 +100,7 @@ pub view Worksheet(
           <GivenRow
             label="On order"
             note="scheduled receipt"
-            source={source_week(@selected.step is :shortage | :closing)}
+            source={on_order_week()}
             figures={List.filled_by(weeks, week => Int(sheet.part.on_order[week]))}
           />
         }
