@@ -61,7 +61,21 @@ fn will_do(problem: Problem, stress: Stress) -> Bool {
   proof sizes.orders_are_small(problem)
 
   // Her own orders change the parts below, so only the first is sure to be met as it's planned.
-  can_close(problem, stress) and not might_go_unnamed(stress, problem.items[0])
+  first = problem.items[0]
+  can_close(problem, stress)
+    and not might_go_unnamed(stress, first)
+    and not hides_shortage_slip(stress, first, problem.orders())
+}
+
+// Whether a slip in the shortages of a part with safety stock might leave just zeros for mistakes,
+// or a row that another slip gives too.
+fn hides_shortage_slip(stress: Stress, planned: Planned, orders: [Row]) -> Bool {
+  proved require is_modest(planned.part, planned.demand) and sizes.are_small(orders)
+  proved require every link in planned.part.goes_into { link.parent < orders.size }
+  claim never panics
+
+  if stress.step != :shortage or planned.part.safety == 0 { return false }
+  not slips.is_given_away_at_once(systems_sheet(planned), orders, :shortage, stress.slip)
 }
 
 // For each level, a product that will do for any slip. The build checks this of a constant.

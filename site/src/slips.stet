@@ -1,6 +1,6 @@
 // The usual ways to go wrong, and how to tell which of them is behind a mistake. Each slip is a
 // wrong method, so it predicts a whole row, and the prediction is compared with hers.
-import ./grid { Cell, Row, Step, weeks }
+import ./grid { Cell, Row, Step, Week, weeks }
 import ./level { Level }
 import ./method
 import ./part { Rule }
@@ -380,13 +380,34 @@ pub fn count_giveaways(sheet: Sheet, orders: [Row], step: Step, slip: Slip) -> I
   for week in 0..weeks {
     expected = sheet.expected(Cell { step, week })
     is_telling = all.any(mine => {
-      figure = mine.row[week]
-      is_ambiguous = all.any(other => other.way.slip != slip and other.row[week] == figure)
-      mine.way.slip == slip and figure != expected and figure != 0 and not is_ambiguous
+      mine.way.slip == slip and mine.row[week] != expected and is_distinct(mine, all, week)
     })
 
     if is_telling { count += 1 }
   }
 
   count
+}
+
+// Whether the first wrong figure that a slip leads to gives it away, whichever way it's made. Her
+// sheet is the system's up to there, so the slip is then sure to be named.
+pub fn is_given_away_at_once(sheet: Sheet, orders: [Row], step: Step, slip: Slip) -> Bool {
+  proved require sizes.is_small(sheet, orders)
+  claim never panics
+
+  all = guesses(sheet, orders, step)
+  all.filter(mine => mine.way.slip == slip).all(mine => {
+    for week in 0..weeks {
+      if mine.row[week] != sheet.figures.row(step)[week] { return is_distinct(mine, all, week) }
+    }
+
+    false
+  })
+}
+
+// Whether a guess has a figure that could be neither a blank nor another slip's.
+fn is_distinct(mine: Guess, all: [Guess], week: Week) -> Bool {
+  figure = mine.row[week]
+  figure != 0
+    and not all.any(other => other.way.slip != mine.way.slip and other.row[week] == figure)
 }

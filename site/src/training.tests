@@ -522,3 +522,8 @@ test "nobody who keeps one of the new slips masters its row, whether or not it's
 test "leaving out a delivery that equals the safety stock isn't called taking that off" {
   expect unfair_blame([:closing_without_either], each(50, 57, 63), 2) == []
 }
+
+test "a drill names a slip in the shortages, though that could leave her with zeros for mistakes" {
+  expect is_named_in_drill(:shortage_from_first_stock, each(2594, 6766, 19295), level: 2)
+  expect is_named_in_drill(:shortage_without_safety, 12964, level: 2)
+}
