@@ -4,7 +4,9 @@ import widgets/dialog
 import ./grid { Step }
 import ./part_page
 import ./progress { Skill, mastery }
+import ./slips { Slip }
 import ./trainee
+import ./wording
 
 pub view Skills(...section) {
   <section class="paper" ...>
@@ -12,6 +14,9 @@ pub view Skills(...section) {
     <p class="muted">
       "Get a row right on {mastery} parts running, and new products come with it filled in. "
       "A slip holds it back until you get a part right where that slip would have shown."
+      if trainee.level == 2 {
+        " A row also waits until you've met each new case in it, and got that part right unaided."
+      }
     </p>
     <ul>
       for step in Step.all {
@@ -34,7 +39,12 @@ view SkillRow(step: Step, skill: Skill) {
     <span class="pips" role="img" aria-label="{step.label}: {skill.streak} of {mastery}">
       for pip in 0..mastery { <i class.earned={pip < skill.streak}></i> }
     </span>
-    <div><b>{step.label}</b> " " <small>{status(step, skill)}</small></div>
+    <div>
+      <b>{step.label}</b> " " <small>{status(step, skill)}</small>
+      if yet_to_meet(skill) is some(cases) {
+        " " <small class="untried">"Yet to meet {cases}"</small>
+      }
+    </div>
     <button class="ghost small" aria-label="Drill {step.label} alone" on.click={drill()}>
       <Icon name={icons.target}/>"Drill"
     </button>
@@ -46,6 +56,26 @@ fn status(step: Step, skill: Skill) -> Text {
   if skill.open_slip() is some(slip) { return slip.title }
   if step == :use and skill.streak == mastery - 1 { return "1 to go, on a shared part" }
   "{mastery - skill.streak} to go"
+}
+
+// Says what would try her untried slips, without naming them, since she hasn't made them. One
+// that's open she has met already.
+fn yet_to_meet(skill: Skill) -> Text? {
+  unmet = skill.untried.filter(way => not skill.open_ways().has(way))
+  if unmet.is_empty() {
+    none
+  } else {
+    wording.list_text(unmet.map(way => Text(trial_for(way.slip))))
+  }
+}
+
+table trial_for(slip: Slip) -> Str {
+  :forgot_safety    => "a week that dips into safety stock"
+  :minimum_ignored  => "a shortage under a minimum"
+  :minimum_as_batch => "a shortage over a minimum"
+  :next_week_missed => "an order that covers two weeks"
+  :safety_taken_off => "a part with safety stock"
+  else              => "a part that tests this row"
 }
 
 fn confirm_leaving() -> Bool {

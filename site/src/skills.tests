@@ -208,3 +208,53 @@ test "the kinds of product come round in turn, and with new figures each time" {
   expect kinds.join(" ") == "Robot Drone Telescope Sailboat Radio Rocket Bicycle Robot"
   expect sales[0] != sales[7]
 }
+
+fn untried(tab: BrowserTab) -> List<Text> { tab.texts(css(".skills .untried")) }
+
+test "at level 2 the panel says what she has yet to meet, until a part that has it counts" {
+  tab = steps.open_level_2()
+  expect untried(tab) == [
+    "Yet to meet a week that dips into safety stock",
+    "Yet to meet a shortage under a minimum, a shortage over a minimum and an order that covers two weeks",
+    "Yet to meet a part with safety stock",
+  ]
+  var counts = List<Int>()
+  for rows in steps.level_2_rows {
+    steps.fill_rows(tab, rows)
+    hand_in(tab)
+    counts.push(untried(tab).size)
+  }
+
+  expect counts == [1, 1, 0]
+}
+
+test "help on the one part with a minimum leaves its row at 2 of 3, with no slip called hers" {
+  tab = steps.open_level_2(done: 1)
+  steps.fill_rows(tab, steps.level_2_rows[1])
+  tab.press_in("New arrivals, week 6", "ctrl+/")
+  hand_in(tab)
+  steps.fill_rows(tab, steps.level_2_rows[2])
+  hand_in(tab)
+  expect runs(tab) == [3, 3, 2, 3, 3]
+  expect statuses(tab) == [
+    "Mastered",
+    "Mastered",
+    "1 to go",
+    "Yet to meet a shortage under a minimum and a shortage over a minimum",
+    "Mastered",
+    "Mastered",
+  ]
+
+  tab.click(each("Next product", "Drill New arrivals alone"))
+  expect tab.texts(css(".facts dd"))[3].starts_with("At least")
+}
+
+test "a slip that she has made is named, and isn't among those that she has yet to meet" {
+  tab = steps.open_level_2(done: 1)
+  steps.fill_rows(tab, ["0 0 0 0 0 20 35 0", "0 0 0 0 0 25 50 0", "35 15 15 30 30 15 25 25"])
+  hand_in(tab)
+  expect statuses(tab)[2..4] == [
+    "Minimum taken for a batch",
+    "Yet to meet a shortage under a minimum and an order that covers two weeks",
+  ]
+}
