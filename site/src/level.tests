@@ -10,6 +10,8 @@ fn level_shown(tab: BrowserTab) -> List<Text> { tab.texts(css(".level")) }
 
 fn findings(tab: BrowserTab) -> List<Text> { tab.texts(css(".findings li")) }
 
+fn outcomes(tab: BrowserTab) -> List<Text> { tab.texts(css("tbody td:nth-child(5)")) }
+
 // Checks the open sheet with these rows on it, and returns its marks.
 fn check(tab: BrowserTab, rows: Rows) -> Text {
   fill_rows(tab, rows)
@@ -98,6 +100,12 @@ test "planning the bicycles as at level 1 forgets the safety stock" {
   expect findings(tab) == ["Safety stock forgotten Shortage, weeks 3, 5, 7 and 8"]
   tab.click("Next: Wheel")
   expect row(tab, :use) == "0 0 0 20 0 20 60 0"
+  for rows in level_2_rows[1..] {
+    fill_rows(tab, rows)
+    hand_in(tab)
+  }
+
+  expect outcomes(tab)[0] == "5 below safety stock in week 3"
 }
 
 test "a minimum that's taken for a batch stays open, and the next product is built for it" {
@@ -144,4 +152,10 @@ test "a shortage that makes up the safety stock is carried, though nothing is us
     == "19 right, 4 carried, 1 mistake"
   expect findings(tab) == ["Safety stock forgotten Shortage, week 7"]
   expect tab.name_of(cell(:shortage, 8)) == "Shortage, week 8: 20, carried"
+  tab.click("See the results")
+  expect outcomes(tab) == [
+    "Just what the system orders",
+    "Just what the system orders",
+    "20 below safety stock in week 7",
+  ]
 }

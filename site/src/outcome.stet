@@ -27,13 +27,13 @@ pub fn real_stock(sheet: Sheet) -> Row {
 }
 
 // Her orders bring just what she planned to arrive, if each is placed its delay ahead. So a good
-// plan leaves the stock that it says, and is never told that it runs out.
+// plan leaves the stock that it says, and is never told that it runs out or dips too low.
 pub proof fn good_plan_comes_true(sheet: Sheet) {
   require method.is_sound(sheet.part, sheet.demand, sheet.figures)
   require every week in 0..weeks { sheet.demand[week] >= 0 }
   require every week in 0..sheet.part.lead { sheet.figures.arrival[week] == 0 }
   claim real_stock(sheet) == sheet.figures.closing
-  claim outcome_of(sheet) is not :runs_out(_, _)
+  claim outcome_of(sheet) is :as_planned | :gets_by
 }
 
 pub type Outcome =
@@ -41,7 +41,9 @@ pub type Outcome =
   | as_planned
   // It first runs out in `week`, by `missing`.
   | runs_out(week: Week, missing: Int)
-  // It never runs out, though her orders differ.
+  // It never runs out, but first falls below its safety stock in `week`, by `missing`.
+  | dips(week: Week, missing: Int)
+  // It keeps its safety stock, though her orders differ.
   | gets_by
 
 pub fn outcome_of(sheet: Sheet) -> Outcome {
@@ -51,11 +53,21 @@ pub fn outcome_of(sheet: Sheet) -> Outcome {
     missing == -levels[first] > 0 and every week in 0..first { levels[week] >= 0 }
   }
 
-  claim if result is not :runs_out(_, _) {
+  spec safety = sheet.part.safety
+  claim (result is :as_planned | :gets_by) == every week in 0..weeks { levels[week] >= safety }
+  claim if result is :dips(first, missing) {
+    missing == safety - levels[first] > 0 and every week in 0..first { levels[week] >= safety }
+  }
+
+  claim if result is :as_planned | :gets_by {
     (result == :as_planned) == (sheet.figures.order == sheet.system.order)
   }
 
   stock = real_stock(sheet)
   if stock.find_where(level => level < 0) is some(week) { return :runs_out(week, -stock[week]) }
+  if stock.find_where(level => level < sheet.part.safety) is some(week) {
+    return :dips(week, sheet.part.safety - stock[week])
+  }
+
   if sheet.figures.order == sheet.system.order { :as_planned } else { :gets_by }
 }

@@ -17,3 +17,13 @@ test "an order below zero brings nothing, and sends nothing back" {
   expect real_stock(sheet_with(1, [(:order, [-5, 25, 0, 75, 0, 0, 0, 0])]))
     == [10, 15, 15, 0, 0, 15, 15, 15]
 }
+
+test "running out is told before an earlier dip into the safety stock" {
+  // The bicycle has 20 on hand, of which 5 are safety stock, and 10 are left after week 2.
+  dipping = samples.guarded_sheet_with(0, :batches, [(:order, [0, 0, 0, 12, 0, 31, 0, 0])])
+  expect real_stock(dipping)[4..] == [2, 2, 3, 3] and outcome_of(dipping) == :dips(4, 3)
+  failing = samples.guarded_sheet_with(0, :batches, [(:order, [0, 0, 0, 12, 0, 20, 0, 0])])
+  expect outcome_of(failing) == :runs_out(6, 8)
+  exact = samples.guarded_sheet_with(0, :batches, [(:order, [0, 0, 0, 15, 0, 30, 0, 0])])
+  expect outcome_of(exact) == :gets_by
+}

@@ -27,6 +27,7 @@ fn summarize(sheet: Sheet) -> Summary {
     outcome: match outcome.outcome_of(sheet) {
       :as_planned => "Just what the system orders"
       :runs_out(week, missing) => "{kind.amount(missing)} short in week {week + 1}"
+      :dips(week, missing) => "{missing.with_commas()} below safety stock in week {week + 1}"
       :gets_by => "Never short, though it isn't what the system orders"
     },
   }
