@@ -78,7 +78,7 @@ pub view Results() {
     <p class="muted">
       "Each arrow runs from an order to its arrival. Pick one to follow it back to the customers."
     </p>
-    <Timeline problem={trainee.attempt.problem} sheets={trainee.sheets}/>
+    <Timeline problem={trainee.attempt.problem} sheets={trainee.sheets} level={trainee.level}/>
   </section>
   <section>
     <h3>"Your plan"</h3>

@@ -102,3 +102,14 @@ test "the next product has her mastered rows filled in, as the results promise" 
   expect tab.count(css("input")) == 8 and tab.count(css("tr[data-step=order] input")) == 8
   expect not tab.has_text(css(".worksheet"), "…")
 }
+
+test "an order that covers two weeks is traced back through both, with each safety stock and rule" {
+  tab = steps.open_level_2(done: 3)
+  expect tab.texts(css(".reasons li")) == [
+    "Why order 90 bolts in week 4? In week 5, making 35 wheels takes 105, with 75 in hand and a safety stock of 20. That's 50 short, and two weeks' cover adds 40 more for week 6, when making 20 bicycles takes 40. They come after 1 week.",
+    "Why order 35 wheels in week 5? In week 7, making 20 bicycles takes 40, with 15 in hand and a safety stock of 10. That's 35 short, and they come at least 25 at a time, after 2 weeks.",
+    "Why order 20 bicycles in week 6? In week 7, customers want 15, with 5 in hand and a safety stock of 5. That's 15 short, and they come in batches of 10, after 1 week.",
+    "Why order 20 bicycles in week 7? In week 8, customers want 25, with 10 in hand and a safety stock of 5. That's 20 short, and they come in batches of 10, after 1 week.",
+  ]
+  expect tab.texts(css(".timeline .lit")) == ["15", "25", "20", "20", "35", "90"]
+}

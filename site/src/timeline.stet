@@ -2,6 +2,7 @@
 // shows why it's there.
 import icons { Icon }
 import ./grid { Week, weeks }
+import ./level { Level }
 import ./outcome
 import ./problem { Problem }
 import ./reasons { Order }
@@ -12,7 +13,7 @@ import ./wording { figure_text }
 // the middle of another. Returns the grid line at a week's middle, or else the track's end.
 fn middle_of(week: Int) -> Int { min(2 * week + 2, 2 * weeks + 1) }
 
-pub view Timeline(problem: Problem, sheets: [Sheet]) {
+pub view Timeline(problem: Problem, sheets: [Sheet], level: Level) {
   // The lowest part's first order has the longest story.
   var picked = reasons.orders_for(problem, problem.items.size - 1).first()
   live chain = if @picked is some(order) { reasons.chain(problem, order) } else { [] }
@@ -24,7 +25,7 @@ pub view Timeline(problem: Problem, sheets: [Sheet]) {
     <Lane label="Customers" class="customers">
       for week, wanted in problem.items[0].demand key week {
         is_lit =
-          @chain.any(order => order.part == 0 and reasons.arrival_week(problem, order) == week)
+          @chain.any(order => order.part == 0 and reasons.weeks_covered(problem, order).has(week))
         if wanted > 0 {
           <InWeek week={week}><span class="wanted" class.lit={is_lit}>"{wanted}"</span></InWeek>
         }
@@ -53,7 +54,7 @@ pub view Timeline(problem: Problem, sheets: [Sheet]) {
     for order in @chain key (order.part, order.week) {
       <li>
         <Icon name={problem.items[order.part].part.kind.icon}/>
-        <p><b>"Why {order_name(problem, order)}?"</b> " {reasons.explain(problem, order)}"</p>
+        <p><b>"Why {order_name(problem, order)}?"</b> " {reasons.explain(problem, order, level)}"</p>
       </li>
     }
   </ol>
