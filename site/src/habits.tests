@@ -31,17 +31,17 @@ pub table Habit             | step: Step | slip: Slip {
   orders_a_week_late        | :order     | :wrong_lead
   orders_one_week_ahead     | :order     | :wrong_lead
   orders_two_weeks_ahead    | :order     | :wrong_lead
-  shortage_without_safety | :shortage | :forgot_safety
-  brings_under_the_minimum | :arrival | :minimum_ignored
-  rounds_up_to_minimums | :arrival | :minimum_as_batch
-  covers_one_week | :arrival | :next_week_missed
-  closing_without_safety | :closing | :safety_taken_off
+  shortage_without_safety   | :shortage  | :forgot_safety
+  brings_under_the_minimum  | :arrival   | :minimum_ignored
+  rounds_up_to_minimums     | :arrival   | :minimum_as_batch
+  covers_one_week           | :arrival   | :next_week_missed
+  closing_without_safety    | :closing   | :safety_taken_off
 }
 
 table Habit.rule(self) -> Rule {
   :brings_under_the_minimum or :rounds_up_to_minimums => :at_least
   :covers_one_week => :two_weeks
-  else => :batches
+  else             => :batches
 }
 
 // Returns the habits that she can have at a level.
@@ -54,7 +54,9 @@ pub fn Habit.figure(self, sheet: Sheet, orders: [Row], week: Int) -> Int {
   if @step == :use and self != :copies_orders and calls.size < 2 { return calls.sum() }
 
   // She gets a part's arrivals right if its rule isn't the one that her habit is about.
-  if @step == :arrival and part.rule != @rule() { return sheet.expected(Cell { step: :arrival, week }) }
+  if @step == :arrival and part.rule != @rule() {
+    return sheet.expected(Cell { step: :arrival, week })
+  }
 
   opening = if week == 0 { part.stock } else { hers.closing[week - 1] }
   (delivery, use) = (part.on_order[week], hers.use[week])

@@ -1,5 +1,4 @@
 import test_tabs { BrowserTab, css, open_tab, role }
-import ./grid { Step }
 import ./steps { Rows, cell, fill_rows, hand_in, level_2_rows, open_level_2, row, runs, tally }
 
 with test_tabs

@@ -1,4 +1,5 @@
-// The products that she gets if none that's invented will do. Each can close every slip of its level.
+// The products that she gets if none that's invented will do. Each can close every slip of its
+// level.
 import ./invent { Reserve }
 import ./part { Link, Part }
 import ./problem { problem_of }
@@ -33,7 +34,32 @@ const parts: List<Part> = [
 ]
 
 const level_2_parts: List<Part> = [
-  Part { kind: :bicycle, stock: 20, lead: 1, batch: 10, on_order: [0, 0, 10, 0, 0, 0, 0, 0], sales: [0, 0, 25, 0, 25, 0, 15, 10], safety: 5 },
-  Part { kind: :wheel, stock: 35, lead: 2, batch: 30, goes_into: [Link { parent: 0, quantity: 2 }], safety: 10, rule: :at_least },
-  Part { kind: :bolt, stock: 60, lead: 2, batch: 30, on_order: [0, 0, 30, 0, 0, 0, 0, 0], goes_into: [Link { parent: 0, quantity: 2 }, Link { parent: 1, quantity: 1 }], safety: 20, rule: :two_weeks },
+  Part {
+    kind: :bicycle,
+    stock: 20,
+    lead: 1,
+    batch: 10,
+    on_order: [0, 0, 10, 0, 0, 0, 0, 0],
+    sales: [0, 0, 25, 0, 25, 0, 15, 10],
+    safety: 5,
+  },
+  Part {
+    kind: :wheel,
+    stock: 35,
+    lead: 2,
+    batch: 30,
+    goes_into: [Link { parent: 0, quantity: 2 }],
+    safety: 10,
+    rule: :at_least,
+  },
+  Part {
+    kind: :bolt,
+    stock: 60,
+    lead: 2,
+    batch: 30,
+    on_order: [0, 0, 30, 0, 0, 0, 0, 0],
+    goes_into: [Link { parent: 0, quantity: 2 }, Link { parent: 1, quantity: 1 }],
+    safety: 20,
+    rule: :two_weeks,
+  },
 ]

@@ -62,7 +62,9 @@ pub proof fn orders_are_small(problem: Problem) {
   require are_all_modest(problem)
   claim are_small(problem.orders())
   claim every item in problem.items {
-    every week in 0..weeks { 0 <= item.figures.order[week] <= 2 * most_used(item.part.goes_into) }
+    every week in 0..weeks {
+      0 <= item.figures.order[week] <= 2 * most_used(item.part.goes_into)
+    }
   }
 }
 

@@ -31,14 +31,14 @@ pub fn rule_name(rule: Rule, amount: Str) -> Text {
 
 // The method for each row, which she may read without its counting as help.
 pub table rule_for(step: Step, level: Level) -> Str {
-  :use | _ => "Making something uses up its parts in the week that it's ordered. Take the orders for everything that this part goes into, times the number that each takes."
+  :use      | _ => "Making something uses up its parts in the week that it's ordered. Take the orders for everything that this part goes into, times the number that each takes."
   :shortage | 1 => "By how much does this week's use exceed what you'll have? You'll have the opening stock, and whatever is on order for this week. If that's enough, it's 0. Week 1 opens with the stock on hand, and each later week with the last one's closing stock."
   :shortage | _ => "By how much does this week's use, plus the safety stock, exceed what you'll have? You'll have the opening stock, and whatever is on order for this week. If that's enough, it's 0. Week 1 opens with the stock on hand, and each later week with the last one's closing stock."
-  :arrival | 1 => "How many have to arrive to cover this week's shortage? They come only in whole batches, so round up."
-  :arrival | _ => "Nothing arrives unless this week's shortage is above 0. If it is, the part's ordering rule says how many."
-  :closing | 1 => "What's left at the end of the week? Take the opening stock, add what's on order and the new arrivals, and take off the use."
-  :closing | _ => "What's left at the end of the week? Take the opening stock, add what's on order and the new arrivals, and take off the use. The safety stock is still on the shelf, so don't take that off."
-  :order | _ => "New arrivals have to be ordered ahead, by the delivery delay. What must you order this week, so that it arrives just when it's needed?"
+  :arrival  | 1 => "How many have to arrive to cover this week's shortage? They come only in whole batches, so round up."
+  :arrival  | _ => "Nothing arrives unless this week's shortage is above 0. If it is, the part's ordering rule says how many."
+  :closing  | 1 => "What's left at the end of the week? Take the opening stock, add what's on order and the new arrivals, and take off the use."
+  :closing  | _ => "What's left at the end of the week? Take the opening stock, add what's on order and the new arrivals, and take off the use. The safety stock is still on the shelf, so don't take that off."
+  :order    | _ => "New arrivals have to be ordered ahead, by the delivery delay. What must you order this week, so that it arrives just when it's needed?"
 }
 
 pub fn rule_meaning(rule: Rule, amount: Str) -> Text {

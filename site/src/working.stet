@@ -70,8 +70,10 @@ fn rule_terms(sheet: Sheet, cell: Cell) -> List<Term> {
     _ if sheet.figures.shortage[cell.week] <= 0 => [term("→", due, "new arrivals")]
     :at_least => [term("or", part.batch, "minimum"), term("→", due, "the larger")]
     :two_weeks if next == weeks => [term("+", 0, "no next week"), total]
-    :two_weeks if sheet.figures.use[next] < part.on_order[next] =>
-      [term("+", 0, "next week is covered"), total]
+    :two_weeks if sheet.figures.use[next] < part.on_order[next] => [
+      term("+", 0, "next week is covered"),
+      total,
+    ]
     :two_weeks => [
       term("+", sheet.figures.use[next], "next week's use"),
       term("−", part.on_order[next], "on order next week"),
