@@ -208,3 +208,42 @@ test "the arrow keys move among the cells" {
   tab.press("left")
   expect tab.is_focused(cell(:use, 1))
 }
+
+// Returns the figures that a selector finds, and that come within 2 pixels of a later one.
+fn crowded_figures(tab: BrowserTab, selector: Str) -> List<Text> {
+  (texts, boxes) = (tab.texts(css(selector)), tab.bounding_boxes(css(selector)))
+  expect texts.count(text => text.char_count() >= 4) >= 4
+  var crowded = List<Text>()
+  for at, box in boxes {
+    is_crowded = boxes[at + 1..].any(other => {
+      (other.y - box.y).abs() < 5.0
+        and other.x < box.x + box.width + 2.0
+        and box.x < other.x + other.width + 2.0
+    })
+
+    if is_crowded { crowded.push(texts[at]) }
+  }
+
+  crowded
+}
+
+test "on a small phone, long figures keep apart on a sheet, in the rows above it and on the timeline" {
+  set_time_limit(120s)
+  tab = open_tab("/")
+  tab.resize(360, 700)
+  fill(tab, :arrival, "0 1000 1000 1000 9999 8888 8888 30")
+  fill(tab, :closing, "20 1020 2000 3010 -9999 -9999 1888 5")
+  fill(tab, :order, "1000 1000 1000 9999 8888 -8888 -8888 0")
+  tab.click("Check this sheet")
+  expect crowded_figures(tab, ".worksheet .digits") == []
+  tab.click("Next: Wheel")
+  expect crowded_figures(tab, ".earlier .digits") == []
+
+  for _ in 0..2 {
+    fill(tab, :order, "1000 1000 1000 9999 8888 8888 8888 0")
+    hand_in(tab)
+  }
+
+  expect crowded_figures(tab, ".timeline .digits") == []
+  expect not tab.overflows_horizontally(css("html"))
+}

@@ -58,7 +58,8 @@ button.arrow:focus-visible { outline: 2px dotted currentColor; outline-offset: -
 .reasons :global(svg) { flex: none; margin-top: 0.15rem; color: var(--ink) }
 
 @media (max-width: 40rem) {
-  .lane { grid-template-columns: 4.3rem minmax(0, 1fr) }
+  /* A figure has a week's width, less an arrow's tip. */
+  .lane { --room: calc((100vw - 6.4rem) / 8 - 0.25rem); grid-template-columns: 4.3rem minmax(0, 1fr) }
   .label, .arrow, .wanted, .no-orders { font-size: 0.78rem }
   .wanted { padding-inline: 0.35rem }
   .short { padding-inline: 0.15rem; font-size: 0.68rem; line-height: 1.1 }

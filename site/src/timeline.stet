@@ -1,13 +1,13 @@
 // The system's orders as arrows across the weeks, with hers beneath where they differ. Picking one
 // shows why it's there.
 import icons { Icon }
+import ./digits { Digits }
 import ./grid { Week, weeks }
 import ./level { Level }
 import ./outcome
 import ./problem { Problem }
 import ./reasons { Order }
 import ./sheet { Sheet }
-import ./wording { figure_text }
 
 // A track has two columns for each week, so that an arrow can run from the middle of one week to
 // the middle of another. Returns the grid line at a week's middle, or else the track's end.
@@ -24,8 +24,9 @@ pub view Timeline(problem: Problem, sheets: [Sheet], level: Level) {
     </Lane>
     <Lane label="Customers" class="customers">
       for week, wanted in problem.items[0].demand key week {
-        is_lit =
-          @chain.any(order => order.part == 0 and reasons.weeks_covered(problem, order).has(week))
+        is_lit = @chain.any(
+          order => order.part == 0 and reasons.weeks_covered(problem, order).any(it => it == week)
+        )
         if wanted > 0 {
           <InWeek week={week}><span class="wanted" class.lit={is_lit}>"{wanted}"</span></InWeek>
         }
@@ -43,7 +44,7 @@ pub view Timeline(problem: Problem, sheets: [Sheet], level: Level) {
             style.grid-column-end={middle_of(reasons.arrival_week(problem, order))}
             on.click={@picked = order}
           >
-            "{reasons.quantity_of(problem, order)}"
+            <Digits figure={reasons.quantity_of(problem, order)}/>
           </button>
         }
       </Lane>
@@ -54,7 +55,9 @@ pub view Timeline(problem: Problem, sheets: [Sheet], level: Level) {
     for order in @chain key (order.part, order.week) {
       <li>
         <Icon name={problem.items[order.part].part.kind.icon}/>
-        <p><b>"Why {order_name(problem, order)}?"</b> " {reasons.explain(problem, order, level)}"</p>
+        <p>
+          <b>"Why {order_name(problem, order)}?"</b> " {reasons.explain(problem, order, level)}"
+        </p>
       </li>
     }
   </ol>
@@ -79,13 +82,13 @@ view HerOrders(sheet: Sheet) {
           style.grid-column-start={middle_of(week)}
           style.grid-column-end={middle_of(week + sheet.part.lead)}
         >
-          {figure_text(quantity)}
+          <Digits figure={quantity}/>
         </span>
       }
     }
     for week, level in outcome.real_stock(sheet) key week {
       if level < 0 {
-        <InWeek week={week}><span class="short">"{-level} short"</span></InWeek>
+        <InWeek week={week}><span class="short"><Digits figure={-level}/> " short"</span></InWeek>
       }
     }
   </Lane>

@@ -56,7 +56,6 @@ input[aria-invalid="true"] { border-color: var(--mistake); color: var(--mistake)
 
 /* A sign in the corner tells the marks apart without their colors. It stays above the digits, which
    can be as wide as the cell. */
-.digits { line-height: 1 }
 .corner { position: absolute; inset: 0 4px auto auto; color: var(--mark); font-size: 0.68rem; line-height: 1 }
 .figure[data-mark="carried"] .corner::after { content: "↳" }
 .figure[data-mark="recovered"] .corner::after { content: "↺" }
@@ -66,7 +65,8 @@ input[aria-invalid="true"] { border-color: var(--mistake); color: var(--mistake)
 .selected > * { outline: 2px solid var(--ink); outline-offset: 0 }
 
 @media (max-width: 40rem) {
-  .worksheet { border-spacing: 2px }
+  /* The margins, the headings and the gaps between cells take 7.5rem. */
+  .worksheet { --room: calc((100vw - 7.5rem) / 8); border-spacing: 2px }
   thead th:first-child { width: 4.1rem }
   tbody th, .earlier th { font-size: 0.75rem; white-space: normal }
   tbody th small { display: none }

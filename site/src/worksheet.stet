@@ -3,6 +3,7 @@ import browser
 import extra/data_table/cells
 import widgets/shortcuts
 import ./coach
+import ./digits { Digits }
 import ./draft { read_figure }
 import ./grid { Cell, Row, Step, weeks }
 import ./method
@@ -137,7 +138,7 @@ view GivenRow(label: Str, note: Str = "", figures: [Int], source: Int?) {
       {label} if note != "" { <small>{note}</small> }
     </th>
     for week, figure in figures key week {
-      <td class.zero={figure == 0} class.source={source == week}>{figure_text(figure)}</td>
+      <td class.zero={figure == 0} class.source={source == week}><Digits figure={figure}/></td>
     }
   </tr>
 }
@@ -193,10 +194,10 @@ view Figure(sheet: Sheet, cell: Cell, is_known: Bool, is_selected: Bool) {
     if not is_known {
       "…"
     } else if @mark == :mistake {
-      <del>{figure_text(@figure)}</del>
-      <ins>{figure_text(sheet.expected(cell))}</ins>
+      <del><Digits figure={@figure}/></del>
+      <ins><Digits figure={sheet.expected(cell)}/></ins>
     } else {
-      <span class="digits">{figure_text(@figure)}</span>
+      <Digits figure={@figure}/>
       if @mark is :carried | :recovered | :excused { <span class="corner"></span> }
     }
   </button>
