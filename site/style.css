@@ -37,6 +37,9 @@ button.outlined:hover { border-color: var(--ink) }
 /* At the foot of the window, a toast that stays would cover buttons that can't scroll clear of it. */
 .toasts { --toasts-inset: 0 0 auto 0; margin-inline: auto }
 
+/* The only toast has an "OK", which does what its × would. */
+.toast [aria-label="Dismiss"] { display: none }
+
 .paper {
   padding: 1.1rem 1.25rem;
   border: 1px solid var(--rule);

@@ -218,7 +218,8 @@ test "the notice is announced, and stays while she works until she dismisses it"
   tab.type("Shortage, week 5", "5")
   wait(10m)
   expect tab.is_visible(notice) and tab.is_focused("Shortage, week 5")
-  tab.click(each(css(".toast button", text: "OK"), css(".toast [aria-label=Dismiss]")))
+  expect tab.texts(css(".toast button")) == ["OK"]
+  tab.click("OK")
   tab.type("Shortage, week 7", "10")
   expect not is_told(tab) and tab.value("Shortage, week 5") == "5"
 }
