@@ -34,8 +34,6 @@ pub fn Skill.open_slip(self) -> Slip? { @open_ways().last()?.slip }
 
 // Whether no slip is open or untried.
 pub fn Skill.is_clear(self) -> Bool {
-  claim result == (@open_ways().is_empty() and @untried.is_empty())
-
   @open_ways().is_empty() and @untried.is_empty()
 }
 

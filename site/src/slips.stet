@@ -274,6 +274,8 @@ pub fn ways_behind(sheet: Sheet, orders: [Row], cell: Cell) -> List<Way> {
     likely.retain(it => it.way != :safety_taken_off)
   }
 
+  prove every it in likely { all.has(it) and it.row[cell.week] == hers[cell.week] }
+
   // She can't have forgotten stock in a week that opens with none.
   opening = method.opening_stock(sheet.part, sheet.figures, cell.week)
   if opening == 0 { likely.retain(it => it.way.slip != :forgot_stock) }
