@@ -16,7 +16,7 @@ import ./slips { Slip, Way }
 
 const tries_per_part = 60
 
-// For the hardest slip to build for, about one product in 30 has to be thrown away.
+// For the hardest slip to build for, about one product in 3 has to be thrown away.
 const tries_per_product = 100
 
 // Every quantity is a multiple of this, so that the sums can be done in her head.

@@ -274,6 +274,7 @@ fn with_slips_named(earlier: [Way], sheet: Sheet, orders: [Row], step: Step) -> 
 
   var open: List<Way> = earlier
   for week in 0..weeks {
+    // The list is untouched until a slip is named.
     invariant if every done in 0..week {
       slips.diagnose(sheet, orders, Cell { step, week: done }) is none
     } {
