@@ -33,9 +33,7 @@ pub fn Skill.open_ways(self) -> List<Way> {
 pub fn Skill.open_slip(self) -> Slip? { @open_ways().last()?.slip }
 
 // Whether no slip is open or untried.
-pub fn Skill.is_clear(self) -> Bool {
-  @open_ways().is_empty() and @untried.is_empty()
-}
+pub fn Skill.is_clear(self) -> Bool { @open_ways().is_empty() and @untried.is_empty() }
 
 // Whether it has only slips that can be made in this row, at this level.
 spec fn Skill.suits(self, step: Step, level: Level) -> Bool {
@@ -58,11 +56,9 @@ pub fn Progress.can_go_on(self) -> Bool {
   @level == 1 and @remaining().is_empty()
 }
 
-// Goes on to level 2, where the rows that have new slips are to be mastered again.
-pub fn Progress.go_on(edit self) {
-  require @can_go_on()
-  claim @level == 2
-  claim every step: Step {
+// Whether only Use and Orders are mastered, no slip is open, and every new one is untried.
+pub spec fn Progress.is_new_to_level_2(self) -> Bool {
+  @level == 2 and every step: Step {
     skill = @skill(step)
     skill.streak == (if step is :use | :order { 3 } else { 0 })
       and skill.open_ways().is_empty()
@@ -70,6 +66,12 @@ pub fn Progress.go_on(edit self) {
         skill.untried.has(way) == (way.slip.level == 2 and slips.slips_in(step).has(way.slip))
       }
   }
+}
+
+// Goes on to level 2, where the rows that have new slips are to be mastered again.
+pub fn Progress.go_on(edit self) {
+  require @can_go_on()
+  claim @is_new_to_level_2()
 
   var skills = @skills
   for step in Step.all {

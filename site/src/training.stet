@@ -24,7 +24,7 @@ pub fn Training.start_over(edit self) { self = Training { ..Training(), number: 
 // Takes her to level 2, if that's on offer. It may no longer be, in a tab that has fallen behind.
 pub fn Training.start_level_2(edit self) {
   claim if old @progress.can_go_on() {
-    @progress.level == 2 and @attempt.problem == second_bicycle and every step: Step {
+    @progress.is_new_to_level_2() and @attempt.problem == second_bicycle and every step: Step {
       @attempt.steps.has(step) == (step is :shortage | :arrival | :closing)
     }
   } else {
