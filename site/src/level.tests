@@ -158,3 +158,28 @@ test "a shortage that makes up the safety stock is carried, though nothing is us
     "20 below safety stock in week 7",
   ]
 }
+
+test "the page survives whatever is pressed at level 2" {
+  set_time_limit(120s)
+  open_level_2(done: 1).run_random_steps(100)
+}
+
+test "the largest figures are explained on every sheet, and on the results" {
+  set_time_limit(120s)
+  tab = open_level_2()
+
+  // Under the wheels' minimum, 9999 follows from a shortage of 9999, so that row counts.
+  cases: [(Literal, Int); 2] = [
+    ("9999 9999 9999 9999 9999 9999 9999 9999", 1),
+    ("-9999 9999 -9999 9999 -9999 9999 -9999 9999", 0),
+  ]
+  (largest, arrivals_run) = cases[each(0, 1)]
+  for _ in 0..3 {
+    _ = check(tab, [largest; 3])
+    tab.click(cell(:arrival, 4))
+    expect tab.texts(css(".working b"))[0] == "9999"
+    tab.click(css("#next"))
+  }
+
+  expect outcomes(tab).size == 3 and runs(tab) == [3, 0, arrivals_run, 0, 3]
+}
