@@ -90,6 +90,35 @@ test "an arrow runs from the week of its order to the week that it arrives" {
   }
 }
 
+test "her order in week 8 is shown whole, on an arrow that starts in that week" {
+  set_time_limit(120s)
+  last = each("120", "8888")
+  tab = open_tab("/")
+  steps.fill_bicycle(tab)
+  steps.hand_in(tab)
+  steps.fill_wheel(tab)
+  steps.hand_in(tab)
+  steps.fill_bolt(tab)
+  steps.fill(tab, :order, "0 0 0 00 0 120 0 {last}")
+  steps.hand_in(tab)
+  expect tab.texts(css(".hers .arrow")) == ["120", last]
+
+  // 641 and 993 are the narrowest widths of the two wider layouts.
+  for width in [1280, 993, 641, 360, 320] {
+    tab.resize(width, 800)
+    arrows = tab.bounding_boxes(css(".hers .arrow"))
+    for at, figure in tab.bounding_boxes(css(".hers .arrow .digits")) {
+      // The last few pixels are the arrow's tip.
+      expect arrows[at].x <= figure.x
+        and figure.x + figure.width <= arrows[at].x + arrows[at].width - 3.0
+    }
+
+    week = tab.bounding_boxes(css(".weeks .in-week"))[7]
+    expect (arrows[1].x - week.x - week.width / 2.0).abs() < 1.0
+    expect not tab.overflows_horizontally(css(".timeline"))
+  }
+}
+
 test "the next product has her mastered rows filled in, as the results promise" {
   tab = open_tab("/")
   plan_with_late_wheels(tab)

@@ -8,12 +8,12 @@
 .track {
   display: grid;
   grid-auto-flow: dense;
-  grid-template-columns: repeat(16, minmax(0, 1fr));
+  grid-template-columns: repeat(var(--columns), minmax(0, 1fr));
   align-items: center;
   gap: 3px 0;
   min-height: 2.2rem;
   padding-block: 0.35rem;
-  background: linear-gradient(90deg, transparent calc(50% - 1px), var(--rule) 0 50%, transparent 0) 0 0 / 12.5% 100%;
+  background: linear-gradient(90deg, transparent calc(50% - 1px), var(--rule) 0 50%, transparent 0) 0 0 / calc(200% / var(--columns)) 100%;
 }
 
 .weeks { color: var(--muted-foreground); font-weight: 600 }
@@ -59,8 +59,8 @@ button.arrow:focus-visible { outline: 2px dotted currentColor; outline-offset: -
 
 @media (max-width: 40rem) {
   /* A figure has a week's width, less an arrow's tip. */
-  .lane { --room: calc((100vw - 6.4rem) / 8 - 0.25rem); grid-template-columns: 4.3rem minmax(0, 1fr) }
+  .lane { --room: calc((100vw - 6.4rem) * 2 / var(--columns) - 0.25rem); grid-template-columns: 4.3rem minmax(0, 1fr) }
   .label, .arrow, .wanted, .no-orders { font-size: 0.78rem }
   .wanted { padding-inline: 0.35rem }
-  .short { padding-inline: 0.15rem; font-size: 0.68rem; line-height: 1.1 }
+  .short { padding-inline: 0.05rem; font-size: 0.68rem; line-height: 1.1 }
 }

@@ -11,14 +11,19 @@ import ./sheet { Sheet }
 
 // A track has two columns for each week, so that an arrow can run from the middle of one week to
 // the middle of another. Returns the grid line at a week's middle, or else the track's end.
-fn middle_of(week: Int) -> Int { min(2 * week + 2, 2 * weeks + 1) }
+fn middle_of(week: Int) -> Int { if week < weeks { 2 * week + 2 } else { -1 } }
+
+// An order of hers in the last week gets one more column, so that its arrow can hold its figure.
+fn count_columns(sheets: [Sheet]) -> Int {
+  if sheets.any(sheet => sheet.figures.order[weeks - 1] != 0) { 2 * weeks + 1 } else { 2 * weeks }
+}
 
 pub view Timeline(problem: Problem, sheets: [Sheet], level: Level) {
   // The lowest part's first order has the longest story.
   var picked = reasons.orders_for(problem, problem.items.size - 1).first()
   live chain = if @picked is some(order) { reasons.chain(problem, order) } else { [] }
 
-  <div class="timeline">
+  <div class="timeline" style.--columns={count_columns(sheets)}>
     <Lane label="Week" class="weeks">
       for week in 0..weeks { <InWeek week={week}>"{week + 1}"</InWeek> }
     </Lane>
