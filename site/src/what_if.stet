@@ -1,0 +1,123 @@
+// The system's plan for a product if its customers wanted something else.
+import ./catalog { Kind }
+import ./draft { read_figure }
+import ./grid { Week, weeks }
+import ./part { Part, Quantity }
+import ./problem { Problem }
+import ./reasons { Order, quantity_of }
+
+pub const most_wanted = 99
+
+pub type Refusal =
+  // It isn't a whole number from 0 to `most_wanted`.
+  | unusable
+  // A part of this kind would have to be ordered before the first week.
+  | too_soon(Kind)
+
+// `tried` is the plan for the demand in effect. Since it's a Problem, it's the system's, and none
+// of its orders falls before the first week, where the timeline couldn't show it.
+pub type WhatIf {
+  pub readonly own: Problem,
+  pub readonly tried: Problem,
+  pub readonly picked: Order?,
+}
+  // Only what the customers want is ever different.
+  claim @tried.items.size == @own.items.size > 0
+  claim @tried.items[0].part == Part { ..@own.items[0].part, sales: @tried.items[0].part.sales }
+  claim every at in 1..@own.items.size { @tried.items[at].part == @own.items[at].part }
+  // One of the plan's orders is picked, unless it has none.
+  claim if @picked is some(order) { places(@tried, order) } else { orders_nothing(@tried) }
+
+spec fn places(problem: Problem, order: Order) -> Bool {
+  order.part < problem.items.size and problem.items[order.part].figures.order[order.week] > 0
+}
+
+spec fn orders_nothing(problem: Problem) -> Bool {
+  every item in problem.items {
+    every week in 0..weeks { item.figures.order[week] <= 0 }
+  }
+}
+
+pub fn WhatIf.new(own: Problem) -> WhatIf {
+  require own.items.size > 0
+  claim result.own == own and result.tried == own
+
+  WhatIf { own, tried: own, picked: first_pick(own) }
+}
+
+// The lowest part's first order has the longest story.
+fn first_pick(problem: Problem) -> Order? {
+  claim if result is some(order) { places(problem, order) } else { orders_nothing(problem) }
+
+  for part in reverse 0..problem.items.size {
+    for week in 0..weeks {
+      if quantity_of(problem, Order { part, week }) > 0 { return Order { part, week } }
+    }
+  }
+
+  none
+}
+
+pub fn WhatIf.wanted(self, week: Week) -> Quantity { @tried.items[0].part.sales[week] }
+
+pub fn WhatIf.first_wanted(self, week: Week) -> Quantity { @own.items[0].part.sales[week] }
+
+pub fn WhatIf.is_changed(self) -> Bool {
+  claim result == any week in 0..weeks { @wanted(week) != @first_wanted(week) }
+
+  @tried.items[0].part.sales != @own.items[0].part.sales
+}
+
+// Has the customers want what she typed for one week, and plans the product again.
+pub fn WhatIf.set(edit self, week: Week, text: Str) {
+  claim if fails { identical(self, old self) }
+  claim @own == old @own
+  claim if succeeds {
+    read_figure(text) == @wanted(week)
+      and @wanted(week) <= 99
+      and every other in 0..weeks { other == week or @wanted(other) == old @wanted(other) }
+  }
+
+  claim if old @picked is some(order) and places(@tried, order) { @picked == order }
+
+  wanted = read_figure(text) else fail Refusal.unusable
+  if not (0 <= wanted <= most_wanted) { fail Refusal.unusable }
+  var parts = @tried.parts()
+  parts[0].sales[week] = wanted
+  @show(plan_again(parts))
+}
+
+fn plan_again(parts: [Part]) -> Problem {
+  claim if succeeds { result.parts() == parts }
+
+  var problem = Problem()
+  for part in parts {
+    problem.add(part) catch refusal {
+      if refusal != :order_before_first_week { panic("these parts were a problem's") }
+      fail Refusal.too_soon(part.kind)
+    }
+  }
+
+  problem
+}
+
+pub fn WhatIf.put_back(edit self) {
+  claim @own == old @own and @tried == @own
+  claim if old @picked is some(order) and places(@tried, order) { @picked == order }
+
+  @show(copy @own)
+}
+
+fn WhatIf.show(edit self, take plan: Problem) {
+  is_still_placed = @picked is some(order) and quantity_of(plan, order) > 0
+  if not is_still_placed { @picked = first_pick(plan) }
+  @tried = plan
+}
+
+// An arrow that was drawn for an earlier demand may no longer be an order, and then isn't picked.
+pub fn WhatIf.pick(edit self, order: Order) {
+  claim @own == old @own and @tried == old @tried
+  claim @picked == if places(@tried, order) { some(order) } else { old @picked }
+
+  if quantity_of(@tried, order) > 0 { @picked = order }
+}
