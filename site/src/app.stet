@@ -9,6 +9,7 @@ import ./part_page { PartPage, first_cell }
 import ./results { Results }
 import ./skills { Skills }
 import ./trainee
+import ./what_if { WhatIf }
 import ./worksheet { cell_id }
 
 // No button, on any screen, can forget her work without asking first.
@@ -29,7 +30,8 @@ view Page() {
       </button>
     </header>
     <LossNotice/>
-    <Desk key={trainee.current.number}/>
+    // Two products can have the same number, if her saved work was cleared in between.
+    <Desk key={(trainee.current.number, trainee.parts)}/>
     if @shows_help { <Help on.close={@shows_help = false}/> }
     <dialog.ConfirmDialog/>
   </div>
@@ -41,6 +43,9 @@ view Desk() {
   live furthest: Int = trainee.attempt.open_part() else @results_tab
   live all_tabs = List.filled_by(@results_tab + 1, at => Int(at))
   var shown = @furthest
+
+  // It's kept here so that it outlasts a look at a sheet, and goes with the product.
+  var what_if = WhatIf(trainee.attempt.problem)
 
   fn go_on() {
     @shown += 1
@@ -68,7 +73,7 @@ view Desk() {
         if trainee.sheets.get(@shown) is some(sheet) {
           <PartPage key={@shown} at={@shown} sheet={sheet} on.next={go_on()}/>
         } else {
-          <Results/>
+          <Results what_if={edit @what_if}/>
         }
       </tabs.Panel>
     </section>

@@ -10,6 +10,7 @@ import ./sheet { Sheet }
 import ./slips
 import ./timeline { Timeline }
 import ./trainee
+import ./what_if { WhatIf }
 import ./wording
 
 data Summary { part: Text, mistakes: Int, carried: Int, slips: Text, outcome: Text }
@@ -33,7 +34,7 @@ fn summarize(sheet: Sheet) -> Summary {
   }
 }
 
-pub view Results() {
+pub view Results(edit what_if: WhatIf) {
   live mistakes = trainee.sheets.sum(sheet => sheet.count(:mistake))
   live carried = trainee.sheets.sum(sheet => sheet.count(:carried))
   live can_go_on = trainee.current.progress.can_go_on()
@@ -78,7 +79,7 @@ pub view Results() {
     <p class="muted">
       "Each arrow runs from an order to its arrival. Pick one to follow it back to the customers."
     </p>
-    <Timeline problem={trainee.attempt.problem} sheets={trainee.sheets} level={trainee.level}/>
+    <Timeline what_if={edit @what_if} sheets={trainee.sheets} level={trainee.level}/>
   </section>
   <section>
     <h3>"Your plan"</h3>

@@ -10,7 +10,7 @@ test "a faultless plan is the system's, and has no arrows of its own" {
   expect tab.is_disabled(role(:tab, "Results"))
   plan_first_product(tab)
   expect tab.texts(css("#headline")) == ["No mistakes"]
-  expect tab.texts(css(".wanted")) == ["20", "15", "15", "25"]
+  expect steps.demand(tab) == "0 0 20 0 15 0 15 25"
   expect tab.texts(css(".system .arrow")) == ["10", "10", "30", "15", "60", "120", "60"]
   expect tab.count(css(".hers")) == 0
     and tab.count(css("td", text: "Just what the system orders")) == 3
@@ -24,7 +24,7 @@ test "picking an order traces it back to the customers" {
     "Why order 60 wheels in week 5?",
     "Why order 30 bicycles in week 7?",
   ]
-  expect tab.texts(css(".timeline .lit")) == ["25", "30", "60", "120"]
+  expect tab.texts(css(".arrow.lit")) == ["30", "60", "120"] and steps.weeks_with(tab, "lit") == [8]
 
   tab.click("Why order 15 wheels in week 4?")
   expect tab.texts(css(".reasons li")) == [
@@ -140,5 +140,6 @@ test "an order that covers two weeks is traced back through both, with each safe
     "Why order 20 bicycles in week 6? In week 7, customers want 15, with 5 in hand and a safety stock of 5. That's 15 short, and they come in batches of 10, after 1 week.",
     "Why order 20 bicycles in week 7? In week 8, customers want 25, with 10 in hand and a safety stock of 5. That's 20 short, and they come in batches of 10, after 1 week.",
   ]
-  expect tab.texts(css(".timeline .lit")) == ["15", "25", "20", "20", "35", "90"]
+  expect tab.texts(css(".arrow.lit")) == ["20", "20", "35", "90"]
+  expect steps.weeks_with(tab, "lit") == [7, 8] and steps.demand(tab) == "0 0 20 0 15 0 15 25"
 }

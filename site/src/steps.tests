@@ -29,6 +29,17 @@ pub fn cell(step: Step, week: Int) -> Text { css("#cell-{step.name}-{week - 1}")
 
 pub fn tally(tab: BrowserTab) -> List<Text> { tab.texts(css(".tally li")) }
 
+// Returns what the timeline has the customers want in each week, with spaces between them.
+pub fn demand(tab: BrowserTab) -> Text {
+  List.filled_by(8, week => tab.value("Customers, week {week + 1}")).join(" ")
+}
+
+// Returns the weeks, counting from 1, whose customers have this class on the timeline.
+pub fn weeks_with(tab: BrowserTab, class: Str) -> List<Int> {
+  all = List.filled_by(8, week => week + 1)
+  all.filter(week => tab.count(css(".in-week:nth-child({week}) .wanted.{class}")) == 1)
+}
+
 // Returns the run that each row has.
 pub fn runs(tab: BrowserTab) -> List<Int> {
   List.filled_by(5, row => tab.count(css(".skills li:nth-child({row + 1}) .earned")))

@@ -1,3 +1,7 @@
+/* The button has its room from the start, so that nothing moves when it comes. */
+.invitation { display: grid; grid-template-columns: minmax(0, 1fr) 7.5rem; align-items: center; gap: 0.5rem; min-height: 2.25rem; outline: none }
+.invitation p { margin: 0 }
+
 .timeline { margin-top: 0.5rem; font-variant-numeric: tabular-nums }
 
 .lane { display: grid; grid-template-columns: 6rem minmax(0, 1fr); align-items: center }
@@ -20,8 +24,33 @@
 .weeks .track { min-height: 0; padding-block: 0; background: none }
 .in-week { grid-column-end: span 2; text-align: center }
 
-.wanted { padding: 0.15rem 0.6rem; border: 1px solid var(--faint); border-radius: 1rem; background: var(--paper) }
+/* A changed week's old figure goes in the padding, so that it doesn't move the arrows. */
+.customers { padding-bottom: 0.7rem }
+.customers .in-week { position: relative }
+.was { position: absolute; inset: 100% 0 auto; color: var(--carried); font-size: 0.72rem; font-weight: 600; line-height: 1.4 }
+
+/* A phone zooms in on a field whose text is any smaller. */
+.wanted {
+  display: block;
+  width: min(2.9rem, 100% - 2px);
+  min-width: 0;
+  height: 1.8rem;
+  min-height: 0;
+  margin-inline: auto;
+  padding: 0;
+  border: 1px solid var(--faint);
+  border-radius: 6px;
+  background: var(--paper);
+  box-shadow: none;
+  font-size: 1rem;
+  text-align: center;
+}
+
+.wanted.zero { color: var(--faint) }
 .wanted.lit { border-color: var(--ink); background: var(--ink); color: var(--paper); font-weight: 650 }
+.wanted.changed { border: 2px solid var(--carried) }
+.wanted.changed:not(.lit) { background: var(--carried-wash) }
+.complaint { margin: 0 0 0.4rem; font-size: 0.875rem; overflow-wrap: anywhere }
 
 .arrow {
   display: block;
@@ -60,7 +89,7 @@ button.arrow:focus-visible { outline: 2px dotted currentColor; outline-offset: -
 @media (max-width: 40rem) {
   /* A figure has a week's width, less an arrow's tip. */
   .lane { --room: calc((100vw - 6.4rem) * 2 / var(--columns) - 0.25rem); grid-template-columns: 4.3rem minmax(0, 1fr) }
-  .label, .arrow, .wanted, .no-orders { font-size: 0.78rem }
-  .wanted { padding-inline: 0.35rem }
+  .label, .arrow, .no-orders { font-size: 0.78rem }
+  .was span { display: none }
   .short { padding-inline: 0.05rem; font-size: 0.68rem; line-height: 1.1 }
 }

@@ -1,0 +1,163 @@
+import test_tabs { BrowserTab, css, open_tab, role }
+import ./steps { demand, weeks_with }
+
+with test_tabs
+
+const own_demand = "0 0 20 0 15 0 15 25"
+
+fn open_first_results() -> BrowserTab {
+  tab = open_tab("/")
+  steps.plan_first_product(tab)
+  tab
+}
+
+fn want(tab: BrowserTab, week: Int, text: Str) {
+  tab.type("Customers, week {week}", text)
+  tab.press("enter")
+}
+
+fn arrows(tab: BrowserTab) -> Text { tab.texts(css(".system .arrow")).join(" ") }
+
+fn picked(tab: BrowserTab) -> Text { tab.name_of(css(".arrow[aria-pressed=true]")) }
+
+fn reasons_shown(tab: BrowserTab) -> List<Text> { tab.texts(css(".reasons li")) }
+
+test "a change that moves no order is marked and explained, until she types the old figure" {
+  tab = open_first_results()
+  at_first = tab.screen()
+  want(tab, 8, "30")
+  expect arrows(tab) == "10 10 30 15 60 120 60" and tab.is_visible("Put it back")
+  expect weeks_with(tab, "changed") == [8] and tab.texts(css(".was")) == ["was 25"]
+  expect tab.attribute("Customers, week 8", "aria-description") == "Changed from 25"
+  expect reasons_shown(tab)[2]
+    == "Why order 30 bicycles in week 7? In week 8, customers want 30, with 0 in hand. That's 30 short, and they come in batches of 10, after 1 week."
+
+  want(tab, 8, "25")
+  expect tab.screen() == at_first and not tab.is_visible("Put it back")
+  expect weeks_with(tab, "changed") == []
+}
+
+test "the picked order stays picked with its new reasons, and a new one can be picked" {
+  tab = open_first_results()
+  want(tab, 8, "31")
+  expect picked(tab) == "Why order 120 bolts in week 4?"
+  expect reasons_shown(tab)[0]
+    == "Why order 120 bolts in week 4? In week 5, making 75 wheels takes 225, with 105 in hand. That's 120 short, and they come in batches of 60, after 1 week."
+
+  tab.click("Why order 60 bolts in week 5?")
+  expect reasons_shown(tab)[0]
+    == "Why order 60 bolts in week 5? In week 6, making 10 bicycles takes 20, with 0 in hand. That's 20 short, and they come in batches of 60, after 1 week."
+  tab.click("Put it back")
+  expect picked(tab) == "Why order 120 bolts in week 4?"
+}
+
+test "a figure takes effect when she leaves it, and not while she types" {
+  tab = open_first_results()
+  tab.type("Customers, week 8", "31")
+  expect arrows(tab) == "10 10 30 15 60 120 60"
+  tab.focus("Customers, week 7")
+  expect arrows(tab) == "10 10 40 15 75 120 60 60"
+}
+
+test "a figure that isn't from 0 to 99 is refused each time, and the last plan stays" {
+  tab = open_first_results()
+  want(tab, 8, "31")
+  want(tab, 5, "5")
+  for text in ["100", "100", "-1", "2.5", "ten"] {
+    want(tab, 8, text)
+    expect tab.texts(role(:alert))
+      == ["“{text}” isn't a whole number from 0 to 99, so week 8 stays at 31."]
+    expect demand(tab) == "0 0 20 0 5 0 15 31" and arrows(tab) == "10 40 75 60 60 60"
+    expect weeks_with(tab, "changed") == [5, 8]
+  }
+
+  want(tab, 8, "31")
+  expect tab.count(role(:alert)) == 0
+  want(tab, 8, "ten")
+  tab.click("Put it back")
+  expect tab.count(role(:alert)) == 0 and demand(tab) == own_demand
+}
+
+test "a figure that needs an order before week 1 is refused, with the part that needs it" {
+  tab = open_first_results()
+  want(tab, 2, "21")
+  expect tab.texts(role(:alert))
+    == ["With 21 there, wheels would have to be ordered before week 1, so week 2 stays at 0."]
+  expect demand(tab) == own_demand and arrows(tab) == "10 10 30 15 60 120 60"
+  expect not tab.is_visible("Put it back")
+}
+
+test "with no orders there are no arrows and no reasons" {
+  tab = open_first_results()
+  for week in [5, 7, 8] { want(tab, week, "") }
+
+  expect demand(tab) == "0 0 20 0 0 0 0 0" and weeks_with(tab, "changed") == [5, 7, 8]
+  expect tab.count(css(".arrow")) == 0 and tab.count(css(".reasons")) == 0
+  tab.click("Put it back")
+  expect reasons_shown(tab).size == 3 and tab.is_focused(css(".invitation"))
+}
+
+test "another demand hides her lanes, and changes nothing of hers" {
+  tab = open_tab("/")
+  steps.plan_with_late_wheels(tab)
+  (at_first, saved) = (tab.screen(), tab.stored(:local, "training"))
+  (plan, rows) = (tab.texts(css("tbody td")), tab.texts(css(".skills li")))
+  want(tab, 8, "99")
+  expect arrows(tab) == "10 10 100 15 195 480 60 180"
+  for order in [
+    "10 bicycles in week 4",
+    "10 bicycles in week 6",
+    "100 bicycles in week 7",
+    "15 wheels in week 4",
+    "195 wheels in week 5",
+    "480 bolts in week 4",
+    "60 bolts in week 5",
+    "180 bolts in week 6",
+  ] {
+    expect tab.is_visible("Why order {order}?")
+  }
+
+  expect tab.count(css(".hers")) == 0 and tab.count(css(".short")) == 0
+  expect tab.texts(css("tbody td")) == plan and plan.has("10 wheels short in week 6")
+  expect tab.texts(css(".skills li")) == rows and tab.stored(:local, "training") == saved
+  expect tab.stored_keys(:local) == ["training"] and tab.stored_keys(:session) == []
+
+  tab.click(role(:tab, "Bicycle"))
+  expect steps.row(tab, :use) == own_demand and steps.tally(tab) == ["32 right"]
+  tab.click(role(:tab, "Results"))
+  expect demand(tab) == "0 0 20 0 15 0 15 99"
+
+  if each(false, true) { tab.reload() } else { tab.click("Put it back") }
+  expect tab.screen() == at_first and demand(tab) == own_demand and tab.count(css(".hers")) == 2
+}
+
+// Checks every sheet that's left as it stands, and returns what the first says the customers want.
+fn skip_to_results(tab: BrowserTab) -> Text {
+  wanted = steps.row(tab, :use)
+  while tab.is_visible("Check this sheet") {
+    tab.click("Check this sheet")
+    tab.click("Check it")
+    tab.click(css("#next"))
+  }
+
+  wanted
+}
+
+test "the next product or drill starts from its own demand, whichever tab starts it" {
+  set_time_limit(120s)
+  tab = steps.open_second_results()
+  want(tab, 8, "99")
+  expect tab.is_visible("Put it back")
+  starter = if each(false, true) { open_tab("/") } else { tab }
+  starter.click(each("Next product", "Drill Orders alone", "Go on to level 2"))
+  wanted = skip_to_results(tab)
+  expect demand(tab) == wanted and not tab.is_visible("Put it back")
+}
+
+test "so does a product that another tab has given the same number" {
+  tab = open_first_results()
+  want(tab, 8, "99")
+  saved = tab.stored(:local, "training") else panic("it was saved")
+  tab.store(:local, "training", saved.replace("[0,0,20,0,15,0,15,25]", "[0,0,20,0,15,0,15,20]"))
+  expect demand(tab) == "0 0 20 0 15 0 15 20" and not tab.is_visible("Put it back")
+}
