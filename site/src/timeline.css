@@ -82,6 +82,9 @@ button.arrow:focus-visible { outline: 2px dotted currentColor; outline-offset: -
 /* It takes a whole line of the track, since a shortage can fall in any week. */
 .no-orders { grid-column: 1 / -1; justify-self: start; padding-inline: 0.35rem; background: var(--paper); color: var(--carried); font-size: 0.9rem; font-style: italic }
 
+.changes { columns: 15rem; margin: 0.7rem 0 0; padding: 0.6rem 1rem; border-radius: var(--radius); background: var(--carried-wash); font-size: 0.92rem; font-variant-numeric: tabular-nums; list-style: none }
+.changes li { margin: 0; break-inside: avoid }
+
 .reasons { display: grid; gap: 0.45rem; margin: 0.7rem 0 0; padding: 0.8rem 1rem; border-radius: var(--radius); background: var(--ink-wash); list-style: none }
 .reasons li { display: flex; gap: 0.6rem; margin: 0; font-size: 0.92rem }
 .reasons :global(svg) { flex: none; margin-top: 0.15rem; color: var(--ink) }

@@ -90,6 +90,9 @@ pub view Timeline(edit what_if: WhatIf, sheets: [Sheet], level: Level) {
       }
     }
   </div>
+  <div aria-live="polite">
+    if @what_if.is_changed() { <Changes what_if={@what_if}/> }
+  </div>
   if not @chain.is_empty() {
     <ol class="reasons" aria-live="polite">
       for order in @chain key (order.part, order.week) {
@@ -131,6 +134,21 @@ view Wanted(week: Week, figure: Int, own: Int, is_lit: Bool, on.enter: Text) {
     />
     if figure != own { <small class="was"><span>"was "</span><s>"{own}"</s></small> }
   </InWeek>
+}
+
+view Changes(what_if: WhatIf) {
+  live changes = what_if.changes()
+
+  if @changes.is_empty() {
+    <p class="changes">"No order changes."</p>
+  } else {
+    <ul class="changes" aria-label="Orders that change">
+      for change in @changes key (change.order.part, change.order.week) {
+        kind = what_if.own.items[change.order.part].part.kind
+        <li>"{kind.label}, week {change.order.week + 1}: {change.from} becomes {change.to}"</li>
+      }
+    </ul>
+  }
 }
 
 fn order_name(problem: Problem, order: Order) -> Text {

@@ -20,6 +20,8 @@ fn arrows(tab: BrowserTab) -> Text { tab.texts(css(".system .arrow")).join(" ") 
 
 fn picked(tab: BrowserTab) -> Text { tab.name_of(css(".arrow[aria-pressed=true]")) }
 
+fn changes(tab: BrowserTab) -> List<Text> { tab.texts(css(".changes li")) }
+
 fn reasons_shown(tab: BrowserTab) -> List<Text> { tab.texts(css(".reasons li")) }
 
 test "a change that moves no order is marked and explained, until she types the old figure" {
@@ -27,6 +29,7 @@ test "a change that moves no order is marked and explained, until she types the 
   at_first = tab.screen()
   want(tab, 8, "30")
   expect arrows(tab) == "10 10 30 15 60 120 60" and tab.is_visible("Put it back")
+  expect tab.texts(css(".changes")) == ["No order changes."]
   expect weeks_with(tab, "changed") == [8] and tab.texts(css(".was")) == ["was 25"]
   expect tab.attribute("Customers, week 8", "aria-description") == "Changed from 25"
   expect reasons_shown(tab)[2]
@@ -34,12 +37,17 @@ test "a change that moves no order is marked and explained, until she types the 
 
   want(tab, 8, "25")
   expect tab.screen() == at_first and not tab.is_visible("Put it back")
-  expect weeks_with(tab, "changed") == []
+  expect weeks_with(tab, "changed") == [] and tab.count(css(".changes")) == 0
 }
 
 test "the picked order stays picked with its new reasons, and a new one can be picked" {
   tab = open_first_results()
   want(tab, 8, "31")
+  expect changes(tab) == [
+    "Bicycle, week 7: 30 becomes 40",
+    "Wheel, week 5: 60 becomes 75",
+    "Bolt, week 5: 0 becomes 60",
+  ]
   expect picked(tab) == "Why order 120 bolts in week 4?"
   expect reasons_shown(tab)[0]
     == "Why order 120 bolts in week 4? In week 5, making 75 wheels takes 225, with 105 in hand. That's 120 short, and they come in batches of 60, after 1 week."
@@ -63,12 +71,22 @@ test "a figure that isn't from 0 to 99 is refused each time, and the last plan s
   tab = open_first_results()
   want(tab, 8, "31")
   want(tab, 5, "5")
+  listed = changes(tab)
+  expect listed == [
+    "Bicycle, week 4: 10 becomes 0",
+    "Bicycle, week 7: 30 becomes 40",
+    "Wheel, week 4: 15 becomes 0",
+    "Wheel, week 5: 60 becomes 75",
+    "Bolt, week 4: 120 becomes 60",
+    "Bolt, week 5: 0 becomes 60",
+  ]
+
   for text in ["100", "100", "-1", "2.5", "ten"] {
     want(tab, 8, text)
     expect tab.texts(role(:alert))
       == ["“{text}” isn't a whole number from 0 to 99, so week 8 stays at 31."]
     expect demand(tab) == "0 0 20 0 5 0 15 31" and arrows(tab) == "10 40 75 60 60 60"
-    expect weeks_with(tab, "changed") == [5, 8]
+    expect weeks_with(tab, "changed") == [5, 8] and changes(tab) == listed
   }
 
   want(tab, 8, "31")
@@ -87,12 +105,32 @@ test "a figure that needs an order before week 1 is refused, with the part that 
   expect not tab.is_visible("Put it back")
 }
 
-test "with no orders there are no arrows and no reasons" {
+test "a week that had no customers can be given some" {
+  tab = open_first_results()
+  want(tab, 6, "6")
+  expect changes(tab) == [
+    "Bicycle, week 5: 0 becomes 10",
+    "Wheel, week 3: 0 becomes 15",
+    "Bolt, week 4: 120 becomes 180",
+  ]
+}
+
+test "with no orders there are no arrows and no reasons, and all seven are listed" {
   tab = open_first_results()
   for week in [5, 7, 8] { want(tab, week, "") }
 
   expect demand(tab) == "0 0 20 0 0 0 0 0" and weeks_with(tab, "changed") == [5, 7, 8]
   expect tab.count(css(".arrow")) == 0 and tab.count(css(".reasons")) == 0
+  expect changes(tab) == [
+    "Bicycle, week 4: 10 becomes 0",
+    "Bicycle, week 6: 10 becomes 0",
+    "Bicycle, week 7: 30 becomes 0",
+    "Wheel, week 4: 15 becomes 0",
+    "Wheel, week 5: 60 becomes 0",
+    "Bolt, week 4: 120 becomes 0",
+    "Bolt, week 6: 60 becomes 0",
+  ]
+
   tab.click("Put it back")
   expect reasons_shown(tab).size == 3 and tab.is_focused(css(".invitation"))
 }
@@ -143,6 +181,25 @@ fn skip_to_results(tab: BrowserTab) -> Text {
   wanted
 }
 
+test "at level 2, each part keeps its safety stock and its rule" {
+  tab = steps.open_level_2(done: 3)
+  want(tab, 7, "5")
+  expect changes(tab) == [
+    "Bicycle, week 6: 20 becomes 10",
+    "Wheel, week 4: 25 becomes 0",
+    "Wheel, week 5: 35 becomes 40",
+    "Bolt, week 4: 90 becomes 0",
+    "Bolt, week 5: 0 becomes 50",
+    "Bolt, week 6: 40 becomes 0",
+  ]
+  expect reasons_shown(tab)[0]
+    == "Why order 50 bolts in week 5? In week 6, making 10 bicycles takes 20, with 30 in hand and a safety stock of 20. That's 10 short, and two weeks' cover adds 40 more for week 7, when making 20 bicycles takes 40. They come after 1 week."
+
+  tab.click("Next product")
+  wanted = skip_to_results(tab)
+  expect demand(tab) == wanted and tab.count(css(".changes")) == 0
+}
+
 test "the next product or drill starts from its own demand, whichever tab starts it" {
   set_time_limit(120s)
   tab = steps.open_second_results()
@@ -160,4 +217,38 @@ test "so does a product that another tab has given the same number" {
   saved = tab.stored(:local, "training") else panic("it was saved")
   tab.store(:local, "training", saved.replace("[0,0,20,0,15,0,15,25]", "[0,0,20,0,15,0,15,20]"))
   expect demand(tab) == "0 0 20 0 15 0 15 20" and not tab.is_visible("Put it back")
+}
+
+test "on a small phone every week can be changed, and no figures overlap" {
+  set_time_limit(120s)
+  tab = open_first_results()
+  tab.resize(360, 700)
+
+  // Week 3 takes all the bicycles in stock, so it has to give them up before an earlier week can.
+  for week in [3, 1, 2, 4, 5, 6, 7, 8] {
+    tab.click("Customers, week {week}")
+    want(tab, week, if week == 3 { "0" } else if week < 5 { "10" } else { "99" })
+  }
+
+  expect demand(tab) == "10 10 0 10 99 99 99 99"
+  boxes = tab.bounding_boxes(css(".wanted, .was s, .timeline .digits"))
+  for at, box in boxes { expect not boxes[at + 1..].any(other => other.overlaps(box)) }
+
+  for week in 1..=8 {
+    expect not tab.overflows_horizontally("Customers, week {week}")
+  }
+
+  expect not tab.overflows_horizontally(css("html"))
+}
+
+test "a figure that she leaves for a button doesn't move that button from under her" {
+  set_time_limit(120s)
+  tab = open_first_results()
+  tab.resize(each(1280, 360), 800)
+  tab.type("Customers, week 8", "31")
+  tab.click("Why order 60 bolts in week 6?")
+  expect picked(tab) == "Why order 60 bolts in week 6?" and changes(tab).size == 3
+  tab.type("Customers, week 5", "ten")
+  tab.click("Put it back")
+  expect demand(tab) == own_demand
 }

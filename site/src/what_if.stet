@@ -121,3 +121,40 @@ pub fn WhatIf.pick(edit self, order: Order) {
 
   if quantity_of(@tried, order) > 0 { @picked = order }
 }
+
+// An order whose quantity isn't the same as in the product's own plan. Either may be 0.
+pub data Change { order: Order, from: Int, to: Int }
+
+// Returns each order that differs, by part from the top and then by week.
+pub fn WhatIf.changes(self) -> List<Change> {
+  claim every change in result {
+    change.order.part < @own.items.size
+      and change.from == @own.items[change.order.part].figures.order[change.order.week]
+      and change.to == @tried.items[change.order.part].figures.order[change.order.week]
+      and change.from != change.to
+  }
+
+  claim every part in 0..@own.items.size {
+    every week in 0..weeks {
+      @own.items[part].figures.order[week] == @tried.items[part].figures.order[week]
+        or any change in result { change.order == Order { part, week } }
+    }
+  }
+
+  claim every at in 1..result.size { comes_before(result[at - 1].order, result[at].order) }
+
+  var changes = List<Change>()
+  for part in 0..@own.items.size {
+    for week in 0..weeks {
+      order = Order { part, week }
+      (from, to) = (quantity_of(@own, order), quantity_of(@tried, order))
+      if from != to { changes.push(Change { order, from, to }) }
+    }
+  }
+
+  changes
+}
+
+spec fn comes_before(first: Order, second: Order) -> Bool {
+  first.part < second.part or (first.part == second.part and first.week < second.week)
+}
