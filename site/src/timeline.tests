@@ -1,5 +1,11 @@
+import json
 import test_tabs { BrowserTab, css, open_tab, role }
+import ./attempt { Attempt }
+import ./catalog
+import ./invent { Stress }
+import ./samples
 import ./steps { demand, weeks_with }
+import ./training { Training }
 
 with test_tabs
 
@@ -219,6 +225,17 @@ test "so does a product that another tab has given the same number" {
   expect demand(tab) == "0 0 20 0 15 0 15 20" and not tab.is_visible("Put it back")
 }
 
+fn expect_clear_figures(tab: BrowserTab) {
+  boxes = tab.bounding_boxes(css(".wanted, .was s, .timeline .digits"))
+  for at, box in boxes { expect not boxes[at + 1..].any(other => other.overlaps(box)) }
+
+  for week in 1..=8 {
+    expect not tab.overflows_horizontally("Customers, week {week}")
+  }
+
+  expect not tab.overflows_horizontally(css("html"))
+}
+
 test "on a small phone every week can be changed, and no figures overlap" {
   set_time_limit(120s)
   tab = open_first_results()
@@ -231,14 +248,38 @@ test "on a small phone every week can be changed, and no figures overlap" {
   }
 
   expect demand(tab) == "10 10 0 10 99 99 99 99"
-  boxes = tab.bounding_boxes(css(".wanted, .was s, .timeline .digits"))
-  for at, box in boxes { expect not boxes[at + 1..].any(other => other.overlaps(box)) }
+  expect_clear_figures(tab)
+}
 
-  for week in 1..=8 {
-    expect not tab.overflows_horizontally("Customers, week {week}")
-  }
+// Of 600 invented products, this level 2 drone had the largest order when customers wanted most.
+fn open_drone_results() -> BrowserTab {
+  drone = invent.invent(46, catalog.families[2], Stress { step: :use, slip: :counted_once }, 2)
+  var training = json.decode<Training>(samples.second_results)
+  training.start_level_2()
+  training.attempt = Attempt(drone, [:order])
+  for _ in drone.items { expect training.hand_in() }
 
-  expect not tab.overflows_horizontally(css("html"))
+  tab = open_tab("/")
+  tab.store(:local, "training", json.encode(training))
+  tab.reload()
+  tab
+}
+
+test "nor do they with the most that a large product's customers can want" {
+  set_time_limit(120s)
+  tab = open_drone_results()
+  tab.resize(360, 700)
+  for week in reverse 1..=8 { want(tab, week, "99") }
+
+  expect tab.texts(css(".system .arrow")).any(figure => figure.size == 4)
+  expect_clear_figures(tab)
+}
+
+test "the results survive whatever is pressed while another demand is tried" {
+  set_time_limit(120s)
+  tab = open_drone_results()
+  want(tab, 8, "99")
+  tab.run_random_steps(60)
 }
 
 test "a figure that she leaves for a button doesn't move that button from under her" {
