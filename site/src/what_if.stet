@@ -21,12 +21,16 @@ pub type WhatIf {
   pub readonly tried: Problem,
   pub readonly picked: Order?,
 }
-  // Only what the customers want is ever different.
-  claim @tried.items.size == @own.items.size > 0
-  claim @tried.items[0].part == Part { ..@own.items[0].part, sales: @tried.items[0].part.sales }
-  claim every at in 1..@own.items.size { @tried.items[at].part == @own.items[at].part }
+  claim is_same_product(@own, @tried)
   // One of the plan's orders is picked, unless it has none.
   claim if @picked is some(order) { places(@tried, order) } else { orders_nothing(@tried) }
+
+// Whether two problems differ in nothing but what the customers want.
+spec fn is_same_product(own: Problem, tried: Problem) -> Bool {
+  tried.items.size == own.items.size > 0
+    and tried.items[0].part == Part { ..own.items[0].part, sales: tried.items[0].part.sales }
+    and every at in 1..own.items.size { tried.items[at].part == own.items[at].part }
+}
 
 spec fn places(problem: Problem, order: Order) -> Bool {
   order.part < problem.items.size and problem.items[order.part].figures.order[order.week] > 0
@@ -70,8 +74,12 @@ pub fn WhatIf.is_changed(self) -> Bool {
 
 // Has the customers want what she typed for one week, and plans the product again.
 pub fn WhatIf.set(edit self, week: Week, text: Str) {
+  claim (fails :unusable) == not (read_figure(text) is some(figure) and 0 <= figure <= 99)
   claim if fails { identical(self, old self) }
+
+  // Her sheets, marks and rows all come from her saved work.
   claim @own == old @own
+  claim never uses Storage
   claim if succeeds {
     read_figure(text) == @wanted(week)
       and @wanted(week) <= 99
@@ -103,12 +111,15 @@ fn plan_again(parts: [Part]) -> Problem {
 
 pub fn WhatIf.put_back(edit self) {
   claim @own == old @own and @tried == @own
+  claim never uses Storage
   claim if old @picked is some(order) and places(@tried, order) { @picked == order }
 
   @show(copy @own)
 }
 
 fn WhatIf.show(edit self, take plan: Problem) {
+  proved require is_same_product(@own, plan)
+
   is_still_placed = @picked is some(order) and quantity_of(plan, order) > 0
   if not is_still_placed { @picked = first_pick(plan) }
   @tried = plan
