@@ -208,3 +208,26 @@ pub proof fn sound_plan_follows(part: Part, demand: Row, figures: Figures, cell:
   require is_sound(part, demand, figures)
   claim figures.at(cell) == following(part, demand, figures, cell)
 }
+
+// So there's only one good plan.
+pub proof fn has_one_sound_plan(part: Part, demand: Row, first: Figures, second: Figures) {
+  require is_sound(part, demand, first) and is_sound(part, demand, second)
+  claim first == second
+
+  sound_plans_agree(part, demand, first, second, weeks)
+}
+
+proof fn sound_plans_agree(part: Part, demand: Row, first: Figures, second: Figures, count: Size) {
+  require is_sound(part, demand, first) and is_sound(part, demand, second) and count <= weeks
+  claim every week in 0..count {
+    first.shortage[week] == second.shortage[week]
+      and first.arrival[week] == second.arrival[week]
+      and first.closing[week] == second.closing[week]
+  }
+
+  if count > 0 {
+    sound_plans_agree(part, demand, first, second, count - 1)
+    sound_plan_follows(part, demand, first, Cell { step: :arrival, week: count - 1 })
+    sound_plan_follows(part, demand, second, Cell { step: :arrival, week: count - 1 })
+  }
+}

@@ -2,8 +2,9 @@
 import ./catalog { Kind }
 import ./draft { read_figure }
 import ./grid { Week, weeks }
+import ./method
 import ./part { Part, Quantity }
-import ./problem { Problem }
+import ./problem { Problem, called_for, demand_for }
 import ./reasons { Order, quantity_of }
 
 pub const most_wanted = 99
@@ -77,6 +78,19 @@ pub fn WhatIf.set(edit self, week: Week, text: Str) {
   claim (fails :unusable) == not (read_figure(text) is some(figure) and 0 <= figure <= 99)
   claim if fails { identical(self, old self) }
 
+  // Any other figure is refused only if there's no problem that has it, and is otherwise the same.
+  claim if fails :too_soon(_) {
+    every other: Problem {
+      not (is_same_product(@own, other) and every at in 0..weeks {
+        if at == week {
+          read_figure(text) == other.items[0].part.sales[at]
+        } else {
+          other.items[0].part.sales[at] == @wanted(at)
+        }
+      })
+    }
+  }
+
   // Her sheets, marks and rows all come from her saved work.
   claim @own == old @own
   claim never uses Storage
@@ -97,9 +111,41 @@ pub fn WhatIf.set(edit self, week: Week, text: Str) {
 
 fn plan_again(parts: [Part]) -> Problem {
   claim if succeeds { result.parts() == parts }
+  claim if fails {
+    every other: Problem { other.parts() != parts }
+  }
 
   var problem = Problem()
-  for part in parts {
+  for at, part in parts {
+    invariant problem.parts() == parts[..at]
+    invariant every other: Problem {
+      if other.parts() == parts { problem.items == other.items[..at] }
+    }
+
+    prove every other: Problem {
+      if other.parts() == parts and method.plan(part, other.items[at].demand) returns figures {
+        other.items[at].figures == figures
+      }
+    } by {
+      if other.parts() == parts and method.plan(part, other.items[at].demand) returns figures {
+        method.has_one_sound_plan(part, other.items[at].demand, other.items[at].figures, figures)
+      }
+    }
+
+    prove every other: Problem {
+      if other.parts() == parts {
+        other.items[at].part == part and problem.has_room_for(part) and every week in 0..weeks {
+          other.items[at].demand[week] == called_for(part, problem.orders(), week)
+        }
+      }
+    }
+
+    prove every other: Problem {
+      if other.parts() == parts and demand_for(part, problem.orders()) returns demand {
+        demand == other.items[at].demand
+      }
+    }
+
     problem.add(part) catch refusal {
       if refusal != :order_before_first_week { panic("these parts were a problem's") }
       fail Refusal.too_soon(part.kind)
