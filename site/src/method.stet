@@ -225,9 +225,5 @@ proof fn sound_plans_agree(part: Part, demand: Row, first: Figures, second: Figu
       and first.closing[week] == second.closing[week]
   }
 
-  if count > 0 {
-    sound_plans_agree(part, demand, first, second, count - 1)
-    sound_plan_follows(part, demand, first, Cell { step: :arrival, week: count - 1 })
-    sound_plan_follows(part, demand, second, Cell { step: :arrival, week: count - 1 })
-  }
+  if count > 0 { sound_plans_agree(part, demand, first, second, count - 1) }
 }

@@ -91,9 +91,6 @@ pub fn WhatIf.set(edit self, week: Week, text: Str) {
     }
   }
 
-  // Her sheets, marks and rows all come from her saved work.
-  claim @own == old @own
-  claim never uses Storage
   claim if succeeds {
     read_figure(text) == @wanted(week)
       and @wanted(week) <= 99
@@ -102,6 +99,10 @@ pub fn WhatIf.set(edit self, week: Week, text: Str) {
 
   claim if old @picked is some(order) and places(@tried, order) { @picked == order }
 
+  // Her sheets, marks and rows all come from her saved work.
+  claim @own == old @own
+  claim never uses Storage
+
   wanted = read_figure(text) else fail Refusal.unusable
   if not (0 <= wanted <= most_wanted) { fail Refusal.unusable }
   var parts = @tried.parts()
@@ -109,6 +110,7 @@ pub fn WhatIf.set(edit self, week: Week, text: Str) {
   @show(plan_again(parts))
 }
 
+// This is `problem_of`, but it says which part would be too late.
 fn plan_again(parts: [Part]) -> Problem {
   claim if succeeds { result.parts() == parts }
   claim if fails {
@@ -122,6 +124,7 @@ fn plan_again(parts: [Part]) -> Problem {
       if other.parts() == parts { problem.items == other.items[..at] }
     }
 
+    // Any problem with these parts has the same demand for this one, and so the same plan for it.
     prove every other: Problem {
       if other.parts() == parts and method.plan(part, other.items[at].demand) returns figures {
         other.items[at].figures == figures
