@@ -55,3 +55,68 @@ bicycle.
    figure was. One bicycle on two weeks' cover wanted 0 25 0 10 25 15 0 5, and a 0 in week 4 got "With
    0 there, bolts would have to be ordered before week 1". That's true, but nothing tells her how less
    demand can need an earlier order.
+
+## 2027-01-09, at dc1c044
+
+I found two small bugs, and no wrong figure on a sheet, lost work or panic. The code is as it was for
+the review above, so that one's bug is still open.
+
+### What I tried
+
+All of it was on the built page, in Chromium, and in places that the review above didn't cover.
+
+- 491 products and drills, all but 7 at level 2, and about a third with one of 11 bad habits. I
+  checked each cell's working, each arrow's reason, the outcomes in "Your plan", each row's run and
+  the rows asked for next against a model that I wrote apart. All agreed, with help and reloads mixed
+  in.
+- A sheet typed at full speed on a slowed processor, the keys that move among cells, and Enter held
+  down at each question. Double taps on "Check this sheet", "Next", "Next product" and "Drill".
+- Widths from 320 to 1280 pixels, dark mode and high contrast.
+- Storage that's forbidden, and storage that's cleared while the page is open.
+- 60 drills on a processor slowed four times. The slowest took 0.12 seconds to start.
+
+### Bugs
+
+**1. If the site's data is cleared during the first product, she's shown results for a sheet that she
+never checked.** It takes a rare step, and a reload or the Bicycle's tab gets her out of it.
+
+- **Input:** on a first visit, fill in the Bicycle's sheet correctly, check it, and click "Next:
+  Wheel". With the tab still open, clear the site's data. I did so through Chromium's DevTools
+  protocol, and also by `localStorage.clear()` in a second tab.
+- **Right answer:** the Bicycle's empty sheet, as on a first visit. That's what she gets if the data
+  is cleared during the second product. There are no results until every sheet is checked.
+- **What it did:** it showed the results, under a disabled Wheel tab, headed "10 mistakes, and 8
+  figures carried correctly". She had made none. "Your plan" said "5 bicycles short in week 5", the
+  timeline gave away all the system's orders, and "Next product" skipped the bicycle.
+- It's the same from the Bolt's sheet, and from the results.
+
+**2. At some widths, a correction runs into the next week's figure.** It's minor, since picking the
+cell shows its working.
+
+- **Input:** use a screen 667 pixels wide, such as a small phone on its side. On the first product,
+  get the Bicycle and the Wheel right. On the Bolt, get the Use right but never take it off, so that
+  Closing stock is 110 110 110 170 230 230 230 230. Check the sheet.
+- **Right answer:** each struck-out figure and its correction stay in their own cell, as they do at
+  320 and 1280 pixels.
+- **What it did:** they spilled out of their cells. Week 6's correction, 210, overlapped week 7's
+  struck-out 230, so that they read as "210230".
+- They overlap by 6 pixels at a width of 641, by 3 at 667 and by 2 at 993. At 700 and 1024 they're
+  only 2 pixels apart, which is closer than each is to its own partner.
+
+### For the owner to decide
+
+Nothing rules these out, but they could mislead or hinder a trainee.
+
+1. **A filled row's working can give away her answer, and isn't counted as help.** In a Closing stock
+   drill, pick week 1's Shortage. Mine showed "0 use − 10 opening stock − 0 on order = −10 enough",
+   and the closing stock was 10. At level 1 that works in any week with no shortage, and the row
+   still counts.
+2. **Writing spare stock as a negative shortage has no name.** On the first Bicycle's sheet, Shortage
+   as −20 −20 0 −10 5 −5 10 25 is four mistakes, all "Doesn't follow". It's a likely habit for a
+   beginner, and no product is built to catch it.
+3. **One Enter turns off "Check an empty sheet?".** It writes a 0, so the sheet is no longer blank.
+   On the first Wheel's sheet, Enter and then "Check this sheet" locked it with 5 mistakes, unasked,
+   and ended her run in Closing stock.
+4. **In high contrast, some of the results can't be seen.** Her own orders are bare figures with no
+   arrows, the weeks' lines go, and the arrows that lead to the picked one look like the rest. The
+   dots in "Your rows" all look empty.
