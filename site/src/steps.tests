@@ -74,13 +74,17 @@ pub fn hand_in(tab: BrowserTab) {
   tab.click(css("#next"))
 }
 
-pub fn plan_first_product(tab: BrowserTab) {
-  fill_bicycle(tab)
-  hand_in(tab)
-  fill_wheel(tab)
-  hand_in(tab)
-  fill_bolt(tab)
-  hand_in(tab)
+// Plans this many of the first product's parts as the system does.
+pub fn plan_first_product(tab: BrowserTab, done: Size = 3) {
+  for at in 0..done {
+    match at {
+      0 => fill_bicycle(tab)
+      1 => fill_wheel(tab)
+      else => fill_bolt(tab)
+    }
+
+    hand_in(tab)
+  }
 }
 
 // Plans the first product with one slip, which is to order the wheels in the week that they're

@@ -263,3 +263,16 @@ test "what she types after the browser runs out of room isn't lost to her last s
   tab.click("Check this sheet")
   expect tally(tab) == ["32 right"] and not is_told(tab)
 }
+
+test "if the site's data is cleared during the first product, she starts it again" {
+  tab = open_tab("/")
+  first_visit = tab.screen()
+  steps.plan_first_product(tab, done: each(1, 2, 3))
+  tab.store(:local, "training", none)
+  expect tab.screen() == first_visit and steps.runs(tab) == [0, 0, 0, 0, 0] and not is_told(tab)
+  for name in ["Wheel", "Bolt", "Results"] { expect tab.is_disabled(role(:tab, name)) }
+
+  fill_bicycle(tab)
+  tab.click("Check this sheet")
+  expect tally(tab) == ["32 right"] and tab.is_visible("Next: Wheel")
+}
