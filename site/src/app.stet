@@ -73,7 +73,7 @@ view Desk() {
         if trainee.sheets.get(@shown) is some(sheet) {
           <PartPage key={@shown} at={@shown} sheet={sheet} on.next={go_on()}/>
         } else {
-          <Results what_if={edit @what_if}/>
+          <Results finished={trainee.attempt} what_if={edit @what_if}/>
         }
       </tabs.Panel>
     </section>

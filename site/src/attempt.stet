@@ -17,6 +17,9 @@ pub type Attempt {
 
 pub Attempt is Json
 
+// Every sheet has been checked. The results can only be made from one of these.
+pub type Finished = Attempt where it.handed_in.size == it.problem.items.size
+
 pub fn Attempt.new(take problem: Problem, steps: [Step]) -> Attempt {
   claim result.problem == problem and result.steps == steps and result.draft == Draft {}
 

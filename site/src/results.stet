@@ -2,7 +2,8 @@
 import fields
 import icons { Icon }
 import extra/data_table
-import ./grid { Step }
+import ./attempt { Finished, orders_of }
+import ./grid { Row, Step }
 import ./outcome
 import ./part_page
 import ./progress { mastery }
@@ -16,10 +17,9 @@ import ./wording
 data Summary { part: Text, mistakes: Int, carried: Int, slips: Text, outcome: Text }
 Summary is fields.Fields
 
-fn summarize(sheet: Sheet) -> Summary {
+fn summarize(sheet: Sheet, orders: [Row]) -> Summary {
   kind = sheet.part.kind
-  titles =
-    slips.findings(sheet, trainee.orders).filter_map(it => it.slip.map(slip => Text(slip.title)))
+  titles = slips.findings(sheet, orders).filter_map(it => it.slip.map(slip => Text(slip.title)))
   Summary {
     part: kind.label,
     mistakes: sheet.count(:mistake),
@@ -34,9 +34,10 @@ fn summarize(sheet: Sheet) -> Summary {
   }
 }
 
-pub view Results(edit what_if: WhatIf) {
-  live mistakes = trainee.sheets.sum(sheet => sheet.count(:mistake))
-  live carried = trainee.sheets.sum(sheet => sheet.count(:carried))
+pub view Results(finished: Finished, edit what_if: WhatIf) {
+  live sheets = finished.sheets()
+  live mistakes = @sheets.sum(sheet => sheet.count(:mistake))
+  live carried = @sheets.sum(sheet => sheet.count(:carried))
   live can_go_on = trainee.current.progress.can_go_on()
   live columns = [
     data_table.column("part", "Part", sortable: false),
@@ -45,8 +46,8 @@ pub view Results(edit what_if: WhatIf) {
     data_table.column("slips", "Slips", sortable: false, cell_class: "wrap"),
     data_table.column("outcome", "If your orders were placed", sortable: false, cell_class: "wrap"),
   ]
-  live table =
-    data_table.table(trainee.sheets.map(sheet => summarize(sheet)), row => row.part, @columns)
+  live summaries = @sheets.map(sheet => summarize(sheet, orders_of(@sheets)))
+  live table = data_table.table(@summaries, row => row.part, @columns)
 
   <header class="headline">
     <hgroup>
@@ -79,7 +80,7 @@ pub view Results(edit what_if: WhatIf) {
     <p class="muted">
       "Each arrow runs from an order to its arrival. Pick one to follow it back to the customers."
     </p>
-    <Timeline what_if={edit @what_if} sheets={trainee.sheets} level={trainee.level}/>
+    <Timeline what_if={edit @what_if} sheets={@sheets} level={trainee.level}/>
   </section>
   <section>
     <h3>"Your plan"</h3>

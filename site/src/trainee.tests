@@ -1,5 +1,8 @@
+import json
 import test_tabs { BrowserTab, css, open_tab, role, wait }
+import ./samples
 import ./steps { fill_bicycle, plan_with_late_wheels, tally }
+import ./training { Training }
 
 with test_tabs
 
@@ -275,4 +278,34 @@ test "if the site's data is cleared during the first product, she starts it agai
   fill_bicycle(tab)
   tab.click("Check this sheet")
   expect tally(tab) == ["32 right"] and tab.is_visible("Next: Wheel")
+}
+
+// Returns what's saved once this many sheets of a level's first product are checked.
+fn saved_after(level: Int, checked: Int) -> Text {
+  var training = if level == 1 { Training() } else { json.decode<Training>(samples.second_results) }
+  training.start_level_2()
+  for _ in 0..checked { expect training.hand_in() }
+
+  json.encode(training)
+}
+
+test "wherever she's looking when checked sheets are lost, she sees just what a new tab would" {
+  set_time_limit(120s)
+  (at_level, checked) = (each(1, 2), each(1..4))
+  (looking_at, kept) = (each(0..checked + 1), each(0..checked))
+  tab = open_tab("/")
+  tab.store(:local, "training", saved_after(at_level, checked))
+  tab.reload()
+  if checked == 3 { tab.type("Customers, week 8", "31") }
+  tab.click(role(:tab, ["Bicycle", "Wheel", "Bolt", "Results"][looking_at]))
+
+  tab.store(:local, "training", saved_after(at_level, kept))
+  fresh = open_tab("/")
+  expect tab.count(css("#headline")) == 0 and tab.screen() == fresh.screen()
+
+  // Nothing that she tried on the old results comes back with the new ones.
+  fresh.store(:local, "training", saved_after(at_level, 3))
+  for each_tab in [tab, fresh] { each_tab.click(role(:tab, "Results")) }
+
+  expect tab.count(css("#headline")) == 1 and tab.screen() == fresh.screen()
 }
