@@ -2,6 +2,7 @@
 import icons { Icon }
 import widgets/dialog
 import widgets/tabs
+import ./attempt { Finished }
 import ./diagram { Diagram }
 import ./help { Help }
 import ./loss_notice { LossNotice }
@@ -17,6 +18,7 @@ claim before trainee.start_over() { dialog.confirm returned true }
 
 view Page() {
   var shows_help = false
+  var setbacks = 0
 
   <div class="page">
     <header class="masthead">
@@ -31,21 +33,31 @@ view Page() {
     </header>
     <LossNotice/>
     // Two products can have the same number, if her saved work was cleared in between.
-    <Desk key={(trainee.current.number, trainee.parts)}/>
+    <Desk key={(trainee.current.number, trainee.parts, @setbacks)} on.setback={@setbacks += 1}/>
     if @shows_help { <Help on.close={@shows_help = false}/> }
     <dialog.ConfirmDialog/>
   </div>
 }
 
-// There's a tab for each part, by its position, and then one for the results.
-view Desk() {
+// There's a tab for each part, by its position, and then one for the results. `on.setback` asks for
+// a new desk when checked sheets are lost, as when the site's data is cleared, since what this one
+// remembers is about work that has gone.
+view Desk(on.setback) {
   live results_tab: Int = trainee.parts.size
   live furthest: Int = trainee.attempt.open_part() else @results_tab
   live all_tabs = List.filled_by(@results_tab + 1, at => Int(at))
   var shown = @furthest
+  var reached = @furthest
 
   // It's kept here so that it outlasts a look at a sheet, and goes with the product.
   var what_if = WhatIf(trainee.attempt.problem)
+
+  task notice_setback {
+    restart on @furthest
+
+    if @furthest < @reached { on.setback() }
+    @reached = @furthest
+  }
 
   fn go_on() {
     @shown += 1
@@ -72,8 +84,8 @@ view Desk() {
       <tabs.Panel id="parts">
         if trainee.sheets.get(@shown) is some(sheet) {
           <PartPage key={@shown} at={@shown} sheet={sheet} on.next={go_on()}/>
-        } else {
-          <Results finished={trainee.attempt} what_if={edit @what_if}/>
+        } else if Finished.of(trainee.attempt) is some(finished) {
+          <Results finished={finished} what_if={edit @what_if}/>
         }
       </tabs.Panel>
     </section>
