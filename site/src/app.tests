@@ -1,4 +1,5 @@
 import test_tabs { BrowserTab, css, open_tab, role }
+import ./grid { Step }
 import ./steps { cell, fill, fill_bicycle, fill_bolt, fill_wheel, hand_in, row, tally }
 
 with test_tabs
@@ -78,6 +79,35 @@ test "an empty sheet is checked only if she says so" {
   tab.click("Check this sheet")
   tab.click("Check it")
   expect tally(tab).size > 0
+}
+
+test "a stray Enter doesn't stop her being asked about an empty sheet" {
+  tab = open_tab("/")
+  steps.plan_first_product(tab, done: 1)
+  tab.press_in("Use, week 1", "enter")
+  tab.click("Check this sheet")
+  expect tab.is_visible("Check an empty sheet?")
+  tab.click("Keep working")
+  expect tally(tab).is_empty() and tab.value("Use, week 1") == "0"
+  expect tab.is_visible(role(:img, "Closing stock: 1 of 3"))
+
+  for step in Step.all {
+    for week in 1..=8 { tab.type("{step.label}, week {week}", "0") }
+  }
+
+  tab.click("Check this sheet")
+  tab.click("Check it")
+  expect tally(tab) == ["23 right", "12 carried", "5 mistakes"]
+}
+
+test "a sheet with one other figure is checked or refused with no question" {
+  (text, is_checked, alerts) = each(("20", true, 0), ("ten", false, 1))
+  tab = open_tab("/")
+  steps.plan_first_product(tab, done: 1)
+  tab.type("Use, week 4", text)
+  tab.click("Check this sheet")
+  expect not tab.is_visible("Check an empty sheet?")
+  expect (tally(tab).size > 0) == is_checked and tab.count(role(:alert)) == alerts
 }
 
 test "Enter goes down each week, along the orders and then to the check, and fills in zeros" {
