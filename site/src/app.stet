@@ -10,11 +10,16 @@ import ./part_page { PartPage, first_cell }
 import ./results { Results }
 import ./skills { Skills }
 import ./trainee
+import ./training { Training }
 import ./what_if { WhatIf }
 import ./worksheet { cell_id }
 
 // No button, on any screen, can forget her work without asking first.
 claim before trainee.start_over() { dialog.confirm returned true }
+
+// Nor can one check a sheet of only blanks and zeros without her yes.
+claim before trainee.hand_in(seen) { not seen.has_empty_sheet() or dialog.confirm returned true }
+claim never uses Training.hand_in except [trainee.hand_in]
 
 view Page() {
   var shows_help = false

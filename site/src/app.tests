@@ -100,6 +100,24 @@ test "a stray Enter doesn't stop her being asked about an empty sheet" {
   expect tally(tab) == ["23 right", "12 carried", "5 mistakes"]
 }
 
+test "she's asked about any sheet whose figures read as 0, in any drill and at either level" {
+  set_time_limit(120s)
+  (is_level_2, step) = (each(false, true), each(Step.all))
+  tab = if is_level_2 { steps.open_level_2() } else { open_tab("/") }
+  tab.click("Drill {step.label} alone")
+  for week, zero in ["0", "00", "-0", "−0", "+0", " 0 ", " "] {
+    tab.type("{step.label}, week {week + 1}", zero)
+    saved = tab.stored(:local, "training")
+    tab.click("Check this sheet")
+    tab.click("Keep working")
+    expect tab.stored(:local, "training") == saved
+  }
+
+  tab.type("{step.label}, week 8", "-1")
+  tab.click("Check this sheet")
+  expect tally(tab).size > 0
+}
+
 test "a sheet with one other figure is checked or refused with no question" {
   (text, is_checked, alerts) = each(("20", true, 0), ("ten", false, 1))
   tab = open_tab("/")

@@ -1,7 +1,7 @@
 // Her way down through one product, a part at a time. A sheet can't be changed once it's handed in,
 // so the figures that a later one is marked by are always those that she worked from.
 import json { Json }
-import ./draft { Draft }
+import ./draft { Draft, read_figure }
 import ./grid { Cell, Row, Step, weeks }
 import ./method { Answers }
 import ./problem { Problem, demand_for }
@@ -52,6 +52,18 @@ pub fn Attempt.open_part(self) -> Size? {
 pub fn Attempt.is_under_way(self) -> Bool {
   has_handed_in = @handed_in.any(answers => answers != method.no_answers)
   @open_part() is not none and (has_handed_in or not @draft.is_blank())
+}
+
+// Whether every figure that she has to give on the open sheet is blank, or reads as 0.
+pub fn Attempt.has_empty_sheet(self) -> Bool {
+  claim result
+    == (@open_part() is some(open) and every cell: Cell {
+      not @steps_for(open).has(cell.step) or read_figure(@draft.texts.at(cell)) == 0
+    })
+
+  at = @open_part() else return false
+  hers = @steps_for(at)
+  grid.working_order.all(cell => not hers.has(cell.step) or read_figure(@draft.texts.at(cell)) == 0)
 }
 
 pub fn Attempt.write(edit self, cell: Cell, text: Str) {
