@@ -50,7 +50,7 @@ pub view PartPage(at: Size, sheet: Sheet, on.next) {
     }
 
     seen = copy trainee.attempt
-    if seen.draft.is_blank() and not await confirm_blank() { return }
+    if seen.has_empty_sheet() and not await confirm_empty() { return }
     if not trainee.hand_in(seen) { return }
     first_mistake = trainee.sheets[at].mistakes().first()
     Window.focus(first_mistake.map(cell => cell_id(cell)) else "next")
@@ -117,7 +117,7 @@ fn ignore_repeat(event: KeyEvent) {
   if event.repeat and event.key == "Enter" { event.prevent_default() }
 }
 
-fn confirm_blank() -> Bool {
+fn confirm_empty() -> Bool {
   await dialog.confirm(
     "Check an empty sheet?",
     detail: "Every blank counts as 0, and a sheet can't be changed once it's checked.",
