@@ -11,6 +11,16 @@ LATE_WHEELS = [
     ["0 0 0 20 0 20 60 0", "0 0 0 0 0 10 55 0", "0 0 0 0 0 15 60 0", "15 15 15 10 10 5 5 5", "0 0 0 0 0 15 60 0"],
     ["0 0 0 20 0 65 240 0", "0 0 0 0 0 0 155 0", "0 0 0 0 0 0 180 0", "110 110 110 150 150 85 25 25", "0 0 0 0 0 180 0 0"],
 ]
+
+# What the page shows only by how an element looks, with a script that turns each off and on.
+STATES = {
+    f".{name}": f"it.classList.toggle('{name}')"
+    for name in ["changed", "earned", "current", "selected", "source"]
+} | {
+    ".lit:not([aria-pressed=true])": "it.classList.toggle('lit')",
+    "[aria-pressed=true]": "it.ariaPressed = it.ariaPressed != 'true'",
+}
+states_met = set()
 faults = []
 
 
@@ -46,9 +56,9 @@ def middle_of(tab, week):
 
 
 def can_be_followed(tab, arrow, start, end):
-    """Whether an arrow has a flat end in one week, a head in another, and no break between."""
+    """Whether an arrow has a flat end at one x, a head at another, and no break between."""
     _, top, _, bottom = tab.box(arrow)
-    columns = list(zip(*ink(tab, middle_of(tab, start), top, middle_of(tab, end), bottom)))
+    columns = list(zip(*ink(tab, start, top, end, bottom)))
 
     def span(column):
         inked = [y for y, is_inked in enumerate(column) if is_inked]
@@ -76,7 +86,8 @@ def check_late_wheels(tab, where):
 
     for order, end in [("15 wheels", 8), ("180 bolts", 7)]:
         arrow = f'[aria-label="You ordered {order} in week 6"]'
-        expect(can_be_followed(tab, arrow, 6, end), f"{where}: her {order} have no arrow")
+        is_seen = can_be_followed(tab, arrow, middle_of(tab, 6), middle_of(tab, end))
+        expect(is_seen, f"{where}: her {order} have no arrow")
 
     def weights(*orders):
         return [weight(tab, f'[aria-label="Why order {order}?"]') for order in orders]
@@ -98,6 +109,33 @@ def check_late_wheels(tab, where):
     expect(runs == [2, 3, 3, 3, 1], f"{where}: the dots read as {runs}")
 
 
+def each_match(tab, selector):
+    """Yields a selector and a name for each match in turn."""
+    matches = f"document.querySelectorAll('{selector}')"
+    for at in range(tab.run(f"{matches}.length")):
+        tab.run(f"{matches}[{at}].dataset.tested = ''")
+        yield "[data-tested]", f"{selector} number {at + 1}"
+        tab.on("[data-tested]", "delete it.dataset.tested")
+
+
+def check_everything(tab, where):
+    """Every arrow can be followed, and taking any state off any element changes how it looks."""
+    for arrow, name in each_match(tab, ".arrow"):
+        left, _, right, _ = tab.box(arrow)
+        expect(can_be_followed(tab, arrow, left, right), f"{where}: can't follow {name}")
+
+    for state, toggle in STATES.items():
+        for element, name in each_match(tab, state):
+            states_met.add(state)
+            left, top, right, bottom = tab.box(element)
+            pictures = []
+            for _ in range(2):
+                pictures.append(sum(tab.picture(left - 2, top - 2, right + 2, bottom + 2), []))
+                tab.on(element, toggle)
+            share = sum(map(contrasts, *pictures)) / len(pictures[0])
+            expect(share >= 0.03, f"{where}: {name} looks no different")
+
+
 def main():
     with chromium.open_site() as tab:
         tab.resize(1280)
@@ -107,6 +145,22 @@ def main():
             tab.set_high_contrast(scheme)
             check_late_wheels(tab, scheme)
 
+        for scheme, width in [("light", 320), ("dark", 1280)]:
+            tab.set_high_contrast(scheme)
+            tab.resize(width)
+            with open("site/src/golden/second_results.json") as saved:
+                tab.visit(saved.read())
+            check_everything(tab, f"{scheme}, a robot")
+            tab.click(".choices .outlined")
+            plan(tab, [["", "5"]] * 3)
+            check_everything(tab, f"{scheme}, level 2")
+            tab.type("Customers, week 4", "1")
+            tab.type("Customers, week 8", "31")
+            check_everything(tab, f"{scheme}, another demand")
+            tab.click("[role=tab]:nth-child(2)")
+            check_everything(tab, f"{scheme}, a sheet")
+
+    expect(states_met == set(STATES), f"never met {set(STATES) - states_met}")
     sys.exit("\n".join(faults) or None)
 
 
