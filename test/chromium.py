@@ -91,7 +91,8 @@ class Tab:
         self.on("main", "")
 
     def resize(self, width):
-        size = {"width": width, "height": 2400, "deviceScaleFactor": 1, "mobile": False}
+        """The window is tall enough that nothing has to be scrolled to."""
+        size = {"width": width, "height": 4000, "deviceScaleFactor": 1, "mobile": False}
         self.call("Emulation.setDeviceMetricsOverride", **size)
 
     def set_high_contrast(self, scheme):

@@ -13,3 +13,7 @@ li button { margin-inline-end: -0.5rem; color: var(--ink) }
 .pips .earned { border-color: var(--ink); background: var(--ink) }
 .mastered .earned { border-color: var(--right); background: var(--right) }
 .mastered small { color: var(--right); font-weight: 600 }
+
+@media (forced-colors: active) {
+  .pips .earned { background: CanvasText }
+}

@@ -96,3 +96,31 @@ button.arrow:focus-visible { outline: 2px dotted currentColor; outline-offset: -
   .was span { display: none }
   .short { padding-inline: 0.05rem; font-size: 0.68rem; line-height: 1.1 }
 }
+
+/* High contrast takes backgrounds away, and has few colors. So an arrow is an outline, which is heavy
+   if it leads to the picked one, and filled in if it's picked. */
+@media (forced-colors: active) {
+  .track { --rule: GrayText; forced-color-adjust: none }
+  .track > :not(.arrow) { forced-color-adjust: auto }
+  .lane.hers { padding-top: 0.35rem; border-top: 1px dashed }
+
+  .lane .track .arrow { --edge: 1.5px; position: relative; border: 0; border-radius: 0; background: currentColor; color: CanvasText }
+  .lane .track .arrow.lit { --edge: 5px }
+  .lane .track .arrow[aria-pressed="true"] { background: CanvasText; color: Canvas }
+  .lane.hers .track .arrow { color: LinkText }
+  button.arrow:focus-visible { outline-offset: -7px }
+
+  /* This hollows the arrow out. */
+  .arrow:not([aria-pressed="true"])::before {
+    --head: calc(100% - 10px + 0.75 * var(--edge));
+    content: "";
+    position: absolute;
+    inset: var(--edge) 2px var(--edge) 1.5px;
+    z-index: -1;
+    background: Canvas;
+    clip-path: polygon(0 0, var(--head) 0, 100% 50%, var(--head) 100%, 0 100%);
+  }
+
+  .wanted.lit { border-block-width: 5px }
+  .wanted.changed { border-style: dashed }
+}

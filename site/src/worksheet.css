@@ -77,3 +77,7 @@ input[aria-invalid="true"] { border-color: var(--mistake); color: var(--mistake)
   /* It keeps its size while she types, since a phone zooms in on a field with small text. */
   input.long:not(:focus) { font-size: min(2.9vw, 1rem); letter-spacing: -0.03em }
 }
+
+@media (forced-colors: active) {
+  thead th.current { background: CanvasText; color: Canvas; forced-color-adjust: none }
+}
