@@ -1,4 +1,4 @@
-import test_tabs { BrowserTab, css, open_tab, role }
+import test_tabs { BoundingBox, BrowserTab, css, open_tab, role }
 import ./grid { Step }
 import ./steps { cell, fill, fill_bicycle, fill_bolt, fill_wheel, hand_in, row, tally }
 
@@ -294,4 +294,54 @@ test "on a small phone, long figures keep apart on a sheet, in the rows above it
 
   expect crowded_figures(tab, ".timeline .digits") == []
   expect not tab.overflows_horizontally(css("html"))
+}
+
+fn is_inside(inner: BoundingBox, outer: BoundingBox) -> Bool {
+  outer.x <= inner.x
+    and inner.x + inner.width <= outer.x + outer.width
+    and outer.y <= inner.y
+    and inner.y + inner.height <= outer.y + outer.height
+}
+
+// Returns each struck-out figure and correction that aren't both inside their own cell, and apart.
+fn spilled_pairs(tab: BrowserTab) -> List<Text> {
+  cells = tab.bounding_boxes(css("td:has(del)"))
+  (struck, corrections) =
+    (tab.bounding_boxes(css("del .digits")), tab.bounding_boxes(css("ins .digits")))
+  var spilled = List<Text>()
+  for at, box in cells {
+    is_whole = is_inside(struck[at], box) and is_inside(corrections[at], box)
+    if not is_whole or struck[at].overlaps(corrections[at]) {
+      spilled.push(tab.texts(css("td:has(del)"))[at])
+    }
+  }
+
+  spilled
+}
+
+test "a correction doesn't run into the next week" {
+  set_time_limit(120s)
+  tab = open_tab("/")
+  if each(true, false) {
+    steps.plan_first_product(tab, done: 2)
+    fill(tab, :use, "0 0 0 65 180 20 60 0")
+    fill(tab, :shortage, "0 0 0 0 10 0 0 0")
+    fill(tab, :arrival, "0 0 0 0 60 0 0 0")
+    fill(tab, :closing, "110 110 110 170 230 230 230 230")
+    fill(tab, :order, "0 0 0 60 0 0 0 0")
+    tab.click("Check this sheet")
+    expect tally(tab) == ["29 right", "7 carried", "4 mistakes"]
+    expect tab.texts(css("ins")) == ["105", "50", "210", "170"]
+  } else {
+    fill_bicycle(tab)
+    fill(tab, :closing, "-9000 9000 -9000 9000 -9000 9000 -9000 9000")
+    tab.click("Check this sheet")
+    expect tab.texts(css("[data-step=closing] ins")).join(" ")
+      == "20 −9000 8980 −8990 8995 −9000 8995 −8995"
+  }
+
+  for width in [320, 641, 667, 700, 993, 1024, 1280] {
+    tab.resize(width, 800)
+    expect (width, spilled_pairs(tab)) == (width, [])
+  }
 }
