@@ -306,8 +306,7 @@ fn is_inside(inner: BoundingBox, outer: BoundingBox) -> Bool {
 // Returns each struck-out figure and correction that aren't both inside their own cell, and apart.
 fn spilled_pairs(tab: BrowserTab) -> List<Text> {
   cells = tab.bounding_boxes(css("td:has(del)"))
-  (struck, corrections) =
-    (tab.bounding_boxes(css("del .digits")), tab.bounding_boxes(css("ins .digits")))
+  (struck, corrections) = (tab.bounding_boxes(css("del")), tab.bounding_boxes(css("ins")))
   var spilled = List<Text>()
   for at, box in cells {
     is_whole = is_inside(struck[at], box) and is_inside(corrections[at], box)
@@ -343,5 +342,31 @@ test "a correction doesn't run into the next week" {
   for width in [320, 641, 667, 700, 993, 1024, 1280] {
     tab.resize(width, 800)
     expect (width, spilled_pairs(tab)) == (width, [])
+  }
+}
+
+test "figures of every length, and every pair of them, are whole in their cells at any width" {
+  set_time_limit(120s)
+  written = each("9", "99", "999", "9999", "-9999")
+  widths = [320, 360, 480, 640, 641, 700, 760, 840, 920, 992, 993, 1060, 1130, 1200, 1280, 1920]
+  tab = open_tab("/")
+  fill(tab, :order, "4 44 444 4444 -4444 -4444 -4444 4444")
+  hand_in(tab)
+  for step in [Step.use, :closing] { fill(tab, step, "{written} ".repeat(8)) }
+
+  tab.focus("Orders, week 1")
+  for width in widths {
+    tab.resize(width, 800)
+    expect (width, tab.overflows_horizontally(css("input"))) == (width, false)
+  }
+
+  tab.click("Check this sheet")
+  expect tab.texts(css("[data-step=use] ins"))[..5] == ["8", "88", "888", "8888", "−8888"]
+  for width in widths {
+    tab.resize(width, 800)
+    expect (width, spilled_pairs(tab)) == (width, [])
+    cells = tab.bounding_boxes(css("td"))
+    figures = tab.bounding_boxes(css("td .digits"))
+    expect (width, figures.filter(it => not cells.any(box => is_inside(it, box)))) == (width, [])
   }
 }
