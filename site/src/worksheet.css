@@ -40,17 +40,24 @@ input, .figure {
 input { background: var(--paper); box-shadow: none; color: var(--ink); font-weight: 650 }
 input[aria-invalid="true"] { border-color: var(--mistake); color: var(--mistake) }
 
+/* A correction goes under the struck-out figure if there's no room beside it, and each shrinks to
+   the cell's width. */
 .figure {
+  --room: 100cqi;
+  container-type: inline-size;
   position: relative;
   display: flex;
+  flex-wrap: wrap;
   align-items: center;
-  justify-content: center;
-  gap: 0.35rem;
+  place-content: center;
+  gap: 0;
+  line-height: 1.2;
   background: var(--wash, var(--shade));
   cursor: pointer;
 }
 
 .figure:not(.zero, [data-mark="filled"]), .figure[data-mark="mistake"] { color: var(--mark); font-weight: 650 }
+.figure :is(del, ins) { margin-inline: 0.175rem }
 .figure del { color: var(--muted-foreground); font-size: 0.85rem; font-weight: 400 }
 .figure ins { text-decoration: none }
 
@@ -71,11 +78,11 @@ input[aria-invalid="true"] { border-color: var(--mistake); color: var(--mistake)
   tbody th, .earlier th { font-size: 0.75rem; white-space: normal }
   tbody th small { display: none }
   td, .figure { font-size: 0.9rem }
-  .figure { flex-direction: column; gap: 0; line-height: 1.1 }
+  .figure { flex-direction: column }
   .figure del { font-size: 0.7rem }
 
   /* It keeps its size while she types, since a phone zooms in on a field with small text. */
-  input.long:not(:focus) { font-size: min(2.9vw, 1rem); letter-spacing: -0.03em }
+  input:not(:focus) { font-size: min(1rem, var(--room) / var(--length) / 0.62) }
 }
 
 @media (forced-colors: active) {

@@ -156,7 +156,7 @@ view Entry(cell: Cell, may_be_negative: Bool, on.next) {
 
   <input
     id={cell_id(cell)}
-    class.long={@text.char_count() > 3}
+    style.--length={max(@text.char_count(), 1)}
     aria-label={cell_name(cell)}
     aria-invalid={read_figure(@text) is none}
     inputmode={if may_be_negative { "text" } else { "numeric" }}
