@@ -1,5 +1,5 @@
 import json
-import test_tabs { BrowserTab, css, open_tab, role }
+import test_tabs { BrowserTab, css, open_tab, role, wait }
 import ./attempt { Attempt }
 import ./catalog
 import ./invent { Stress }
@@ -292,4 +292,55 @@ test "a figure that she leaves for a button doesn't move that button from under 
   tab.type("Customers, week 5", "ten")
   tab.click("Put it back")
   expect demand(tab) == own_demand
+}
+
+// Presses a target for a tenth of a second, as a person does.
+fn press_slowly(tab: BrowserTab, target: Str, is_touch: Bool) {
+  if is_touch {
+    tab.finger_down(target, 8.0, 12.0)
+    wait(100ms)
+    tab.finger_up()
+  } else {
+    tab.point_at(target, 8.0, 12.0)
+    tab.pointer_down()
+    wait(100ms)
+    tab.pointer_up()
+  }
+}
+
+test "one press enters her figure and picks an order, though her own lanes go" {
+  set_time_limit(120s)
+  (width, is_touch) = each((1280, false), (360, true))
+  tab = open_tab("/")
+  tab.resize(width, 800)
+  steps.plan_with_late_wheels(tab)
+  tab.type("Customers, week 8", "31")
+  press_slowly(tab, "Why order 60 bolts in week 6?", is_touch)
+  expect changes(tab) == [
+    "Bicycle, week 7: 30 becomes 40",
+    "Wheel, week 5: 60 becomes 75",
+    "Bolt, week 5: 0 becomes 60",
+  ]
+  expect reasons_shown(tab)[0].starts_with(
+    "Why order 60 bolts in week 6? In week 7, making 40 bicycles takes 80, with 40 in hand."
+  )
+}
+
+test "it picks an order if her figure is refused, and picks nothing if that order goes" {
+  set_time_limit(120s)
+  (width, is_touch) = each((1280, false), (360, true))
+  tab = open_first_results()
+  tab.resize(width, 800)
+  tab.type("Customers, week 8", "100")
+  press_slowly(tab, "Why order 60 bolts in week 6?", is_touch)
+  expect tab.count(role(:alert)) == 1 and demand(tab) == own_demand
+  expect reasons_shown(tab)[0].starts_with(
+    "Why order 60 bolts in week 6? In week 7, making 30 bicycles takes 60, with 25 in hand."
+  )
+
+  tab.reload()
+  tab.type("Customers, week 5", "5")
+  press_slowly(tab, "Why order 15 wheels in week 4?", is_touch)
+  expect changes(tab).has("Wheel, week 4: 15 becomes 0")
+  expect reasons_shown(tab)[0].starts_with("Why order 60 bolts in week 4?")
 }
