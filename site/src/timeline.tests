@@ -344,3 +344,63 @@ test "it picks an order if her figure is refused, and picks nothing if that orde
   expect changes(tab).has("Wheel, week 4: 15 becomes 0")
   expect reasons_shown(tab)[0].starts_with("Why order 60 bolts in week 4?")
 }
+
+// Finds the system's order for a part in a week, whatever its quantity is.
+fn arrow_for(parts: Str, week: Int) -> Text { css("button[aria-label$='{parts} in week {week}?']") }
+
+test "pressing any arrow to leave any figure does just what Enter and then a click would" {
+  set_time_limit(120s)
+  (width, is_touch, is_level_2) = each((1280, false, false), (360, true, true))
+
+  // One figure adds orders, one takes some away, and one is refused.
+  (week, text) = each((6, "40"), (7, "0"), (2, "99"))
+  tab = if is_level_2 { steps.open_level_2() } else { open_tab("/") }
+  _ = skip_to_results(tab)
+  tab.resize(width, 800)
+  var pressed = 0
+  for parts in ["bicycles", "wheels", "bolts"] {
+    for arrow in List
+        .filled_by(8, at => arrow_for(parts, at + 1))
+        .filter(it => tab.is_visible(it)) {
+      var screens = List<Text>()
+      for is_one_press in [true, false] {
+        tab.click(arrow_for("bicycles", 7))
+        tab.type("Customers, week {week}", text)
+        if is_one_press {
+          press_slowly(tab, arrow, is_touch)
+        } else {
+          tab.press("enter")
+          if tab.is_visible(arrow) { tab.click(arrow) }
+        }
+
+        screens.push(tab.screen())
+        tab.reload()
+      }
+
+      expect screens[0] == screens[1]
+      pressed += 1
+    }
+  }
+
+  expect pressed == 7
+}
+
+test "nor is a press lost on any other button that her figure would move" {
+  set_time_limit(120s)
+  is_touch = each(false, true)
+  tab = open_tab("/")
+  _ = skip_to_results(tab)
+
+  // "Your rows" is under the timeline here, and the window can't scroll to keep it in place.
+  tab.resize(900, 2400)
+  tab.type("Customers, week 8", "31")
+  press_slowly(tab, role(:tab, "Wheel"), is_touch)
+  tab.click(role(:tab, "Results"))
+  expect demand(tab) == "0 0 20 0 15 0 15 31"
+  tab.type("Customers, week 7", "30")
+  press_slowly(tab, "Put it back", is_touch)
+  expect demand(tab) == own_demand
+  tab.type("Customers, week 8", "31")
+  press_slowly(tab, "Drill Orders alone", is_touch)
+  expect tab.is_visible("Check this sheet") and tab.is_focused("Orders, week 1")
+}
