@@ -49,7 +49,7 @@ pub view Timeline(edit what_if: WhatIf, sheets: [Sheet], level: Level) {
       </button>
     }
   </div>
-  <div class="timeline" style.--columns={count_columns(sheets)}>
+  <div class="timeline" style.--columns={count_columns(sheets)} on.mount={leave_figures_on_click()}>
     <Lane label="Week" class="weeks">
       for week in 0..weeks { <InWeek week={week}>"{week + 1}"</InWeek> }
     </Lane>
@@ -105,6 +105,25 @@ pub view Timeline(edit what_if: WhatIf, sheets: [Sheet], level: Level) {
       }
     </ol>
   }
+}
+
+// A press on a button would take the focus from a customers' figure, and entering that can move the
+// button away before she lets go. So the focus stays until the click, and moves just ahead of the
+// button's own handler, which then sees the new plan.
+fn leave_figures_on_click() {
+  document.on_mousedown(press => {
+    if button_leaving_figure(press) is not none { press.prevent_default() }
+  })
+
+  document.on_click(
+    click => button_leaving_figure(click)?.focus(focus_visible: false, prevent_scroll: true),
+    capture: true,
+  )
+}
+
+fn button_leaving_figure(press: browser.MouseEvent) -> HTMLButtonElement? {
+  if document.query_selector(".wanted:focus") is none { return none }
+  press.target?.as<Element>()?.closest("button")
 }
 
 fn refusal_text(refusal: Refusal, text: Str) -> Text {
