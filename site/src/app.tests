@@ -1,6 +1,7 @@
 import test_tabs { BoundingBox, BrowserTab, css, open_tab, role }
 import ./grid { Step }
-import ./steps { cell, fill, fill_bicycle, fill_bolt, fill_wheel, hand_in, row, tally }
+import ./rows { Rows }
+import ./steps { cell, fill, hand_in, plan, row, tally }
 
 with test_tabs
 
@@ -14,22 +15,21 @@ test "the first sheet gives her the part's facts and what customers want" {
 
 test "a product that's planned correctly is right all the way down" {
   tab = open_tab("/")
-  fill_bicycle(tab)
+  fill(tab, rows.bicycle)
   tab.click("Check this sheet")
   expect tally(tab) == ["32 right"]
   tab.click("Next: Wheel")
   expect tab.texts(css(".facts dd")) == ["15", "2 weeks", "15"]
-  fill_wheel(tab)
-  hand_in(tab)
+  plan(tab, [rows.wheel])
   expect tab.texts(css(".earlier td")).join(" ") == "0 0 0 10 0 10 30 0 0 0 0 15 60 0 0 0"
-  fill_bolt(tab)
+  fill(tab, rows.bolt)
   tab.click("Check this sheet")
   expect tally(tab) == ["40 right"]
 }
 
 test "a mistake is marked once, and what follows from it is carried, even onto the next part" {
   tab = open_tab("/")
-  fill_bicycle(tab)
+  fill(tab, rows.bicycle)
   tab.type("Orders, week 7", "40")
   tab.click("Check this sheet")
   expect tally(tab) == ["31 right", "1 mistake"]
@@ -37,12 +37,14 @@ test "a mistake is marked once, and what follows from it is carried, even onto t
 
   tab.click("Next: Wheel")
   expect tab.texts(css(".earlier td")).join(" ") == "0 0 0 10 0 10 40 0"
-  fill_wheel(tab)
-  fill(tab, :use, "0 0 0 0 0 0 80")
-  fill(tab, :shortage, "0 0 0 0 0 0 75")
-  fill(tab, :arrival, "0 0 0 0 0 0 75")
-  fill(tab, :closing, "0 0 0 0 0 0 00 00")
-  fill(tab, :order, "0 0 0 0 75")
+  fill(tab, Rows {
+    use: "0 0 0 20 0 20 80 0",
+    shortage: "0 0 0 0 0 10 75 0",
+    arrival: "0 0 0 0 0 15 75 0",
+    closing: "15 15 15 10 10 5 0 0",
+    order: "0 0 0 15 75 0 0 0",
+  })
+
   tab.click("Check this sheet")
   expect tally(tab) == ["34 right", "6 carried"]
   expect tab.name_of(cell(:order, 5)) == "Orders, week 5: 75, carried"
@@ -50,7 +52,7 @@ test "a mistake is marked once, and what follows from it is carried, even onto t
 
 test "a figure that isn't whole stops the check, until it's mended" {
   tab = open_tab("/")
-  fill_bicycle(tab)
+  fill(tab, rows.bicycle)
   tab.type("Shortage, week 5", "4.5")
   tab.click("Check this sheet")
   expect tab.texts(role(:alert))
@@ -83,7 +85,7 @@ test "an empty sheet is checked only if she says so" {
 
 test "a stray Enter doesn't stop her being asked about an empty sheet" {
   tab = open_tab("/")
-  steps.plan_first_product(tab, done: 1)
+  plan(tab, [rows.bicycle])
   tab.press_in("Use, week 1", "enter")
   tab.click("Check this sheet")
   expect tab.is_visible("Check an empty sheet?")
@@ -121,7 +123,7 @@ test "she's asked about any sheet whose figures read as 0, in any drill and at e
 test "a sheet with one other figure is checked or refused with no question" {
   (text, is_checked, alerts) = each(("20", true, 0), ("ten", false, 1))
   tab = open_tab("/")
-  steps.plan_first_product(tab, done: 1)
+  plan(tab, [rows.bicycle])
   tab.type("Use, week 4", text)
   tab.click("Check this sheet")
   expect not tab.is_visible("Check an empty sheet?")
@@ -157,7 +159,7 @@ test "Enter that's held down neither runs through the sheet nor checks it" {
 
 test "a double click on the check doesn't skip the marks" {
   tab = open_tab("/")
-  fill_bicycle(tab)
+  fill(tab, rows.bicycle)
   check = tab.bounding_box("Check this sheet")
   tab.click("Check this sheet")
   expect not tab.bounding_box("Next: Wheel").overlaps(check)
@@ -165,7 +167,7 @@ test "a double click on the check doesn't skip the marks" {
 
 test "going back to a checked sheet starts at her first mistake" {
   tab = open_tab("/")
-  steps.plan_with_late_wheels(tab)
+  plan(tab, rows.late_wheels)
   tab.click(role(:tab, "Wheel"))
   expect tab.texts(css(".coach h3")) == ["Orders, week 4: Order not shifted"]
   expect tab.count(css("input")) == 0
@@ -186,7 +188,7 @@ test "a sheet and the results fit a small phone" {
   tab = open_tab("/")
   tab.resize(360, 700)
   expect not tab.overflows_horizontally(css("html"))
-  steps.plan_with_late_wheels(tab)
+  plan(tab, rows.late_wheels)
   expect not tab.overflows_horizontally(css("html"))
 }
 
@@ -220,7 +222,7 @@ test "on a small phone, the arrow of a carried figure doesn't touch it" {
   set_time_limit(120s)
   tab = open_tab("/")
   tab.resize(360, 700)
-  steps.plan_with_late_wheels(tab)
+  plan(tab, rows.late_wheels)
   tab.click(role(:tab, "Bolt"))
   expect touched_figures(tab, "carried") == []
 }
@@ -228,8 +230,11 @@ test "on a small phone, the arrow of a carried figure doesn't touch it" {
 test "no mark's sign touches its figure, however long that is and however wide the screen" {
   set_time_limit(120s)
   tab = open_tab("/")
-  fill(tab, :arrival, "0 100 0 1000 9999 0 0 30")
-  fill(tab, :closing, "20 120 100 1110 -9999 -9999 1 5")
+  fill(tab, Rows {
+    arrival: "0 100 0 1000 9999 0 0 30",
+    closing: "20 120 100 1110 -9999 -9999 1 5",
+  })
+
   tab.click("Check this sheet")
 
   // 641 and 993 are the narrowest widths of the two wider layouts.
@@ -279,16 +284,19 @@ test "on a small phone, long figures keep apart on a sheet, in the rows above it
   set_time_limit(120s)
   tab = open_tab("/")
   tab.resize(360, 700)
-  fill(tab, :arrival, "0 1000 1000 1000 9999 8888 8888 30")
-  fill(tab, :closing, "20 1020 2000 3010 -9999 -9999 1888 5")
-  fill(tab, :order, "1000 1000 1000 9999 8888 -8888 -8888 0")
+  fill(tab, Rows {
+    arrival: "0 1000 1000 1000 9999 8888 8888 30",
+    closing: "20 1020 2000 3010 -9999 -9999 1888 5",
+    order: "1000 1000 1000 9999 8888 -8888 -8888 0",
+  })
+
   tab.click("Check this sheet")
   expect crowded_figures(tab, ".worksheet .digits") == []
   tab.click("Next: Wheel")
   expect crowded_figures(tab, ".earlier .digits") == []
 
   for _ in 0..2 {
-    fill(tab, :order, "1000 1000 1000 9999 8888 8888 8888 0")
+    fill(tab, Rows { order: "1000 1000 1000 9999 8888 8888 8888 0" })
     hand_in(tab)
   }
 
@@ -322,18 +330,20 @@ test "a correction doesn't run into the next week" {
   set_time_limit(120s)
   tab = open_tab("/")
   if each(true, false) {
-    steps.plan_first_product(tab, done: 2)
-    fill(tab, :use, "0 0 0 65 180 20 60 0")
-    fill(tab, :shortage, "0 0 0 0 10 0 0 0")
-    fill(tab, :arrival, "0 0 0 0 60 0 0 0")
-    fill(tab, :closing, "110 110 110 170 230 230 230 230")
-    fill(tab, :order, "0 0 0 60 0 0 0 0")
+    plan(tab, rows.level_1[..2])
+    fill(tab, Rows {
+      use: "0 0 0 65 180 20 60 0",
+      shortage: "0 0 0 0 10 0 0 0",
+      arrival: "0 0 0 0 60 0 0 0",
+      closing: "110 110 110 170 230 230 230 230",
+      order: "0 0 0 60 0 0 0 0",
+    })
+
     tab.click("Check this sheet")
     expect tally(tab) == ["29 right", "7 carried", "4 mistakes"]
     expect tab.texts(css("ins")) == ["105", "50", "210", "170"]
   } else {
-    fill_bicycle(tab)
-    fill(tab, :closing, "-9000 9000 -9000 9000 -9000 9000 -9000 9000")
+    fill(tab, Rows { ..rows.bicycle, closing: "-9000 9000 -9000 9000 -9000 9000 -9000 9000" })
     tab.click("Check this sheet")
     expect tab.texts(css("[data-step=closing] ins")).join(" ")
       == "20 −9000 8980 −8990 8995 −9000 8995 −8995"
@@ -350,9 +360,8 @@ test "figures of every length, and every pair of them, are whole in their cells 
   written = each("9", "99", "999", "9999", "-9999")
   widths = [320, 360, 480, 640, 641, 700, 760, 840, 920, 992, 993, 1060, 1130, 1200, 1280, 1920]
   tab = open_tab("/")
-  fill(tab, :order, "4 44 444 4444 -4444 -4444 -4444 4444")
-  hand_in(tab)
-  for step in [Step.use, :closing] { fill(tab, step, "{written} ".repeat(8)) }
+  plan(tab, [Rows { order: "4 44 444 4444 -4444 -4444 -4444 4444" }])
+  fill(tab, Rows { use: "{written} ".repeat(8), closing: "{written} ".repeat(8) })
 
   tab.focus("Orders, week 1")
   for width in widths {

@@ -1,9 +1,8 @@
 import test_tabs { BrowserTab, css, open_tab, role }
 import ./grid { Step }
+import ./rows { Rows }
 import ./samples
-import ./steps {
-  cell, fill, fill_bicycle, fill_bolt, fill_rows, fill_wheel, hand_in, level_2_rows, open_level_2,
-}
+import ./steps { cell, fill, hand_in, open_level_2, plan }
 
 with test_tabs
 
@@ -31,7 +30,7 @@ test "an open cell's working is shown only when she asks, and only for that cell
 // Tabbing to the button won't do, since it picks each later cell on the way.
 test "she can ask for the working of the cell that she's in with only a keyboard" {
   tab = open_tab("/")
-  fill_bicycle(tab)
+  fill(tab, rows.bicycle)
   tab.press_in("Shortage, week 5", "ctrl+/")
   expect working_shown(tab) == "15 − 10 − 0 = 5" and tab.is_focused("Shortage, week 5")
   tab.click("Check this sheet")
@@ -44,9 +43,7 @@ test "in every cell, the keyboard shows and costs just what the mouse does" {
   step = each(Step.all)
   for tab in [by_mouse, by_keys] {
     // Her later weeks are blank, so some cells have no working to give yet.
-    fill(tab, :shortage, "0 0 0 0 5")
-    fill(tab, :arrival, "0 0 0 0 10")
-    fill(tab, :closing, "20 20 0 10 5")
+    fill(tab, Rows { shortage: "0 0 0 0 5", arrival: "0 0 0 0 10", closing: "20 20 0 10 5" })
   }
 
   for week in reverse 1..=8 {
@@ -60,16 +57,15 @@ test "in every cell, the keyboard shows and costs just what the mouse does" {
 
 test "a checked sheet shows the working of each row, and the figures that it's made from" {
   tab = open_tab("/")
-  fill_bicycle(tab)
-  hand_in(tab)
-  fill_wheel(tab)
+  plan(tab, [rows.bicycle])
+  fill(tab, rows.wheel)
   tab.click("Check this sheet")
   expect working_for(tab, cell(:order, 5)) == "5 + 2 = 7 → 60"
   expect tab.texts(css(".source")) == ["60"]
   expect working_for(tab, cell(:order, 7)) == "7 + 2 = 9 → 0"
 
   tab.click("Next: Bolt")
-  fill_bolt(tab)
+  fill(tab, rows.bolt)
   tab.click("Check this sheet")
   expect working_for(tab, cell(:use, 4)) == "10 × 2 + 15 × 3 = 65"
   expect tab.texts(css(".source")) == ["10", "15"]
@@ -81,10 +77,13 @@ test "a checked sheet shows the working of each row, and the figures that it's m
 
 test "forgotten stock is named, and a figure that's carried from it is explained" {
   tab = open_tab("/")
-  fill(tab, :shortage, "0 0 20 0 0 0 0 25")
-  fill(tab, :arrival, "0 0 20 0 0 0 0 30")
-  fill(tab, :closing, "20 20 20 30 15 15 0 5")
-  fill(tab, :order, "0 20 0 0 0 0 30 0")
+  fill(tab, Rows {
+    shortage: "0 0 20 0 0 0 0 25",
+    arrival: "0 0 20 0 0 0 0 30",
+    closing: "20 20 20 30 15 15 0 5",
+    order: "0 20 0 0 0 0 30 0",
+  })
+
   tab.click("Check this sheet")
   expect tab.texts(css(".findings li")) == ["Forgotten stock Shortage, week 3"]
   expect tab.texts(css(".coach h3")) == ["Shortage, week 3: Forgotten stock"]
@@ -98,30 +97,23 @@ test "forgotten stock is named, and a figure that's carried from it is explained
 
 test "orders shifted the wrong way, and a shared part counted once, are each named" {
   tab = open_tab("/")
-  fill_bicycle(tab)
-  hand_in(tab)
-  fill_wheel(tab)
-  fill(tab, :order, "0 0 0 00 00 0 0 15")
+  plan(tab, [rows.bicycle])
+  fill(tab, rows.wheel_shifted_later)
   tab.click("Check this sheet")
   expect tab.texts(css(".findings li")) == ["Order shifted the wrong way Orders, weeks 4, 5 and 8"]
 
   tab.click("Next: Bolt")
-  fill(tab, :use, "0 0 0 20 0 20 60 0")
-  fill(tab, :closing, "110 110 110 150 150 130 70 70")
+  fill(tab, Rows { use: "0 0 0 20 0 20 60 0", closing: "110 110 110 150 150 130 70 70" })
   tab.click("Check this sheet")
   expect tab.texts(css(".findings li")) == ["Shared part counted once Use, week 8"]
 }
 
 test "she isn't told of a slip when she plans a part from her parent's corrected orders" {
   tab = open_tab("/")
-  fill_bicycle(tab)
-  hand_in(tab)
-  fill_wheel(tab)
-  fill(tab, :order, "0 0 0 00 00 0 0 15")
-  hand_in(tab)
+  plan(tab, [rows.bicycle, rows.wheel_shifted_later])
 
   // This is the system's sheet, which counts both parents. Her own orders use 45 in week 8.
-  fill_bolt(tab)
+  fill(tab, rows.bolt)
   tab.click("Check this sheet")
   expect tab.texts(css(".findings li")) == []
   expect tab.texts(css(".skills li small"))[0] == "2 to go"
@@ -154,17 +146,20 @@ test "she's told when her figures would need an order before the first week" {
 
 test "if an earlier sheet is the cause, she isn't sent to look for a wrong figure on this one" {
   tab = open_tab("/")
-  fill_bicycle(tab)
+  fill(tab, rows.bicycle)
   tab.type("Orders, week 1", "10")
   hand_in(tab)
 
   // She's told before she gets to the arrival, which she might otherwise leave out as impossible.
   before = tab.texts(css(".alert"))
-  fill(tab, :use, "20 0 0 20 0 20 60 0")
-  fill(tab, :shortage, "5 0 0 0 0 15 60 0")
-  fill(tab, :arrival, "15 0 0 0 0 15 60 0")
-  fill(tab, :closing, "10 10 10 5 5 0 0 0")
-  fill(tab, :order, "0 0 0 15 60 0 0 0")
+  fill(tab, Rows {
+    use: "20 0 0 20 0 20 60 0",
+    shortage: "5 0 0 0 0 15 60 0",
+    arrival: "15 0 0 0 0 15 60 0",
+    closing: "10 10 10 5 5 0 0 0",
+    order: "0 0 0 15 60 0 0 0",
+  })
+
   expect tab.has_text(css(".alert"), "Your orders on an earlier sheet use up the wheels")
   expect tab.texts(css(".alert")) == before
   tab.click("Check this sheet")
@@ -173,7 +168,7 @@ test "if an earlier sheet is the cause, she isn't sent to look for a wrong figur
 
 test "help counts against the row whose working she saw, and no other" {
   tab = open_tab("/")
-  fill_bicycle(tab)
+  fill(tab, rows.bicycle)
   tab.focus("Closing stock, week 5")
   tab.click("Show the working")
   tab.click("Check this sheet")
@@ -211,7 +206,7 @@ test "at level 2, the hints give the safety stock and the part's own rule" {
 
 test "the working adds the safety stock, and sets a shortage against the minimum" {
   tab = open_level_2(done: 1)
-  fill_rows(tab, level_2_rows[1])
+  fill(tab, rows.level_2[1])
   tab.click("Check this sheet")
   expect working_for(tab, cell(:shortage, 6)) == "40 + 10 − 30 − 0 = 20"
   expect working_for(tab, cell(:shortage, 4)) == "0 + 10 − 15 − 15 = −20 → 0"
@@ -223,8 +218,7 @@ test "the working adds the safety stock, and sets a shortage against the minimum
 
 test "the working of two weeks' cover looks at next week's use, and what's on order for it" {
   tab = open_level_2(done: 2)
-  fill(tab, :shortage, "0 0 5 0 50 0 0 10")
-  fill(tab, :closing, "110 15")
+  fill(tab, Rows { shortage: "0 0 5 0 50 0 0 10", closing: "110 15" })
   tab.click("Check this sheet")
   expect working_for(tab, cell(:arrival, 3)) == "5 + 75 − 60 = 20"
   expect tab.texts(css(".source")) == ["75", "60", "5"]
@@ -241,13 +235,23 @@ test "a delivery that's more than next week's use takes nothing off this week's 
 
 test "she's told when her earlier orders take a part below its safety stock too soon for any order" {
   tab = open_level_2()
-  fill_rows(tab, ["0 0 5 0 0 0 10 25", "0 0 15 0 0 0 10 30", "20 20 15 25 10 10 5 10"])
+  fill(tab, Rows {
+    shortage: "0 0 5 0 0 0 10 25",
+    arrival: "0 0 15 0 0 0 10 30",
+    closing: "20 20 15 25 10 10 5 10",
+  })
+
   tab.click("Check this sheet")
   expect tab.texts(css(".findings li")) == ["Doesn't follow New arrivals, week 3"]
   tab.click("Next: Wheel")
   expect steps.row(tab, :use) == "0 30 0 0 0 20 60 0"
 
-  fill_rows(tab, ["0 5 0 0 0 0 45 0", "0 25 0 0 0 0 45 0", "35 30 30 45 45 25 10 10"])
+  fill(tab, Rows {
+    shortage: "0 5 0 0 0 0 45 0",
+    arrival: "0 25 0 0 0 0 45 0",
+    closing: "35 30 30 45 45 25 10 10",
+  })
+
   [alert] = tab.texts(css(".alert")) else panic("there's one alert")
   expect alert.starts_with(
     "Your orders on an earlier sheet take the wheels below their safety stock sooner than any order could bring more. That isn't another mistake"

@@ -1,6 +1,7 @@
 import test_tabs { css, open_tab }
 import ./catalog { Shape }
-import ./steps
+import ./rows
+import ./steps { plan }
 
 test "the drawing shows what each part takes, and lights the lines into the current one"
     with test_tabs {
@@ -9,10 +10,7 @@ test "the drawing shows what each part takes, and lights the lines into the curr
     == "Each bicycle takes 2 wheels. Each bicycle takes 2 bolts. Each wheel takes 3 bolts."
   expect tab.texts(css(".link text")) == ["×2", "×2", "×3"]
   expect tab.texts(css(".lit text")) == ["Bicycle"]
-  steps.fill_bicycle(tab)
-  steps.hand_in(tab)
-  steps.fill_wheel(tab)
-  steps.hand_in(tab)
+  plan(tab, [rows.bicycle, rows.wheel])
   expect tab.texts(css(".lit text")) == ["×2", "×3", "Bolt"]
 }
 

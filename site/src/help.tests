@@ -1,5 +1,6 @@
 import test_tabs { css, open_tab, role }
-import ./steps
+import ./rows
+import ./steps { plan }
 
 with test_tabs
 
@@ -14,8 +15,7 @@ test "the help opens and closes without touching her sheet" {
 
 test "starting over forgets everything, once she has agreed to it" {
   tab = open_tab("/")
-  steps.fill_bicycle(tab)
-  steps.hand_in(tab)
+  plan(tab, [rows.bicycle])
   tab.click("How it works")
   tab.click("Start over")
   tab.click("Cancel")

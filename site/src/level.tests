@@ -1,5 +1,6 @@
 import test_tabs { BrowserTab, css, open_tab, role }
-import ./steps { Rows, cell, fill_rows, hand_in, level_2_rows, open_level_2, row, runs, tally }
+import ./rows { Rows }
+import ./steps { cell, fill, hand_in, open_level_2, plan, row, runs, tally }
 
 with test_tabs
 
@@ -12,8 +13,8 @@ fn findings(tab: BrowserTab) -> List<Text> { tab.texts(css(".findings li")) }
 fn outcomes(tab: BrowserTab) -> List<Text> { tab.texts(css("tbody td:nth-child(5)")) }
 
 // Checks the open sheet with these rows on it, and returns its marks.
-fn check(tab: BrowserTab, rows: Rows) -> Text {
-  fill_rows(tab, rows)
+fn check(tab: BrowserTab, typed: Rows) -> Text {
+  fill(tab, typed)
   tab.click("Check this sheet")
   tally(tab).join(", ")
 }
@@ -35,7 +36,7 @@ fn plan_the_use(tab: BrowserTab) {
 
 test "level 2 is offered after two faultless products, and she may stay at level 1" {
   tab = open_tab("/")
-  steps.plan_first_product(tab)
+  plan(tab, rows.level_1)
   expect runs(tab) == [2, 3, 3, 3, 3] and not tab.is_visible(offer)
   tab.click("Next product")
   plan_the_use(tab)
@@ -79,9 +80,9 @@ test "the level 2 bicycle, planned as the system does, masters every row" {
   orders = ["0 10 0 0 0 20 20 0", "0 0 0 25 35 0 0 0", "0 0 0 90 0 40 0 0"]
   expect tab.texts(css(".facts dt"))
     == ["Stock on hand", "Safety stock", "Delivery delay", "Ordering rule"]
-  for at, rows in level_2_rows {
+  for at, typed in rows.level_2 {
     expect tab.texts(css(".facts dd")).join(", ") == facts[at] and row(tab, :use) == uses[at]
-    expect check(tab, rows) == "24 right" and row(tab, :order) == orders[at]
+    expect check(tab, typed) == "24 right" and row(tab, :order) == orders[at]
     tab.click(css("#next"))
   }
 
@@ -91,30 +92,32 @@ test "the level 2 bicycle, planned as the system does, masters every row" {
   expect tab.texts(css(".facts dt")).has("Ordering rule")
 }
 
-const as_at_level_1: Rows = ["0 0 0 0 5 0 10 25", "0 0 0 0 10 0 10 30", "20 20 0 10 5 5 0 5"]
-
 test "planning the bicycles as at level 1 forgets the safety stock" {
   tab = open_level_2()
-  expect check(tab, as_at_level_1) == "13 right, 7 carried, 4 mistakes"
+  expect check(tab, Rows { ..rows.bicycle, order: "" }) == "13 right, 7 carried, 4 mistakes"
   expect findings(tab) == ["Safety stock forgotten Shortage, weeks 3, 5, 7 and 8"]
   tab.click("Next: Wheel")
   expect row(tab, :use) == "0 0 0 20 0 20 60 0"
-  for rows in level_2_rows[1..] {
-    fill_rows(tab, rows)
-    hand_in(tab)
-  }
-
+  plan(tab, rows.level_2[1..])
   expect outcomes(tab)[0] == "5 below safety stock in week 3"
 }
 
 test "a minimum that's taken for a batch stays open, and the next product is built for it" {
   tab = open_level_2(done: 1)
-  expect check(tab, ["0 0 0 0 0 20 35 0", "0 0 0 0 0 25 50 0", "35 15 15 30 30 15 25 25"])
-    == "21 right, 2 carried, 1 mistake"
+  expect check(tab, Rows {
+    shortage: "0 0 0 0 0 20 35 0",
+    arrival: "0 0 0 0 0 25 50 0",
+    closing: "35 15 15 30 30 15 25 25",
+  }) == "21 right, 2 carried, 1 mistake"
+
   expect findings(tab) == ["Minimum taken for a batch New arrivals, week 7"]
   tab.click("Next: Bolt")
-  expect check(tab, ["0 0 0 0 95 0 40 0", "0 0 0 0 135 0 40 0", "110 90 90 75 60 20 20 20"])
-    == "22 right, 2 carried"
+  expect check(tab, Rows {
+    shortage: "0 0 0 0 95 0 40 0",
+    arrival: "0 0 0 0 135 0 40 0",
+    closing: "110 90 90 75 60 20 20 20",
+  }) == "22 right, 2 carried"
+
   expect runs(tab)[2] == 1
   expect tab.texts(css(".skills li:nth-child(3) small"))[0] == "Minimum taken for a batch"
   tab.click("See the results")
@@ -125,30 +128,46 @@ test "a minimum that's taken for a batch stays open, and the next product is bui
 
 test "an ignored minimum is one mistake" {
   tab = open_level_2(done: 1)
-  expect check(tab, ["0 0 0 0 0 20 40 0", "0 0 0 0 0 20 40 0", "35 15 15 30 30 10 10 10"])
-    == "20 right, 3 carried, 1 mistake"
+  expect check(tab, Rows {
+    shortage: "0 0 0 0 0 20 40 0",
+    arrival: "0 0 0 0 0 20 40 0",
+    closing: "35 15 15 30 30 10 10 10",
+  }) == "20 right, 3 carried, 1 mistake"
+
   expect findings(tab) == ["Minimum ignored New arrivals, week 6"]
 }
 
 test "bringing just each week's shortage leaves the next week uncovered" {
   tab = open_level_2(done: 2)
-  expect check(tab, ["0 0 0 0 50 40 40 0", "0 0 0 0 50 40 40 0", "110 90 90 75 20 20 20 20"])
-    == "20 right, 2 carried, 2 mistakes"
+  expect check(tab, Rows {
+    shortage: "0 0 0 0 50 40 40 0",
+    arrival: "0 0 0 0 50 40 40 0",
+    closing: "110 90 90 75 20 20 20 20",
+  }) == "20 right, 2 carried, 2 mistakes"
+
   expect findings(tab) == ["Next week not covered New arrivals, weeks 5 and 6"]
   expect tab.texts(css("ins")) == ["90", "80"]
 }
 
 test "safety stock that's taken off the closing stock is one mistake" {
   tab = open_level_2(done: 2)
-  expect check(tab, ["0 0 0 0 70 0 40 0", "0 0 0 0 110 0 40 0", "90 70 70 55 60 20 20 20"])
-    == "18 right, 5 carried, 1 mistake"
+  expect check(tab, Rows {
+    shortage: "0 0 0 0 70 0 40 0",
+    arrival: "0 0 0 0 110 0 40 0",
+    closing: "90 70 70 55 60 20 20 20",
+  }) == "18 right, 5 carried, 1 mistake"
+
   expect findings(tab) == ["Safety stock taken off Closing stock, week 1"]
 }
 
 test "a shortage that makes up the safety stock is carried, though nothing is used that week" {
   tab = open_level_2(done: 2)
-  expect check(tab, ["0 0 0 0 50 0 20 20", "0 0 0 0 90 0 20 20", "110 90 90 75 60 20 0 20"])
-    == "19 right, 4 carried, 1 mistake"
+  expect check(tab, Rows {
+    shortage: "0 0 0 0 50 0 20 20",
+    arrival: "0 0 0 0 90 0 20 20",
+    closing: "110 90 90 75 60 20 0 20",
+  }) == "19 right, 4 carried, 1 mistake"
+
   expect findings(tab) == ["Safety stock forgotten Shortage, week 7"]
   expect tab.name_of(cell(:shortage, 8)) == "Shortage, week 8: 20, carried"
   tab.click("See the results")
@@ -175,7 +194,7 @@ test "the largest figures are explained on every sheet, and on the results" {
   ]
   (largest, arrivals_run) = cases[each(0, 1)]
   for _ in 0..3 {
-    _ = check(tab, [largest; 3])
+    _ = check(tab, Rows { shortage: largest, arrival: largest, closing: largest })
     tab.click(cell(:arrival, 4))
     expect tab.texts(css(".working b"))[0] == "9999"
     tab.click(css("#next"))

@@ -1,5 +1,6 @@
 import test_tabs { BrowserTab, css, open_tab, role }
-import ./steps { plan_first_product, plan_with_late_wheels }
+import ./rows { Rows }
+import ./steps { plan }
 
 with test_tabs
 
@@ -8,7 +9,7 @@ fn table_cells(tab: BrowserTab) -> Text { tab.texts(css("tbody td")).join(" | ")
 test "a faultless plan is the system's, and has no arrows of its own" {
   tab = open_tab("/")
   expect tab.is_disabled(role(:tab, "Results"))
-  plan_first_product(tab)
+  plan(tab, rows.level_1)
   expect tab.texts(css("#headline")) == ["No mistakes"]
   expect steps.demand(tab) == "0 0 20 0 15 0 15 25"
   expect tab.texts(css(".system .arrow")) == ["10", "10", "30", "15", "60", "120", "60"]
@@ -18,7 +19,7 @@ test "a faultless plan is the system's, and has no arrows of its own" {
 
 test "picking an order traces it back to the customers" {
   tab = open_tab("/")
-  plan_first_product(tab)
+  plan(tab, rows.level_1)
   expect tab.texts(css(".reasons b")) == [
     "Why order 120 bolts in week 4?",
     "Why order 60 wheels in week 5?",
@@ -35,7 +36,7 @@ test "picking an order traces it back to the customers" {
 
 test "late orders are drawn beside the system's, with the shortages that they cause" {
   tab = open_tab("/")
-  plan_with_late_wheels(tab)
+  plan(tab, rows.late_wheels)
   expect tab.texts(css("#headline")) == ["4 mistakes, and 13 figures carried correctly"]
   expect tab.texts(css(".hers .arrow")) == ["15", "60", "180"]
   expect tab.count(css(".no-orders")) == 0
@@ -51,17 +52,11 @@ test "late orders are drawn beside the system's, with the shortages that they ca
 test "her lane says when she ordered none of a part, clear of its shortages" {
   set_time_limit(120s)
   tab = open_tab("/")
-  steps.fill(tab, :shortage, "0 0 0 0 5 0 10 25")
-  steps.fill(tab, :arrival, "0 0 0 0 10 0 10 30")
-  for closing in [
-    "20 20 0 10 5 5 0 5",
-    "15 15 15 30 30 30 30 30",
-    "110 110 110 170 170 170 170 170",
-  ] {
-    steps.fill(tab, :closing, closing)
-    steps.hand_in(tab)
-  }
-
+  plan(tab, [
+    Rows { ..rows.bicycle, order: "" },
+    Rows { closing: "15 15 15 30 30 30 30 30" },
+    Rows { closing: "110 110 110 170 170 170 170 170" },
+  ])
   expect tab.texts(css("tbody td:nth-child(2)")) == ["3", "0", "0"]
   expect tab.texts(css(".hers .no-orders")) == ["no orders", "no orders", "no orders"]
   expect tab.texts(css(".short")) == ["5 short", "5 short", "20 short", "45 short"]
@@ -78,7 +73,7 @@ test "her lane says when she ordered none of a part, clear of its shortages" {
 
 test "an arrow runs from the week of its order to the week that it arrives" {
   tab = open_tab("/")
-  plan_with_late_wheels(tab)
+  plan(tab, rows.late_wheels)
   middles = tab.bounding_boxes(css(".weeks .in-week")).map(box => box.x + box.width / 2.0)
   for (target, from, to) in [
     ("Why order 60 wheels in week 5?", 5, 7),
@@ -94,13 +89,7 @@ test "her order in week 8 is shown whole, on an arrow that starts in that week" 
   set_time_limit(120s)
   last = each("120", "8888")
   tab = open_tab("/")
-  steps.fill_bicycle(tab)
-  steps.hand_in(tab)
-  steps.fill_wheel(tab)
-  steps.hand_in(tab)
-  steps.fill_bolt(tab)
-  steps.fill(tab, :order, "0 0 0 00 0 120 0 {last}")
-  steps.hand_in(tab)
+  plan(tab, [rows.bicycle, rows.wheel, Rows { ..rows.bolt, order: "0 0 0 0 0 120 0 {last}" }])
   expect tab.texts(css(".hers .arrow")) == ["120", last]
 
   // 641 and 993 are the narrowest widths of the two wider layouts.
@@ -121,7 +110,7 @@ test "her order in week 8 is shown whole, on an arrow that starts in that week" 
 
 test "the next product has her mastered rows filled in, as the results promise" {
   tab = open_tab("/")
-  plan_with_late_wheels(tab)
+  plan(tab, rows.late_wheels)
   expect tab.is_visible(
     "The next product is built to stress the Orders row, with Shortage, New arrivals and Closing stock filled in."
   )

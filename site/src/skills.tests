@@ -1,8 +1,7 @@
 import test_tabs { BrowserTab, css, open_tab, role }
 import ./grid
-import ./steps {
-  cell, fill, fill_bicycle, hand_in, plan_first_product, plan_with_late_wheels, row, runs, tally,
-}
+import ./rows { Rows }
+import ./steps { cell, fill, hand_in, plan, row, runs, tally }
 
 with test_tabs
 
@@ -11,7 +10,7 @@ fn statuses(tab: BrowserTab) -> List<Text> { tab.texts(css(".skills li small")) 
 test "the panel counts clean rows, and names the slip that broke a run" {
   tab = open_tab("/")
   expect statuses(tab).all(status => status == "3 to go")
-  steps.fill_bicycle(tab)
+  fill(tab, rows.bicycle)
   tab.type("New arrivals, week 8", "25")
   tab.click("Check this sheet")
   expect statuses(tab)[..3] == ["3 to go", "2 to go", "Batch size ignored"]
@@ -19,15 +18,11 @@ test "the panel counts clean rows, and names the slip that broke a run" {
 
 test "she earns nothing by a product in which she never takes off the use" {
   tab = open_tab("/")
-  for closing in [
-    "20 20 20 30 30 30 30 30",
-    "15 15 15 30 30 30 30 30",
-    "110 110 110 170 170 170 170 170",
-  ] {
-    fill(tab, :closing, closing)
-    hand_in(tab)
-  }
-
+  plan(tab, [
+    Rows { closing: "20 20 20 30 30 30 30 30" },
+    Rows { closing: "15 15 15 30 30 30 30 30" },
+    Rows { closing: "110 110 110 170 170 170 170 170" },
+  ])
   expect tab.texts(css("#headline")) == ["4 mistakes, and 40 figures carried correctly"]
   expect runs(tab) == [0, 0, 0, 0, 0] and statuses(tab)[3] == "Use not taken off"
   expect tab.is_visible("The next product is built to stress the Closing stock row.")
@@ -38,7 +33,7 @@ test "she earns nothing by a product in which she never takes off the use" {
 
 test "too few batches stays open through parts where one batch is enough, and through a reload" {
   tab = open_tab("/")
-  steps.plan_with_single_batches(tab)
+  plan(tab, rows.single_batches)
   expect tab.texts(css("#headline"))[0].starts_with("1 mistake,")
   expect (runs(tab)[2], statuses(tab)[2]) == (1, "Too few batches")
   tab.reload()
@@ -47,27 +42,30 @@ test "too few batches stays open through parts where one batch is enough, and th
 
 test "a forgotten delivery stays open through a part where it would make no difference" {
   tab = open_tab("/")
-  fill_bicycle(tab)
-  hand_in(tab)
-  fill(tab, :use, "0 0 0 20 0 20 60 0")
-  fill(tab, :shortage, "0 0 0 5 0 0 55 0")
-  fill(tab, :arrival, "0 0 0 15 0 0 60 0")
-  fill(tab, :closing, "15 15 15 25 25 5 5 5")
-  fill(tab, :order, "0 15 0 0 60 0 0 0")
-  hand_in(tab)
-  fill(tab, :use, "0 45 0 20 180 20 60 0")
-  fill(tab, :shortage, "0 0 0 0 75 0 35 0")
-  fill(tab, :arrival, "0 0 0 0 120 0 60 0")
-  fill(tab, :closing, "110 65 65 105 45 25 25 25")
-  fill(tab, :order, "0 0 0 120 0 60 0 0")
-  hand_in(tab)
+  plan(tab, [
+    rows.bicycle,
+    Rows {
+      use: "0 0 0 20 0 20 60 0",
+      shortage: "0 0 0 5 0 0 55 0",
+      arrival: "0 0 0 15 0 0 60 0",
+      closing: "15 15 15 25 25 5 5 5",
+      order: "0 15 0 0 60 0 0 0",
+    },
+    Rows {
+      use: "0 45 0 20 180 20 60 0",
+      shortage: "0 0 0 0 75 0 35 0",
+      arrival: "0 0 0 0 120 0 60 0",
+      closing: "110 65 65 105 45 25 25 25",
+      order: "0 0 0 120 0 60 0 0",
+    },
+  ])
   expect tab.texts(css("#headline"))[0].starts_with("1 mistake,")
   expect (runs(tab)[1], statuses(tab)[1]) == (1, "Forgotten delivery")
 }
 
 test "a slip closes on a part where it would have shown, and its row is still the weakest" {
   tab = open_tab("/")
-  plan_with_late_wheels(tab)
+  plan(tab, rows.late_wheels)
   expect (runs(tab)[4], statuses(tab)[4]) == (1, "2 to go")
   tab.click("Next product")
   expect tab.texts(css(".stress"))
@@ -84,11 +82,9 @@ fn marked(tab: BrowserTab, mark: Str) -> List<Text> {
 
 test "the system's sheets have no mistake on them, though she ordered the bicycles late" {
   tab = open_tab("/")
-  fill_bicycle(tab)
-  fill(tab, :order, "0 0 0 00 10 00 10 30")
-  hand_in(tab)
-  for is_wheel in [true, false] {
-    if is_wheel { steps.fill_wheel(tab) } else { steps.fill_bolt(tab) }
+  plan(tab, [Rows { ..rows.bicycle, order: "0 0 0 0 10 0 10 30" }])
+  for typed in [rows.wheel, rows.bolt] {
+    fill(tab, typed)
     tab.click("Check this sheet")
     expect tally(tab) == ["35 right", "5 back on track"]
     expect marked(tab, "back on track") == [4, 5, 6, 7, 8].map(week => "Use, week {week}")
@@ -98,22 +94,20 @@ test "the system's sheets have no mistake on them, though she ordered the bicycl
   expect tab.texts(css("#headline")) == ["5 mistakes"] and runs(tab) == [0, 3, 3, 3, 2]
 }
 
-// Shifts the wheels' orders the wrong way, and then fills in the system's sheet for the bolts. Her
-// own orders would use 45 bolts in week 8, where the system has 0.
-fn fill_bolt_after_wrong_wheels(tab: BrowserTab) {
-  fill_bicycle(tab)
-  hand_in(tab)
-  steps.fill_wheel(tab)
-  fill(tab, :order, "0 0 0 00 00 0 0 15")
+// Shifts the wheels' orders the wrong way, and goes on to the bolts. Her own orders use 45 of those
+// in week 8, where the system has 0.
+fn shift_wheels_later(tab: BrowserTab) {
+  plan(tab, [rows.bicycle])
+  fill(tab, rows.wheel_shifted_later)
   tab.click("Check this sheet")
   expect tally(tab) == ["37 right", "3 mistakes"] and runs(tab)[0] == 1
   tab.click("Next: Bolt")
-  steps.fill_bolt(tab)
 }
 
 test "a row that's the system's leaves her run as it was, whether its 0 is typed or blank" {
   tab = open_tab("/")
-  fill_bolt_after_wrong_wheels(tab)
+  shift_wheels_later(tab)
+  fill(tab, rows.bolt)
   tab.type("Use, week 8", each("0", ""))
   tab.click("Check this sheet")
   expect tally(tab) == ["37 right", "3 back on track"]
@@ -123,10 +117,14 @@ test "a row that's the system's leaves her run as it was, whether its 0 is typed
 
 test "that 0 is a mistake if the row differs from the system's in another week" {
   tab = open_tab("/")
-  fill_bolt_after_wrong_wheels(tab)
-  fill(tab, :use, "0 0 0 65 170 20 60 0")
-  fill(tab, :shortage, "0 0 0 0 65 0 25 0")
-  fill(tab, :closing, "110 110 110 105 55 35 35 35")
+  shift_wheels_later(tab)
+  fill(tab, Rows {
+    ..rows.bolt,
+    use: "0 0 0 65 170 20 60 0",
+    shortage: "0 0 0 0 65 0 25 0",
+    closing: "110 110 110 105 55 35 35 35",
+  })
+
   tab.click("Check this sheet")
   expect tally(tab) == ["31 right", "6 carried", "1 back on track", "2 mistakes"]
   expect marked(tab, "mistake") == ["Use, week 5", "Use, week 8"] and runs(tab)[0] == 0
@@ -134,7 +132,7 @@ test "that 0 is a mistake if the row differs from the system's in another week" 
 
 test "the system's arrivals aren't a second mistake after a stray shortage on the same sheet" {
   tab = open_tab("/")
-  fill_bicycle(tab)
+  fill(tab, rows.bicycle)
   tab.type("Shortage, week 6", "5")
   tab.click("Check this sheet")
   expect tally(tab) == ["30 right", "1 back on track", "1 mistake"]
@@ -145,7 +143,7 @@ test "the system's arrivals aren't a second mistake after a stray shortage on th
 
 test "after a faultless product only the use is left, starting below the finished product" {
   tab = open_tab("/")
-  plan_first_product(tab)
+  plan(tab, rows.level_1)
   expect statuses(tab)
     == ["1 to go, on a shared part", "Mastered", "Mastered", "Mastered", "Mastered"]
   expect tab.count(css(".earned")) == 14
@@ -183,15 +181,11 @@ test "a drill asks before it throws away a product that she has begun" {
 
 test "a drill asks between two sheets as well, but not once the product is finished" {
   tab = open_tab("/")
-  steps.fill_bicycle(tab)
-  steps.hand_in(tab)
+  plan(tab, [rows.bicycle])
   tab.click("Drill Orders alone")
   tab.click("Keep working")
 
-  steps.fill_wheel(tab)
-  steps.hand_in(tab)
-  steps.fill_bolt(tab)
-  steps.hand_in(tab)
+  plan(tab, [rows.wheel, rows.bolt])
   tab.click("Drill Orders alone")
   expect tab.is_visible("What goes into a robot")
 }
@@ -219,8 +213,8 @@ test "at level 2 the panel says what she has yet to meet, until a part that has 
     "Yet to meet a part with safety stock",
   ]
   var counts = List<Int>()
-  for rows in steps.level_2_rows {
-    steps.fill_rows(tab, rows)
+  for typed in rows.level_2 {
+    fill(tab, typed)
     hand_in(tab)
     counts.push(untried(tab).size)
   }
@@ -230,11 +224,10 @@ test "at level 2 the panel says what she has yet to meet, until a part that has 
 
 test "help on the one part with a minimum leaves its row at 2 of 3, with no slip called hers" {
   tab = steps.open_level_2(done: 1)
-  steps.fill_rows(tab, steps.level_2_rows[1])
+  fill(tab, rows.level_2[1])
   tab.press_in("New arrivals, week 6", "ctrl+/")
   hand_in(tab)
-  steps.fill_rows(tab, steps.level_2_rows[2])
-  hand_in(tab)
+  plan(tab, [rows.level_2[2]])
   expect runs(tab) == [3, 3, 2, 3, 3]
   expect statuses(tab) == [
     "Mastered",
@@ -251,8 +244,13 @@ test "help on the one part with a minimum leaves its row at 2 of 3, with no slip
 
 test "a slip that she has made is named, and isn't among those that she has yet to meet" {
   tab = steps.open_level_2(done: 1)
-  steps.fill_rows(tab, ["0 0 0 0 0 20 35 0", "0 0 0 0 0 25 50 0", "35 15 15 30 30 15 25 25"])
-  hand_in(tab)
+  plan(tab, [
+    Rows {
+      shortage: "0 0 0 0 0 20 35 0",
+      arrival: "0 0 0 0 0 25 50 0",
+      closing: "35 15 15 30 30 15 25 25",
+    },
+  ])
   expect statuses(tab)[2..4] == [
     "Minimum taken for a batch",
     "Yet to meet a shortage under a minimum and an order that covers two weeks",

@@ -3,8 +3,9 @@ import test_tabs { BrowserTab, css, open_tab, role, wait }
 import ./attempt { Attempt }
 import ./catalog
 import ./invent { Stress }
+import ./rows
 import ./samples
-import ./steps { demand, weeks_with }
+import ./steps { demand, plan, weeks_with }
 import ./training { Training }
 
 with test_tabs
@@ -13,7 +14,7 @@ const own_demand = "0 0 20 0 15 0 15 25"
 
 fn open_first_results() -> BrowserTab {
   tab = open_tab("/")
-  steps.plan_first_product(tab)
+  plan(tab, rows.level_1)
   tab
 }
 
@@ -143,7 +144,7 @@ test "with no orders there are no arrows and no reasons, and all seven are liste
 
 test "another demand hides her lanes, and changes nothing of hers" {
   tab = open_tab("/")
-  steps.plan_with_late_wheels(tab)
+  plan(tab, rows.late_wheels)
   (at_first, saved) = (tab.screen(), tab.stored(:local, "training"))
   (plan, rows) = (tab.texts(css("tbody td")), tab.texts(css(".skills li")))
   want(tab, 8, "99")
@@ -313,7 +314,7 @@ test "one press enters her figure and picks an order, though her own lanes go" {
   (width, is_touch) = each((1280, false), (360, true))
   tab = open_tab("/")
   tab.resize(width, 800)
-  steps.plan_with_late_wheels(tab)
+  plan(tab, rows.late_wheels)
   tab.type("Customers, week 8", "31")
   press_slowly(tab, "Why order 60 bolts in week 6?", is_touch)
   expect changes(tab) == [

@@ -1,15 +1,15 @@
 import json
 import test_tabs { BrowserTab, css, open_tab, role, wait }
+import ./rows
 import ./samples
-import ./steps { fill_bicycle, plan_with_late_wheels, tally }
+import ./steps { fill, plan, tally }
 import ./training { Training }
 
 with test_tabs
 
 test "a reload keeps her checked sheets, her half-filled one and her progress" {
   tab = open_tab("/")
-  fill_bicycle(tab)
-  steps.hand_in(tab)
+  plan(tab, [rows.bicycle])
   tab.type("Use, week 4", "20")
   tab.reload()
   expect tab.value("Use, week 4") == "20" and tab.count(css(".earned")) == 4
@@ -21,7 +21,7 @@ test "a reload doesn't make the page forget that she was shown the working" {
   tab = open_tab("/")
   tab.click("Show the working")
   tab.reload()
-  fill_bicycle(tab)
+  fill(tab, rows.bicycle)
   tab.click("Check this sheet")
   expect tab.is_visible(role(:img, "Shortage: 0 of 3"))
     and tab.is_visible(role(:img, "Orders: 1 of 3"))
@@ -31,8 +31,7 @@ test "a question that's left open in one tab can't hand in the sheet that anothe
   slow = open_tab("/")
   slow.click("Check this sheet")
   quick = open_tab("/")
-  fill_bicycle(quick)
-  steps.hand_in(quick)
+  plan(quick, [rows.bicycle])
   slow.click("Check it")
   expect tally(slow) == ["32 right"]
   expect quick.is_visible("Check this sheet") and quick.texts(css(".facts h2")) == ["Wheel"]
@@ -78,7 +77,7 @@ test "whatever she has done in another tab, a yes to an older question leaves it
 
 test "a new product in one tab replaces the old in another" {
   first = open_tab("/")
-  plan_with_late_wheels(first)
+  plan(first, rows.late_wheels)
   second = open_tab("/")
   second.click("Next product")
   expect first.texts(css(".facts h2")) == ["Robot"]
@@ -135,7 +134,7 @@ test "work from before slips stayed open keeps its runs, and an unmastered row's
 test "she can go on when the browser has no room to save" {
   tab = open_tab("/")
   tab.set_storage_full(true)
-  fill_bicycle(tab)
+  fill(tab, rows.bicycle)
   tab.click("Check this sheet")
   expect tally(tab) == ["32 right"]
 }
@@ -147,7 +146,7 @@ const cut_short = `{"progress":`
 fn open_after_loss() -> BrowserTab {
   tab = open_tab("/")
   expect not tab.is_visible(notice)
-  fill_bicycle(tab)
+  fill(tab, rows.bicycle)
   tab.click("Check this sheet")
   tab.store(:local, "training", cut_short)
   tab.reload()
@@ -262,7 +261,7 @@ test "what she types after the browser runs out of room isn't lost to her last s
   tab = open_tab("/")
   tab.type("Shortage, week 5", "4")
   tab.set_storage_full(true)
-  fill_bicycle(tab)
+  fill(tab, rows.bicycle)
   tab.click("Check this sheet")
   expect tally(tab) == ["32 right"] and not is_told(tab)
 }
@@ -270,12 +269,12 @@ test "what she types after the browser runs out of room isn't lost to her last s
 test "if the site's data is cleared during the first product, she starts it again" {
   tab = open_tab("/")
   first_visit = tab.screen()
-  steps.plan_first_product(tab, done: each(1, 2, 3))
+  plan(tab, rows.level_1[..each(1, 2, 3)])
   tab.store(:local, "training", none)
   expect tab.screen() == first_visit and steps.runs(tab) == [0, 0, 0, 0, 0] and not is_told(tab)
   for name in ["Wheel", "Bolt", "Results"] { expect tab.is_disabled(role(:tab, name)) }
 
-  fill_bicycle(tab)
+  fill(tab, rows.bicycle)
   tab.click("Check this sheet")
   expect tally(tab) == ["32 right"] and tab.is_visible("Next: Wheel")
 }
