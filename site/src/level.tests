@@ -1,5 +1,6 @@
 import test_tabs { BrowserTab, css, open_tab, role }
 import ./rows { Rows }
+import ./samples
 import ./steps { cell, fill, hand_in, open_level_2, plan, row, runs, tally }
 
 with test_tabs
@@ -23,8 +24,7 @@ fn check(tab: BrowserTab, typed: Rows) -> Text {
 fn plan_the_use(tab: BrowserTab) {
   helper = open_tab("/", browser: "another")
   while tab.is_visible("Check this sheet") {
-    helper.store(:local, "training", tab.stored(:local, "training") else panic("it was saved"))
-    helper.reload()
+    steps.load(helper, steps.saved_work(tab))
     for week in 1..=8 {
       helper.press_in("Use, week {week}", "ctrl+/")
       tab.type("Use, week {week}", helper.texts(css(".term:last-child b"))[0])
@@ -48,7 +48,7 @@ test "level 2 is offered after two faultless products, and she may stay at level
 }
 
 test "older saved work gets the offer, and the level lasts until she starts over" {
-  tab = steps.open_second_results()
+  tab = steps.open_saved(samples.second_results)
   expect tab.count(css(".toast")) == 0 and level_shown(tab) == ["Level 1"]
   tab.click(offer)
   expect tab.is_focused("Shortage, week 1")
@@ -62,8 +62,8 @@ test "older saved work gets the offer, and the level lasts until she starts over
 }
 
 test "an offer that's left in a frozen tab doesn't undo what she has since done at level 2" {
-  further = open_level_2(done: 1).stored(:local, "training") else panic("it was saved")
-  frozen = steps.open_second_results()
+  further = steps.saved_work(open_level_2(done: 1))
+  frozen = steps.open_saved(samples.second_results)
   frozen.store(:local, "training", further, is_heard: false)
   frozen.click(offer)
   expect runs(frozen) == [3, 1, 1, 1, 3] and frozen.stored(:local, "training") == further

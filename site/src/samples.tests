@@ -1,9 +1,12 @@
-// A product for tests, which is small enough to plan by hand.
+// What tests start from: a product that's small enough to plan by hand, and trainees' work.
+import json
 import ./grid { Row, Step, weeks }
+import ./level { Level }
 import ./method
 import ./part { Link, Part, Rule }
 import ./problem { Planned, Problem }
 import ./sheet { Sheet }
+import ./training { Training }
 
 pub const bicycle = Part {
   kind: :bicycle,
@@ -30,9 +33,6 @@ pub const bolt = Part {
   goes_into: [Link { parent: 0, quantity: 4 }, Link { parent: 1, quantity: 3 }],
 }
 
-// The page saved this before it had levels, after two products with no mistake.
-pub const second_results: Str = embed "golden/second_results.json"
-
 pub fn bicycle_problem() -> Problem { problem.problem_of([bicycle, wheel, bolt]) }
 
 // Returns her sheet for one of the bicycle's parts, on which she wrote the given rows.
@@ -54,4 +54,22 @@ pub fn guarded_sheet_with(at: Size, rule: Rule, rows: [(Step, Row)]) -> Sheet {
   parts =
     [bicycle, wheel, bolt].map(part => Part { ..part, stock: part.stock + 5, safety: 5, rule })
   sheet_of(problem.problem_of(parts).items[at], rows)
+}
+
+// The page saved this before it had levels, after two products with no mistake.
+pub const second_results: Str = embed "golden/second_results.json"
+
+// Returns a trainee who has just begun a level.
+pub fn starting_at(level: Level) -> Training {
+  if level == 1 { return Training() }
+  var training = json.decode_saved<Training>(second_results)
+  training.start_level_2()
+  training
+}
+
+// Returns what the page saves once she has checked this many more sheets, all of them blank.
+pub fn saved_after(take training: Training, checked: Int) -> Text {
+  for _ in 0..checked { expect training.hand_in() }
+
+  json.encode(training)
 }

@@ -52,16 +52,26 @@ pub fn plan(tab: BrowserTab, sheets: [Rows]) {
   }
 }
 
-pub fn open_second_results() -> BrowserTab {
-  tab = open_tab("/")
-  tab.store(:local, "training", samples.second_results)
+// Returns her work as the page has saved it.
+pub fn saved_work(tab: BrowserTab) -> Text {
+  tab.stored(:local, "training") else panic("it was saved")
+}
+
+// Has the page load this as her saved work.
+pub fn load(tab: BrowserTab, saved: Str) {
+  tab.store(:local, "training", saved)
   tab.reload()
+}
+
+pub fn open_saved(saved: Str) -> BrowserTab {
+  tab = open_tab("/")
+  load(tab, saved)
   tab
 }
 
 // Opens the page at level 2, and plans this many parts as the system does.
 pub fn open_level_2(done: Size = 0) -> BrowserTab {
-  tab = open_second_results()
+  tab = open_saved(samples.second_results)
   tab.click("Go on to level 2")
   plan(tab, rows.level_2[..done])
   tab

@@ -1,4 +1,3 @@
-import json
 import test_tabs { BrowserTab, css, open_tab, role, wait }
 import ./attempt { Attempt }
 import ./catalog
@@ -209,7 +208,7 @@ test "at level 2, each part keeps its safety stock and its rule" {
 
 test "the next product or drill starts from its own demand, whichever tab starts it" {
   set_time_limit(120s)
-  tab = steps.open_second_results()
+  tab = steps.open_saved(samples.second_results)
   want(tab, 8, "99")
   expect tab.is_visible("Put it back")
   starter = if each(false, true) { open_tab("/") } else { tab }
@@ -221,7 +220,7 @@ test "the next product or drill starts from its own demand, whichever tab starts
 test "so does a product that another tab has given the same number" {
   tab = open_first_results()
   want(tab, 8, "99")
-  saved = tab.stored(:local, "training") else panic("it was saved")
+  saved = steps.saved_work(tab)
   tab.store(:local, "training", saved.replace("[0,0,20,0,15,0,15,25]", "[0,0,20,0,15,0,15,20]"))
   expect demand(tab) == "0 0 20 0 15 0 15 20" and not tab.is_visible("Put it back")
 }
@@ -255,15 +254,8 @@ test "on a small phone every week can be changed, and no figures overlap" {
 // Of 600 invented products, this level 2 drone had the largest order when customers wanted most.
 fn open_drone_results() -> BrowserTab {
   drone = invent.invent(46, catalog.families[2], Stress { step: :use, slip: :counted_once }, 2)
-  var training = json.decode<Training>(samples.second_results)
-  training.start_level_2()
-  training.attempt = Attempt(drone, [:order])
-  for _ in drone.items { expect training.hand_in() }
-
-  tab = open_tab("/")
-  tab.store(:local, "training", json.encode(training))
-  tab.reload()
-  tab
+  training = Training { ..samples.starting_at(2), attempt: Attempt(drone, [:order]) }
+  steps.open_saved(samples.saved_after(training, drone.items.size))
 }
 
 test "nor do they with the most that a large product's customers can want" {

@@ -1,9 +1,7 @@
-import json
 import test_tabs { BrowserTab, css, open_tab, role, wait }
 import ./rows
-import ./samples
+import ./samples { saved_after }
 import ./steps { fill, plan, tally }
-import ./training { Training }
 
 with test_tabs
 
@@ -86,13 +84,12 @@ test "a new product in one tab replaces the old in another" {
 test "a saved product that would need an order before the first week isn't loaded" {
   tab = open_tab("/")
   tab.type("Shortage, week 5", "5")
-  saved = tab.stored(:local, "training") else panic("it was saved")
+  saved = steps.saved_work(tab)
   tab.store(:local, "training", saved.replace(`"stock":20`, `"stock":25`))
   expect tab.texts(css(".facts dd"))[0] == "25"
 
   // With no bicycles in stock, wheels would be needed in week 2, and they take two weeks.
-  tab.store(:local, "training", saved.replace(`"stock":20`, `"stock":0`))
-  tab.reload()
+  steps.load(tab, saved.replace(`"stock":20`, `"stock":0`))
   expect tab.texts(css(".facts dd"))[0] == "20" and tab.value("Shortage, week 5") == ""
 }
 
@@ -107,13 +104,7 @@ test "work from before slips stayed open keeps its runs, and an unmastered row's
   part = `{"kind":"robot","stock":0,"lead":1,"batch":25,"sales":[0,0,10,0,0,0,0,0]}`
   product = `{"problem":[` + part + `],"steps":["arrival"]}`
   progress = `{"skills":[` + skills.join(",") + `]}`
-  tab = open_tab("/")
-  tab.store(
-    :local,
-    "training",
-    `{"progress":` + progress + `,"attempt":` + product + `,"number":2}`,
-  )
-  tab.reload()
+  tab = steps.open_saved(`{"progress":` + progress + `,"attempt":` + product + `,"number":2}`)
   statuses: List<Text> = [
     "1 to go, on a shared part",
     "Mastered",
@@ -148,8 +139,7 @@ fn open_after_loss() -> BrowserTab {
   expect not tab.is_visible(notice)
   fill(tab, rows.bicycle)
   tab.click("Check this sheet")
-  tab.store(:local, "training", cut_short)
-  tab.reload()
+  steps.load(tab, cut_short)
   tab
 }
 
@@ -177,7 +167,7 @@ test "she's told whatever the damage is, and however the page comes upon it" {
   set_time_limit(120s)
   tab = open_tab("/")
   tab.type("Shortage, week 5", "5")
-  saved = tab.stored(:local, "training") else panic("it was saved")
+  saved = steps.saved_work(tab)
   damages: List<Text> = [
     "",
     "null",
@@ -279,31 +269,20 @@ test "if the site's data is cleared during the first product, she starts it agai
   expect tally(tab) == ["32 right"] and tab.is_visible("Next: Wheel")
 }
 
-// Returns what's saved once this many sheets of a level's first product are checked.
-fn saved_after(level: Int, checked: Int) -> Text {
-  var training = if level == 1 { Training() } else { json.decode<Training>(samples.second_results) }
-  training.start_level_2()
-  for _ in 0..checked { expect training.hand_in() }
-
-  json.encode(training)
-}
-
 test "wherever she's looking when checked sheets are lost, she sees just what a new tab would" {
   set_time_limit(120s)
-  (at_level, checked) = (each(1, 2), each(1..4))
+  (start, checked) = (samples.starting_at(each(1, 2)), each(1..4))
   (looking_at, kept) = (each(0..checked + 1), each(0..checked))
-  tab = open_tab("/")
-  tab.store(:local, "training", saved_after(at_level, checked))
-  tab.reload()
+  tab = steps.open_saved(saved_after(start, checked))
   if checked == 3 { tab.type("Customers, week 8", "31") }
   tab.click(role(:tab, ["Bicycle", "Wheel", "Bolt", "Results"][looking_at]))
 
-  tab.store(:local, "training", saved_after(at_level, kept))
+  tab.store(:local, "training", saved_after(start, kept))
   fresh = open_tab("/")
   expect tab.count(css("#headline")) == 0 and tab.screen() == fresh.screen()
 
   // Nothing that she tried on the old results comes back with the new ones.
-  fresh.store(:local, "training", saved_after(at_level, 3))
+  fresh.store(:local, "training", saved_after(start, 3))
   for each_tab in [tab, fresh] { each_tab.click(role(:tab, "Results")) }
 
   expect tab.count(css("#headline")) == 1 and tab.screen() == fresh.screen()

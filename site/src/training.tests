@@ -6,39 +6,33 @@ import ./method { max_figure }
 import ./part { Batch, Part, Quantity, Rule }
 import ./problem
 import ./progress { Skill }
-import ./samples { second_results }
+import ./samples { second_results, starting_at }
 import ./sheet { Sheet }
 import ./slips { Slip, Way }
 
-// Fills in the open sheet in the order of working and hands it in. `figure` is given each cell and
-// what follows from her earlier figures.
-fn work_part(edit training: Training, figure: fn(Cell, Int) -> Int) {
+// Fills in the open sheet in the order of working and hands it in. `figure` is given her sheet as
+// it stands, and the cell that she has come to.
+fn work_part(edit training: Training, figure: fn(Sheet, Cell) -> Int) {
   at = training.attempt.open_part() else panic("a part is open")
   for cell in grid.working_order {
-    due = training.attempt.sheets()[at].expected(cell)
-    training.attempt.write(cell, "{figure(cell, due)}")
+    written = figure(training.attempt.sheets()[at], cell).clamp(-max_figure, max_figure)
+    training.attempt.write(cell, "{written}")
   }
 
   expect training.hand_in()
 }
 
-fn work_product(edit training: Training, figure: fn(Cell, Int) -> Int) {
+fn work_product(edit training: Training, figure: fn(Sheet, Cell) -> Int) {
   while training.attempt.open_part() is not none { work_part(edit training, figure) }
 }
 
-// Returns a trainee who has just begun a level.
-fn starting_at(level: Level) -> Training {
-  if level == 1 { return Training() }
-  var training = json.decode_saved<Training>(second_results)
-  training.start_level_2()
-  training
-}
+fn correctly(sheet: Sheet, cell: Cell) -> Int { sheet.expected(cell) }
 
 fn streaks(training: Training) -> List<Int> { training.progress.skills.map(skill => skill.streak) }
 
 test "mastered rows are filled in, until she has them all and plans a product unaided" {
   var training = Training()
-  work_product(edit training, (_, due) => due)
+  work_product(edit training, correctly)
   expect streaks(training) == [2, 3, 3, 3, 3]
 
   training.start_next(7)
@@ -46,17 +40,15 @@ test "mastered rows are filled in, until she has them all and plans a product un
   expect training.stress == Stress { step: :use, slip: :counted_once }
 
   // The first part isn't shared, so it can't complete the row.
-  work_part(edit training, (_, due) => due)
+  work_part(edit training, correctly)
   expect streaks(training) == [2, 3, 3, 3, 3]
-  work_product(edit training, (_, due) => due)
+  work_product(edit training, correctly)
   expect streaks(training) == [3, 3, 3, 3, 3]
 
   training.start_next(8)
   expect training.attempt.steps == Step.all
-  work_part(edit training, (cell, due) => if cell == Cell { step: :order, week: 7 } {
-    5
-  } else {
-    due
+  work_part(edit training, (sheet, cell) => {
+    if cell == Cell { step: :order, week: 7 } { 5 } else { sheet.expected(cell) }
   })
 
   training.start_next(9)
@@ -65,12 +57,10 @@ test "mastered rows are filled in, until she has them all and plans a product un
 
 test "a slip holds back only its own row, and the next product is built to catch it" {
   var training = Training()
-  while training.attempt.open_part() is some(at) {
-    part = copy training.attempt.problem.items[at].part
-    work_part(edit training, (cell, due) => {
-      if cell == Cell { step: :closing, week: 0 } { due - part.stock } else { due }
-    })
-  }
+  work_product(edit training, (sheet, cell) => {
+    forgotten = if cell == Cell { step: :closing, week: 0 } { sheet.part.stock } else { 0 }
+    sheet.expected(cell) - forgotten
+  })
 
   expect streaks(training) == [2, 3, 3, 0, 3]
   training.start_next(7)
@@ -87,13 +77,16 @@ fn plan_arrivals(
 ) {
   part = Part { kind: :robot, stock: 0, lead: 1, batch, sales, rule }
   training.attempt = Attempt(problem.problem_of([part]), [:arrival])
-  work_product(edit training, (_, due) => due)
+  work_product(edit training, correctly)
 }
 
 test "after too few batches, the row isn't mastered until a shortage has taken more than one" {
   var training = Training()
-  work_part(edit training, (cell, due) => if cell.step == :arrival { min(due, 10) } else { due })
-  work_product(edit training, (_, due) => due)
+  work_part(edit training, (sheet, cell) => {
+    if cell.step == :arrival { min(sheet.expected(cell), 10) } else { sheet.expected(cell) }
+  })
+
+  work_product(edit training, correctly)
   expect training.progress.skill(:arrival).streak == 1
 
   // The shortages are 10 and 5, then 25 and 5, and then 60.
@@ -133,11 +126,11 @@ test "blank sheets master nothing, though their zeros follow from each other" {
 test "a row that she was helped with doesn't count, and nor does one that was filled in" {
   var training = Training()
   training.attempt.note_help(:shortage)
-  work_part(edit training, (_, due) => due)
+  work_part(edit training, correctly)
   expect streaks(training) == [0, 0, 1, 1, 1]
 
   training.start_drill(3, :order)
-  work_part(edit training, (_, due) => due)
+  work_part(edit training, correctly)
   expect streaks(training) == [0, 0, 1, 1, 2]
 }
 
@@ -148,8 +141,8 @@ test "whatever she writes, only the figures that she got wrong are mistakes" (
 ) {
   var training = starting_at(level)
   training.start_next(seed)
-  work_product(edit training, (cell, due) => {
-    (due + wrong.sum(it => if it.0 == cell { Int(it.1) } else { 0 })).clamp(-9999, 9999)
+  work_product(edit training, (sheet, cell) => {
+    sheet.expected(cell) + wrong.sum(it => if it.0 == cell { Int(it.1) } else { 0 })
   })
 
   for sheet in training.attempt.sheets() {
@@ -162,12 +155,7 @@ test "whatever she writes, only the figures that she got wrong are mistakes" (
 fn work_by_habit(edit training: Training, hers: [Habit]) -> Bool {
   at = training.attempt.open_part() else panic("a part is open")
   orders = attempt.orders_of(training.attempt.sheets())
-  for cell in grid.working_order {
-    figure = habits.written(hers, training.attempt.sheets()[at], orders, cell)
-    training.attempt.write(cell, "{figure.clamp(-max_figure, max_figure)}")
-  }
-
-  expect training.hand_in()
+  work_part(edit training, (sheet, cell) => habits.written(hers, sheet, orders, cell))
   slips.findings(training.attempt.sheets()[at], orders).any(finding => {
     finding.step == hers[0].step and finding.slip == hers[0].slip
   })
@@ -186,7 +174,7 @@ test "after any slip on one sheet, the system's figures below it cost her nothin
   while training.attempt.open_part() is some(at) {
     system = copy training.attempt.problem.items[at].figures
     before = streaks(training)
-    work_part(edit training, (cell, _) => system.at(cell))
+    work_part(edit training, (_, cell) => system.at(cell))
     for step in Step.all.filter(it => system.row(it) != [0; weeks]) {
       expect not training.attempt.sheets()[at].marks(step).has(:mistake)
       expect streaks(training)[Int(step)] >= before[Int(step)]
@@ -294,7 +282,7 @@ fn left_open(stress: Stress, seed: Int, level: Level = 1) -> List<Way> {
 
   training.start_next(seed)
   expect training.stress == stress
-  work_product(edit training, (_, due) => due)
+  work_product(edit training, correctly)
   training.progress.skill(stress.step).open_ways()
 }
 
@@ -408,18 +396,18 @@ test "the largest figures are marked all the way down a product, whichever row i
 
 test "level 1 gives the products that it gave before there were levels" {
   var training = Training()
-  work_product(edit training, (_, due) => due)
+  work_product(edit training, correctly)
   training.start_next(7)
-  work_product(edit training, (_, due) => due)
+  work_product(edit training, correctly)
   expect training == json.decode_saved<Training>(second_results)
 }
 
 test "level 2 can be taken only once, and only with every row mastered" {
   var beginner = Training()
-  work_product(edit beginner, (_, due) => due)
+  work_product(edit beginner, correctly)
   var further = starting_at(2)
   expect streaks(further) == [3, 0, 0, 0, 3]
-  work_product(edit further, (_, due) => due)
+  work_product(edit further, correctly)
   expect streaks(further) == [3, 3, 3, 3, 3]
 
   before = each(beginner, further)
@@ -455,9 +443,9 @@ test "the level 2 bicycle has the first one's parts, counts, delays, deliveries 
 // Plans the level 2 bicycle with no mistake, but with help on the wheels' new arrivals.
 fn with_minimums_untried() -> Training {
   var training = starting_at(2)
-  work_part(edit training, (_, due) => due)
+  work_part(edit training, correctly)
   training.attempt.note_help(:arrival)
-  work_product(edit training, (_, due) => due)
+  work_product(edit training, correctly)
   expect streaks(training) == [3, 3, 2, 3, 3]
   expect training.progress.skill(:arrival).untried == [:minimum_ignored, :minimum_as_batch]
   training
@@ -492,7 +480,7 @@ test "a product or a drill is built for an untried slip, and planning it tries t
     item.part.rule == :at_least and item.figures.shortage.any(it => 0 < it < item.part.batch)
   })
 
-  work_product(edit training, (_, due) => due)
+  work_product(edit training, correctly)
   expect not training.progress.skill(:arrival).untried.has(:minimum_ignored)
 }
 
