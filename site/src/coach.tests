@@ -144,7 +144,7 @@ test "she's told when her figures would need an order before the first week" {
   expect tab.count(css(".alert")) == 0
 }
 
-test "if an earlier sheet is the cause, she isn't sent to look for a wrong figure on this one" {
+test "if an earlier sheet makes an order overdue, she isn't sent to look for a mistake on this one" {
   tab = open_tab("/")
   fill(tab, rows.bicycle)
   tab.type("Orders, week 1", "10")

@@ -46,7 +46,11 @@ test "a product catches the slip that it was built for, whichever way she makes 
   }
 }
 
-test "so does one from any seed" (seed: Int, habit: Habit, level: Level) {
+test "a product from any seed catches the slip that it was built for" (
+  seed: Int,
+  habit: Habit,
+  level: Level,
+) {
   set_time_limit(120s)
   expect is_caught(built_for(habit, seed, level: max(level, habit.slip.level)), habit)
 }

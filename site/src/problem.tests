@@ -20,7 +20,7 @@ test "a part that would have to be ordered before the first week is refused" {
   expect problem_of([bicycle, wheel, Part { ..bolt, lead: 2, stock: 75 }]).items.size == 3
 }
 
-test "so is one that would dip into its safety stock before an order could come" {
+test "a part that would dip into its safety stock before an order could come is refused" {
   slow_bolt = Part { ..bolt, lead: 2, safety: 20 }
   expect problem_of([
     bicycle,

@@ -115,7 +115,7 @@ test "a row that's the system's leaves her run as it was, whether its 0 is typed
   expect (runs(tab)[0], statuses(tab)[0]) == (1, "2 to go")
 }
 
-test "that 0 is a mistake if the row differs from the system's in another week" {
+test "the system's 0 is a mistake if it doesn't follow, and her row differs in another week" {
   tab = open_tab("/")
   shift_wheels_later(tab)
   fill(tab, Rows {

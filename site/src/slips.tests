@@ -30,7 +30,7 @@ test "stock isn't called forgotten in a week that opens with none" {
   expect causes(0, :closing, [15, 5, 5, 5, -5, 0, 0, 0]) == [(none, [5, 6])]
 }
 
-test "nor is such a week blamed on another slip that happens to give the same figure" {
+test "a week that opens below zero isn't blamed on another slip that gives the same figure" {
   // She starts every week from nothing. Week 5 opens 10 below zero and uses 10, so leaving out
   // what's owed gives the 10 that she'd get by not taking off the use.
   sheet = samples.sheet_with(0, [

@@ -217,7 +217,7 @@ test "the next product or drill starts from its own demand, whichever tab starts
   expect demand(tab) == wanted and not tab.is_visible("Put it back")
 }
 
-test "so does a product that another tab has given the same number" {
+test "a product starts from its own demand, though another tab has given it the last one's number" {
   tab = open_first_results()
   want(tab, 8, "99")
   saved = steps.saved_work(tab)
@@ -258,7 +258,7 @@ fn open_drone_results() -> BrowserTab {
   steps.open_saved(samples.saved_after(training, drone.items.size))
 }
 
-test "nor do they with the most that a large product's customers can want" {
+test "on a small phone, no figures overlap with the most that a large product's customers can want" {
   set_time_limit(120s)
   tab = open_drone_results()
   tab.resize(360, 700)
@@ -319,7 +319,7 @@ test "one press enters her figure and picks an order, though her own lanes go" {
   )
 }
 
-test "it picks an order if her figure is refused, and picks nothing if that order goes" {
+test "one press picks an order if her figure is refused, and picks nothing if that order goes" {
   set_time_limit(120s)
   (width, is_touch) = each((1280, false), (360, true))
   tab = open_first_results()
@@ -378,7 +378,7 @@ test "pressing any arrow to leave any figure does just what Enter and then a cli
   expect pressed == 7
 }
 
-test "nor is a press lost on any other button that her figure would move" {
+test "a press isn't lost on a tab, or on any other button that her figure would move" {
   set_time_limit(120s)
   is_touch = each(false, true)
   tab = open_tab("/")

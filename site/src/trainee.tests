@@ -35,7 +35,7 @@ test "a question that's left open in one tab can't hand in the sheet that anothe
   expect quick.is_visible("Check this sheet") and quick.texts(css(".facts h2")) == ["Wheel"]
 }
 
-test "nor can a yes to checking an empty sheet hand in one that she has since begun" {
+test "a yes to checking an empty sheet can't hand in one that she has since begun in another tab" {
   slow = open_tab("/")
   slow.click("Check this sheet")
   quick = open_tab("/")
@@ -163,7 +163,7 @@ fn meet_damage(tab: BrowserTab, text: Str, meeting: Meeting) {
   if meeting == :on_opening { tab.reload() }
 }
 
-test "she's told whatever the damage is, and however the page comes upon it" {
+test "she's told of unreadable work, whatever the damage and however the page comes upon it" {
   set_time_limit(120s)
   tab = open_tab("/")
   tab.type("Shortage, week 5", "5")
@@ -201,7 +201,7 @@ test "nothing that she does replaces unreadable work without her being told" {
   expect was_told and tab.stored(:local, "training.unread") == cut_short
 }
 
-test "the notice is announced, and stays while she works until she dismisses it" {
+test "the notice of lost work is announced, and stays while she works until she dismisses it" {
   tab = open_after_loss()
   expect tab.count(css("[aria-live]", showing: notice)) == 1 and tab.count(role(:dialog)) == 0
 
@@ -216,7 +216,7 @@ test "the notice is announced, and stays while she works until she dismisses it"
   expect not is_told(tab) and tab.value("Shortage, week 5") == "5"
 }
 
-test "the notice fits the window, and covers nothing that she can press" {
+test "the notice of lost work fits the window, and covers nothing that she can press" {
   tab = open_after_loss()
   for width in [360, 700, 1280] {
     tab.resize(width, 700)
@@ -227,7 +227,7 @@ test "the notice fits the window, and covers nothing that she can press" {
   }
 }
 
-test "starting over takes the notice away, and a later loss brings it back" {
+test "starting over takes the notice of lost work away, and a later loss brings it back" {
   tab = open_after_loss()
   for button in ["How it works", "Start over", "Forget it all"] { tab.click(button) }
 
@@ -236,7 +236,7 @@ test "starting over takes the notice away, and a later loss brings it back" {
   expect tab.is_visible(notice)
 }
 
-test "a tab that was open keeps her work and says so, and its next save restores another tab" {
+test "a tab that's open when saved work is damaged keeps her work, says so, and saves it again" {
   open = open_tab("/")
   open.type("Shortage, week 5", "5")
   open.store(:local, "training", cut_short)

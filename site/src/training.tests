@@ -217,7 +217,7 @@ test "nobody who keeps a slip that has been named sees its row mastered in five 
 
 type Drills = List<Step?> where it.size <= 5
 
-test "nor does she if she has a second slip, or drills rows on the way" (
+test "nobody who keeps a named slip masters its row with a second slip, or by drilling" (
   habit: Habit,
   other: Habit,
   seed: Int,
@@ -266,7 +266,12 @@ test "nobody who keeps a habit is told of a slip that she doesn't make" {
   }
 }
 
-test "nor is she if she has a second habit" (habit: Habit, other: Habit, seed: Int, level: Level) {
+test "nobody who keeps two habits is told of a slip that she doesn't make" (
+  habit: Habit,
+  other: Habit,
+  seed: Int,
+  level: Level,
+) {
   set_time_limit(120s)
   expect unfair_blame([habit, other], seed, level) == []
 }
@@ -338,7 +343,7 @@ test "a drill that's built for her slip names it" (habit: Habit, seed: Int, leve
   expect is_named_in_drill(habit, seed, level: max(level, habit.slip.level))
 }
 
-test "it names rounding down, though that could leave her with just zeros and the system's figures" {
+test "a drill names rounding down, though that could leave just zeros and the system's figures" {
   expect is_named_in_drill(:rounds_down, each(158, 314, 2923, 22075, 22980, 28485))
 }
 
@@ -416,7 +421,7 @@ test "level 2 can be taken only once, and only with every row mastered" {
   expect after == before
 }
 
-test "going on doesn't reopen the last slip that an older page saved" {
+test "going on to level 2 doesn't reopen the last slip that an older page saved" {
   var training = Training()
   for step in Step.all {
     training.progress.skill(step) = Skill { streak: 3, slip: slips.slips_in(step)[0] }
