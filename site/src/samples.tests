@@ -1,6 +1,9 @@
 // What tests start from: a product that's small enough to plan by hand, and trainees' work.
 import json
+import ./attempt { Attempt }
+import ./catalog
 import ./grid { Row, Step, weeks }
+import ./invent { Stress }
 import ./level { Level }
 import ./method
 import ./part { Link, Part, Rule }
@@ -72,4 +75,11 @@ pub fn saved_after(take training: Training, checked: Int) -> Text {
   for _ in 0..checked { expect training.hand_in() }
 
   json.encode(training)
+}
+
+// Returns saved work that's at its results. Of 600 invented products, this level 2 drone had the
+// largest order when customers wanted most.
+pub fn large_drone() -> Text {
+  drone = invent.invent(46, catalog.families[2], Stress { step: :use, slip: :counted_once }, 2)
+  saved_after(Training { ..starting_at(2), attempt: Attempt(drone, [:order]) }, drone.items.size)
 }

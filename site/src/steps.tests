@@ -27,6 +27,12 @@ pub fn demand(tab: BrowserTab) -> Text {
   List.filled_by(8, week => tab.value("Customers, week {week + 1}")).join(" ")
 }
 
+// Enters what the customers want in one week of the timeline.
+pub fn want(tab: BrowserTab, week: Int, text: Str) {
+  tab.type("Customers, week {week}", text)
+  tab.press("enter")
+}
+
 // Returns the weeks, counting from 1, whose customers have this class on the timeline.
 pub fn weeks_with(tab: BrowserTab, class: Str) -> List<Int> {
   all = List.filled_by(8, week => week + 1)

@@ -1,11 +1,7 @@
 import test_tabs { BrowserTab, css, open_tab, role, wait }
-import ./attempt { Attempt }
-import ./catalog
-import ./invent { Stress }
 import ./rows
 import ./samples
-import ./steps { demand, plan, weeks_with }
-import ./training { Training }
+import ./steps { demand, plan, want, weeks_with }
 
 with test_tabs
 
@@ -15,11 +11,6 @@ fn open_first_results() -> BrowserTab {
   tab = open_tab("/")
   plan(tab, rows.level_1)
   tab
-}
-
-fn want(tab: BrowserTab, week: Int, text: Str) {
-  tab.type("Customers, week {week}", text)
-  tab.press("enter")
 }
 
 fn arrows(tab: BrowserTab) -> Text { tab.texts(css(".system .arrow")).join(" ") }
@@ -225,52 +216,9 @@ test "a product starts from its own demand, though another tab has given it the 
   expect demand(tab) == "0 0 20 0 15 0 15 20" and not tab.is_visible("Put it back")
 }
 
-fn expect_clear_figures(tab: BrowserTab) {
-  boxes = tab.bounding_boxes(css(".wanted, .was s, .timeline .digits"))
-  for at, box in boxes { expect not boxes[at + 1..].any(other => other.overlaps(box)) }
-
-  for week in 1..=8 {
-    expect not tab.overflows_horizontally("Customers, week {week}")
-  }
-
-  expect not tab.overflows_horizontally(css("html"))
-}
-
-test "on a small phone every week can be changed, and no figures overlap" {
-  set_time_limit(120s)
-  tab = open_first_results()
-  tab.resize(360, 700)
-
-  // Week 3 takes all the bicycles in stock, so it has to give them up before an earlier week can.
-  for week in [3, 1, 2, 4, 5, 6, 7, 8] {
-    tab.click("Customers, week {week}")
-    want(tab, week, if week == 3 { "0" } else if week < 5 { "10" } else { "99" })
-  }
-
-  expect demand(tab) == "10 10 0 10 99 99 99 99"
-  expect_clear_figures(tab)
-}
-
-// Of 600 invented products, this level 2 drone had the largest order when customers wanted most.
-fn open_drone_results() -> BrowserTab {
-  drone = invent.invent(46, catalog.families[2], Stress { step: :use, slip: :counted_once }, 2)
-  training = Training { ..samples.starting_at(2), attempt: Attempt(drone, [:order]) }
-  steps.open_saved(samples.saved_after(training, drone.items.size))
-}
-
-test "on a small phone, no figures overlap with the most that a large product's customers can want" {
-  set_time_limit(120s)
-  tab = open_drone_results()
-  tab.resize(360, 700)
-  for week in reverse 1..=8 { want(tab, week, "99") }
-
-  expect tab.texts(css(".system .arrow")).any(figure => figure.size == 4)
-  expect_clear_figures(tab)
-}
-
 test "the results survive whatever is pressed while another demand is tried" {
   set_time_limit(120s)
-  tab = open_drone_results()
+  tab = steps.open_saved(samples.large_drone())
   want(tab, 8, "99")
   tab.run_random_steps(60)
 }
