@@ -2,7 +2,7 @@ import test_tabs { BrowserTab, css, open_tab, role }
 import ./grid { Step }
 import ./rows { Rows }
 import ./samples
-import ./steps { cell, fill, hand_in, open_level_2, plan }
+import ./steps { cell, fill, findings, hand_in, open_level_2, plan, said_of, tally }
 
 with test_tabs
 
@@ -85,7 +85,7 @@ test "forgotten stock is named, and a figure that's carried from it is explained
   })
 
   tab.click("Check this sheet")
-  expect tab.texts(css(".findings li")) == ["Forgotten stock Shortage, week 3"]
+  expect findings(tab) == ["Forgotten stock Shortage, week 3"]
   expect tab.texts(css(".coach h3")) == ["Shortage, week 3: Forgotten stock"]
   expect working_shown(tab) == "20 − 20 − 0 = 0"
 
@@ -100,12 +100,79 @@ test "orders shifted the wrong way, and a shared part counted once, are each nam
   plan(tab, [rows.bicycle])
   fill(tab, rows.wheel_shifted_later)
   tab.click("Check this sheet")
-  expect tab.texts(css(".findings li")) == ["Order shifted the wrong way Orders, weeks 4, 5 and 8"]
+  expect findings(tab) == ["Order shifted the wrong way Orders, weeks 4, 5 and 8"]
 
   tab.click("Next: Bolt")
   fill(tab, Rows { use: "0 0 0 20 0 20 60 0", closing: "110 110 110 150 150 130 70 70" })
   tab.click("Check this sheet")
-  expect tab.texts(css(".findings li")) == ["Shared part counted once Use, week 8"]
+  expect findings(tab) == ["Shared part counted once Use, week 8"]
+}
+
+test "orders that are copied as the use are named as an ignored quantity" {
+  tab = open_tab("/")
+  plan(tab, [rows.bicycle])
+  fill(tab, Rows {
+    use: "0 0 0 10 0 10 30 0",
+    shortage: "0 0 0 0 0 0 20 0",
+    arrival: "0 0 0 0 0 0 30 0",
+    closing: "15 15 15 20 20 10 10 10",
+    order: "0 0 0 0 30 0 0 0",
+  })
+
+  tab.click("Check this sheet")
+  expect tally(tab) == ["26 right", "11 carried", "3 mistakes"]
+  expect findings(tab) == ["Quantity ignored Use, weeks 4, 6 and 7"]
+  expect said_of(tab, :use, 4)
+    == "You copied the orders as they stand. Multiply each by the number of wheels that it takes."
+}
+
+test "going back to the first week's stock is named as stock that's used twice" {
+  tab = open_tab("/")
+  fill(tab, Rows {
+    shortage: "0 0 0 0 0 0 0 5",
+    arrival: "0 0 0 0 0 0 0 10",
+    closing: "20 20 0 10 -5 -5 -20 -35",
+    order: "0 0 0 0 0 0 10 0",
+  })
+
+  tab.click("Check this sheet")
+  expect tally(tab) == ["18 right", "10 carried", "4 mistakes"]
+  expect findings(tab) == ["Stock used twice Shortage, weeks 5, 6, 7 and 8"]
+  expect said_of(tab, :shortage, 5)
+    == "You went back to the first week's stock of 20. Each week opens with what the last one left."
+}
+
+test "a stray shortage has no name, and the overdue order that it leads to is carried" {
+  tab = open_tab("/")
+  fill(tab, Rows {
+    shortage: "10 0 0 0 0 0 10 25",
+    arrival: "10 0 0 0 0 0 10 30",
+    closing: "30 30 10 20 5 5 0 5",
+    order: "10 0 0 0 0 10 30 0",
+  })
+
+  tab.click("Check this sheet")
+  expect tally(tab) == ["22 right", "9 carried", "1 mistake"]
+  expect findings(tab) == ["Doesn't follow Shortage, week 1"]
+  expect said_of(tab, :shortage, 1) == "You wrote 10, but the figures before it give 0."
+  expect said_of(tab, :order, 1)
+    == "You added what's overdue to this order, as a planning system would. It isn't another mistake."
+}
+
+test "a figure that would be too large to type isn't marked, and its row doesn't count" {
+  tab = open_tab("/")
+  fill(tab, Rows {
+    shortage: "0 0 0 0 5 0 10 9999",
+    arrival: "0 0 0 0 10 0 10 9999",
+    closing: "20 20 0 10 5 5 0 9974",
+    order: "0 0 0 10 0 10 9999 0",
+  })
+
+  tab.click("Check this sheet")
+  expect tally(tab) == ["28 right", "2 carried", "1 not marked", "1 mistake"]
+  expect said_of(tab, :arrival, 8)
+    == "Your earlier figures lead to 10000, which is too large to type. It isn't another mistake."
+  expect steps.runs(tab) == [0, 0, 0, 1, 1]
 }
 
 test "she isn't told of a slip when she plans a part from her parent's corrected orders" {
@@ -115,15 +182,14 @@ test "she isn't told of a slip when she plans a part from her parent's corrected
   // This is the system's sheet, which counts both parents. Her own orders use 45 in week 8.
   fill(tab, rows.bolt)
   tab.click("Check this sheet")
-  expect tab.texts(css(".findings li")) == []
+  expect findings(tab) == []
   expect tab.texts(css(".skills li small"))[0] == "2 to go"
 
   expect working_for(tab, cell(:use, 8)) == "0 × 2 + 15 × 3 = 45"
   expect tab.texts(css(".coach h3")) == ["Use, week 8: back on track"]
   expect tab.texts(css(".coach p"))[0]
     == "Your earlier figures lead to 45, but 0 is what the system has, and so is the rest of your row. It isn't another mistake."
-  tab.click(cell(:use, 4))
-  expect tab.texts(css(".coach p"))[0]
+  expect said_of(tab, :use, 4)
     == "Your earlier figures lead to 20, but 65 is what the system has. It isn't another mistake."
 }
 
@@ -242,7 +308,7 @@ test "she's told when her earlier orders take a part below its safety stock too 
   })
 
   tab.click("Check this sheet")
-  expect tab.texts(css(".findings li")) == ["Doesn't follow New arrivals, week 3"]
+  expect findings(tab) == ["Doesn't follow New arrivals, week 3"]
   tab.click("Next: Wheel")
   expect steps.row(tab, :use) == "0 30 0 0 0 20 60 0"
 
@@ -257,5 +323,5 @@ test "she's told when her earlier orders take a part below its safety stock too 
     "Your orders on an earlier sheet take the wheels below their safety stock sooner than any order could bring more. That isn't another mistake"
   )
   tab.click("Check this sheet")
-  expect steps.tally(tab) == ["13 right", "11 carried"]
+  expect tally(tab) == ["13 right", "11 carried"]
 }

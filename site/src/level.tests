@@ -1,15 +1,13 @@
 import test_tabs { BrowserTab, css, open_tab, role }
 import ./rows { Rows }
 import ./samples
-import ./steps { cell, fill, hand_in, open_level_2, plan, row, runs, tally }
+import ./steps { cell, fill, findings, hand_in, open_level_2, plan, row, runs, tally }
 
 with test_tabs
 
 const offer = "Go on to level 2"
 
 fn level_shown(tab: BrowserTab) -> List<Text> { tab.texts(css(".level")) }
-
-fn findings(tab: BrowserTab) -> List<Text> { tab.texts(css(".findings li")) }
 
 fn outcomes(tab: BrowserTab) -> List<Text> { tab.texts(css("tbody td:nth-child(5)")) }
 

@@ -1,11 +1,9 @@
 import test_tabs { BrowserTab, css, open_tab, role }
 import ./grid
 import ./rows { Rows }
-import ./steps { cell, fill, hand_in, plan, row, runs, tally }
+import ./steps { cell, fill, findings, hand_in, plan, row, runs, said_of, statuses, tally }
 
 with test_tabs
-
-fn statuses(tab: BrowserTab) -> List<Text> { tab.texts(css(".skills li small")) }
 
 test "the panel counts clean rows, and names the slip that broke a run" {
   tab = open_tab("/")
@@ -61,6 +59,30 @@ test "a forgotten delivery stays open through a part where it would make no diff
   ])
   expect tab.texts(css("#headline"))[0].starts_with("1 mistake,")
   expect (runs(tab)[1], statuses(tab)[1]) == (1, "Forgotten delivery")
+}
+
+test "ordering one week ahead stays open through a part whose delay is one week" {
+  tab = open_tab("/")
+  plan(tab, [rows.bicycle])
+  fill(tab, Rows { ..rows.wheel, order: "0 0 0 0 15 60 0 0" })
+  tab.click("Check this sheet")
+  expect tally(tab) == ["37 right", "3 mistakes"]
+  expect findings(tab) == ["Order shifted by the wrong delay Orders, weeks 4, 5 and 6"]
+  expect said_of(tab, :order, 4)
+    == "You moved the orders earlier, but not by this part's delay of 2 weeks."
+
+  tab.click("Next: Bolt")
+  fill(tab, Rows {
+    use: "0 0 0 20 45 200 60 0",
+    shortage: "0 0 0 0 0 95 35 0",
+    arrival: "0 0 0 0 0 120 60 0",
+    closing: "110 110 110 150 105 25 25 25",
+    order: "0 0 0 0 120 60 0 0",
+  })
+
+  tab.click("Check this sheet")
+  expect tally(tab) == ["29 right", "11 carried"]
+  expect (runs(tab)[4], statuses(tab)[4]) == (1, "Order shifted by the wrong delay")
 }
 
 test "a slip closes on a part where it would have shown, and its row is still the weakest" {
@@ -156,6 +178,18 @@ test "after a faultless product only the use is left, starting below the finishe
   expect tab.texts(cell(:closing, 1)) == ["{stock}"]
   tab.type("Use, week 1", "5")
   expect tab.texts(cell(:closing, 1)) == ["{stock - 5}"]
+}
+
+test "a drill says which row is hers, and where the others come from" {
+  tab = open_tab("/")
+  tab.click("Drill Orders alone")
+  expect tab.is_visible("Fill in Orders. The other rows keep up with your figures.")
+  expect tab.texts(css("tr[data-step] th small")) == [
+    "customer demand", "filled in for you", "filled in for you", "filled in for you",
+    "planned release",
+  ]
+  expect said_of(tab, :use, 1)
+    == "This is what customers want. Every order in the plan starts here."
 }
 
 test "filled rows wait for her figures, and then follow them even when they're wrong" {

@@ -22,6 +22,14 @@ pub fn cell(step: Step, week: Int) -> Text { css("#cell-{step.name}-{week - 1}")
 
 pub fn tally(tab: BrowserTab) -> List<Text> { tab.texts(css(".tally li")) }
 
+pub fn findings(tab: BrowserTab) -> List<Text> { tab.texts(css(".findings li")) }
+
+// Picks a cell, and returns what the page says of it.
+pub fn said_of(tab: BrowserTab, step: Step, week: Int) -> Text {
+  tab.click(cell(step, week))
+  tab.texts(css(".coach p"))[0]
+}
+
 // Returns what the timeline has the customers want in each week, with spaces between them.
 pub fn demand(tab: BrowserTab) -> Text {
   List.filled_by(8, week => tab.value("Customers, week {week + 1}")).join(" ")
@@ -38,6 +46,9 @@ pub fn weeks_with(tab: BrowserTab, class: Str) -> List<Int> {
   all = List.filled_by(8, week => week + 1)
   all.filter(week => tab.count(css(".in-week:nth-child({week}) .wanted.{class}")) == 1)
 }
+
+// Returns the small print in "Your rows".
+pub fn statuses(tab: BrowserTab) -> List<Text> { tab.texts(css(".skills li small")) }
 
 // Returns the run that each row has.
 pub fn runs(tab: BrowserTab) -> List<Int> {

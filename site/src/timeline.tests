@@ -102,6 +102,24 @@ test "a figure that needs an order before week 1 is refused, with the part that 
   expect not tab.is_visible("Put it back")
 }
 
+test "a figure that's refused for the bolts gives way to the most that they allow" {
+  tab = open_first_results()
+  want(tab, 4, "31")
+  expect tab.texts(role(:alert))
+    == ["With 31 there, bolts would have to be ordered before week 1, so week 4 stays at 0."]
+  want(tab, 4, "30")
+  expect tab.count(role(:alert)) == 0
+  expect changes(tab) == [
+    "Bicycle, week 3: 0 becomes 20",
+    "Bicycle, week 4: 10 becomes 20",
+    "Wheel, week 1: 0 becomes 30",
+    "Wheel, week 2: 0 becomes 30",
+    "Bolt, week 1: 0 becomes 120",
+    "Bolt, week 3: 0 becomes 60",
+    "Bolt, week 4: 120 becomes 180",
+  ]
+}
+
 test "a week that had no customers can be given some" {
   tab = open_first_results()
   want(tab, 6, "6")
