@@ -1,10 +1,10 @@
 // What the page says under a sheet: the rule or the verdict for one cell, and the slips she made.
 import icons { Icon }
 import widgets/shortcuts
+import ./diagnosis
 import ./grid { Cell }
 import ./method
 import ./sheet { Sheet }
-import ./slips
 import ./trainee
 import ./wording { cell_name, figure_text }
 import ./working
@@ -61,7 +61,7 @@ fn rule_text(sheet: Sheet, cell: Cell) -> Text {
 // Says why a cell on a checked sheet got its mark.
 pub view Verdict(sheet: Sheet, cell: Cell) {
   live mark = sheet.mark(cell)
-  live slip = slips.diagnose(sheet, trainee.orders, cell)
+  live slip = diagnosis.diagnose(sheet, trainee.orders, cell)
 
   <section class="coach" aria-label="Coach" aria-live="polite" data-mark={@mark}>
     <h3>"{cell_name(cell)}: " <span>{@slip?.title else wording.mark_name(@mark)}</span></h3>
@@ -105,7 +105,7 @@ view Working(sheet: Sheet, cell: Cell) {
 
 // Lists her mistakes on a checked sheet by their cause. `on.pick` sends the first cell of one.
 pub view Findings(sheet: Sheet, on.pick: Cell) {
-  live findings = slips.findings(sheet, trainee.orders)
+  live findings = diagnosis.findings(sheet, trainee.orders)
 
   if not @findings.is_empty() {
     <ul class="findings" aria-label="What went wrong">

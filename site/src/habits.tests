@@ -1,5 +1,5 @@
 // Trainees who make one slip wherever they can. Their sums are written out here, and not taken from
-// slips.stet, so that they can show where the page has the wrong idea of a slip.
+// guesses.stet, so that they can show where the page has the wrong idea of a slip.
 import ./grid { Cell, Row, Step }
 import ./level { Level }
 import ./part { Rule }

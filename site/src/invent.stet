@@ -3,6 +3,8 @@
 import json { Json }
 import random { Rng }
 import ./catalog { Family, Place, Shape }
+import ./diagnosis
+import ./giveaways
 import ./grid { Row, Step, weeks }
 import ./level { Level, suits }
 import ./method
@@ -75,7 +77,7 @@ fn hides_shortage_slip(stress: Stress, planned: Planned, orders: [Row]) -> Bool 
   claim never panics
 
   if stress.step != :shortage or planned.part.safety == 0 { return false }
-  not slips.is_given_away_at_once(systems_sheet(planned), orders, :shortage, stress.slip)
+  not giveaways.is_given_away_at_once(systems_sheet(planned), orders, :shortage, stress.slip)
 }
 
 // For each level, a product that will do for any slip. The build checks this of a constant.
@@ -149,7 +151,7 @@ fn can_close(problem: Problem, stress: Stress) -> Bool {
 fn would_close(way: Way, sheet: Sheet, orders: [Row], step: Step) -> Bool {
   claim result == is_closed_on(way, sheet, orders, step)
 
-  sheet.takes_skill(step) and slips.rules_out(sheet, orders, step, way)
+  sheet.takes_skill(step) and diagnosis.rules_out(sheet, orders, step, way)
 }
 
 fn systems_sheet(planned: Planned) -> Sheet {
@@ -339,13 +341,13 @@ fn merit(problem: Problem, part: Part, stress: Stress?, is_parent: Bool) -> (Int
   useful_orders = sheet.figures.order[first_useful..].count(order => order > 0)
 
   catches = if stress is some(it) and not might_go_unnamed(it, planned) {
-    slips.count_giveaways(sheet, orders, it.step, it.slip)
+    giveaways.count_giveaways(sheet, orders, it.step, it.slip)
   } else {
     0
   }
 
   rows_tested = Step.all.count(step => {
-    slips.count_giveaways(sheet, orders, step, slips.slips_in(step)[0]) > 0
+    giveaways.count_giveaways(sheet, orders, step, slips.slips_in(step)[0]) > 0
   })
 
   (
@@ -365,7 +367,7 @@ fn count_new_slips(sheet: Sheet, orders: [Row]) -> Int {
 
   if suits(1, [sheet.part]) { return 0 }
   Step.all.sum(step => slips.slips_in(step).count(slip => {
-    slip.level == 2 and slips.count_giveaways(sheet, orders, step, slip) > 0
+    slip.level == 2 and giveaways.count_giveaways(sheet, orders, step, slip) > 0
   }))
 }
 

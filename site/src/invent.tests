@@ -22,7 +22,7 @@ fn is_caught(problem: Problem, habit: Habit) -> Bool {
       answers.at(Cell { step: habit.step, week }) = figure
     }
 
-    findings = slips.findings(Sheet(planned, planned.demand, answers), orders)
+    findings = diagnosis.findings(Sheet(planned, planned.demand, answers), orders)
     if findings.any(finding => finding.slip == habit.slip) { return true }
   }
 

@@ -1,6 +1,8 @@
 // Which rows she has mastered, and so what her next product should ask of her.
 import json { Json }
+import ./diagnosis
 import ./grid { Cell, Row, Step, Week, weeks }
+import ./guesses { guesses }
 import ./invent { Stress }
 import ./level { Level, suits }
 import ./sheet { Sheet }
@@ -107,7 +109,7 @@ pub spec fn is_recorded(
     return after.streak == 0 and after.untried == before.untried and every way: Way {
       after.open_ways().has(way)
         == (before.open_ways().has(way) or any week in 0..weeks {
-          slips.ways_behind(sheet, orders, Cell { step, week }).has(way)
+          diagnosis.ways_behind(sheet, orders, Cell { step, week }).has(way)
         })
     }
   }
@@ -191,7 +193,7 @@ fn Skill.record(edit self, sheet: Sheet, orders: [Row], step: Step, was_helped: 
 
   // Every slip that the page names in the row is open, and only a mistake there opens one.
   claim every week in 0..weeks {
-    if slips.diagnose(sheet, orders, Cell { step, week }) is some(slip) {
+    if diagnosis.diagnose(sheet, orders, Cell { step, week }) is some(slip) {
       @open_ways().any(way => way.slip == slip)
     }
   }
@@ -199,12 +201,14 @@ fn Skill.record(edit self, sheet: Sheet, orders: [Row], step: Step, was_helped: 
   // Of those, the one in the latest week is her last slip, and the latest that's open.
   claim every week in 0..weeks {
     if is_last_named(sheet, orders, step, week) {
-      @slip == slips.diagnose(sheet, orders, Cell { step, week }) and @open_slip() == @slip
+      @slip == diagnosis.diagnose(sheet, orders, Cell { step, week }) and @open_slip() == @slip
     }
   }
 
   // A mistake with no name changes no slip.
-  claim if every week in 0..weeks { slips.diagnose(sheet, orders, Cell { step, week }) is none } {
+  claim if every week in 0..weeks {
+    diagnosis.diagnose(sheet, orders, Cell { step, week }) is none
+  } {
     @slip == old @slip and (not has_mistake or @open_ways() == old @open_ways())
   }
 
@@ -218,11 +222,11 @@ fn Skill.record(edit self, sheet: Sheet, orders: [Row], step: Step, was_helped: 
   // Nothing closes but by a clean row of her own, on which it would have given another figure.
   claim every way in old @open_ways() {
     @open_ways().has(way)
-      or (not has_mistake and not was_helped and slips.rules_out(sheet, orders, step, way))
+      or (not has_mistake and not was_helped and diagnosis.rules_out(sheet, orders, step, way))
   }
 
   // So as long as she writes just what an open slip gives, she doesn't master the row.
-  claim every guess in slips.guesses(sheet, orders, step) {
+  claim every guess in guesses(sheet, orders, step) {
     if old @open_ways().has(guess.way) and guess.row == sheet.figures.row(step) {
       @open_ways().has(guess.way) and (@streak < mastery or old @streak == mastery)
     }
@@ -233,8 +237,8 @@ fn Skill.record(edit self, sheet: Sheet, orders: [Row], step: Step, was_helped: 
     @streak = 0
     @slip = last_slip_named(sheet, orders, step) else @slip
   } else if not was_helped and shows_skill(sheet, step) {
-    @open = @open_ways().filter(way => not slips.rules_out(sheet, orders, step, way))
-    @untried = @untried.filter(way => not slips.rules_out(sheet, orders, step, way))
+    @open = @open_ways().filter(way => not diagnosis.rules_out(sheet, orders, step, way))
+    @untried = @untried.filter(way => not diagnosis.rules_out(sheet, orders, step, way))
 
     // Nobody masters the use without adding up a shared part's.
     can_master = @is_clear() and (step != :use or sheet.part.is_shared())
@@ -243,9 +247,9 @@ fn Skill.record(edit self, sheet: Sheet, orders: [Row], step: Step, was_helped: 
 }
 
 spec fn is_last_named(sheet: Sheet, orders: [Row], step: Step, week: Week) -> Bool {
-  slips.diagnose(sheet, orders, Cell { step, week }) is not none
+  diagnosis.diagnose(sheet, orders, Cell { step, week }) is not none
     and every later in week + 1..weeks {
-      slips.diagnose(sheet, orders, Cell { step, week: later }) is none
+      diagnosis.diagnose(sheet, orders, Cell { step, week: later }) is none
     }
 }
 
@@ -254,23 +258,25 @@ fn with_slips_named(earlier: [Way], sheet: Sheet, orders: [Row], step: Step) -> 
   claim every way: Way {
     result.has(way)
       == (earlier.has(way) or any week in 0..weeks {
-        slips.ways_behind(sheet, orders, Cell { step, week }).has(way)
+        diagnosis.ways_behind(sheet, orders, Cell { step, week }).has(way)
       })
   }
 
   claim every week in 0..weeks {
-    if slips.diagnose(sheet, orders, Cell { step, week }) is some(slip) {
+    if diagnosis.diagnose(sheet, orders, Cell { step, week }) is some(slip) {
       result.any(way => way.slip == slip)
     }
   }
 
   claim every week in 0..weeks {
     if is_last_named(sheet, orders, step, week) {
-      result.last()?.slip == slips.diagnose(sheet, orders, Cell { step, week })
+      result.last()?.slip == diagnosis.diagnose(sheet, orders, Cell { step, week })
     }
   }
 
-  claim if every week in 0..weeks { slips.diagnose(sheet, orders, Cell { step, week }) is none } {
+  claim if every week in 0..weeks {
+    diagnosis.diagnose(sheet, orders, Cell { step, week }) is none
+  } {
     result == earlier
   }
 
@@ -278,25 +284,25 @@ fn with_slips_named(earlier: [Way], sheet: Sheet, orders: [Row], step: Step) -> 
   for week in 0..weeks {
     // The list is untouched until a slip is named.
     invariant if every done in 0..week {
-      slips.diagnose(sheet, orders, Cell { step, week: done }) is none
+      diagnosis.diagnose(sheet, orders, Cell { step, week: done }) is none
     } {
       open == earlier
     }
 
     invariant every done in 0..week {
       if is_last_named(sheet, orders, step, done) {
-        open.last()?.slip == slips.diagnose(sheet, orders, Cell { step, week: done })
+        open.last()?.slip == diagnosis.diagnose(sheet, orders, Cell { step, week: done })
       }
     }
 
     invariant every way: Way {
       open.has(way)
         == (earlier.has(way) or any done in 0..week {
-          slips.ways_behind(sheet, orders, Cell { step, week: done }).has(way)
+          diagnosis.ways_behind(sheet, orders, Cell { step, week: done }).has(way)
         })
     }
 
-    ways = slips.ways_behind(sheet, orders, Cell { step, week })
+    ways = diagnosis.ways_behind(sheet, orders, Cell { step, week })
     slip = ways.first()?.slip else continue
     latest = Way.all.filter(way => way.slip == slip and (ways.has(way) or open.has(way)))
     prove latest.has(ways[0])
@@ -313,17 +319,18 @@ fn with_slips_named(earlier: [Way], sheet: Sheet, orders: [Row], step: Step) -> 
 
 fn last_slip_named(sheet: Sheet, orders: [Row], step: Step) -> Slip? {
   claim if result is some(slip) { slips.slips_in(step).has(slip) }
-  claim (result is none)
-    == every week in 0..weeks { slips.diagnose(sheet, orders, Cell { step, week }) is none }
+  claim (result is none) == every week in 0..weeks {
+    diagnosis.diagnose(sheet, orders, Cell { step, week }) is none
+  }
 
   claim every week in 0..weeks {
     if is_last_named(sheet, orders, step, week) {
-      result == slips.diagnose(sheet, orders, Cell { step, week })
+      result == diagnosis.diagnose(sheet, orders, Cell { step, week })
     }
   }
 
   for week in reverse 0..weeks {
-    if slips.diagnose(sheet, orders, Cell { step, week }) is some(slip) { return slip }
+    if diagnosis.diagnose(sheet, orders, Cell { step, week }) is some(slip) { return slip }
   }
 
   none

@@ -3,12 +3,12 @@ import fields
 import icons { Icon }
 import extra/data_table
 import ./attempt { Finished, orders_of }
+import ./diagnosis
 import ./grid { Row, Step }
 import ./outcome
 import ./part_page
 import ./progress { mastery }
 import ./sheet { Sheet }
-import ./slips
 import ./timeline { Timeline }
 import ./trainee
 import ./what_if { WhatIf }
@@ -19,7 +19,7 @@ Summary is fields.Fields
 
 fn summarize(sheet: Sheet, orders: [Row]) -> Summary {
   kind = sheet.part.kind
-  titles = slips.findings(sheet, orders).filter_map(it => it.slip.map(slip => Text(slip.title)))
+  titles = diagnosis.findings(sheet, orders).filter_map(it => it.slip.map(slip => Text(slip.title)))
   Summary {
     part: kind.label,
     mistakes: sheet.count(:mistake),

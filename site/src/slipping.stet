@@ -1,5 +1,5 @@
 // What each way of slipping means, a figure at a time. Only claims use this, and it shares no sums
-// with `slips.guesses`, so that a mistake in either shows against the other.
+// with guesses.stet, so that a mistake in either shows against the other.
 import ./grid { Cell, Row, Step, Week, weeks }
 import ./method { Figures, following }
 import ./part { Link, Part }

@@ -1,4 +1,5 @@
 import json
+import ./diagnosis
 import ./grid { Cell, Row, weeks }
 import ./habits { Habit }
 import ./level { Level }
@@ -156,7 +157,7 @@ fn work_by_habit(edit training: Training, hers: [Habit]) -> Bool {
   at = training.attempt.open_part() else panic("a part is open")
   orders = attempt.orders_of(training.attempt.sheets())
   work_part(edit training, (sheet, cell) => habits.written(hers, sheet, orders, cell))
-  slips.findings(training.attempt.sheets()[at], orders).any(finding => {
+  diagnosis.findings(training.attempt.sheets()[at], orders).any(finding => {
     finding.step == hers[0].step and finding.slip == hers[0].slip
   })
 }
@@ -249,7 +250,7 @@ fn unfair_blame(hers: [Habit], seed: Int, level: Level) -> List<Slip> {
 
   sheets = training.attempt.sheets()
   orders = attempt.orders_of(sheets)
-  sheets.flat_map(sheet => slips.findings(sheet, orders).filter_map(finding => {
+  sheets.flat_map(sheet => diagnosis.findings(sheet, orders).filter_map(finding => {
     slip = try finding.slip
     habit = hers.first_where(it => it.step == finding.step) else return slip
     if is_fair(slip, habit, sheet, orders) { none } else { slip }
@@ -395,7 +396,7 @@ test "the largest figures are marked all the way down a product, whichever row i
   runs_left[Int(step)] = 0
   work_product(edit training, (_, _) => figure)
   sheets = training.attempt.sheets()
-  expect sheets.any(sheet => not slips.findings(sheet, attempt.orders_of(sheets)).is_empty())
+  expect sheets.any(sheet => not diagnosis.findings(sheet, attempt.orders_of(sheets)).is_empty())
   expect streaks(training) == runs_left
 }
 
