@@ -35,37 +35,94 @@ pub fn ways_behind(sheet: Sheet, orders: [Row], cell: Cell) -> List<Way> {
     method.opening_stock(sheet.part, sheet.figures, cell.week) > 0
   }
 
-  hers = sheet.figures.row(cell.step)
+  // Of the ways that could have given her figure, the one that fits her row best is to blame. If
+  // that can't be named then none is, so a mistake is never put down to the next best.
   if sheet.mark(cell) != :mistake { return [] }
-  var likely = guesses(sheet, orders, cell.step)
-  spec all = likely
-  likely.retain(it => it.row[cell.week] == hers[cell.week])
+  found = suspects(sheet, orders, cell)
+  best = found.min_by(it => misfit(it, sheet, cell.step)) else return []
+  if not can_be_named(best, sheet, cell) { return [] }
 
-  // If she starts every week from nothing, a delivery that she drops may equal the safety stock.
-  if likely.any(it => it.way == :no_stock_or_delivery and it.row == hers) {
-    likely.retain(it => it.way != :safety_taken_off)
+  least = misfit(best, sheet, cell.step)
+  found
+    .filter(it => it.way.slip == best.way.slip and misfit(it, sheet, cell.step) == least)
+    .map(it => it.way)
+}
+
+// Returns the guesses that have her figure in a cell, and that she could have been following there.
+// They keep the order of `guesses`, which settles a tie between two slips.
+fn suspects(sheet: Sheet, orders: [Row], cell: Cell) -> List<Guess> {
+  claim every it in result { explains(it.way, sheet, orders, cell) }
+
+  (all, hers) = (guesses(sheet, orders, cell.step), sheet.figures.row(cell.step))
+  all.filter(
+    it => it.row[cell.week] == hers[cell.week] and match it.way.slip {
+      // She can't have forgotten stock in a week that opens with none.
+      :forgot_stock => method.opening_stock(sheet.part, sheet.figures, cell.week) != 0
+      // If she starts every week from nothing, she has dropped a delivery that happens to equal it.
+      :safety_taken_off =>
+        not all.any(other => other.way == :no_stock_or_delivery and other.row == hers)
+      else => true
+    }
+  )
+}
+
+// How badly a guess fits her row. The fields are compared in order, so one that gives her whole row
+// clears the others, even if there's too little evidence to name it by.
+data Misfit { is_inexact: Bool, lacks_evidence: Bool, differences: Int }
+Misfit is Ordered
+
+fn misfit(guess: Guess, sheet: Sheet, step: Step) -> Misfit {
+  differences = count_differences(guess.row, sheet.figures.row(step))
+  Misfit {
+    is_inexact: differences > 0,
+    lacks_evidence: not has_evidence(guess, sheet, step),
+    differences,
+  }
+}
+
+// Leaving out what's owed gives the same figure as forgetting stock, but has no name.
+fn can_be_named(guess: Guess, sheet: Sheet, cell: Cell) -> Bool {
+  is_owed = method.opening_stock(sheet.part, sheet.figures, cell.week) < 0
+  has_evidence(guess, sheet, cell.step) and not (guess.way.slip == :forgot_stock and is_owed)
+}
+
+// Most slips predict plenty of zeros, so a cell that she merely skipped mustn't be blamed on one.
+// It takes a wrong figure that isn't zero, except for the slips whose sign is a missing amount.
+fn has_evidence(guess: Guess, sheet: Sheet, step: Step) -> Bool {
+  hers = sheet.figures.row(step)
+  if guess.way.slip is :counted_once | :forgot_stock | :forgot_safety {
+    return hers.any(figure => figure != 0)
   }
 
-  prove every it in likely { all.has(it) and it.row[cell.week] == hers[cell.week] }
+  for week, figure in hers {
+    if figure != 0 and figure == guess.row[week] and sheet.mark(Cell { step, week }) == :mistake {
+      return true
+    }
+  }
 
-  // She can't have forgotten stock in a week that opens with none.
-  opening = method.opening_stock(sheet.part, sheet.figures, cell.week)
-  if opening == 0 { likely.retain(it => it.way.slip != :forgot_stock) }
+  false
+}
 
-  // A way that gives her whole row clears the others, even if there's too little to name it by.
-  if likely.any(it => it.row == hers) { likely.retain(it => it.row == hers) }
-  likely.retain(it => has_evidence(sheet, cell.step, it))
+fn count_differences(a: Row, b: Row) -> Int {
+  var count = 0
+  for week in 0..weeks {
+    if a[week] != b[week] { count += 1 }
+  }
 
-  prove every it in likely { all.has(it) and it.row[cell.week] == sheet.figures.at(cell) }
-  prove every it in likely { explains(it.way, sheet, orders, cell) }
-  best = likely.min_by(it => count_differences(it.row, hers)) else return []
-  (slip, fewest) = (best.way.slip, count_differences(best.row, hers))
+  count
+}
 
-  // Leaving out what's owed has no name, and a slip that fits her row less well isn't to blame.
-  if slip == :forgot_stock and opening < 0 { return [] }
-  likely
-    .filter(it => it.way.slip == slip and count_differences(it.row, hers) == fewest)
-    .map(it => it.way)
+// The mistakes in one row that have the same cause.
+pub data Finding { step: Step, slip: Slip?, cells: List<Cell> }
+
+// Returns her mistakes on a sheet by their cause, starting with the one that she made first.
+pub fn findings(sheet: Sheet, orders: [Row]) -> List<Finding> {
+  var causes = Map<(Step, Slip?), List<Cell>>()
+  for cell in sheet.mistakes() {
+    causes.get_or_insert((cell.step, diagnose(sheet, orders, cell)), []).push(cell)
+  }
+
+  causes.map((cause, cells) => Finding { step: cause.0, slip: cause.1, cells })
 }
 
 // Whether a row shows that she didn't make a slip in this way.
@@ -106,39 +163,4 @@ fn differs(sheet: Sheet, step: Step, row: Row) -> Bool {
   }
 
   false
-}
-
-// Most slips predict plenty of zeros, so a cell that she merely skipped mustn't be blamed on one.
-// It takes a wrong figure that isn't zero, except for the slips whose sign is a missing amount.
-fn has_evidence(sheet: Sheet, step: Step, candidate: Guess) -> Bool {
-  hers = sheet.figures.row(step)
-  if candidate.way.slip is :counted_once | :forgot_stock | :forgot_safety {
-    return hers.any(figure => figure != 0)
-  }
-
-  sheet.mistakes().any(cell => {
-    cell.step == step and hers[cell.week] != 0 and hers[cell.week] == candidate.row[cell.week]
-  })
-}
-
-fn count_differences(a: Row, b: Row) -> Int {
-  var count = 0
-  for week in 0..weeks {
-    if a[week] != b[week] { count += 1 }
-  }
-
-  count
-}
-
-// The mistakes in one row that have the same cause.
-pub data Finding { step: Step, slip: Slip?, cells: List<Cell> }
-
-// Returns her mistakes on a sheet by their cause, starting with the one that she made first.
-pub fn findings(sheet: Sheet, orders: [Row]) -> List<Finding> {
-  var causes = Map<(Step, Slip?), List<Cell>>()
-  for cell in sheet.mistakes() {
-    causes.get_or_insert((cell.step, diagnose(sheet, orders, cell)), []).push(cell)
-  }
-
-  causes.map((cause, cells) => Finding { step: cause.0, slip: cause.1, cells })
 }
