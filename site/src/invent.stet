@@ -1,9 +1,7 @@
 // Invents products. Each part is the best of many random ones, judged by how well it would catch
 // the slip that she's working on. Nothing here has to be trusted, since a Problem checks its parts.
-import json { Json }
 import random { Rng }
 import ./catalog { Family, Place, Shape }
-import ./diagnosis
 import ./giveaways
 import ./grid { Row, Step, weeks }
 import ./level { Level, suits }
@@ -13,8 +11,8 @@ import ./problem { Planned, Problem, called_for, demand_for, lasts, max_parts }
 import ./reserve { reserve }
 import ./sheet { Sheet }
 import ./sizes { are_all_modest, can_follow, has_parents, has_small_parents, is_modest, most_used }
-import ./slipping { would_show }
-import ./slips { Slip, Way }
+import ./slips
+import ./stress { Stress, can_close, closes, systems_sheet }
 
 const tries_per_part = 60
 
@@ -26,15 +24,6 @@ const unit = 5
 
 // No part starts with more than this to spare, so that its stock fits in a cell.
 const most_spare = 3000
-
-// The row that a product is built to stress, and the slip to catch in it.
-pub data Stress is Json { step: Step, slip: Slip }
-
-// Whether the slip can be made in the row, at this level. Only saved work that was edited by hand
-// has one that can't, and no product could close that.
-pub fn Stress.is_possible(self, level: Level) -> Bool {
-  slips.slips_in(@step).has(@slip) and @slip.level <= level
-}
 
 // A product with no stress is a small one, for a beginner.
 pub fn invent(seed: Int, family: Family, stress: Stress?, level: Level) -> Problem {
@@ -78,88 +67,6 @@ fn hides_shortage_slip(stress: Stress, planned: Planned, orders: [Row]) -> Bool 
 
   if stress.step != :shortage or planned.part.safety == 0 { return false }
   not giveaways.is_given_away_at_once(systems_sheet(planned), orders, :shortage, stress.slip)
-}
-
-// For each level, a product that will do for any slip. The build checks this of a constant.
-pub data Reserve { first: Problem, second: Problem }
-  where can_close_all(first, 1) and can_close_all(second, 2)
-
-fn Reserve.at(self, level: Level) -> Problem {
-  if level == 1 { @first } else { @second }
-}
-
-fn can_close_all(problem: Problem, level: Level) -> Bool {
-  claim if result {
-    suits(level, problem.parts()) and every stress: Stress {
-      if stress.is_possible(level) { closes(problem, stress) }
-    }
-  }
-
-  suits(level, problem.parts()) and Step.all.all(step => slips.slips_in(step).all(slip => {
-    slip.level > level or can_close(problem, Stress { step, slip })
-  }))
-}
-
-// Whether each way of making a slip would show on a part where the row is hers, and counts.
-pub spec fn closes(problem: Problem, stress: Stress) -> Bool {
-  opaque
-
-  every way: Way {
-    if way.slip == stress.slip {
-      any sheet: Sheet {
-        is_systems(sheet, problem, stress.step)
-          and is_closed_on(way, sheet, problem.orders(), stress.step)
-      }
-    }
-  }
-}
-
-spec fn is_closed_on(way: Way, sheet: Sheet, orders: [Row], step: Step) -> Bool {
-  opaque
-
-  sheet.figures.row(step).any(figure => figure != 0)
-    and sheet.figures.use.any(figure => figure != 0)
-    and would_show(way, sheet, orders, step)
-}
-
-// Whether a sheet is the system's, for a part on which this row can be hers.
-spec fn is_systems(sheet: Sheet, problem: Problem, step: Step) -> Bool {
-  sheet.answers == method.no_answers
-    and (step != :use or sheet.part.goes_into.size > 0)
-    and any item in problem.items { item.part == sheet.part and item.demand == sheet.demand }
-}
-
-// Whether planning a product correctly would close a slip, whichever way she made it.
-fn can_close(problem: Problem, stress: Stress) -> Bool {
-  claim if result { closes(problem, stress) }
-
-  (orders, step) = (problem.orders(), stress.step)
-
-  // The finished product's use is never hers to fill in.
-  hers = problem.items.filter(item => step != :use or not item.part.goes_into.is_empty())
-  sheets = hers.map(item => systems_sheet(item))
-  prove every sheet in sheets { is_systems(sheet, problem, step) }
-  prove if are_all_modest(problem) and sizes.are_small(orders) {
-    every sheet in sheets { sizes.is_small(sheet, orders) }
-  }
-
-  Way.all
-    .filter(way => way.slip == stress.slip)
-    .all(way => sheets.any(sheet => would_close(way, sheet, orders, step)))
-}
-
-fn would_close(way: Way, sheet: Sheet, orders: [Row], step: Step) -> Bool {
-  claim result == is_closed_on(way, sheet, orders, step)
-
-  sheet.takes_skill(step) and diagnosis.rules_out(sheet, orders, step, way)
-}
-
-fn systems_sheet(planned: Planned) -> Sheet {
-  claim result.part == planned.part and result.demand == planned.demand
-  claim result.answers == method.no_answers
-  claim if is_modest(planned.part, planned.demand) { method.is_small(result.figures) }
-
-  Sheet(planned, planned.demand, method.no_answers)
 }
 
 fn propose(edit rng: Rng, family: Family, stress: Stress?, level: Level) -> Problem {

@@ -2,6 +2,7 @@ import ./catalog
 import ./grid { Cell }
 import ./habits { Habit }
 import ./method { max_figure }
+import ./diagnosis
 
 fn every_stress(level: Level) -> List<Stress> {
   all = Step.all.flat_map(step => slips.slips_in(step).map(slip => Stress { step, slip }))

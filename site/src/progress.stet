@@ -3,11 +3,11 @@ import json { Json }
 import ./diagnosis
 import ./grid { Cell, Row, Step, Week, weeks }
 import ./guesses { guesses }
-import ./invent { Stress }
 import ./level { Level, suits }
 import ./sheet { Sheet }
 import ./slipping { would_show }
 import ./slips { Slip, Way }
+import ./stress { Stress }
 
 // She has mastered a row once she gets it right on this many parts running.
 pub const mastery = 3

@@ -1,8 +1,9 @@
 import ./catalog
-import ./invent { Stress }
+import ./invent
 import ./part { Part }
 import ./problem { problem_of }
 import ./samples
+import ./stress { Stress }
 
 test "an order is traced through every parent to the customers" {
   problem = samples.bicycle_problem()

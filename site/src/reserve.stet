@@ -1,8 +1,31 @@
 // The products that she gets if none that's invented will do. Each can close every slip of its
 // level.
-import ./invent { Reserve }
+import ./grid { Step }
+import ./level { Level, suits }
 import ./part { Link, Part }
-import ./problem { problem_of }
+import ./problem { Problem, problem_of }
+import ./slips
+import ./stress { Stress, can_close, closes }
+
+// For each level, a product that will do for any slip. The build checks this of a constant.
+pub data Reserve { first: Problem, second: Problem }
+  where can_close_all(first, 1) and can_close_all(second, 2)
+
+pub fn Reserve.at(self, level: Level) -> Problem {
+  if level == 1 { @first } else { @second }
+}
+
+fn can_close_all(problem: Problem, level: Level) -> Bool {
+  claim if result {
+    suits(level, problem.parts()) and every stress: Stress {
+      if stress.is_possible(level) { closes(problem, stress) }
+    }
+  }
+
+  suits(level, problem.parts()) and Step.all.all(step => slips.slips_in(step).all(slip => {
+    slip.level > level or can_close(problem, Stress { step, slip })
+  }))
+}
 
 pub const reserve = Reserve { first: problem_of(parts), second: problem_of(level_2_parts) }
 

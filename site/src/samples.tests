@@ -3,12 +3,13 @@ import json
 import ./attempt { Attempt }
 import ./catalog
 import ./grid { Row, Step, weeks }
-import ./invent { Stress }
+import ./invent
 import ./level { Level }
 import ./method
 import ./part { Link, Part, Rule }
 import ./problem { Planned, Problem }
 import ./sheet { Sheet }
+import ./stress { Stress }
 import ./training { Training }
 
 pub const bicycle = Part {

@@ -3,9 +3,10 @@ import json { Json }
 import ./attempt { Attempt }
 import ./catalog
 import ./grid { Step }
-import ./invent { Stress }
+import ./invent
 import ./level { second_bicycle, suits }
 import ./progress { Progress, is_recorded }
+import ./stress { Stress, closes }
 
 // `number` counts the products that she has started, and `stress` is what this one was built for.
 pub data Training is Json { progress: Progress, attempt: Attempt, number: Int, stress: Stress? }
@@ -133,7 +134,7 @@ pub spec fn Training.has_next_best(self, stress: Stress) -> Bool {
 pub spec fn Training.is_built_for_stress(self) -> Bool {
   suits(@progress.level, @attempt.problem.parts())
     and @stress is some(it)
-    and (not it.is_possible(@progress.level) or invent.closes(@attempt.problem, it))
+    and (not it.is_possible(@progress.level) or closes(@attempt.problem, it))
 }
 
 fn Training.start(edit self, seed: Int, take steps: List<Step>, stressed: Step) {

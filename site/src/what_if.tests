@@ -1,7 +1,8 @@
 import ./catalog
 import ./grid { Row }
-import ./invent { Stress }
+import ./invent
 import ./level { Level }
+import ./stress { Stress }
 import ./training { Training }
 
 fn first_bicycle() -> WhatIf { WhatIf(Training().attempt.problem) }
