@@ -1,13 +1,69 @@
 // How plainly a slip would show on the system's sheet for a part, by which products are chosen.
 import ./grid { Cell, Row, Step, Week, weeks }
 import ./guesses { Guess, guesses }
+import ./level { suits }
 import ./sheet { Sheet }
 import ./sizes
-import ./slips { Slip }
+import ./slips { Slip, slips_in }
+import ./stress { Stress }
+
+// Whether she could keep a slip all through a part, and never have it named. Zeros are taken for
+// blanks, and the system's figures are back on track, so those name nothing.
+pub fn may_go_unnamed(stress: Stress, sheet: Sheet, orders: [Row]) -> Bool {
+  proved require sizes.is_small(sheet, orders)
+  claim never panics
+
+  part = sheet.part
+  if stress.slip == :too_few_batches {
+    // If rounding down begins with a 0, she's a batch behind, and the rest can be the system's.
+    first = sheet.figures.shortage.first_where(it => it % part.batch != 0) else return true
+    first < part.batch
+  } else if stress.step == :shortage and part.safety > 0 {
+    // With safety stock, her mistakes can be just zeros, or a row that another slip gives too.
+    not is_given_away_at_once(sheet, orders, stress.step, stress.slip)
+  } else {
+    false
+  }
+}
+
+// Returns how many figures would catch the slip that a product is built for.
+pub fn count_catches(stress: Stress, sheet: Sheet, orders: [Row]) -> Int {
+  proved require sizes.is_small(sheet, orders)
+  claim never panics
+
+  // Only this slip steers the choice of every part away from going unnamed. For the others, a whole
+  // product is thrown away afterward.
+  if stress.slip == :too_few_batches and may_go_unnamed(stress, sheet, orders) { return 0 }
+  count_giveaways(sheet, orders, stress.step, stress.slip)
+}
+
+// Returns how many of a sheet's rows would give away their commonest slip.
+pub fn count_rows_tested(sheet: Sheet, orders: [Row]) -> Int {
+  proved require sizes.is_small(sheet, orders)
+  claim never panics
+  claim 0 <= result <= 5
+
+  Step.all.count(step => count_giveaways(sheet, orders, step, slips_in(step)[0]) > 0)
+}
+
+// Returns how many of level 2's slips a sheet would give away, so that its safety stock and its
+// rule make a difference.
+pub fn count_new_slips(sheet: Sheet, orders: [Row]) -> Int {
+  proved require sizes.is_small(sheet, orders)
+  claim never panics
+
+  // There are five rows, and none has more than five slips.
+  claim 0 <= result <= 25
+
+  if suits(1, [sheet.part]) { return 0 }
+  Step.all.sum(step => slips_in(step).count(slip => {
+    slip.level == 2 and count_giveaways(sheet, orders, step, slip) > 0
+  }))
+}
 
 // Returns how many figures in a row would give a slip away, because it makes them wrong, and not
 // zero, in a way that no other slip does.
-pub fn count_giveaways(sheet: Sheet, orders: [Row], step: Step, slip: Slip) -> Int {
+fn count_giveaways(sheet: Sheet, orders: [Row], step: Step, slip: Slip) -> Int {
   proved require sizes.is_small(sheet, orders)
   claim never panics
 
@@ -27,7 +83,7 @@ pub fn count_giveaways(sheet: Sheet, orders: [Row], step: Step, slip: Slip) -> I
 
 // Whether the first wrong figure that a slip leads to gives it away, whichever way it's made. Her
 // sheet is the system's up to there, so the slip is then sure to be named.
-pub fn is_given_away_at_once(sheet: Sheet, orders: [Row], step: Step, slip: Slip) -> Bool {
+fn is_given_away_at_once(sheet: Sheet, orders: [Row], step: Step, slip: Slip) -> Bool {
   proved require sizes.is_small(sheet, orders)
   claim never panics
 

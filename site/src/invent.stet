@@ -2,12 +2,12 @@
 // the slip that she's working on. Nothing here has to be trusted, since a Problem checks its parts.
 import random { Rng }
 import ./catalog { Family, Place, Shape }
-import ./giveaways
+import ./giveaways { count_catches, count_new_slips, count_rows_tested, may_go_unnamed }
 import ./grid { Row, Step, weeks }
 import ./level { Level, suits }
 import ./method
 import ./part { Batch, Lead, Link, Part, Quantity, Rule }
-import ./problem { Planned, Problem, called_for, demand_for, lasts, max_parts }
+import ./problem { Problem, called_for, demand_for, lasts, max_parts }
 import ./reserve { reserve }
 import ./sheet { Sheet }
 import ./sizes { are_all_modest, can_follow, has_parents, has_small_parents, is_modest, most_used }
@@ -52,21 +52,8 @@ fn will_do(problem: Problem, stress: Stress) -> Bool {
   proof sizes.orders_are_small(problem)
 
   // Her own orders change the parts below, so only the first is sure to be met as it's planned.
-  first = problem.items[0]
   can_close(problem, stress)
-    and not might_go_unnamed(stress, first)
-    and not hides_shortage_slip(stress, first, problem.orders())
-}
-
-// Whether a slip in the shortages of a part with safety stock might leave just zeros for mistakes,
-// or a row that another slip gives too.
-fn hides_shortage_slip(stress: Stress, planned: Planned, orders: [Row]) -> Bool {
-  proved require is_modest(planned.part, planned.demand) and sizes.are_small(orders)
-  proved require every link in planned.part.goes_into { link.parent < orders.size }
-  claim never panics
-
-  if stress.step != :shortage or planned.part.safety == 0 { return false }
-  not giveaways.is_given_away_at_once(systems_sheet(planned), orders, :shortage, stress.slip)
+    and not may_go_unnamed(stress, systems_sheet(problem.items[0]), problem.orders())
 }
 
 fn propose(edit rng: Rng, family: Family, stress: Stress?, level: Level) -> Problem {
@@ -229,16 +216,28 @@ fn pick_batch(edit rng: Rng, peak: Int) -> Batch {
   pick(edit rng, suitable)
 }
 
-// Ranks a candidate for a problem's next part. Earlier members of the result matter more.
-fn merit(problem: Problem, part: Part, stress: Stress?, is_parent: Bool) -> (Int, Int, Int, Int) {
+// How good a candidate is for a problem's next part. The fields are compared in order, so each only
+// settles a tie in those above it.
+data Merit {
+  // Its orders that leave the parts below it time to be ordered, of which two are enough.
+  useful_orders: Int,
+  catches_slip: Bool,
+  // How many other slips it would catch, so that every row takes some thought.
+  other_slips: Int,
+  // Its figures that would give the slip away, of which three are enough.
+  catches: Int,
+}
+
+Merit is Ordered
+
+fn merit(problem: Problem, part: Part, stress: Stress?, is_parent: Bool) -> Merit {
   proved require are_all_modest(problem) and problem.items.size < max_parts
   proved require can_follow(part, problem.orders())
   claim never panics
 
   var extended = problem
   extend(edit extended, part)
-  planned = extended.items[problem.items.size]
-  sheet = systems_sheet(planned)
+  sheet = systems_sheet(extended.items[problem.items.size])
   orders = problem.orders()
   proof sizes.orders_are_small(problem)
   prove sizes.is_small(sheet, orders)
@@ -247,43 +246,11 @@ fn merit(problem: Problem, part: Part, stress: Stress?, is_parent: Bool) -> (Int
   first_useful = if not is_parent { 0 } else if part.goes_into.is_empty() { 4 } else { 2 }
   useful_orders = sheet.figures.order[first_useful..].count(order => order > 0)
 
-  catches = if stress is some(it) and not might_go_unnamed(it, planned) {
-    giveaways.count_giveaways(sheet, orders, it.step, it.slip)
-  } else {
-    0
+  catches = if stress is some(it) { count_catches(it, sheet, orders) } else { 0 }
+  Merit {
+    useful_orders: min(useful_orders, 2),
+    catches_slip: catches > 0,
+    other_slips: count_rows_tested(sheet, orders) + count_new_slips(sheet, orders),
+    catches: min(catches, 3),
   }
-
-  rows_tested = Step.all.count(step => {
-    giveaways.count_giveaways(sheet, orders, step, slips.slips_in(step)[0]) > 0
-  })
-
-  (
-    min(useful_orders, 2),
-    min(catches, 1),
-    rows_tested + count_new_slips(sheet, orders),
-    min(catches, 3),
-  )
-}
-
-// Returns how many of level 2's slips a sheet would give away, so that its safety stock and its
-// rule make a difference.
-fn count_new_slips(sheet: Sheet, orders: [Row]) -> Int {
-  proved require sizes.is_small(sheet, orders)
-  claim never panics
-  claim 0 <= result <= 25
-
-  if suits(1, [sheet.part]) { return 0 }
-  Step.all.sum(step => slips.slips_in(step).count(slip => {
-    slip.level == 2 and giveaways.count_giveaways(sheet, orders, step, slip) > 0
-  }))
-}
-
-// Whether a slip might show on a part only as zeros, which are taken for blanks. That can happen to
-// rounding down if it begins with a 0. She's then a batch behind, so all her later arrivals can be
-// the system's, and back on track.
-fn might_go_unnamed(stress: Stress, planned: Planned) -> Bool {
-  if stress.slip != :too_few_batches { return false }
-  batch = planned.part.batch
-  first = planned.figures.shortage.first_where(shortage => shortage % batch != 0) else return true
-  first < batch
 }
