@@ -10,7 +10,7 @@ import ./stress { Stress }
 // Whether she could keep a slip all through a part, and never have it named. Zeros are taken for
 // blanks, and the system's figures are back on track, so those name nothing.
 pub fn may_go_unnamed(stress: Stress, sheet: Sheet, orders: [Row]) -> Bool {
-  proved require sizes.is_small(sheet, orders)
+  proved require sizes.cannot_overflow(sheet, orders)
   claim never panics
 
   part = sheet.part
@@ -28,7 +28,7 @@ pub fn may_go_unnamed(stress: Stress, sheet: Sheet, orders: [Row]) -> Bool {
 
 // Returns how many figures would catch the slip that a product is built for.
 pub fn count_catches(stress: Stress, sheet: Sheet, orders: [Row]) -> Int {
-  proved require sizes.is_small(sheet, orders)
+  proved require sizes.cannot_overflow(sheet, orders)
   claim never panics
 
   // Only this slip steers the choice of every part away from going unnamed. For the others, a whole
@@ -39,7 +39,7 @@ pub fn count_catches(stress: Stress, sheet: Sheet, orders: [Row]) -> Int {
 
 // Returns how many of a sheet's rows would give away their commonest slip.
 pub fn count_rows_tested(sheet: Sheet, orders: [Row]) -> Int {
-  proved require sizes.is_small(sheet, orders)
+  proved require sizes.cannot_overflow(sheet, orders)
   claim never panics
   claim 0 <= result <= 5
 
@@ -49,7 +49,7 @@ pub fn count_rows_tested(sheet: Sheet, orders: [Row]) -> Int {
 // Returns how many of level 2's slips a sheet would give away, so that its safety stock and its
 // rule make a difference.
 pub fn count_new_slips(sheet: Sheet, orders: [Row]) -> Int {
-  proved require sizes.is_small(sheet, orders)
+  proved require sizes.cannot_overflow(sheet, orders)
   claim never panics
 
   // There are five rows, and none has more than five slips.
@@ -64,7 +64,7 @@ pub fn count_new_slips(sheet: Sheet, orders: [Row]) -> Int {
 // Returns how many figures in a row would give a slip away, because it makes them wrong, and not
 // zero, in a way that no other slip does.
 fn count_giveaways(sheet: Sheet, orders: [Row], step: Step, slip: Slip) -> Int {
-  proved require sizes.is_small(sheet, orders)
+  proved require sizes.cannot_overflow(sheet, orders)
   claim never panics
 
   all = guesses(sheet, orders, step)
@@ -84,7 +84,7 @@ fn count_giveaways(sheet: Sheet, orders: [Row], step: Step, slip: Slip) -> Int {
 // Whether the first wrong figure that a slip leads to gives it away, whichever way it's made. Her
 // sheet is the system's up to there, so the slip is then sure to be named.
 fn is_given_away_at_once(sheet: Sheet, orders: [Row], step: Step, slip: Slip) -> Bool {
-  proved require sizes.is_small(sheet, orders)
+  proved require sizes.cannot_overflow(sheet, orders)
   claim never panics
 
   all = guesses(sheet, orders, step)

@@ -83,9 +83,9 @@ fn use_guesses(sheet: Sheet, orders: [Row]) -> List<Guess> {
     prove gives(:largest_parent, 0, sheet, orders, :use, found[found.size - 1].row)
   }
 
-  prove if sizes.is_small(sheet, orders) {
-    links.size <= 3 and every link in links {
-      every week in 0..weeks { 0 <= orders[link.parent][week] <= 9999 }
+  prove if sizes.cannot_overflow(sheet, orders) {
+    links.size <= sizes.most_parents and every link in links {
+      every week in 0..weeks { 0 <= orders[link.parent][week] <= method.max_figure }
     }
   }
 

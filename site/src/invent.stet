@@ -6,11 +6,11 @@ import ./giveaways { count_catches, count_new_slips, count_rows_tested, may_go_u
 import ./grid { Row, Step, weeks }
 import ./level { Level, suits }
 import ./method
-import ./part { Batch, Lead, Link, Part, Quantity, Rule }
+import ./part { Batch, Link, Part, Quantity, Rule }
 import ./problem { Problem, called_for, demand_for, lasts, max_parts }
 import ./reserve { reserve }
 import ./sheet { Sheet }
-import ./sizes { are_all_modest, can_follow, has_parents, has_small_parents, is_modest, most_used }
+import ./sizes { all_have_invented_size, can_follow, has_invented_parents, has_parents, most_used }
 import ./slips
 import ./stress { Stress, can_close, closes, systems_sheet }
 
@@ -22,7 +22,8 @@ const tries_per_product = 100
 // Every quantity is a multiple of this, so that the sums can be done in her head.
 const unit = 5
 
-// No part starts with more than this to spare, so that its stock fits in a cell.
+// No part starts with more than this to spare, so that its stock fits in a cell. sizes.stet has the
+// sum.
 const most_spare = 3000
 
 // A product with no stress is a small one, for a beginner.
@@ -45,11 +46,11 @@ pub fn invent(seed: Int, family: Family, stress: Stress?, level: Level) -> Probl
 }
 
 fn will_do(problem: Problem, stress: Stress) -> Bool {
-  proved require are_all_modest(problem) and problem.items.size > 0
+  proved require all_have_invented_size(problem) and problem.items.size > 0
   claim never panics
   claim if result { closes(problem, stress) }
 
-  proof sizes.orders_are_small(problem)
+  proof sizes.invented_orders_are_bounded(problem)
 
   // Her own orders change the parts below, so only the first is sure to be met as it's planned.
   can_close(problem, stress)
@@ -58,18 +59,18 @@ fn will_do(problem: Problem, stress: Stress) -> Bool {
 
 fn propose(edit rng: Rng, family: Family, stress: Stress?, level: Level) -> Problem {
   claim never panics
-  claim are_all_modest(result) and result.items.size >= 3
+  claim all_have_invented_size(result) and result.items.size >= 3
 
   var problem = Problem()
   places = family.places(pick_shape(edit rng, stress))
   rules = pick_rules(edit rng, stress, level)
   for at, place in places {
-    invariant problem.items.size == at and are_all_modest(problem)
+    invariant problem.items.size == at and all_have_invented_size(problem)
     invariant every done, item in problem.items { has_parents(item.part, places[done].parents) }
 
     outline = outline_part(edit rng, place, stress, rules[at % rules.size], level)
-    proof sizes.orders_are_small(problem)
-    prove has_small_parents(outline.goes_into, problem.orders())
+    proof sizes.invented_orders_are_bounded(problem)
+    prove has_invented_parents(outline.goes_into, problem.orders())
     is_parent = places.any(other => other.parents.any(parent => parent == at))
     candidates =
       List.filled_by(tries_per_part, _ => vary(edit rng, outline, problem.orders(), stress))
@@ -87,20 +88,23 @@ fn propose(edit rng: Rng, family: Family, stress: Stress?, level: Level) -> Prob
 
 // Adds a part whose stock lasts, which a Problem never refuses.
 fn extend(edit problem: Problem, part: Part) {
-  proved require are_all_modest(problem) and problem.items.size < max_parts
+  proved require all_have_invented_size(problem) and problem.items.size < max_parts
   proved require can_follow(part, problem.orders())
   claim never panics
-  claim are_all_modest(problem) and problem.items.size == old problem.items.size + 1
+  claim all_have_invented_size(problem) and problem.items.size == old problem.items.size + 1
   claim problem.items[..old problem.items.size] == old problem.items
   claim problem.items[old problem.items.size].part == part
 
-  add_small(edit problem, part) catch _ { panic("its stock lasts") }
+  add_invented(edit problem, part) catch _ { panic("its stock lasts") }
 }
 
 // This is apart from `extend` to keep the proof short that no sum overflows.
-fn add_small(edit problem: Problem, part: Part) {
-  proved require has_small_parents(part.goes_into, problem.orders())
-  proved require every week in 0..weeks { 0 <= called_for(part, problem.orders(), week) <= 9999 }
+fn add_invented(edit problem: Problem, part: Part) {
+  proved require has_invented_parents(part.goes_into, problem.orders())
+  proved require every week in 0..weeks {
+    0 <= called_for(part, problem.orders(), week) <= method.max_figure
+  }
+
   claim never panics
 
   problem.add(part)
@@ -132,9 +136,9 @@ fn pick_rules(edit rng: Rng, stress: Stress?, level: Level) -> List<Rule> {
 
 // The finished product always has some, and a part keeps more the more things it goes into.
 fn pick_safety(edit rng: Rng, place: Place) -> Quantity {
-  proved require place.parents.size <= 3
+  proved require place.parents.size <= sizes.most_parents
   claim never panics
-  claim result <= 75
+  claim result <= sizes.most_safety
 
   if place.parents.is_empty() { return unit * rng.between(1, 2) }
   unit * pick(edit rng, [0, 2, 3, 4, 5]) * place.parents.size
@@ -143,10 +147,12 @@ fn pick_safety(edit rng: Rng, place: Place) -> Quantity {
 // Settles where a part goes, how long it takes and its safety stock. The search would otherwise
 // always favor the shortest delay, which leaves the most room on the sheet.
 fn outline_part(edit rng: Rng, place: Place, stress: Stress?, rule: Rule, level: Level) -> Part {
-  proved require place.parents.size <= 3
+  proved require place.parents.size <= sizes.most_parents
   claim never panics
-  claim has_parents(result, place.parents) and result.lead <= 2 and result.sales == [0; weeks]
-  claim result.safety <= 75
+  claim has_parents(result, place.parents)
+    and result.lead <= sizes.longest_lead
+    and result.sales == [0; weeks]
+  claim result.safety <= sizes.most_safety
 
   is_shared = place.parents.size > 1
   var counts = if stress?.step == :use { [2, 3, 4] } else { [1, 2, 3] }
@@ -171,12 +177,14 @@ fn outline_part(edit rng: Rng, place: Place, stress: Stress?, rule: Rule, level:
 
 // Gives a part random sales, stock, deliveries and a batch size, in proportion to its demand.
 fn vary(edit rng: Rng, outline: Part, orders: [Row], stress: Stress?) -> Part {
-  proved require has_small_parents(outline.goes_into, orders)
-  proved require outline.lead <= 2 and outline.sales == [0; weeks] and outline.safety <= 75
+  proved require has_invented_parents(outline.goes_into, orders)
+  proved require outline.lead <= sizes.longest_lead
+    and outline.sales == [0; weeks]
+    and outline.safety <= sizes.most_safety
   claim never panics
   claim result.goes_into == outline.goes_into and can_follow(result, orders)
 
-  proof sizes.calls_are_small(outline.goes_into, orders)
+  proof sizes.calls_are_bounded(outline.goes_into, orders)
   var part = outline
   if part.goes_into.is_empty() {
     for week in 1..weeks {
@@ -185,7 +193,7 @@ fn vary(edit rng: Rng, outline: Part, orders: [Row], stress: Stress?) -> Part {
   }
 
   prove every week in 0..weeks {
-    0 <= part.sales[week] <= (if part.goes_into.is_empty() { 25 } else { 0 })
+    0 <= part.sales[week] <= (if part.goes_into.is_empty() { sizes.most_sold } else { 0 })
   }
 
   demand = demand_for(part, orders)
@@ -198,7 +206,7 @@ fn vary(edit rng: Rng, outline: Part, orders: [Row], stress: Stress?) -> Part {
   last_delivery = if stress?.slip == :forgot_delivery { weeks - 2 } else { weeks / 2 }
   if rng.chance(0.7) { part.on_order[rng.between(1, last_delivery)] = part.batch }
 
-  prove 0 <= demand[..part.lead].sum() <= 6800
+  prove 0 <= demand[..part.lead].sum() <= sizes.most_used_in_lead
 
   // The stock has to last until a first order could come.
   spare = unit * rng.between(1, max(min(peak, most_spare) / unit, 2))
@@ -231,7 +239,7 @@ data Merit {
 Merit is Ordered
 
 fn merit(problem: Problem, part: Part, stress: Stress?, is_parent: Bool) -> Merit {
-  proved require are_all_modest(problem) and problem.items.size < max_parts
+  proved require all_have_invented_size(problem) and problem.items.size < max_parts
   proved require can_follow(part, problem.orders())
   claim never panics
 
@@ -239,8 +247,8 @@ fn merit(problem: Problem, part: Part, stress: Stress?, is_parent: Bool) -> Meri
   extend(edit extended, part)
   sheet = systems_sheet(extended.items[problem.items.size])
   orders = problem.orders()
-  proof sizes.orders_are_small(problem)
-  prove sizes.is_small(sheet, orders)
+  proof sizes.invented_orders_are_bounded(problem)
+  prove sizes.cannot_overflow(sheet, orders)
 
   // A parent's orders have to come late enough for the parts below it to be ordered in their turn.
   first_useful = if not is_parent { 0 } else if part.goes_into.is_empty() { 4 } else { 2 }

@@ -108,8 +108,11 @@ pub spec fn fits_cells(row: Row) -> Bool {
   every week in 0..weeks { 0 <= row[week] <= max_figure }
 }
 
-// Whether a sheet's figures are small enough that no sum of a few of them overflows.
-pub spec fn is_small(figures: Figures) -> Bool {
+// Whether a sheet's figures are no larger than the system's can be, for a demand that fits its
+// cells. Each of a part's own amounts is under 10,000. A shortage is at most the use plus the
+// safety stock, and a rule adds at most one more such amount. So a week adds under 50,000 to the
+// stock.
+pub spec fn has_bounded_figures(figures: Figures) -> Bool {
   every week in 0..weeks {
     0 <= figures.use[week] <= 10_000
       and 0 <= figures.shortage[week] <= 20_000
@@ -127,7 +130,7 @@ pub fn complete(part: Part, demand: Row, answers: Answers) -> Figures {
   }
 
   spec is_plain = answers == no_answers and fits_cells(demand)
-  claim if is_plain { is_small(result) }
+  claim if is_plain { has_bounded_figures(result) }
 
   var figures = grid.filled_with(0)
   for turn in 0..grid.cell_count {
@@ -137,7 +140,7 @@ pub fn complete(part: Part, demand: Row, answers: Answers) -> Figures {
       }
     }
 
-    invariant if is_plain { is_small(figures) }
+    invariant if is_plain { has_bounded_figures(figures) }
 
     cell = grid.cell_at(turn)
     prove if is_plain and cell.step == :closing {

@@ -42,8 +42,10 @@ pub fn demand_for(part: Part, orders: [Row]) -> Row {
 
   var demand = [0; weeks]
   for week in 0..weeks {
-    prove if sizes.has_small_parents(part.goes_into, orders) {
-      every link in part.goes_into { 0 <= link.quantity * orders[link.parent][week] <= 9999 }
+    prove if sizes.has_invented_parents(part.goes_into, orders) {
+      every link in part.goes_into {
+        0 <= link.quantity * orders[link.parent][week] <= method.max_figure
+      }
     }
 
     demand[week] = part.sales[week] + part.goes_into.sum(link => link.call(orders, week))

@@ -6,7 +6,7 @@ import ./level { Level }
 import ./method
 import ./problem { Planned, Problem }
 import ./sheet { Sheet }
-import ./sizes { are_all_modest, is_modest }
+import ./sizes { all_have_invented_size, has_invented_size }
 import ./slipping { would_show }
 import ./slips { Slip, Way }
 
@@ -58,8 +58,8 @@ pub fn can_close(problem: Problem, stress: Stress) -> Bool {
   hers = problem.items.filter(item => step != :use or not item.part.goes_into.is_empty())
   sheets = hers.map(item => systems_sheet(item))
   prove every sheet in sheets { is_systems(sheet, problem, step) }
-  prove if are_all_modest(problem) and sizes.are_small(orders) {
-    every sheet in sheets { sizes.is_small(sheet, orders) }
+  prove if all_have_invented_size(problem) and sizes.orders_fit_cells(orders) {
+    every sheet in sheets { sizes.cannot_overflow(sheet, orders) }
   }
 
   Way.all
@@ -77,7 +77,9 @@ fn would_close(way: Way, sheet: Sheet, orders: [Row], step: Step) -> Bool {
 pub fn systems_sheet(planned: Planned) -> Sheet {
   claim result.part == planned.part and result.demand == planned.demand
   claim result.answers == method.no_answers
-  claim if is_modest(planned.part, planned.demand) { method.is_small(result.figures) }
+  claim if has_invented_size(planned.part, planned.demand) {
+    method.has_bounded_figures(result.figures)
+  }
 
   Sheet(planned, planned.demand, method.no_answers)
 }
