@@ -27,7 +27,7 @@ html, body { background: var(--desk) }
 
 [data-mark="right"] { --mark: var(--right); --wash: var(--right-wash) }
 [data-mark="carried"] { --mark: var(--carried); --wash: var(--carried-wash) }
-[data-mark="recovered"], [data-mark="excused"] { --mark: var(--ink); --wash: var(--ink-wash) }
+[data-mark="back_on_track"], [data-mark="not_marked"] { --mark: var(--ink); --wash: var(--ink-wash) }
 [data-mark="mistake"] { --mark: var(--mistake); --wash: var(--mistake-wash) }
 
 /* The look's gray buttons would be lost on these backgrounds. */

@@ -1,4 +1,4 @@
-// What the page says under a sheet: the rule or the verdict for one cell, and the slips she made.
+// What the page says under a sheet: the method or the verdict for one cell, and the slips she made.
 import icons { Icon }
 import widgets/shortcuts
 import ./diagnosis
@@ -12,17 +12,17 @@ import ./working
 // Tab can't reach the button from a cell without picking each later one, so it has keys of its own.
 pub const ask_command = shortcuts.Command { id: 0, label: "Show the working", keys: "mod+/" }
 
-// Gives the rule for a cell on the open sheet. `on.ask` asks for its working, which `can_ask` says
-// is there to be shown.
+// Gives the method for a cell on the open sheet. `on.ask` asks for its working, which `can_ask`
+// says is there to be shown.
 pub view Prompt(sheet: Sheet, cell: Cell, shows_working: Bool, can_ask: Bool, on.ask) {
   <section class="coach" aria-label="Coach">
     <h3>{cell_name(cell)}</h3>
     <p>
       {
         if can_ask {
-          rule_text(sheet, cell)
+          method_for_cell(sheet, cell)
         } else {
-          wording.hint_for(cell.step, sheet.part, trainee.level)
+          wording.method_for_part(cell.step, sheet.part, trainee.level)
         }
       }
     </p>
@@ -44,18 +44,19 @@ pub view Prompt(sheet: Sheet, cell: Cell, shows_working: Bool, can_ask: Bool, on
   </section>
 }
 
-fn rule_text(sheet: Sheet, cell: Cell) -> Text {
+// Returns the method for a cell's row, with anything that's special about this cell.
+fn method_for_cell(sheet: Sheet, cell: Cell) -> Text {
   if cell.step == :use and sheet.part.goes_into.is_empty() {
     return "This is what customers want. Every order in the plan starts here."
   }
 
-  rule = wording.hint_for(cell.step, sheet.part, trainee.level)
+  text = wording.method_for_part(cell.step, sheet.part, trainee.level)
   opening = method.opening_stock(sheet.part, sheet.figures, cell.week)
   if cell.step is :shortage | :closing and opening < 0 {
-    return "{rule} This week opens below zero, and what's owed still has to be made up."
+    return "{text} This week opens below zero, and what's owed still has to be made up."
   }
 
-  rule
+  text
 }
 
 // Says why a cell on a checked sheet got its mark.
@@ -81,13 +82,13 @@ fn verdict_text(sheet: Sheet, cell: Cell) -> Text {
   due = figure_text(sheet.expected(cell))
   systems = figure_text(sheet.system.at(cell))
   match sheet.mark(cell) {
-    :filled => rule_text(sheet, cell)
+    :filled => method_for_cell(sheet, cell)
     :right | :carried if hers != due => "You added what's overdue to this order, as a planning system would. It isn't another mistake."
     :right => "It follows from your earlier figures, and it's what the system has."
     :carried => "The system has {systems}, but {hers} follows correctly from your earlier figures. It isn't another mistake."
-    :recovered if sheet.figures.at(cell) == 0 => "Your earlier figures lead to {due}, but 0 is what the system has, and so is the rest of your row. It isn't another mistake."
-    :recovered => "Your earlier figures lead to {due}, but {hers} is what the system has. It isn't another mistake."
-    :excused =>
+    :back_on_track if sheet.figures.at(cell) == 0 => "Your earlier figures lead to {due}, but 0 is what the system has, and so is the rest of your row. It isn't another mistake."
+    :back_on_track => "Your earlier figures lead to {due}, but {hers} is what the system has. It isn't another mistake."
+    :not_marked =>
       "Your earlier figures lead to {due}, which is too large to type. It isn't another mistake."
     :mistake => "You wrote {hers}, but the figures before it give {due}."
   }

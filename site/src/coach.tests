@@ -250,12 +250,12 @@ test "a filled figure's working is kept back until she has given what it's made 
   expect working_for(tab, cell(:arrival, 3)) == "1 → 1 × {batch} = {batch}"
 }
 
-fn hint_in(tab: BrowserTab, target: Str) -> Text {
+fn method_in(tab: BrowserTab, target: Str) -> Text {
   tab.focus(target)
   tab.texts(css(".coach p"))[0]
 }
 
-test "at level 2, the hints give the safety stock and the part's own rule" {
+test "at level 2, the methods give the safety stock and the part's own rule" {
   done = each(0..3)
   tab = open_level_2(done: done)
   rules = [
@@ -263,11 +263,11 @@ test "at level 2, the hints give the safety stock and the part's own rule" {
     "“At least 25”. Bring the shortage or 25, whichever is larger.",
     "“Two weeks' cover”. Bring the shortage, plus whatever next week's use exceeds next week's On order by. Week 8 has no next week.",
   ]
-  expect hint_in(tab, "Shortage, week 1").contains("use, plus the safety stock, exceed")
-  expect hint_in(tab, "Closing stock, week 1").ends_with("so don't take that off.")
-  expect hint_in(tab, "New arrivals, week 1").ends_with(rules[done])
+  expect method_in(tab, "Shortage, week 1").contains("use, plus the safety stock, exceed")
+  expect method_in(tab, "Closing stock, week 1").ends_with("so don't take that off.")
+  expect method_in(tab, "New arrivals, week 1").ends_with(rules[done])
   tab.type("Shortage, week 1", "0")
-  expect hint_in(tab, "New arrivals, week 1").ends_with(rules[done])
+  expect method_in(tab, "New arrivals, week 1").ends_with(rules[done])
 }
 
 test "the working adds the safety stock, and sets a shortage against the minimum" {

@@ -3,35 +3,35 @@ import icons { Icon }
 import ./part { Link, Part }
 
 const width = 280
-const level_height = 96
+const height_per_depth = 96
 const box_width = 84
 const box_height = 52
 const margin = 4
 
 data Point { x: Int, y: Int }
 
-// Returns each part's level, which is one below that of its lowest parent.
-fn levels_of(parts: [Part]) -> List<Int> {
-  var levels = List<Int>()
+// Returns each part's depth, which is one more than that of its lowest parent.
+fn depths_of(parts: [Part]) -> List<Int> {
+  var depths = List<Int>()
   for part in parts {
-    level = part.goes_into.map(link => levels[link.parent] + 1).max() else 0
-    levels.push(level)
+    depth = part.goes_into.map(link => depths[link.parent] + 1).max() else 0
+    depths.push(depth)
   }
 
-  levels
+  depths
 }
 
 // Returns the center of each part's box. The parts between the top and the bottom keep to the
-// sides, which leaves the middle free for a line that skips their level.
+// sides, which leaves the middle free for a line that skips their depth.
 fn centers_of(parts: [Part]) -> List<Point> {
-  levels = levels_of(parts)
+  depths = depths_of(parts)
   List.filled_by(parts.size, at => {
-    level = levels[at]
-    is_first = not levels[..at].has(level)
-    is_alone = levels.count(other => other == level) == 1
+    depth = depths[at]
+    is_first = not depths[..at].has(depth)
+    is_alone = depths.count(other => other == depth) == 1
     side = margin + box_width / 2
-    x = if is_alone and level != 1 { width / 2 } else if is_first { side } else { width - side }
-    Point { x, y: margin + box_height / 2 + level * level_height }
+    x = if is_alone and depth != 1 { width / 2 } else if is_first { side } else { width - side }
+    Point { x, y: margin + box_height / 2 + depth * height_per_depth }
   })
 }
 

@@ -7,12 +7,12 @@ import ./trainee
 import ./wording
 
 table meaning_of(mark: Mark) -> Str {
-  :right     => "It follows from your earlier figures, and the system has the same."
-  :carried   => "It follows from an earlier mistake of yours, so it isn't another."
-  :recovered => "It doesn't follow from your figures, but it's the system's, and counts neither for nor against you. A 0 or a blank gets this mark only if your whole row is the system's, and isn't all zeros."
-  :mistake   => "It doesn't follow. Your figure is struck out, beside the one that does."
-  :filled    => "Its row isn't yours to do, so the page works it out from your other figures."
-  :excused   => "The figure that follows from yours is too large to type."
+  :right         => "It follows from your earlier figures, and the system has the same."
+  :carried       => "It follows from an earlier mistake of yours, so it isn't another."
+  :back_on_track => "It doesn't follow from your figures, but it's the system's, and counts neither for nor against you. A 0 or a blank gets this mark only if your whole row is the system's, and isn't all zeros."
+  :mistake       => "It doesn't follow. Your figure is struck out, beside the one that does."
+  :filled        => "Its row isn't yours to do, so the page works it out from your other figures."
+  :not_marked    => "The figure that follows from yours is too large to type."
 }
 
 pub view Help(on.close) {
@@ -40,7 +40,7 @@ pub view Help(on.close) {
     <h3>"The rows"</h3>
     <dl>
       for step in Step.all {
-        <dt>{step.label}</dt> <dd>{wording.rule_for(step, trainee.level)}</dd>
+        <dt>{step.label}</dt> <dd>{wording.method_for_row(step, trainee.level)}</dd>
       }
     </dl>
     if trainee.level == 2 {

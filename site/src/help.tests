@@ -29,7 +29,7 @@ test "starting over forgets everything, once she has agreed to it" {
 }
 
 test "the help explains safety stock and the ordering rules at level 2, and not before" {
-  tab = steps.open_saved(samples.second_results)
+  tab = steps.open_saved(samples.level_1_mastered)
   tab.click("How it works")
   expect not tab.has_text(css(".help"), "afety stock")
   for button in ["Back to the sheet", "Go on to level 2", "How it works"] { tab.click(button) }

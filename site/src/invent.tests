@@ -92,8 +92,8 @@ test "a level's reserve product catches every habit" {
 
 test "a slip that no product can close gets the reserve product, and not a panic" {
   impossible = Stress { step: :order, slip: :forgot_stock }
-  expect invent(1, family_for(1), impossible, 1) == reserve.first
-  expect invent(1, family_for(1), impossible, 2) == reserve.second
+  expect invent(1, family_for(1), impossible, 1) == reserve.level_1
+  expect invent(1, family_for(1), impossible, 2) == reserve.level_2
 }
 
 test "only a level 2 product has safety stock and several rules" (seed: Int, choice: u8) {

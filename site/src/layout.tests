@@ -111,7 +111,7 @@ test "no mark's sign touches its figure, however long that is and however wide t
   tab.click("Check this sheet")
   for width in [1280, 993, 641, 640, 360, 320] {
     tab.resize(width, 700)
-    for mark in ["carried", "recovered", "excused"] {
+    for mark in ["carried", "back_on_track", "not_marked"] {
       expect (width, mark, crowded_by_sign(tab, mark)) == (width, mark, [])
     }
   }

@@ -23,7 +23,7 @@ pub fn suits(level: Level, parts: [Part]) -> Bool {
 }
 
 // Everyone starts level 2 with the first bicycle again, so that she sees just what has changed.
-pub const second_bicycle: Problem = problem_of([
+pub const level_2_bicycle: Problem = problem_of([
   Part {
     kind: :bicycle,
     stock: 20,

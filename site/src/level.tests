@@ -46,7 +46,7 @@ test "level 2 is offered after two faultless products, and she may stay at level
 }
 
 test "older saved work gets the offer, and the level lasts until she starts over" {
-  tab = steps.open_saved(samples.second_results)
+  tab = steps.open_saved(samples.level_1_mastered)
   expect tab.count(css(".toast")) == 0 and level_shown(tab) == ["Level 1"]
   tab.click(offer)
   expect tab.is_focused("Shortage, week 1")
@@ -61,7 +61,7 @@ test "older saved work gets the offer, and the level lasts until she starts over
 
 test "an offer that's left in a frozen tab doesn't undo what she has since done at level 2" {
   further = steps.saved_work(open_level_2(done: 1))
-  frozen = steps.open_saved(samples.second_results)
+  frozen = steps.open_saved(samples.level_1_mastered)
   frozen.store(:local, "training", further, is_heard: false)
   frozen.click(offer)
   expect runs(frozen) == [3, 1, 1, 1, 3] and frozen.stored(:local, "training") == further

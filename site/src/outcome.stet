@@ -17,10 +17,10 @@ pub fn real_stock(sheet: Sheet) -> Row {
       == opening + sheet.part.on_order[week] + delivered(sheet, week) - max(sheet.demand[week], 0)
   }
 
-  var stock = [0; weeks], level: Int = sheet.part.stock
+  var stock = [0; weeks], left: Int = sheet.part.stock
   for week in 0..weeks {
-    level += sheet.part.on_order[week] + delivered(sheet, week) - max(sheet.demand[week], 0)
-    stock[week] = level
+    left += sheet.part.on_order[week] + delivered(sheet, week) - max(sheet.demand[week], 0)
+    stock[week] = left
   }
 
   stock
@@ -47,16 +47,16 @@ pub type Outcome =
   | gets_by
 
 pub fn outcome_of(sheet: Sheet) -> Outcome {
-  spec levels = real_stock(sheet)
-  claim (result is :runs_out(_, _)) == any week in 0..weeks { levels[week] < 0 }
+  spec closing = real_stock(sheet)
+  claim (result is :runs_out(_, _)) == any week in 0..weeks { closing[week] < 0 }
   claim if result is :runs_out(first, missing) {
-    missing == -levels[first] > 0 and every week in 0..first { levels[week] >= 0 }
+    missing == -closing[first] > 0 and every week in 0..first { closing[week] >= 0 }
   }
 
   spec safety = sheet.part.safety
-  claim (result is :as_planned | :gets_by) == every week in 0..weeks { levels[week] >= safety }
+  claim (result is :as_planned | :gets_by) == every week in 0..weeks { closing[week] >= safety }
   claim if result is :dips(first, missing) {
-    missing == safety - levels[first] > 0 and every week in 0..first { levels[week] >= safety }
+    missing == safety - closing[first] > 0 and every week in 0..first { closing[week] >= safety }
   }
 
   claim if result is :as_planned | :gets_by {
@@ -64,8 +64,8 @@ pub fn outcome_of(sheet: Sheet) -> Outcome {
   }
 
   stock = real_stock(sheet)
-  if stock.find_where(level => level < 0) is some(week) { return :runs_out(week, -stock[week]) }
-  if stock.find_where(level => level < sheet.part.safety) is some(week) {
+  if stock.find_where(left => left < 0) is some(week) { return :runs_out(week, -stock[week]) }
+  if stock.find_where(left => left < sheet.part.safety) is some(week) {
     return :dips(week, sheet.part.safety - stock[week])
   }
 

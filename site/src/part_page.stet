@@ -153,7 +153,7 @@ view Facts(part: Part, brief: Str) {
 
 view Tally(sheet: Sheet) {
   <ul class="tally" aria-label="Marks">
-    for mark in [Mark.right, :carried, :recovered, :excused] {
+    for mark in [Mark.right, :carried, :back_on_track, :not_marked] {
       if sheet.count(mark) > 0 {
         <li data-mark={mark}>"{sheet.count(mark)} {wording.mark_name(mark)}"</li>
       }

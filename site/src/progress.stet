@@ -149,7 +149,7 @@ pub proof fn systems_row_costs_nothing(
 
 // A row with a figure that's back on track never adds to a run or closes a slip. If it has no
 // mistake either, it changes nothing.
-pub proof fn recovery_earns_nothing(
+pub proof fn back_on_track_earns_nothing(
   before: Skill,
   after: Skill,
   sheet: Sheet,
@@ -158,7 +158,7 @@ pub proof fn recovery_earns_nothing(
   was_helped: Bool,
 ) {
   require is_recorded(before, after, sheet, orders, step, was_helped)
-  require any week in 0..weeks { sheet.mark(Cell { step, week }) == :recovered }
+  require any week in 0..weeks { sheet.mark(Cell { step, week }) == :back_on_track }
   claim after.streak <= before.streak
   claim every way in before.open_ways() { after.open_ways().has(way) }
   claim after == before or any week in 0..weeks { sheet.mark(Cell { step, week }) == :mistake }

@@ -8,11 +8,11 @@ import ./slips
 import ./stress { Stress, can_close, closes }
 
 // For each level, a product that will do for any slip. The build checks this of a constant.
-pub data Reserve { first: Problem, second: Problem }
-  where can_close_all(first, 1) and can_close_all(second, 2)
+pub data Reserve { level_1: Problem, level_2: Problem }
+  where can_close_all(level_1, 1) and can_close_all(level_2, 2)
 
 pub fn Reserve.at(self, level: Level) -> Problem {
-  if level == 1 { @first } else { @second }
+  if level == 1 { @level_1 } else { @level_2 }
 }
 
 fn can_close_all(problem: Problem, level: Level) -> Bool {
@@ -27,9 +27,12 @@ fn can_close_all(problem: Problem, level: Level) -> Bool {
   }))
 }
 
-pub const reserve = Reserve { first: problem_of(parts), second: problem_of(level_2_parts) }
+pub const reserve = Reserve {
+  level_1: problem_of(level_1_parts),
+  level_2: problem_of(level_2_parts),
+}
 
-const parts: List<Part> = [
+const level_1_parts: List<Part> = [
   Part {
     kind: :bicycle,
     stock: 10,

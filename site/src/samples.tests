@@ -61,12 +61,12 @@ pub fn guarded_sheet_with(at: Size, rule: Rule, rows: [(Step, Row)]) -> Sheet {
 }
 
 // The page saved this before it had levels, after two products with no mistake.
-pub const second_results: Str = embed "golden/second_results.json"
+pub const level_1_mastered: Str = embed "golden/level_1_mastered.json"
 
 // Returns a trainee who has just begun a level.
 pub fn starting_at(level: Level) -> Training {
   if level == 1 { return Training() }
-  var training = json.decode_saved<Training>(second_results)
+  var training = json.decode_saved<Training>(level_1_mastered)
   training.start_level_2()
   training
 }

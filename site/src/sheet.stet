@@ -34,9 +34,9 @@ pub type Mark =
   | carried
   // It doesn't follow from her earlier figures, but it's the system's, so she's back on track.
   // A 0 may simply be a blank, so it takes a whole row that's the system's, and isn't all zeros.
-  | recovered
+  | back_on_track
   // What follows from her earlier figures is too large to type, so she couldn't have given it.
-  | excused
+  | not_marked
   | mistake
 
 // Returns the figure that follows from her earlier ones.
@@ -107,16 +107,16 @@ pub fn Sheet.mark(self, cell: Cell) -> Mark {
     @figures.row(cell.step)[week] == @system.row(cell.step)[week]
   }) and (any week in 0..weeks { @system.row(cell.step)[week] != 0 })
 
-  spec is_recovery = is_systems_row or (hers == @system.at(cell) and hers != 0)
+  spec is_back_on_track = is_systems_row or (hers == @system.at(cell) and hers != 0)
 
   // A figure that's correctly derived from her earlier ones is never a mistake, however wrong they
   // are. Nor is she blamed for getting back to the system's figure, or for one that she didn't
   // write.
-  claim if hers == due or is_rush_order or is_recovery { result != :mistake }
+  claim if hers == due or is_rush_order or is_back_on_track { result != :mistake }
   claim (result == :filled) == (@answers.at(cell) is none)
 
   // Any other figure is a mistake, as long as she could have typed the one that was due.
-  claim if hers != due and not is_recovery and not is_rush_order and due.abs() <= max_figure {
+  claim if hers != due and not is_back_on_track and not is_rush_order and due.abs() <= max_figure {
     result == :mistake
   }
 
@@ -124,9 +124,9 @@ pub fn Sheet.mark(self, cell: Cell) -> Mark {
   claim (result is :right | :carried)
     == (@answers.at(cell) is not none and (hers == due or is_rush_order))
   claim if result == :carried { hers != @system.at(cell) }
-  claim (result == :recovered) == (is_recovery and hers != due and not is_rush_order)
-  claim if result == :excused { due.abs() > max_figure }
-  claim if result is :right | :recovered { hers == @system.at(cell) }
+  claim (result == :back_on_track) == (is_back_on_track and hers != due and not is_rush_order)
+  claim if result == :not_marked { due.abs() > max_figure }
+  claim if result is :right | :back_on_track { hers == @system.at(cell) }
 
   // A closing stock that's ticked, or that the page filled in, balances with her other figures.
   claim if cell.step == :closing and result is :filled | :right | :carried {
@@ -141,8 +141,8 @@ pub fn Sheet.mark(self, cell: Cell) -> Mark {
     return if is_systems { :right } else { :carried }
   }
 
-  if is_systems and (figure != 0 or @has_systems_row(cell.step)) { return :recovered }
-  if @expected(cell).abs() > max_figure { :excused } else { :mistake }
+  if is_systems and (figure != 0 or @has_systems_row(cell.step)) { return :back_on_track }
+  if @expected(cell).abs() > max_figure { :not_marked } else { :mistake }
 }
 
 pub fn Sheet.count(self, mark: Mark) -> Size {
@@ -177,6 +177,6 @@ pub proof fn systems_row_has_no_mistake(sheet: Sheet, step: Step) {
   require sheet.figures.row(step) == sheet.system.row(step)
   require any week in 0..weeks { sheet.system.row(step)[week] != 0 }
   claim every week in 0..weeks {
-    sheet.mark(Cell { step, week }) is :filled | :right | :recovered
+    sheet.mark(Cell { step, week }) is :filled | :right | :back_on_track
   }
 }

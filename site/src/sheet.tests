@@ -15,7 +15,7 @@ test "forgetting the stock is one mistake, and what she derives from it is carri
 
 test "returning to the system's figures after a slip of the pen isn't a second mistake" {
   sheet = sheet_with(0, [(:closing, [51, 5, 5, 5, 5, 5, 5, 5])])
-  expect sheet.marks(:closing)[..3] == [:mistake, :recovered, :right]
+  expect sheet.marks(:closing)[..3] == [:mistake, :back_on_track, :right]
 }
 
 test "a blank that doesn't follow from her figures is a mistake, though the system has 0 there" {
@@ -39,7 +39,7 @@ test "a 0 in the system's row is back on track, even if what follows is too larg
     (:arrival, [0, 0, 0, 0, 20, 0, 30, 0]),
   ])
   expect sheet.expected(Cell { step: :arrival, week: 7 }) == 10_000
-  expect sheet.marks(:arrival)[7] == :recovered
+  expect sheet.marks(:arrival)[7] == :back_on_track
 }
 
 test "an order that her mistake makes overdue may be left off, or placed in the first week" {
@@ -54,7 +54,7 @@ test "an order that her mistake makes overdue may be left off, or placed in the 
 
 test "she isn't blamed when the figure that follows is too large to type" {
   sheet = sheet_with(0, [(:arrival, [9999; 8]), (:closing, [9999; 8])])
-  expect sheet.marks(:closing)[1] == :excused
+  expect sheet.marks(:closing)[1] == :not_marked
 }
 
 test "one wrong figure, carried through faithfully, is the only mistake" (cell: Cell, error: i8) {

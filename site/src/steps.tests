@@ -88,7 +88,7 @@ pub fn open_saved(saved: Str) -> BrowserTab {
 
 // Opens the page at level 2, and plans this many parts as the system does.
 pub fn open_level_2(done: Size = 0) -> BrowserTab {
-  tab = open_saved(samples.second_results)
+  tab = open_saved(samples.level_1_mastered)
   tab.click("Go on to level 2")
   plan(tab, rows.level_2[..done])
   tab

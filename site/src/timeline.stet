@@ -193,9 +193,9 @@ view HerOrders(sheet: Sheet) {
         </span>
       }
     }
-    for week, level in outcome.real_stock(sheet) key week {
-      if level < 0 {
-        <InWeek week={week}><span class="short"><Digits figure={-level}/> " short"</span></InWeek>
+    for week, stock in outcome.real_stock(sheet) key week {
+      if stock < 0 {
+        <InWeek week={week}><span class="short"><Digits figure={-stock}/> " short"</span></InWeek>
       }
     }
   </Lane>

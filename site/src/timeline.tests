@@ -217,7 +217,7 @@ test "at level 2, each part keeps its safety stock and its rule" {
 
 test "the next product or drill starts from its own demand, whichever tab starts it" {
   set_time_limit(120s)
-  tab = steps.open_saved(samples.second_results)
+  tab = steps.open_saved(samples.level_1_mastered)
   want(tab, 8, "99")
   expect tab.is_visible("Put it back")
   starter = if each(false, true) { open_tab("/") } else { tab }

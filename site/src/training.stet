@@ -4,7 +4,7 @@ import ./attempt { Attempt }
 import ./catalog
 import ./grid { Step }
 import ./invent
-import ./level { second_bicycle, suits }
+import ./level { level_2_bicycle, suits }
 import ./progress { Progress, is_recorded }
 import ./stress { Stress, closes }
 
@@ -25,7 +25,7 @@ pub fn Training.start_over(edit self) { self = Training { ..Training(), number: 
 // Takes her to level 2, if that's on offer. It may no longer be, in a tab that has fallen behind.
 pub fn Training.start_level_2(edit self) {
   claim if old @progress.can_go_on() {
-    @progress.is_new_to_level_2() and @attempt.problem == second_bicycle and every step: Step {
+    @progress.is_new_to_level_2() and @attempt.problem == level_2_bicycle and every step: Step {
       @attempt.steps.has(step) == (step is :shortage | :arrival | :closing)
     }
   } else {
@@ -34,7 +34,7 @@ pub fn Training.start_level_2(edit self) {
 
   if not @progress.can_go_on() { return }
   @progress.go_on()
-  @attempt = Attempt(second_bicycle, @progress.remaining())
+  @attempt = Attempt(level_2_bicycle, @progress.remaining())
   @stress = none
   @number += 1
 }

@@ -7,7 +7,7 @@ import ./method { max_figure }
 import ./part { Batch, Part, Quantity, Rule }
 import ./problem
 import ./progress { Skill }
-import ./samples { second_results, starting_at }
+import ./samples { level_1_mastered, starting_at }
 import ./sheet { Sheet }
 import ./slips { Slip, Way }
 
@@ -405,7 +405,7 @@ test "level 1 gives the products that it gave before there were levels" {
   work_product(edit training, correctly)
   training.start_next(7)
   work_product(edit training, correctly)
-  expect training == json.decode_saved<Training>(second_results)
+  expect training == json.decode_saved<Training>(level_1_mastered)
 }
 
 test "level 2 can be taken only once, and only with every row mastered" {
@@ -433,7 +433,7 @@ test "going on to level 2 doesn't reopen the last slip that an older page saved"
 }
 
 test "the level 2 bicycle has the first one's parts, counts, delays, deliveries and customers" {
-  (first, second) = (Training().attempt.problem.parts(), second_bicycle.parts())
+  (first, second) = (Training().attempt.problem.parts(), level_2_bicycle.parts())
   expect suits(2, second) and second.size == first.size
   for at, part in second {
     expect Part {

@@ -1,4 +1,4 @@
-// The page's words for figures, marks, rules and slips.
+// The page's words for figures, marks, ordering rules, methods and slips.
 import ./grid { Cell, Step }
 import ./level { Level }
 import ./part { Part, Rule }
@@ -13,12 +13,12 @@ pub fn figure_text(figure: Int) -> Text {
 pub fn cell_name(cell: Cell) -> Text { "{cell.step.label}, week {cell.week + 1}" }
 
 pub table mark_name(mark: Mark) -> Str {
-  :filled    => "filled in"
-  :right     => "right"
-  :carried   => "carried"
-  :recovered => "back on track"
-  :excused   => "not marked"
-  :mistake   => "mistake"
+  :filled        => "filled in"
+  :right         => "right"
+  :carried       => "carried"
+  :back_on_track => "back on track"
+  :not_marked    => "not marked"
+  :mistake       => "mistake"
 }
 
 pub fn rule_name(rule: Rule, amount: Str) -> Text {
@@ -29,8 +29,16 @@ pub fn rule_name(rule: Rule, amount: Str) -> Text {
   }
 }
 
+pub fn rule_meaning(rule: Rule, amount: Str) -> Text {
+  match rule {
+    :batches => "Round the shortage up to a multiple of {amount}."
+    :at_least => "Bring the shortage or {amount}, whichever is larger."
+    :two_weeks => "Bring the shortage, plus whatever next week's use exceeds next week's On order by. Week 8 has no next week."
+  }
+}
+
 // The method for each row, which she may read without its counting as help.
-pub table rule_for(step: Step, level: Level) -> Str {
+pub table method_for_row(step: Step, level: Level) -> Str {
   :use      | _ => "Making something uses up its parts in the week that it's ordered. Take the orders for everything that this part goes into, times the number that each takes."
   :shortage | 1 => "By how much does this week's use exceed what you'll have? You'll have the opening stock, and whatever is on order for this week. If that's enough, it's 0. Week 1 opens with the stock on hand, and each later week with the last one's closing stock."
   :shortage | _ => "By how much does this week's use, plus the safety stock, exceed what you'll have? You'll have the opening stock, and whatever is on order for this week. If that's enough, it's 0. Week 1 opens with the stock on hand, and each later week with the last one's closing stock."
@@ -41,19 +49,11 @@ pub table rule_for(step: Step, level: Level) -> Str {
   :order    | _ => "New arrivals have to be ordered ahead, by the delivery delay. What must you order this week, so that it arrives just when it's needed?"
 }
 
-pub fn rule_meaning(rule: Rule, amount: Str) -> Text {
-  match rule {
-    :batches => "Round the shortage up to a multiple of {amount}."
-    :at_least => "Bring the shortage or {amount}, whichever is larger."
-    :two_weeks => "Bring the shortage, plus whatever next week's use exceeds next week's On order by. Week 8 has no next week."
-  }
-}
-
-// Returns the method for a row of one part's sheet.
-pub fn hint_for(step: Step, part: Part, level: Level) -> Text {
-  if step != :arrival or level == 1 { return rule_for(step, level) }
+// Returns the method for a row of one part's sheet, which includes its ordering rule at level 2.
+pub fn method_for_part(step: Step, part: Part, level: Level) -> Text {
+  if step != :arrival or level == 1 { return method_for_row(step, level) }
   amount = "{part.batch}"
-  "{rule_for(step, level)} Here it's “{rule_name(part.rule, amount)}”. {rule_meaning(part.rule, amount)}"
+  "{method_for_row(step, level)} Here it's “{rule_name(part.rule, amount)}”. {rule_meaning(part.rule, amount)}"
 }
 
 // Says what she did, and what to do instead.

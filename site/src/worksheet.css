@@ -65,8 +65,8 @@ input[aria-invalid="true"] { border-color: var(--mistake); color: var(--mistake)
    can be as wide as the cell. */
 .corner { position: absolute; inset: 0 4px auto auto; color: var(--mark); font-size: 0.68rem; line-height: 1 }
 .figure[data-mark="carried"] .corner::after { content: "↳" }
-.figure[data-mark="recovered"] .corner::after { content: "↺" }
-.figure[data-mark="excused"] .corner::after { content: "?" }
+.figure[data-mark="back_on_track"] .corner::after { content: "↺" }
+.figure[data-mark="not_marked"] .corner::after { content: "?" }
 
 .given .source, .source > * { outline: 2px dashed var(--ink); outline-offset: -2px }
 .selected > * { outline: 2px solid var(--ink); outline-offset: 0 }

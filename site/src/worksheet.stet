@@ -198,7 +198,7 @@ view Figure(sheet: Sheet, cell: Cell, is_known: Bool, is_selected: Bool) {
       <ins><Digits figure={sheet.expected(cell)}/></ins>
     } else {
       <Digits figure={@figure}/>
-      if @mark is :carried | :recovered | :excused { <span class="corner"></span> }
+      if @mark is :carried | :back_on_track | :not_marked { <span class="corner"></span> }
     }
   </button>
 }
