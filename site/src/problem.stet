@@ -1,4 +1,5 @@
 // A product to plan, together with the plan that a planning system would make for it.
+import ./catalog { Kind }
 import ./grid { Row, Week, weeks }
 import ./method { Figures }
 import ./part { Part }
@@ -28,7 +29,11 @@ pub type Problem { pub readonly items: List<Planned> } where items.size <= max_p
     }
   }
 
-pub type Refusal = too_many_parts | unknown_parent | order_before_first_week
+pub type Refusal =
+  | too_many_parts
+  | unknown_parent
+  // This is the highest part that would need such an order.
+  | order_before_first_week(Kind)
 
 pub fn Problem.new() -> Problem { Problem { items: [] } }
 
@@ -109,15 +114,55 @@ fn plan_in_time(part: Part, demand: Row) -> Planned {
   }
 
   figures = method.plan(part, demand)
-  if figures.arrival[..part.lead].any(it => it != 0) { fail Refusal.order_before_first_week }
+  if figures.arrival[..part.lead].any(it => it != 0) {
+    fail Refusal.order_before_first_week(part.kind)
+  }
+
   Planned { part, demand, figures }
 }
 
 pub fn problem_of(parts: [Part]) -> Problem {
   claim if succeeds { result.parts() == parts }
 
+  // Parts are refused only if there's no problem that has them.
+  claim if fails {
+    every other: Problem { other.parts() != parts }
+  }
+
   var problem = Problem()
-  for part in parts { problem.add(part) }
+  for at, part in parts {
+    invariant problem.parts() == parts[..at]
+    invariant every other: Problem {
+      if other.parts() == parts { problem.items == other.items[..at] }
+    }
+
+    // Any problem with these parts has the same demand for this one, and so the same plan for it.
+    prove every other: Problem {
+      if other.parts() == parts and method.plan(part, other.items[at].demand) returns figures {
+        other.items[at].figures == figures
+      }
+    } by {
+      if other.parts() == parts and method.plan(part, other.items[at].demand) returns figures {
+        method.has_one_sound_plan(part, other.items[at].demand, other.items[at].figures, figures)
+      }
+    }
+
+    prove every other: Problem {
+      if other.parts() == parts {
+        other.items[at].part == part and problem.has_room_for(part) and every week in 0..weeks {
+          other.items[at].demand[week] == called_for(part, problem.orders(), week)
+        }
+      }
+    }
+
+    prove every other: Problem {
+      if other.parts() == parts and demand_for(part, problem.orders()) returns demand {
+        demand == other.items[at].demand
+      }
+    }
+
+    problem.add(part)
+  }
 
   problem
 }

@@ -16,7 +16,7 @@ test "a part that would have to be ordered before the first week is refused" {
     bicycle,
     wheel,
     Part { ..bolt, lead: 2, stock: 74 },
-  ]) fails :order_before_first_week
+  ]) fails :order_before_first_week(:bolt)
   expect problem_of([bicycle, wheel, Part { ..bolt, lead: 2, stock: 75 }]).items.size == 3
 }
 
@@ -26,7 +26,7 @@ test "a part that would dip into its safety stock before an order could come is 
     bicycle,
     wheel,
     Part { ..slow_bolt, stock: 94 },
-  ]) fails :order_before_first_week
+  ]) fails :order_before_first_week(:bolt)
   expect problem_of([bicycle, wheel, Part { ..slow_bolt, stock: 95 }]).items.size == 3
 }
 

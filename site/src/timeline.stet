@@ -9,7 +9,7 @@ import ./outcome
 import ./problem { Problem }
 import ./reasons { Order }
 import ./sheet { Sheet }
-import ./what_if { Refusal, WhatIf, most_wanted }
+import ./what_if { BadDemand, WhatIf, most_wanted }
 
 // A track has two columns for each week, so that an arrow can run from the middle of one week to
 // the middle of another. Returns the grid line at a week's middle, or else the track's end.
@@ -29,9 +29,9 @@ pub view Timeline(edit what_if: WhatIf, sheets: [Sheet], level: Level) {
   live chain = if @what_if.picked is some(order) { reasons.chain(@plan, order) } else { [] }
 
   fn try_figure(week: Week, text: Str) {
-    @what_if.set(week, text) catch refusal {
+    @what_if.set(week, text) catch bad_demand {
       @complaint =
-        "{refusal_text(refusal, text)}, so week {week + 1} stays at {@what_if.wanted(week)}."
+        "{complaint_text(bad_demand, text)}, so week {week + 1} stays at {@what_if.wanted(week)}."
     }
   }
 
@@ -126,8 +126,8 @@ fn button_leaving_figure(press: browser.MouseEvent) -> HTMLButtonElement? {
   press.target?.as<Element>()?.closest("button")
 }
 
-fn refusal_text(refusal: Refusal, text: Str) -> Text {
-  match refusal {
+fn complaint_text(bad_demand: BadDemand, text: Str) -> Text {
+  match bad_demand {
     :unusable => "“{text.trim()}” isn't a whole number from 0 to {most_wanted}"
     :too_soon(kind) => "With {if text.is_blank() { "0" } else { text.trim() }} there, {kind.plural()} would have to be ordered before week 1"
   }

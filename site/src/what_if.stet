@@ -2,14 +2,14 @@
 import ./catalog { Kind }
 import ./draft { read_figure }
 import ./grid { Week, weeks }
-import ./method
 import ./part { Part, Quantity }
-import ./problem { Problem, called_for, demand_for }
+import ./problem { Problem, problem_of }
 import ./reasons { Order, quantity_of }
 
 pub const most_wanted = 99
 
-pub type Refusal =
+// Why a figure that she typed for the customers isn't taken.
+pub type BadDemand =
   // It isn't a whole number from 0 to `most_wanted`.
   | unusable
   // A part of this kind would have to be ordered before the first week.
@@ -103,59 +103,16 @@ pub fn WhatIf.set(edit self, week: Week, text: Str) {
   claim @own == old @own
   claim never uses Storage
 
-  wanted = read_figure(text) else fail Refusal.unusable
-  if not (0 <= wanted <= most_wanted) { fail Refusal.unusable }
+  wanted = read_figure(text) else fail BadDemand.unusable
+  if not (0 <= wanted <= most_wanted) { fail BadDemand.unusable }
   var parts = @tried.parts()
   parts[0].sales[week] = wanted
-  @show(plan_again(parts))
-}
-
-// This is `problem_of`, but it says which part would be too late.
-fn plan_again(parts: [Part]) -> Problem {
-  claim if succeeds { result.parts() == parts }
-  claim if fails {
-    every other: Problem { other.parts() != parts }
+  plan = problem_of(parts) catch refusal {
+    :order_before_first_week(kind) = refusal else panic("these parts were a problem's")
+    fail BadDemand.too_soon(kind)
   }
 
-  var problem = Problem()
-  for at, part in parts {
-    invariant problem.parts() == parts[..at]
-    invariant every other: Problem {
-      if other.parts() == parts { problem.items == other.items[..at] }
-    }
-
-    // Any problem with these parts has the same demand for this one, and so the same plan for it.
-    prove every other: Problem {
-      if other.parts() == parts and method.plan(part, other.items[at].demand) returns figures {
-        other.items[at].figures == figures
-      }
-    } by {
-      if other.parts() == parts and method.plan(part, other.items[at].demand) returns figures {
-        method.has_one_sound_plan(part, other.items[at].demand, other.items[at].figures, figures)
-      }
-    }
-
-    prove every other: Problem {
-      if other.parts() == parts {
-        other.items[at].part == part and problem.has_room_for(part) and every week in 0..weeks {
-          other.items[at].demand[week] == called_for(part, problem.orders(), week)
-        }
-      }
-    }
-
-    prove every other: Problem {
-      if other.parts() == parts and demand_for(part, problem.orders()) returns demand {
-        demand == other.items[at].demand
-      }
-    }
-
-    problem.add(part) catch refusal {
-      if refusal != :order_before_first_week { panic("these parts were a problem's") }
-      fail Refusal.too_soon(part.kind)
-    }
-  }
-
-  problem
+  @show(plan)
 }
 
 pub fn WhatIf.put_back(edit self) {
