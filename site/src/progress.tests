@@ -1,4 +1,6 @@
+import ./grid { weeks }
 import ./samples
+import ./slips { Slip }
 
 test "the weakest row has the shortest run, and a known slip settles a tie" {
   var progress = Progress {}

@@ -5,9 +5,9 @@ import extra/data_table
 import ./attempt { Finished, orders_of }
 import ./diagnosis
 import ./grid { Row, Step }
+import ./mastering { mastery }
 import ./outcome
 import ./part_page
-import ./progress { mastery }
 import ./sheet { Sheet }
 import ./timeline { Timeline }
 import ./trainee

@@ -2,8 +2,8 @@
 import icons { Icon }
 import widgets/dialog
 import ./grid { Step }
+import ./mastering { Skill, mastery }
 import ./part_page
-import ./progress { Skill, mastery }
 import ./slips { Slip }
 import ./trainee
 import ./wording

@@ -5,7 +5,8 @@ import ./catalog
 import ./grid { Step }
 import ./invent
 import ./level { level_2_bicycle, suits }
-import ./progress { Progress, is_recorded }
+import ./mastering { is_recorded }
+import ./progress { Progress }
 import ./stress { Stress, closes }
 
 // `number` counts the products that she has started, and `stress` is what this one was built for.

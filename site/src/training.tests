@@ -3,10 +3,10 @@ import ./diagnosis
 import ./grid { Cell, Row, weeks }
 import ./habits { Habit }
 import ./level { Level }
+import ./mastering { Skill }
 import ./method { max_figure }
 import ./part { Batch, Part, Quantity, Rule }
 import ./problem
-import ./progress { Skill }
 import ./samples { level_1_mastered, starting_at }
 import ./sheet { Sheet }
 import ./slips { Slip, Way }
