@@ -46,61 +46,25 @@ pub spec fn Skill.suits(self, step: Step, level: Level) -> Bool {
 
 // Takes account of one row of a sheet that she has handed in.
 pub fn Skill.record(edit self, sheet: Sheet, orders: [Row], step: Step, was_helped: Bool) {
-  spec has_mistake = any week in 0..weeks { sheet.mark(Cell { step, week }) == :mistake }
-
   claim is_recorded(old self, self, sheet, orders, step, was_helped)
-  claim if (old self).suits(step, 2) { @suits(step, 2) }
-  claim if (old self).suits(step, 1) and suits(1, [sheet.part]) { @suits(step, 1) }
 
-  // Only a mistake in the row itself sets her back, so one that was carried into it never does.
-  claim if has_mistake { @streak == 0 } else { old @streak <= @streak <= old @streak + 1 }
-  claim if was_helped { @streak <= old @streak }
-
-  // A sheet on which nothing is used counts toward no row.
-  claim if sheet.figures.use.all(figure => figure == 0) and not has_mistake {
-    identical(self, old self)
-  }
-
-  // Every slip that the page names in the row is open, and only a mistake there opens one.
-  claim every week in 0..weeks {
-    if diagnosis.diagnose(sheet, orders, Cell { step, week }) is some(slip) {
-      @open_ways().any(way => way.slip == slip)
-    }
-  }
-
-  // Of those, the one in the latest week is her last slip, and the latest that's open.
+  // `is_recorded` leaves open which slip is the latest. It's the one named in the latest week.
   claim every week in 0..weeks {
     if is_last_named(sheet, orders, step, week) {
       @slip == diagnosis.diagnose(sheet, orders, Cell { step, week }) and @open_slip() == @slip
     }
   }
 
-  // A mistake with no name changes no slip.
+  // So a mistake with no name changes neither her last slip nor the order of the open ones.
   claim if every week in 0..weeks {
     diagnosis.diagnose(sheet, orders, Cell { step, week }) is none
   } {
-    @slip == old @slip and (not has_mistake or @open_ways() == old @open_ways())
+    @slip == old @slip and (not has_mistake(sheet, step) or @open_ways() == old @open_ways())
   }
 
-  claim if not has_mistake {
-    every way in @open_ways() { old @open_ways().has(way) }
-  }
-
-  // A row never becomes mastered with a slip open or untried.
-  claim if @streak == mastery and (old @streak < mastery or old @is_clear()) { @is_clear() }
-
-  // Nothing closes but by a clean row of her own, on which it would have given another figure.
-  claim every way in old @open_ways() {
-    @open_ways().has(way)
-      or (not has_mistake and not was_helped and diagnosis.rules_out(sheet, orders, step, way))
-  }
-
-  // So as long as she writes just what an open slip gives, she doesn't master the row.
-  claim every guess in guesses(sheet, orders, step) {
-    if old @open_ways().has(guess.way) and guess.row == sheet.figures.row(step) {
-      @open_ways().has(guess.way) and (@streak < mastery or old @streak == mastery)
-    }
-  }
+  // She gains only slips that a product of her level can close.
+  claim if (old self).suits(step, 2) { @suits(step, 2) }
+  claim if (old self).suits(step, 1) and suits(1, [sheet.part]) { @suits(step, 1) }
 
   if sheet.marks(step).has(:mistake) {
     @open = with_slips_named(@open_ways(), sheet, orders, step)
@@ -114,6 +78,10 @@ pub fn Skill.record(edit self, sheet: Sheet, orders: [Row], step: Step, was_help
     can_master = @is_clear() and (step != :use or sheet.part.is_shared())
     if @streak < mastery - 1 or (can_master and @streak < mastery) { @streak += 1 }
   }
+}
+
+spec fn has_mistake(sheet: Sheet, step: Step) -> Bool {
+  any week in 0..weeks { sheet.mark(Cell { step, week }) == :mistake }
 }
 
 spec fn is_last_named(sheet: Sheet, orders: [Row], step: Step, week: Week) -> Bool {
@@ -130,12 +98,6 @@ fn with_slips_named(earlier: [Way], sheet: Sheet, orders: [Row], step: Step) -> 
       == (earlier.has(way) or any week in 0..weeks {
         diagnosis.ways_behind(sheet, orders, Cell { step, week }).has(way)
       })
-  }
-
-  claim every week in 0..weeks {
-    if diagnosis.diagnose(sheet, orders, Cell { step, week }) is some(slip) {
-      result.any(way => way.slip == slip)
-    }
   }
 
   claim every week in 0..weeks {
@@ -281,4 +243,35 @@ pub proof fn back_on_track_earns_nothing(
   claim after.streak <= before.streak
   claim every way in before.open_ways() { after.open_ways().has(way) }
   claim after == before or any week in 0..weeks { sheet.mark(Cell { step, week }) == :mistake }
+}
+
+// A slip that she has been told of holds her back until she shows that she has stopped.
+pub proof fn no_slip_is_mastered(
+  before: Skill,
+  after: Skill,
+  sheet: Sheet,
+  orders: [Row],
+  step: Step,
+  was_helped: Bool,
+) {
+  require is_recorded(before, after, sheet, orders, step, was_helped)
+
+  // Every slip that the page names in the row is open.
+  claim every week in 0..weeks {
+    if diagnosis.diagnose(sheet, orders, Cell { step, week }) is some(slip) {
+      after.open_ways().any(way => way.slip == slip)
+    }
+  }
+
+  // A row never becomes mastered with a slip open or untried.
+  claim if after.streak == mastery and (before.streak < mastery or before.is_clear()) {
+    after.is_clear()
+  }
+
+  // So as long as she writes just what an open slip gives, she doesn't master the row.
+  claim every guess in guesses(sheet, orders, step) {
+    if before.open_ways().has(guess.way) and guess.row == sheet.figures.row(step) {
+      after.open_ways().has(guess.way) and (after.streak < mastery or before.streak == mastery)
+    }
+  }
 }
