@@ -1,7 +1,7 @@
 import test_tabs { css, open_tab, role }
 import ./grid { Step }
 import ./rows { Rows }
-import ./steps { cell, fill, hand_in, plan, row, tally }
+import ./steps { cell, fill, findings, marked, plan, row, said_of, tally }
 
 with test_tabs
 
@@ -48,6 +48,38 @@ test "a mistake is marked once, and what follows from it is carried, even onto t
   tab.click("Check this sheet")
   expect tally(tab) == ["34 right", "6 carried"]
   expect tab.name_of(cell(:order, 5)) == "Orders, week 5: 75, carried"
+}
+
+test "the README's example runs as it's shown" {
+  tab = open_tab("/")
+  fill(tab, Rows {
+    shortage: "0 0 0 0 15 0 0 25",
+    arrival: "0 0 0 0 20 0 0 30",
+    closing: "20 20 0 10 15 15 0 5",
+    order: "0 0 0 20 0 0 30 0",
+  })
+
+  tab.click("Check this sheet")
+  expect tally(tab) == ["24 right", "7 carried", "1 mistake"]
+  expect findings(tab) == ["Forgotten stock Shortage, week 5"]
+  expect said_of(tab, :shortage, 5)
+    == "You left out the bicycles that were on the shelf when the week began."
+  expect marked(tab, "carried") == [
+    "New arrivals, week 5",
+    "Closing stock, week 5",
+    "Closing stock, week 6",
+    "Shortage, week 7",
+    "New arrivals, week 7",
+    "Orders, week 4",
+    "Orders, week 6",
+  ]
+  expect said_of(tab, :arrival, 5)
+    == "The system has 10, but 20 follows correctly from your earlier figures. It isn't another mistake."
+
+  tab.click("Next: Wheel")
+  fill(tab, Rows { use: "0 0 0 40 0 0 60 0" })
+  tab.click("Check this sheet")
+  expect not findings(tab).any(finding => finding.contains("Use, "))
 }
 
 test "a figure that isn't whole stops the check, until it's mended" {

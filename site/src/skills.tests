@@ -1,7 +1,6 @@
 import test_tabs { BrowserTab, css, open_tab, role }
-import ./grid
 import ./rows { Rows }
-import ./steps { cell, fill, findings, hand_in, plan, row, runs, said_of, statuses, tally }
+import ./steps { cell, fill, findings, hand_in, marked, plan, row, runs, said_of, statuses, tally }
 
 with test_tabs
 
@@ -92,14 +91,6 @@ test "a slip closes on a part where it would have shown, and its row is still th
   tab.click("Next product")
   expect tab.texts(css(".stress"))
     == ["Built to stress Orders, and catch this slip: Order not shifted."]
-}
-
-// Returns the cells on a checked sheet that have a mark, by name.
-fn marked(tab: BrowserTab, mark: Str) -> List<Text> {
-  grid.working_order.filter_map(it => {
-    name = tab.name_of(cell(it.step, it.week + 1))
-    if name.ends_with(", {mark}") { Text(name.cut(':').0) } else { none }
-  })
 }
 
 test "the system's sheets have no mistake on them, though she ordered the bicycles late" {

@@ -24,6 +24,14 @@ pub fn tally(tab: BrowserTab) -> List<Text> { tab.texts(css(".tally li")) }
 
 pub fn findings(tab: BrowserTab) -> List<Text> { tab.texts(css(".findings li")) }
 
+// Returns the cells on a checked sheet that have a mark, by name.
+pub fn marked(tab: BrowserTab, mark: Str) -> List<Text> {
+  grid.working_order.filter_map(it => {
+    name = tab.name_of(cell(it.step, it.week + 1))
+    if name.ends_with(", {mark}") { Text(name.cut(':').0) } else { none }
+  })
+}
+
 // Picks a cell, and returns what the page says of it.
 pub fn said_of(tab: BrowserTab, step: Step, week: Int) -> Text {
   tab.click(cell(step, week))
