@@ -148,7 +148,7 @@ def main():
         for scheme, width in [("light", 320), ("dark", 1280)]:
             tab.set_high_contrast(scheme)
             tab.resize(width)
-            with open("site/src/golden/second_results.json") as saved:
+            with open("site/src/golden/level_1_mastered.json") as saved:
                 tab.visit(saved.read())
             check_everything(tab, f"{scheme}, a robot")
             tab.click(".choices .outlined")
